@@ -1,0 +1,14 @@
+// The names of things. Each has one spelling, so that no check can be dodged with another.
+
+const label_chars = ascii_set("abcdefghijklmnopqrstuvwxyz0123456789-")
+
+// Whether this could be one part of a domain's name, in lower case.
+fn is_label(text: Str) -> Bool {
+  1 <= text.size <= 63
+    and text.bytes.all(byte => label_chars.has(byte))
+    and not text.starts_with("-")
+    and not text.ends_with("-")
+}
+
+pub type ResellerName = Text
+  where is_label(it), "must be up to 63 lower-case letters, digits and inner hyphens"

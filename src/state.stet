@@ -1,0 +1,20 @@
+// The stored data, and the rules that every change to it has to follow.
+import server/saved_state { Tx }
+import server/store
+import ./allowance { Budget }
+import ./names { ResellerName }
+
+pub data Reseller { budget: Budget }
+
+pub type State { pub resellers: store.Table<ResellerName, Reseller> = store.Table() }
+
+pub State is store.Tables
+
+pub const database = saved_state.Database<State>.new()
+
+pub State is saved_state.Stored {
+  fn rules(_before: State, after: State, edit _tx: Tx) {
+    // A new table won't compile until it's listed here.
+    State { resellers: _ } = after
+  }
+}
