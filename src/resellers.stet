@@ -5,14 +5,32 @@ import server/http { Created, Request, Response, SignedIn }
 import server/verbs { Verbs }
 import ./allowance { Allowance, Budget }
 import ./names { ResellerName }
+import ./paging { Listing, Paging, listing }
 import ./state { database, Reseller }
 
-pub fn add_routes(edit router: http.Router<Text>) { router.write("POST /resellers", add) }
+pub fn add_routes(edit router: http.Router<Text>) {
+  router.read("GET /resellers", list)
+  router.write("POST /resellers", add)
+  router.read("GET /resellers/:reseller", show)
+  router.write("PUT /resellers/:reseller/allowance", set_allowance)
+  router.write("DELETE /resellers/:reseller", remove)
+}
 
 data ResellerView is Json { name: ResellerName, allowance: Allowance, used: Allowance }
 
 fn view(name: ResellerName, reseller: Reseller) -> ResellerView {
   ResellerView { name, allowance: reseller.budget.granted, used: reseller.budget.used }
+}
+
+fn list(_: SignedIn<Text>, request: Request, paging: Paging) -> Listing<ResellerView> {
+  database.read(request, state => {
+    rows = state.resellers.all()
+    listing(rows.page(paging.cursor, paging.limit, (name, row) => some(view(name, row))))
+  })
+}
+
+fn show(_: SignedIn<Text>, request: Request, reseller: ResellerName) -> ResellerView {
+  database.read(request, state => view(reseller, error.found(state.resellers.get(reseller))))
 }
 
 data NewReseller is Json { name: ResellerName, allowance: Allowance }
@@ -24,5 +42,28 @@ fn add(caller: SignedIn<Text>, request: Request, new: NewReseller) -> Response {
     reseller = Reseller { budget: Budget { granted: new.allowance } }
     state.resellers.insert(new.name, reseller)
     Created(view(new.name, reseller)).respond()
+  })
+}
+
+fn set_allowance(
+  caller: SignedIn<Text>,
+  request: Request,
+  reseller: ResellerName,
+  allowance: Allowance,
+) -> Response {
+  database.write(request, caller, (state, _) => {
+    var row = error.found(state.resellers.get(reseller))
+    row.budget = row.budget.regranted(allowance)
+    state.resellers.put(reseller, row)
+    http.json_of(200, view(reseller, row))
+  })
+}
+
+fn remove(caller: SignedIn<Text>, request: Request, reseller: ResellerName) -> Response {
+  database.write(request, caller, (state, _) => {
+    if not state.resellers.has(reseller) { fail error.not_found() }
+
+    state.resellers.remove(reseller)
+    http.empty(204)
   })
 }
