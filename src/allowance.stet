@@ -25,3 +25,26 @@ pub fn Budget.regranted(self, granted: Allowance) -> Budget {
 
   Budget { granted, used: @used }
 }
+
+// Takes back one share of this budget, and hands out another in its place. To add or remove a
+// share, pass `nothing_allowed` as the other.
+pub fn Budget.reshared(self, from: Allowance, to: Allowance) -> Budget {
+  // Whatever fits is accepted.
+  claim succeeds
+    == (@used.storage_mb - from.storage_mb + to.storage_mb <= @granted.storage_mb
+      and @used.addresses - from.addresses + to.addresses <= @granted.addresses)
+
+  storage_mb = @used.storage_mb - from.storage_mb + to.storage_mb
+  if storage_mb > @granted.storage_mb {
+    over = storage_mb - @granted.storage_mb
+    fail error.conflict("That's {over} MB more than is left.", code: "storage_exceeded")
+  }
+
+  addresses = @used.addresses - from.addresses + to.addresses
+  if addresses > @granted.addresses {
+    over = addresses - @granted.addresses
+    fail error.conflict("That's {over} more addresses than are left.", code: "addresses_exceeded")
+  }
+
+  Budget { granted: @granted, used: Allowance { storage_mb, addresses } }
+}

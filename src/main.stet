@@ -7,11 +7,13 @@ import server/auth
 import server/config
 import server/http
 import server/saved_state
+import ./domains
 import ./resellers
 import ./state { database }
 
 fn add_routes(edit router: http.Router<Text>) {
   resellers.add_routes(edit router)
+  domains.add_routes(edit router)
   router.health("/healthz", () => true)
 }
 

@@ -12,3 +12,16 @@ fn is_label(text: Str) -> Bool {
 
 pub type ResellerName = Text
   where is_label(it), "must be up to 63 lower-case letters, digits and inner hyphens"
+
+// A name such as example.com. One in another script is given in its xn-- form.
+pub type DomainName = distinct Text where is_domain(it)
+
+fn is_domain(text: Str) -> Bool {
+  text.size <= 253 and text.has('.') and text.split('.').all(is_label)
+}
+
+pub DomainName is Shown, FromText {
+  misfit = "must be a domain name, such as example.com"
+  fn text(self) -> Text { Text(self) }
+  fn read(text: Str) -> DomainName? { DomainName.of(text.lower_ascii()) }
+}

@@ -3,7 +3,7 @@ import error
 import json { Json }
 import server/http { Created, Request, Response, SignedIn }
 import server/verbs { Verbs }
-import ./allowance { Allowance, Budget }
+import ./allowance { Allowance, Budget, nothing_allowed }
 import ./names { ResellerName }
 import ./paging { Listing, Paging, listing }
 import ./state { database, Reseller }
@@ -61,7 +61,12 @@ fn set_allowance(
 
 fn remove(caller: SignedIn<Text>, request: Request, reseller: ResellerName) -> Response {
   database.write(request, caller, (state, _) => {
-    if not state.resellers.has(reseller) { fail error.not_found() }
+    row = error.found(state.resellers.get(reseller))
+    if state.domains.count_by(it => it.reseller, reseller) > 0 {
+      fail error.conflict("Remove this reseller's domains first.", code: "not_empty")
+    }
+
+    if row.budget.used != nothing_allowed { panic("only domains use a reseller's allowance") }
 
     state.resellers.remove(reseller)
     http.empty(204)

@@ -25,5 +25,9 @@ pub fn add_reseller(name: Str, storage_mb: Int, addresses: Int) -> Reply {
   operator().post("/resellers", account(name, storage_mb, addresses))
 }
 
+pub fn add_domain(reseller: Str, name: Str, storage_mb: Int, addresses: Int) -> Reply {
+  operator().post("/resellers/{reseller}/domains", account(name, storage_mb, addresses))
+}
+
 // A refusal's status and code, as in "409 taken".
 pub fn refusal(reply: Reply) -> Text { "{reply.status()} {reply.text_at("error")}" }

@@ -1,0 +1,102 @@
+// The routes by which a reseller divides its allowance among domains.
+import error
+import json { Json }
+import server/http { Created, Request, Response, SignedIn }
+import server/verbs { Verbs }
+import ./allowance { Allowance, Budget, nothing_allowed }
+import ./names { DomainName, ResellerName }
+import ./paging { Listing, Paging, listing }
+import ./state { database, Domain, State }
+
+// A domain's allowance may be zero, so allowances alone wouldn't limit how many there are.
+const max_domains_per_reseller = 1_000_000
+
+pub fn add_routes(edit router: http.Router<Text>) {
+  router.read("GET /resellers/:reseller/domains", list)
+  router.write("POST /resellers/:reseller/domains", add)
+  router.read("GET /domains/:domain", show)
+  router.write("PUT /domains/:domain/allowance", set_allowance)
+  router.write("DELETE /domains/:domain", remove)
+}
+
+data DomainView is Json {
+  name: DomainName,
+  reseller: ResellerName,
+  allowance: Allowance,
+  used: Allowance,
+}
+
+fn view(name: DomainName, domain: Domain) -> DomainView {
+  Domain { reseller, budget } = domain
+  DomainView { name, reseller, allowance: budget.granted, used: budget.used }
+}
+
+// Changes how much of a reseller's allowance one of its domains holds.
+fn reshare(edit state: State, name: ResellerName, from: Allowance, to: Allowance) {
+  var reseller = state.resellers.get(name) else panic("a domain's reseller exists")
+  reseller.budget = reseller.budget.reshared(from, to)
+  state.resellers.put(name, reseller)
+}
+
+fn list(
+  _: SignedIn<Text>,
+  request: Request,
+  reseller: ResellerName,
+  paging: Paging,
+) -> Listing<DomainView> {
+  database.read(request, state => {
+    _ = error.found(state.resellers.get(reseller))
+    rows = state.domains.all_with_key(it => it.reseller, reseller)
+    listing(rows.page(paging.cursor, paging.limit, (name, row) => some(view(name, row))))
+  })
+}
+
+fn show(_: SignedIn<Text>, request: Request, domain: DomainName) -> DomainView {
+  database.read(request, state => view(domain, error.found(state.domains.get(domain))))
+}
+
+data NewDomain is Json { name: DomainName, allowance: Allowance }
+
+fn add(
+  caller: SignedIn<Text>,
+  request: Request,
+  reseller: ResellerName,
+  new: NewDomain,
+) -> Response {
+  database.write(request, caller, (state, _) => {
+    _ = error.found(state.resellers.get(reseller))
+    if state.domains.has(new.name) { fail error.conflict("That name is taken.", code: "taken") }
+    if state.domains.count_by(it => it.reseller, reseller) >= max_domains_per_reseller {
+      fail error.conflict("This reseller has too many domains.", code: "too_many_domains")
+    }
+
+    reshare(edit state, reseller, from: nothing_allowed, to: new.allowance)
+    row = Domain { reseller, budget: Budget { granted: new.allowance } }
+    state.domains.insert(new.name, row)
+    Created(view(new.name, row)).respond()
+  })
+}
+
+fn set_allowance(
+  caller: SignedIn<Text>,
+  request: Request,
+  domain: DomainName,
+  allowance: Allowance,
+) -> Response {
+  database.write(request, caller, (state, _) => {
+    var row = error.found(state.domains.get(domain))
+    reshare(edit state, row.reseller, from: row.budget.granted, to: allowance)
+    row.budget = row.budget.regranted(allowance)
+    state.domains.put(domain, row)
+    http.json_of(200, view(domain, row))
+  })
+}
+
+fn remove(caller: SignedIn<Text>, request: Request, domain: DomainName) -> Response {
+  database.write(request, caller, (state, _) => {
+    row = error.found(state.domains.get(domain))
+    reshare(edit state, row.reseller, from: row.budget.granted, to: nothing_allowed)
+    state.domains.remove(domain)
+    http.empty(204)
+  })
+}
