@@ -3,10 +3,12 @@ import error
 import json { Json }
 import server/http { Created, Request, Response, SignedIn }
 import server/verbs { Verbs }
+import ./access
 import ./allowance { Allowance, Budget, nothing_allowed }
 import ./names { DomainName, ResellerName }
 import ./paging { Listing, Paging, listing }
 import ./state { database, Domain, State }
+import ./tokens
 
 // A domain's allowance may be zero, so allowances alone wouldn't limit how many there are.
 const max_domains_per_reseller = 1_000_000
@@ -39,20 +41,22 @@ fn reshare(edit state: State, name: ResellerName, from: Allowance, to: Allowance
 }
 
 fn list(
-  _: SignedIn<Text>,
+  caller: SignedIn<Text>,
   request: Request,
   reseller: ResellerName,
   paging: Paging,
 ) -> Listing<DomainView> {
   database.read(request, state => {
-    _ = error.found(state.resellers.get(reseller))
+    _ = access.reseller(state, access.reader(state, caller), reseller)
     rows = state.domains.all_with_key(it => it.reseller, reseller)
     listing(rows.page(paging.cursor, paging.limit, (name, row) => some(view(name, row))))
   })
 }
 
-fn show(_: SignedIn<Text>, request: Request, domain: DomainName) -> DomainView {
-  database.read(request, state => view(domain, error.found(state.domains.get(domain))))
+fn show(caller: SignedIn<Text>, request: Request, domain: DomainName) -> DomainView {
+  database.read(request, state => {
+    view(domain, access.domain(state, access.reader(state, caller), domain))
+  })
 }
 
 data NewDomain is Json { name: DomainName, allowance: Allowance }
@@ -63,8 +67,8 @@ fn add(
   reseller: ResellerName,
   new: NewDomain,
 ) -> Response {
-  database.write(request, caller, (state, _) => {
-    _ = error.found(state.resellers.get(reseller))
+  database.write(request, caller, (state, tx) => {
+    _ = access.reseller(state, access.writer(state, tx), reseller)
     if state.domains.has(new.name) { fail error.conflict("That name is taken.", code: "taken") }
     if state.domains.count_by(it => it.reseller, reseller) >= max_domains_per_reseller {
       fail error.conflict("This reseller has too many domains.", code: "too_many_domains")
@@ -83,7 +87,8 @@ fn set_allowance(
   domain: DomainName,
   allowance: Allowance,
 ) -> Response {
-  database.write(request, caller, (state, _) => {
+  database.write(request, caller, (state, tx) => {
+    access.permit_overseeing(state, access.writer(state, tx), :domain(domain))
     var row = error.found(state.domains.get(domain))
     reshare(edit state, row.reseller, from: row.budget.granted, to: allowance)
     row.budget = row.budget.regranted(allowance)
@@ -93,9 +98,11 @@ fn set_allowance(
 }
 
 fn remove(caller: SignedIn<Text>, request: Request, domain: DomainName) -> Response {
-  database.write(request, caller, (state, _) => {
+  database.write(request, caller, (state, tx) => {
+    access.permit_overseeing(state, access.writer(state, tx), :domain(domain))
     row = error.found(state.domains.get(domain))
     reshare(edit state, row.reseller, from: row.budget.granted, to: nothing_allowed)
+    tokens.revoke_all(edit state, :domain(domain))
     state.domains.remove(domain)
     http.empty(204)
   })

@@ -3,17 +3,18 @@
 import cores
 import settings
 import system
-import server/auth
 import server/config
 import server/http
 import server/saved_state
 import ./domains
 import ./resellers
 import ./state { database }
+import ./tokens
 
 fn add_routes(edit router: http.Router<Text>) {
   resellers.add_routes(edit router)
   domains.add_routes(edit router)
+  tokens.add_routes(edit router)
   router.health("/healthz", () => true)
 }
 
@@ -32,7 +33,7 @@ fn main() {
         host,
         port,
         http_config,
-        request => auth.by_token(request.bearer(), operators),
+        request => tokens.sign_in(operators, request),
         http.coded_errors,
         add_routes,
         store: database.upkeep(),

@@ -3,10 +3,12 @@ import error
 import json { Json }
 import server/http { Created, Request, Response, SignedIn }
 import server/verbs { Verbs }
+import ./access
 import ./allowance { Allowance, Budget, nothing_allowed }
 import ./names { ResellerName }
 import ./paging { Listing, Paging, listing }
 import ./state { database, Reseller }
+import ./tokens
 
 pub fn add_routes(edit router: http.Router<Text>) {
   router.read("GET /resellers", list)
@@ -22,21 +24,25 @@ fn view(name: ResellerName, reseller: Reseller) -> ResellerView {
   ResellerView { name, allowance: reseller.budget.granted, used: reseller.budget.used }
 }
 
-fn list(_: SignedIn<Text>, request: Request, paging: Paging) -> Listing<ResellerView> {
+fn list(caller: SignedIn<Text>, request: Request, paging: Paging) -> Listing<ResellerView> {
   database.read(request, state => {
+    access.permit_operator(access.reader(state, caller))
     rows = state.resellers.all()
     listing(rows.page(paging.cursor, paging.limit, (name, row) => some(view(name, row))))
   })
 }
 
-fn show(_: SignedIn<Text>, request: Request, reseller: ResellerName) -> ResellerView {
-  database.read(request, state => view(reseller, error.found(state.resellers.get(reseller))))
+fn show(caller: SignedIn<Text>, request: Request, reseller: ResellerName) -> ResellerView {
+  database.read(request, state => {
+    view(reseller, access.reseller(state, access.reader(state, caller), reseller))
+  })
 }
 
 data NewReseller is Json { name: ResellerName, allowance: Allowance }
 
 fn add(caller: SignedIn<Text>, request: Request, new: NewReseller) -> Response {
-  database.write(request, caller, (state, _) => {
+  database.write(request, caller, (state, tx) => {
+    access.permit_operator(access.writer(state, tx))
     if state.resellers.has(new.name) { fail error.conflict("That name is taken.", code: "taken") }
 
     reseller = Reseller { budget: Budget { granted: new.allowance } }
@@ -51,7 +57,8 @@ fn set_allowance(
   reseller: ResellerName,
   allowance: Allowance,
 ) -> Response {
-  database.write(request, caller, (state, _) => {
+  database.write(request, caller, (state, tx) => {
+    access.permit_overseeing(state, access.writer(state, tx), :reseller(reseller))
     var row = error.found(state.resellers.get(reseller))
     row.budget = row.budget.regranted(allowance)
     state.resellers.put(reseller, row)
@@ -60,7 +67,8 @@ fn set_allowance(
 }
 
 fn remove(caller: SignedIn<Text>, request: Request, reseller: ResellerName) -> Response {
-  database.write(request, caller, (state, _) => {
+  database.write(request, caller, (state, tx) => {
+    access.permit_overseeing(state, access.writer(state, tx), :reseller(reseller))
     row = error.found(state.resellers.get(reseller))
     if state.domains.count_by(it => it.reseller, reseller) > 0 {
       fail error.conflict("Remove this reseller's domains first.", code: "not_empty")
@@ -68,6 +76,7 @@ fn remove(caller: SignedIn<Text>, request: Request, reseller: ResellerName) -> R
 
     if row.budget.used != nothing_allowed { panic("only domains use a reseller's allowance") }
 
+    tokens.revoke_all(edit state, :reseller(reseller))
     state.resellers.remove(reseller)
     http.empty(204)
   })

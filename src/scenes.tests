@@ -29,5 +29,11 @@ pub fn add_domain(reseller: Str, name: Str, storage_mb: Int, addresses: Int) -> 
   operator().post("/resellers/{reseller}/domains", account(name, storage_mb, addresses))
 }
 
+// Issues a token for the account at this path, and returns a client that sends it.
+pub fn holder_of(path: Str, name: Str) -> TestClient {
+  issued = operator().post("{path}/tokens", json.object().put("label", name).finish())
+  as_user(name).with_login(issued, token_at: "token")
+}
+
 // A refusal's status and code, as in "409 taken".
 pub fn refusal(reply: Reply) -> Text { "{reply.status()} {reply.text_at("error")}" }

@@ -1,4 +1,5 @@
 // The stored data, and the rules that every change to it has to follow.
+import error
 import server/saved_state { Tx }
 import server/store
 import ./allowance { Budget }
@@ -13,19 +14,64 @@ pub DomainIndexes is store.Indexes<DomainName, Domain> {
   fn add_keys(edit self, _name: DomainName, domain: Domain) { @reseller.add(domain.reseller) }
 }
 
+// What a token opens.
+pub type Account = reseller(ResellerName) | domain(DomainName)
+
+pub type AccountKey = (Text, Text)
+
+pub fn Account.key(self) -> AccountKey {
+  match self {
+    :reseller(name) => ("reseller", name)
+    :domain(name) => ("domain", Text(name))
+  }
+}
+
+pub type Label = Text where 1 <= it.size <= 200
+
+// The token itself isn't stored, only its hash.
+pub data Token { account: Account, label: Label, hash: Text, issued_at: Moment }
+
+pub data TokenIndexes { hash: store.Index<Text>, account: store.Index<AccountKey> }
+
+pub TokenIndexes is store.Indexes<Text, Token> {
+  fn add_keys(edit self, _id: Text, token: Token) {
+    @hash.add_unique(token.hash)
+    @account.add(token.account.key())
+  }
+}
+
 pub type State {
   pub resellers: store.Table<ResellerName, Reseller> = store.Table(),
   pub domains: store.Table<DomainName, Domain, store.InMemory, DomainIndexes> = store.Table(),
+  pub tokens: store.Table<Text, Token, store.InMemory, TokenIndexes> = store.Table(),  // by id
 }
 
 pub State is store.Tables
 
 pub const database = saved_state.Database<State>.new()
 
+pub const operator_role = 1
+
+pub type Actor = operator | reseller(ResellerName) | domain_admin(DomainName)
+
+// Who signed in with this id and role. Returns none if their token has since been revoked.
+pub fn State.actor(self, id: Str, role: Int) -> Actor? {
+  if role == operator_role { return :operator }
+
+  match (try @tokens.get(id)).account {
+    :reseller(name) => :reseller(name)
+    :domain(name) => :domain_admin(name)
+  }
+}
+
 pub State is saved_state.Stored {
+  fn check_caller(self, user: saved_state.AppUser, _now: Moment) {
+    if @actor(user.id, user.role) is none { fail error.new(401, code: "token_revoked") }
+  }
+
   fn rules(before: State, after: State, edit tx: Tx) {
     // A new table won't compile until it's listed here.
-    State { resellers: _, domains: _ } = after
+    State { resellers: _, domains: _, tokens: _ } = after
 
     // A Budget can't have used more than it was granted, so it's enough that `used` is right.
     kept_reseller_totals = tx.keeps_rule(

@@ -1,0 +1,57 @@
+// Who may do what. Handlers get each reseller and domain from here, and don't test the caller
+// themselves. What a caller doesn't manage gets 404, as if it didn't exist.
+import error
+import server/http { SignedIn }
+import server/saved_state { Tx }
+import ./names { DomainName, ResellerName }
+import ./state { Account, Actor, Domain, Reseller, State }
+
+// Who is reading. Their token may have been revoked since the request was signed in.
+pub fn reader(state: State, caller: SignedIn<Text>) -> Actor {
+  state.actor(caller.id, caller.role) else fail error.new(401, code: "token_revoked")
+}
+
+// Who a change is for.
+pub fn writer(state: State, tx: Tx) -> Actor {
+  state.actor(tx.user_id, tx.role) else panic("check_caller refuses a revoked token")
+}
+
+// Whether the actor may see a domain's addresses, and change them.
+pub fn manages(state: State, actor: Actor, name: DomainName) -> Bool {
+  domain = state.domains.get(name) else return false
+  match actor {
+    :operator => true
+    :reseller(own) => own == domain.reseller
+    :domain_admin(own) => own == name
+  }
+}
+
+pub fn domain(state: State, actor: Actor, name: DomainName) -> Domain {
+  if not manages(state, actor, name) { fail error.not_found() }
+  error.found(state.domains.get(name))
+}
+
+pub fn reseller(state: State, actor: Actor, name: ResellerName) -> Reseller {
+  if actor is not :operator and actor != :reseller(name) { fail error.not_found() }
+  error.found(state.resellers.get(name))
+}
+
+pub fn permit_operator(actor: Actor) {
+  if actor is not :operator { fail error.forbidden("Only an operator may do that.") }
+}
+
+// An account's allowance and tokens are set from above, and never by the account itself.
+pub fn permit_overseeing(state: State, actor: Actor, account: Account) {
+  match account {
+    :reseller(name) => {
+      _ = reseller(state, actor, name)
+      permit_operator(actor)
+    }
+    :domain(name) => {
+      _ = domain(state, actor, name)
+      if actor is :domain_admin(_) {
+        fail error.forbidden("Only the domain's reseller or an operator may do that.")
+      }
+    }
+  }
+}
