@@ -101,6 +101,10 @@ fn remove(caller: SignedIn<Text>, request: Request, domain: DomainName) -> Respo
   database.write(request, caller, (state, tx) => {
     access.permit_overseeing(state, access.writer(state, tx), :domain(domain))
     row = error.found(state.domains.get(domain))
+    if row.budget.used != nothing_allowed {
+      fail error.conflict("Remove this domain's addresses first.", code: "not_empty")
+    }
+
     reshare(edit state, row.reseller, from: row.budget.granted, to: nothing_allowed)
     tokens.revoke_all(edit state, :domain(domain))
     state.domains.remove(domain)

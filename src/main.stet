@@ -6,6 +6,7 @@ import system
 import server/config
 import server/http
 import server/saved_state
+import ./addresses
 import ./domains
 import ./resellers
 import ./state { database }
@@ -14,6 +15,7 @@ import ./tokens
 fn add_routes(edit router: http.Router<Text>) {
   resellers.add_routes(edit router)
   domains.add_routes(edit router)
+  addresses.add_routes(edit router)
   tokens.add_routes(edit router)
   router.health("/healthz", () => true)
 }

@@ -25,3 +25,33 @@ pub DomainName is Shown, FromText {
   fn text(self) -> Text { Text(self) }
   fn read(text: Str) -> DomainName? { DomainName.of(text.lower_ascii()) }
 }
+
+// What comes before the @. These are RFC 5322's characters, without / | % and !, which a mail
+// server may take for a file, a command or a route to some other address.
+pub type LocalPart = distinct Text where is_local_part(it)
+
+const local_chars = ascii_set("abcdefghijklmnopqrstuvwxyz0123456789#$&'*+-=?^_`\{}~")
+
+fn is_local_part(text: Str) -> Bool {
+  text.size <= 64
+    and text.split('.').all(word => word != "" and word.bytes.all(byte => local_chars.has(byte)))
+}
+
+pub LocalPart is Shown, FromText {
+  misfit = "must be the part of an email address before its @"
+  fn text(self) -> Text { Text(self) }
+  fn read(text: Str) -> LocalPart? { LocalPart.of(text.lower_ascii()) }
+}
+
+pub data Address { domain: DomainName, local: LocalPart }
+pub Address is Ordered
+
+pub Address is Shown, FromText {
+  misfit = "must be an email address, such as ann@example.com"
+  fn text(self) -> Text { "{@local}@{@domain}" }
+
+  fn read(text: Str) -> Address? {
+    (local, domain) = text.cut('@')
+    Address { domain: try DomainName.read(try domain), local: try LocalPart.read(local) }
+  }
+}

@@ -35,5 +35,39 @@ pub fn holder_of(path: Str, name: Str) -> TestClient {
   as_user(name).with_login(issued, token_at: "token")
 }
 
+// Adds a domain of 100 MB and 10 addresses under a reseller of its own, and returns its
+// administrator. For "ann" it's ann.test, under the reseller "ann".
+pub fn new_customer(name: Str) -> TestClient {
+  expect add_reseller(name, 1_000, 100).status() == 201
+  expect add_domain(name, "{name}.test", 100, 10).status() == 201
+  holder_of("/domains/{name}.test", name)
+}
+
+fn split(address: Str) -> (Text, Text) {
+  (local, domain) = address.cut('@')
+  (local, domain else panic("a test's address has an @"))
+}
+
+// For "addresses" and "a@b.test", this is /domains/b.test/addresses/a.
+pub fn path_of(collection: Str, address: Str) -> Text {
+  (local, domain) = split(address)
+  "/domains/{domain}/{collection}/{local}"
+}
+
+pub fn add_mailbox(client: TestClient, address: Str, storage_mb: Int = 1) -> Reply {
+  (local, domain) = split(address)
+  body = json.object().put("name", local).put("storage_mb", storage_mb).finish()
+  client.post("/domains/{domain}/mailboxes", body)
+}
+
+pub fn set_storage(client: TestClient, address: Str, storage_mb: Int) -> Reply {
+  body = json.object().put("storage_mb", storage_mb).finish()
+  client.put("{path_of("mailboxes", address)}/storage", body)
+}
+
+pub fn remove(client: TestClient, address: Str) -> Reply {
+  client.delete(path_of("addresses", address))
+}
+
 // A refusal's status and code, as in "409 taken".
 pub fn refusal(reply: Reply) -> Text { "{reply.status()} {reply.text_at("error")}" }

@@ -2,8 +2,8 @@
 import error
 import server/saved_state { Tx }
 import server/store
-import ./allowance { Budget }
-import ./names { DomainName, ResellerName }
+import ./allowance { Allowance, Amount, Budget }
+import ./names { Address, DomainName, ResellerName }
 
 pub data Reseller { budget: Budget }
 pub data Domain { reseller: ResellerName, budget: Budget }
@@ -12,6 +12,24 @@ pub data DomainIndexes { reseller: store.Index<ResellerName> }
 
 pub DomainIndexes is store.Indexes<DomainName, Domain> {
   fn add_keys(edit self, _name: DomainName, domain: Domain) { @reseller.add(domain.reseller) }
+}
+
+pub type Kind = mailbox(storage_mb: Amount)
+
+// An address that exists. It repeats its key's domain, since `totals_match` isn't given keys.
+pub data Entry { domain: DomainName, kind: Kind }
+
+// How much of its domain's allowance an address takes.
+pub fn Entry.share(self) -> Allowance {
+  match @kind {
+    :mailbox(storage_mb) => Allowance { storage_mb, addresses: 1 }
+  }
+}
+
+pub data EntryIndexes { domain: store.Index<DomainName> }
+
+pub EntryIndexes is store.Indexes<Address, Entry> {
+  fn add_keys(edit self, address: Address, _entry: Entry) { @domain.add(address.domain) }
 }
 
 // What a token opens.
@@ -43,6 +61,7 @@ pub TokenIndexes is store.Indexes<Text, Token> {
 pub type State {
   pub resellers: store.Table<ResellerName, Reseller> = store.Table(),
   pub domains: store.Table<DomainName, Domain, store.InMemory, DomainIndexes> = store.Table(),
+  pub addresses: store.Table<Address, Entry, store.InMemory, EntryIndexes> = store.Table(),
   pub tokens: store.Table<Text, Token, store.InMemory, TokenIndexes> = store.Table(),  // by id
 }
 
@@ -71,7 +90,7 @@ pub State is saved_state.Stored {
 
   fn rules(before: State, after: State, edit tx: Tx) {
     // A new table won't compile until it's listed here.
-    State { resellers: _, domains: _, tokens: _ } = after
+    State { resellers: _, domains: _, addresses, tokens: _ } = after
 
     // A Budget can't have used more than it was granted, so it's enough that `used` is right.
     kept_reseller_totals = tx.keeps_rule(
@@ -79,6 +98,18 @@ pub State is saved_state.Stored {
       reseller_totals_match(before, after),
     )
     proved require kept_reseller_totals
+
+    kept_domain_totals =
+      tx.keeps_rule("a domain has used what its addresses take", domain_totals_match(before, after))
+    proved require kept_domain_totals
+
+    in_own_domain = addresses.all_changes(before.addresses, (address, old_entry, new_entry) => {
+      entry = new_entry else return true
+      entry.domain == (old_entry?.domain else address.domain)
+    })
+
+    kept_own_domain = tx.keeps_rule("an address counts against its own domain", in_own_domain)
+    proved require kept_own_domain
   }
 }
 
@@ -98,5 +129,26 @@ fn reseller_totals_match(before: State, after: State) -> Bool {
       totals: after.resellers,
       totals_before: before.resellers,
       total: reseller => reseller.budget.used.addresses,
+    )
+}
+
+fn domain_totals_match(before: State, after: State) -> Bool {
+  after.addresses.totals_match(
+    before.addresses,
+    key: entry => entry.domain,
+    amount: entry => match entry.kind {
+      :mailbox(storage_mb) => storage_mb
+    },
+    totals: after.domains,
+    totals_before: before.domains,
+    total: domain => domain.budget.used.storage_mb,
+  )
+    and after.addresses.totals_match(
+      before.addresses,
+      key: entry => entry.domain,
+      amount: _ => 1,
+      totals: after.domains,
+      totals_before: before.domains,
+      total: domain => domain.budget.used.addresses,
     )
 }
