@@ -1,0 +1,134 @@
+fn at(name: Str) -> Address {
+  Address.read("{name}@x.test") else panic("a test's name is valid")
+}
+
+fn alias(names: [Str]) -> Route {
+  Route { targets: names.map(name => at(name)), keeps_copy: false }
+}
+
+fn limited_to(limit: RecipientLimit) -> Routes { Routes { max_recipients: limit } }
+
+test "a circle is refused, however long, and changes nothing" {
+  var routes = Routes {}
+  expect routes.set(at("a"), alias(["a"])) fails :circle(target) and target == at("a")
+
+  routes.set(at("a"), alias(["b"]))
+  routes.set(at("b"), Route { targets: [at("c")], keeps_copy: true })
+  expect routes.set(at("c"), alias(["m", "a"])) fails :circle(back) and back == at("a")
+  expect routes.get(at("c")) is none
+}
+
+test "a recipient that two paths reach counts once" {
+  var routes = limited_to(2)
+  routes.set(at("left"), alias(["m", "n"]))
+  routes.set(at("right"), alias(["m", "n"]))
+  routes.set(at("top"), alias(["left", "right", "m"]))
+  expect routes.set(at("right"), alias(["m", "o"])) fails :too_many(over) and over == at("top")
+}
+
+test "a mailbox that keeps a copy counts itself" {
+  var routes = limited_to(1)
+  routes.set(at("m"), Route { targets: [at("n")], keeps_copy: false })
+  expect routes.set(at("m"), Route { targets: [at("n")], keeps_copy: true }) fails :too_many(_)
+}
+
+test "taking a route away is refused if that adds one recipient too many" {
+  var routes = limited_to(1)
+  routes.set(at("m"), alias(["n"]))
+  routes.set(at("top"), alias(["m", "n"]))
+  expect routes.set(at("m"), none) fails :too_many(over) and over == at("top")
+}
+
+test "the limit can't go below what an address reaches" {
+  var routes = Routes {}
+  routes.set(at("a"), alias(["m", "n"]))
+  routes.set(at("top"), alias(["a", "o"]))
+  expect routes.set_max_recipients(2) fails :too_many(over) and over == at("top")
+  expect routes.max_recipients == 100
+  routes.set_max_recipients(3)
+}
+
+test "a ladder with 2^60 paths is checked at once" {
+  var routes = limited_to(2)
+  for rung in reverse 0..60 {
+    for side in ["l", "r"] {
+      routes.set(at("{side}{rung}"), alias(["l{rung + 1}", "r{rung + 1}"]))
+    }
+  }
+
+  expect routes.set(at("l60"), alias(["m", "n"])) fails :too_many(_)
+  expect routes.set(at("l60"), alias(["r0"])) fails :circle(_)
+}
+
+// ## A slow model, written from the spec
+
+type Name = a | b | c | d | e | f
+type Names = List<Name> where 1 <= it.size <= 3
+type SmallLimit = Int where 1 <= it <= 4
+type Step = send(Name, Names, Bool) | clear(Name) | limit(SmallLimit)
+type Verdict = accepted | circle | too_many
+
+data Model { rules: Map<Name, (Names, Bool)> = Map(), limit: Int }
+
+// Follows every path. Returns false if one is longer than there are names, so goes in a circle.
+fn Model.deliver(self, name: Name, hops: Int, edit inboxes: Set<Name>) -> Bool {
+  if hops > Name.all.size { return false }
+  (targets, keeps_copy) = @rules.get(name) else {
+    inboxes.add(name)
+    return true
+  }
+
+  if keeps_copy { inboxes.add(name) }
+  for target in targets {
+    if not @deliver(target, hops + 1, edit inboxes) { return false }
+  }
+
+  true
+}
+
+fn Model.verdict(self) -> Verdict {
+  var verdict = Verdict.accepted
+  for name in Name.all {
+    var inboxes = Set<Name>()
+    if not @deliver(name, 0, edit inboxes) { return :circle }
+    if inboxes.size > @limit { verdict = :too_many }
+  }
+
+  verdict
+}
+
+fn Model.after(take self, step: Step) -> Model {
+  match step {
+    :send(name, targets, keeps_copy) => @rules[name] = (targets, keeps_copy)
+    :clear(name) => _ = @rules.swap_remove(name)
+    :limit(limit) => @limit = limit
+  }
+
+  self
+}
+
+fn take_step(edit routes: Routes, step: Step) -> Verdict {
+  match step {
+    :send(name, names, keeps_copy) => {
+      routes.set(at(name.name), Route { targets: names.map(each => at(each.name)), keeps_copy })
+    }
+    :clear(name) => routes.set(at(name.name), none)
+    :limit(limit) => routes.set_max_recipients(limit)
+  } catch refusal {
+    return if refusal is :circle(_) { :circle } else { :too_many }
+  }
+
+  :accepted
+}
+
+test "a change is refused exactly when the model finds fault" (
+  limit: SmallLimit,
+  steps: List<Step>,
+) {
+  var routes = limited_to(limit), model = Model { limit }
+  for step in steps {
+    proposed = model.after(step)
+    expect take_step(edit routes, step) == proposed.verdict()
+    if proposed.verdict() is :accepted { model = proposed }
+  }
+}
