@@ -8,7 +8,15 @@ import ./access
 import ./allowance { Allowance, Amount, nothing_allowed }
 import ./names { Address, DomainName, LocalPart }
 import ./paging { Listing, Paging, listing }
+import ./refusals
+import ./routing { Route }
 import ./state { database, Entry, Kind, State }
+
+// As many as the highest limit on recipients.
+type Targets = List<Address> where 1 <= it.size <= 10_000, "must have 1 to 10,000 addresses"
+
+// Room for that many of the longest addresses.
+const long_lists = http.Options { max_body: 4 << 20 }
 
 pub fn add_routes(edit router: http.Router<Text>) {
   router.read("GET /domains/:domain/addresses", list)
@@ -16,15 +24,29 @@ pub fn add_routes(edit router: http.Router<Text>) {
   router.write("DELETE /domains/:domain/addresses/:name", remove)
   router.write("POST /domains/:domain/mailboxes", add_mailbox)
   router.write("PUT /domains/:domain/mailboxes/:name/storage", set_storage)
+  router.write("DELETE /domains/:domain/mailboxes/:name/forwarding", stop_forwarding)
+  router.with(long_lists, group => {
+    group.write("PUT /domains/:domain/mailboxes/:name/forwarding", set_forwarding)
+    group.write("POST /domains/:domain/aliases", add_alias)
+    group.write("PUT /domains/:domain/aliases/:name/targets", set_targets)
+  })
 }
 
-data MailboxView { address: Address, storage_mb: Amount }
-type AddressView = mailbox(MailboxView)
+data Forwarding is Json { targets: Targets, keep_copy: Bool }
+data MailboxView { address: Address, storage_mb: Amount, forwarding: Forwarding? }
+data AliasView { address: Address, targets: List<Address> }
+type AddressView = mailbox(MailboxView) | alias(AliasView)
 AddressView is Json { tag = :member("kind") }
 
-fn view(address: Address, entry: Entry) -> AddressView {
+fn view(state: State, address: Address, entry: Entry) -> AddressView {
+  route = state.routes.get(address)
   match entry.kind {
-    :mailbox(storage_mb) => :mailbox(MailboxView { address, storage_mb })
+    :mailbox(storage_mb) => {
+      forwarding = route.map(it => Forwarding { targets: it.targets, keep_copy: it.keeps_copy })
+      :mailbox(MailboxView { address, storage_mb, forwarding })
+    }
+    :alias =>
+      :alias(AliasView { address, targets: route?.targets else panic("an alias has a route") })
   }
 }
 
@@ -39,6 +61,23 @@ fn reshare(edit state: State, name: DomainName, from: Allowance, to: Allowance) 
   var domain = state.domains.get(name) else panic("an address's domain exists")
   domain.budget = domain.budget.reshared(from, to)
   state.domains.put(name, domain)
+}
+
+fn mailbox_at(state: State, address: Address) -> Entry {
+  entry = error.found(state.addresses.get(address))
+  if entry.kind is not :mailbox(_) { fail error.not_found() }
+  entry
+}
+
+// A target that's listed twice is kept once.
+fn route_to(targets: Targets, keeps_copy: Bool) -> Route {
+  Route { targets: Set.of(targets).keys(), keeps_copy }
+}
+
+fn reroute(edit state: State, tx: Tx, address: Address, route: Route?) {
+  state.routes.set(address, route) catch refusal {
+    fail refusals.explain(state, access.writer(state, tx), refusal)
+  }
 }
 
 fn add_entry(edit state: State, address: Address, kind: Kind) -> Entry {
@@ -59,7 +98,9 @@ fn list(
   database.read(request, state => {
     _ = access.domain(state, access.reader(state, caller), domain)
     rows = state.addresses.all_with_key(it => it.domain, domain)
-    listing(rows.page(paging.cursor, paging.limit, (address, entry) => some(view(address, entry))))
+    listing(
+      rows.page(paging.cursor, paging.limit, (address, entry) => some(view(state, address, entry)))
+    )
   })
 }
 
@@ -72,7 +113,7 @@ fn show(
   database.read(request, state => {
     _ = access.domain(state, access.reader(state, caller), domain)
     address = Address { domain, local: name }
-    view(address, error.found(state.addresses.get(address)))
+    view(state, address, error.found(state.addresses.get(address)))
   })
 }
 
@@ -87,6 +128,7 @@ fn remove(
     entry = error.found(state.addresses.get(address))
     reshare(edit state, entry.domain, from: entry.share(), to: nothing_allowed)
     state.addresses.remove(address)
+    reroute(edit state, tx, address, none)
     http.empty(204)
   })
 }
@@ -102,7 +144,7 @@ fn add_mailbox(
   database.write(request, caller, (state, tx) => {
     address = address_to_change(state, tx, domain, new.name)
     entry = add_entry(edit state, address, :mailbox(new.storage_mb))
-    Created(view(address, entry)).respond()
+    Created(view(state, address, entry)).respond()
   })
 }
 
@@ -117,10 +159,77 @@ fn set_storage(
 ) -> Response {
   database.write(request, caller, (state, tx) => {
     address = address_to_change(state, tx, domain, name)
-    entry = error.found(state.addresses.get(address))
+    entry = mailbox_at(state, address)
     resized = Entry { ..entry, kind: :mailbox(new.storage_mb) }
     reshare(edit state, entry.domain, from: entry.share(), to: resized.share())
     state.addresses.put(address, resized)
-    http.json_of(200, view(address, resized))
+    http.json_of(200, view(state, address, resized))
+  })
+}
+
+fn set_forwarding(
+  caller: SignedIn<Text>,
+  request: Request,
+  domain: DomainName,
+  name: LocalPart,
+  new: Forwarding,
+) -> Response {
+  route = route_to(new.targets, new.keep_copy)
+  database.write(request, caller, (state, tx) => {
+    address = address_to_change(state, tx, domain, name)
+    entry = mailbox_at(state, address)
+    reroute(edit state, tx, address, route)
+    http.json_of(200, view(state, address, entry))
+  })
+}
+
+fn stop_forwarding(
+  caller: SignedIn<Text>,
+  request: Request,
+  domain: DomainName,
+  name: LocalPart,
+) -> Response {
+  database.write(request, caller, (state, tx) => {
+    address = address_to_change(state, tx, domain, name)
+    _ = mailbox_at(state, address)
+    reroute(edit state, tx, address, none)
+    http.empty(204)
+  })
+}
+
+data NewAlias is Json { name: LocalPart, targets: Targets }
+
+fn add_alias(
+  caller: SignedIn<Text>,
+  request: Request,
+  domain: DomainName,
+  new: NewAlias,
+) -> Response {
+  route = route_to(new.targets, keeps_copy: false)
+  database.write(request, caller, (state, tx) => {
+    address = address_to_change(state, tx, domain, new.name)
+    entry = add_entry(edit state, address, :alias)
+    reroute(edit state, tx, address, route)
+    Created(view(state, address, entry)).respond()
+  })
+}
+
+data NewTargets is Json { targets: Targets }
+
+fn set_targets(
+  caller: SignedIn<Text>,
+  request: Request,
+  domain: DomainName,
+  name: LocalPart,
+  new: NewTargets,
+) -> Response {
+  route = route_to(new.targets, keeps_copy: false)
+  database.write(request, caller, (state, tx) => {
+    address = address_to_change(state, tx, domain, name)
+    entry = error.found(state.addresses.get(address))
+    if entry.kind is not :alias { fail error.not_found() }
+
+    reroute(edit state, tx, address, route)
+    http.json_of(200, view(state, address, entry))
   })
 }

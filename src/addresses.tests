@@ -1,5 +1,5 @@
 import tasks
-import server/scenarios { TestClient }
+import server/scenarios { TestClient, power_loss, start }
 import ./scenes { add_domain, allowance, new_customer, operator, refusal, with_server }
 
 with scenarios
@@ -76,5 +76,70 @@ test "whatever fails, an acknowledged mailbox is kept, and a retry isn't counted
 
     expect scenes.add_mailbox(retrying, "m@ann.test", 60).status() == 201
     expect used_by(ann) == allowance(60, 1)
+  })
+}
+
+// ## Aliases and forwarding
+
+test "an alias takes one address and no storage, and outlasts a power failure" {
+  with_server(() => {
+    ann = new_customer("ann")
+    created = scenes.add_alias(ann, "team@ann.test", ["b@far.test", "a@far.test", "B@FAR.test"])
+    expect created.status() == 201 and created.json_at("targets") == `["b@far.test","a@far.test"]`
+    expect used_by(ann) == allowance(0, 1)
+
+    power_loss()
+    start([])
+    expect ann.get("/domains/ann.test/addresses/team").body == created.body
+    expect refusal(scenes.add_mailbox(ann, "team@ann.test")) == "409 taken"
+    expect scenes.set_storage(ann, "team@ann.test", 1).status() == 404
+    expect scenes.stop_forwarding(ann, "team@ann.test").status() == 404
+    expect scenes.set_targets(ann, "team@ann.test", []).status() == 400
+    expect scenes.set_targets(ann, "team@ann.test", ["nonsense"]).status() == 400
+  })
+}
+
+test "a mailbox's forwarding can be stopped, and goes with the mailbox" {
+  with_server(() => {
+    ann = new_customer("ann")
+    _ = scenes.add_mailbox(ann, "m@ann.test")
+    plain = ann.get("/domains/ann.test/addresses/m").body
+    expect scenes.set_targets(ann, "m@ann.test", ["m@far.test"]).status() == 404
+    expect scenes.forward(ann, "m@ann.test", ["m@far.test"], true).json_at("forwarding")
+      == `{"targets":["m@far.test"],"keep_copy":true}`
+    expect scenes.stop_forwarding(ann, "m@ann.test").status() == 204
+    expect ann.get("/domains/ann.test/addresses/m").body == plain
+
+    _ = scenes.forward(ann, "m@ann.test", ["m@far.test"], false)
+    _ = scenes.remove(ann, "m@ann.test")
+    expect scenes.add_mailbox(ann, "m@ann.test").body == plain
+  })
+}
+
+test "a circle through another customer's domain is refused, and shows nothing of theirs" {
+  with_server(() => {
+    (ann, bo) = (new_customer("ann"), new_customer("bo"))
+    _ = scenes.add_alias(bo, "front@bo.test", ["secret@bo.test"])
+    _ = scenes.add_mailbox(bo, "secret@bo.test")
+    _ = scenes.forward(bo, "secret@bo.test", ["a@ann.test"], true)
+    power_loss()
+    start([])
+
+    refused = scenes.add_alias(ann, "A@ann.test", ["x@far.test", "Front@BO.test"])
+    expect refusal(refused) == "409 circle" and refused.text_at("address") == "front@bo.test"
+    expect not refused.contains("secret")
+    expect used_by(ann) == allowance(0, 0)
+  })
+}
+
+test "of three requests that would close a circle together, one is refused" {
+  with_server(() => {
+    names = ["ann", "bo", "cy"]
+    admins = names.map(name => new_customer(name))
+    statuses = simulate(only: [], () => tasks.map_index(3, i => {
+      scenes.add_alias(admins[i], "a@{names[i]}.test", ["a@{names[(i + 1) % 3]}.test"]).status()
+    }))
+
+    expect statuses.sorted() == [201, 201, 409]
   })
 }

@@ -8,6 +8,7 @@ import server/http
 import server/saved_state
 import ./addresses
 import ./domains
+import ./refusals
 import ./resellers
 import ./state { database }
 import ./tokens
@@ -36,7 +37,7 @@ fn main() {
         port,
         http_config,
         request => tokens.sign_in(operators, request),
-        http.coded_errors,
+        refusals.respond,
         add_routes,
         store: database.upkeep(),
       )

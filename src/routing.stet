@@ -27,6 +27,8 @@ pub type Routes {
 
 pub Routes is store.Tables
 
+pub fn Routes.new() -> Routes { Routes {} }
+
 // `circle` has the new target that leads back. `too_many` has an address that would be over the
 // limit, and that may be anyone's, so don't show it without asking who may see it.
 pub type Refusal = circle(Address) | too_many(Address)
@@ -54,6 +56,8 @@ fn Routes.upstream(self, address: Address) -> Set<Address> {
 // Gives an address a route, or with none, takes its route away. That's checked too, since the
 // address then becomes a recipient.
 pub fn Routes.set(edit self, address: Address, route: Route?) {
+  if @get(address) == route { return }
+
   var changed = copy self
   if route is some(new) { changed.table.put(address, new) } else { changed.table.remove(address) }
 

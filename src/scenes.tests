@@ -65,6 +65,26 @@ pub fn set_storage(client: TestClient, address: Str, storage_mb: Int) -> Reply {
   client.put("{path_of("mailboxes", address)}/storage", body)
 }
 
+pub fn add_alias(client: TestClient, address: Str, targets: [Str]) -> Reply {
+  (local, domain) = split(address)
+  body = json.object().put("name", local).put("targets", targets).finish()
+  client.post("/domains/{domain}/aliases", body)
+}
+
+pub fn set_targets(client: TestClient, address: Str, targets: [Str]) -> Reply {
+  body = json.object().put("targets", targets).finish()
+  client.put("{path_of("aliases", address)}/targets", body)
+}
+
+pub fn forward(client: TestClient, address: Str, targets: [Str], keep_copy: Bool) -> Reply {
+  body = json.object().put("targets", targets).put("keep_copy", keep_copy).finish()
+  client.put("{path_of("mailboxes", address)}/forwarding", body)
+}
+
+pub fn stop_forwarding(client: TestClient, address: Str) -> Reply {
+  client.delete("{path_of("mailboxes", address)}/forwarding")
+}
+
 pub fn remove(client: TestClient, address: Str) -> Reply {
   client.delete(path_of("addresses", address))
 }

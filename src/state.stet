@@ -4,6 +4,7 @@ import server/saved_state { Tx }
 import server/store
 import ./allowance { Allowance, Amount, Budget }
 import ./names { Address, DomainName, ResellerName }
+import ./routing { Routes }
 
 pub data Reseller { budget: Budget }
 pub data Domain { reseller: ResellerName, budget: Budget }
@@ -14,7 +15,8 @@ pub DomainIndexes is store.Indexes<DomainName, Domain> {
   fn add_keys(edit self, _name: DomainName, domain: Domain) { @reseller.add(domain.reseller) }
 }
 
-pub type Kind = mailbox(storage_mb: Amount)
+// An alias's targets and a mailbox's forwarding are in `State.routes`.
+pub type Kind = mailbox(storage_mb: Amount) | alias
 
 // An address that exists. It repeats its key's domain, since `totals_match` isn't given keys.
 pub data Entry { domain: DomainName, kind: Kind }
@@ -23,6 +25,7 @@ pub data Entry { domain: DomainName, kind: Kind }
 pub fn Entry.share(self) -> Allowance {
   match @kind {
     :mailbox(storage_mb) => Allowance { storage_mb, addresses: 1 }
+    :alias => Allowance { storage_mb: 0, addresses: 1 }
   }
 }
 
@@ -62,6 +65,7 @@ pub type State {
   pub resellers: store.Table<ResellerName, Reseller> = store.Table(),
   pub domains: store.Table<DomainName, Domain, store.InMemory, DomainIndexes> = store.Table(),
   pub addresses: store.Table<Address, Entry, store.InMemory, EntryIndexes> = store.Table(),
+  pub routes: Routes = Routes(),
   pub tokens: store.Table<Text, Token, store.InMemory, TokenIndexes> = store.Table(),  // by id
 }
 
@@ -90,7 +94,7 @@ pub State is saved_state.Stored {
 
   fn rules(before: State, after: State, edit tx: Tx) {
     // A new table won't compile until it's listed here.
-    State { resellers: _, domains: _, addresses, tokens: _ } = after
+    State { resellers: _, domains: _, addresses, routes: _, tokens: _ } = after
 
     // A Budget can't have used more than it was granted, so it's enough that `used` is right.
     kept_reseller_totals = tx.keeps_rule(
@@ -136,9 +140,7 @@ fn domain_totals_match(before: State, after: State) -> Bool {
   after.addresses.totals_match(
     before.addresses,
     key: entry => entry.domain,
-    amount: entry => match entry.kind {
-      :mailbox(storage_mb) => storage_mb
-    },
+    amount: entry => if entry.kind is :mailbox(storage_mb) { storage_mb } else { 0 },
     totals: after.domains,
     totals_before: before.domains,
     total: domain => domain.budget.used.storage_mb,
