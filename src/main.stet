@@ -8,6 +8,7 @@ import server/http
 import server/saved_state
 import ./addresses
 import ./domains
+import ./limits
 import ./refusals
 import ./resellers
 import ./state { database }
@@ -17,6 +18,7 @@ fn add_routes(edit router: http.Router<Text>) {
   resellers.add_routes(edit router)
   domains.add_routes(edit router)
   addresses.add_routes(edit router)
+  limits.add_routes(edit router)
   tokens.add_routes(edit router)
   router.health("/healthz", () => true)
 }

@@ -89,5 +89,9 @@ pub fn remove(client: TestClient, address: Str) -> Reply {
   client.delete(path_of("addresses", address))
 }
 
+pub fn set_limit(max_recipients: Int) -> Reply {
+  operator().put("/limits", json.object().put("max_recipients", max_recipients).finish())
+}
+
 // A refusal's status and code, as in "409 taken".
 pub fn refusal(reply: Reply) -> Text { "{reply.status()} {reply.text_at("error")}" }

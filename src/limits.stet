@@ -1,0 +1,31 @@
+// The routes for the operators' limit on how many recipients one address may reach.
+import json { Json }
+import server/http { Request, Response, SignedIn }
+import server/verbs { Verbs }
+import ./access
+import ./refusals
+import ./routing { RecipientLimit }
+import ./state { database }
+
+pub fn add_routes(edit router: http.Router<Text>) {
+  router.read("GET /limits", show)
+  router.write("PUT /limits", set)
+}
+
+data Limits is Json { max_recipients: RecipientLimit }
+
+fn show(_: SignedIn<Text>, request: Request) -> Limits {
+  Limits { max_recipients: database.read(request, state => state.routes.max_recipients) }
+}
+
+fn set(caller: SignedIn<Text>, request: Request, new: Limits) -> Response {
+  database.write(request, caller, (state, tx) => {
+    actor = access.writer(state, tx)
+    access.permit_operator(actor)
+    state.routes.set_max_recipients(new.max_recipients) catch refusal {
+      fail refusals.explain(state, actor, refusal)
+    }
+
+    http.json_of(200, new)
+  })
+}
