@@ -9,6 +9,7 @@ import server/saved_state
 import ./addresses
 import ./domains
 import ./limits
+import ./preview
 import ./refusals
 import ./resellers
 import ./state { database }
@@ -18,6 +19,7 @@ fn add_routes(edit router: http.Router<Text>) {
   resellers.add_routes(edit router)
   domains.add_routes(edit router)
   addresses.add_routes(edit router)
+  preview.add_routes(edit router)
   limits.add_routes(edit router)
   tokens.add_routes(edit router)
   router.health("/healthz", () => true)
