@@ -40,7 +40,8 @@ pub fn permit_operator(actor: Actor) {
   if actor is not :operator { fail error.forbidden("Only an operator may do that.") }
 }
 
-// An account's allowance and tokens are set from above, and never by the account itself.
+// An account's allowance, tokens and suspension are set from above, and never by the account
+// itself.
 pub fn permit_overseeing(state: State, actor: Actor, account: Account) {
   match account {
     :reseller(name) => {

@@ -26,11 +26,18 @@ data DomainView is Json {
   reseller: ResellerName,
   allowance: Allowance,
   used: Allowance,
+  suspended: Bool,
 }
 
 fn view(name: DomainName, domain: Domain) -> DomainView {
-  Domain { reseller, budget } = domain
-  DomainView { name, reseller, allowance: budget.granted, used: budget.used }
+  Domain { reseller, budget, is_suspended } = domain
+  DomainView {
+    name,
+    reseller,
+    allowance: budget.granted,
+    used: budget.used,
+    suspended: is_suspended,
+  }
 }
 
 // Changes how much of a reseller's allowance one of its domains holds.

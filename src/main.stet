@@ -13,6 +13,7 @@ import ./preview
 import ./refusals
 import ./resellers
 import ./state { database }
+import ./suspensions
 import ./tokens
 
 fn add_routes(edit router: http.Router<Text>) {
@@ -21,6 +22,7 @@ fn add_routes(edit router: http.Router<Text>) {
   addresses.add_routes(edit router)
   preview.add_routes(edit router)
   limits.add_routes(edit router)
+  suspensions.add_routes(edit router)
   tokens.add_routes(edit router)
   router.health("/healthz", () => true)
 }

@@ -18,10 +18,16 @@ pub fn add_routes(edit router: http.Router<Text>) {
   router.write("DELETE /resellers/:reseller", remove)
 }
 
-data ResellerView is Json { name: ResellerName, allowance: Allowance, used: Allowance }
+data ResellerView is Json {
+  name: ResellerName,
+  allowance: Allowance,
+  used: Allowance,
+  suspended: Bool,
+}
 
 fn view(name: ResellerName, reseller: Reseller) -> ResellerView {
-  ResellerView { name, allowance: reseller.budget.granted, used: reseller.budget.used }
+  Reseller { budget, is_suspended } = reseller
+  ResellerView { name, allowance: budget.granted, used: budget.used, suspended: is_suspended }
 }
 
 fn list(caller: SignedIn<Text>, request: Request, paging: Paging) -> Listing<ResellerView> {

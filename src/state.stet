@@ -6,8 +6,8 @@ import ./allowance { Allowance, Amount, Budget }
 import ./names { Address, DomainName, ResellerName }
 import ./routing { Routes }
 
-pub data Reseller { budget: Budget }
-pub data Domain { reseller: ResellerName, budget: Budget }
+pub data Reseller { budget: Budget, is_suspended: Bool = false }
+pub data Domain { reseller: ResellerName, budget: Budget, is_suspended: Bool = false }
 
 pub data DomainIndexes { reseller: store.Index<ResellerName> }
 
@@ -87,9 +87,20 @@ pub fn State.actor(self, id: Str, role: Int) -> Actor? {
   }
 }
 
+fn State.is_suspended(self, actor: Actor) -> Bool {
+  match actor {
+    :operator => false
+    :reseller(name) => (@resellers.get(name) else panic("a token's reseller exists")).is_suspended
+    :domain_admin(name) => (@domains.get(name) else panic("a token's domain exists")).is_suspended
+  }
+}
+
 pub State is saved_state.Stored {
   fn check_caller(self, user: saved_state.AppUser, _now: Moment) {
-    if @actor(user.id, user.role) is none { fail error.new(401, code: "token_revoked") }
+    actor = @actor(user.id, user.role) else fail error.new(401, code: "token_revoked")
+    if @is_suspended(actor) {
+      fail error.forbidden("This account is suspended.", code: "suspended")
+    }
   }
 
   fn rules(before: State, after: State, edit tx: Tx) {
