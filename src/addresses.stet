@@ -80,12 +80,13 @@ fn reroute(edit state: State, tx: Tx, address: Address, route: Route?) {
   }
 }
 
-fn add_entry(edit state: State, address: Address, kind: Kind) -> Entry {
+fn add_entry(edit state: State, edit tx: Tx, address: Address, kind: Kind) -> Entry {
   if state.addresses.has(address) { fail error.conflict("That name is taken.", code: "taken") }
 
   entry = Entry { domain: address.domain, kind }
   reshare(edit state, entry.domain, from: nothing_allowed, to: entry.share())
   state.addresses.insert(address, entry)
+  tx.log_after_commit("{tx.user_id} added the address {address}")
   entry
 }
 
@@ -143,7 +144,7 @@ fn add_mailbox(
 ) -> Response {
   database.write(request, caller, (state, tx) => {
     address = address_to_change(state, tx, domain, new.name)
-    entry = add_entry(edit state, address, :mailbox(new.storage_mb))
+    entry = add_entry(edit state, edit tx, address, :mailbox(new.storage_mb))
     Created(view(state, address, entry)).respond()
   })
 }
@@ -208,7 +209,7 @@ fn add_alias(
   route = route_to(new.targets, keeps_copy: false)
   database.write(request, caller, (state, tx) => {
     address = address_to_change(state, tx, domain, new.name)
-    entry = add_entry(edit state, address, :alias)
+    entry = add_entry(edit state, edit tx, address, :alias)
     reroute(edit state, tx, address, route)
     Created(view(state, address, entry)).respond()
   })

@@ -84,6 +84,7 @@ fn add(
     reshare(edit state, reseller, from: nothing_allowed, to: new.allowance)
     row = Domain { reseller, budget: Budget { granted: new.allowance } }
     state.domains.insert(new.name, row)
+    tx.log_after_commit("{tx.user_id} added the domain {new.name}")
     Created(view(new.name, row)).respond()
   })
 }

@@ -32,7 +32,11 @@ fn main() {
   host = settings.host("HOST") else "127.0.0.1"
   port = settings.port("PORT") else 8080
   operators = config.tokens_from_env("OPERATOR_TOKENS")
-  http_config = http.Config { max_body: 65_536 }
+  http_config = http.Config {
+    max_body: 65_536,
+    // The log is the audit history. A route that adds something logs the name from its body itself.
+    logged_params: ["reseller", "domain", "name", "id"],
+  }
 
   // Check the settings first, since opening the data may upgrade it, and that can't be undone.
   http_config.validate(host)

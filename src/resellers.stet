@@ -53,6 +53,7 @@ fn add(caller: SignedIn<Text>, request: Request, new: NewReseller) -> Response {
 
     reseller = Reseller { budget: Budget { granted: new.allowance } }
     state.resellers.insert(new.name, reseller)
+    tx.log_after_commit("{tx.user_id} added the reseller {new.name}")
     Created(view(new.name, reseller)).respond()
   })
 }

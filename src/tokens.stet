@@ -74,9 +74,10 @@ fn list(
 data NewToken is Json { label: Label }
 
 fn issue(caller: SignedIn<Text>, request: Request, account: Account, new: NewToken) -> Response {
-  // The id is random, since `tx.new_id()` would show how busy the other customers are.
-  id = codec.hex(Random.bytes(16))
   secret = auth.new_token()
+
+  // The library's audit lines name a caller by the start of their token's hash, so that's its id.
+  id = codec.hex(secret.hash[..8])
   database.write(request, caller, (state, tx) => {
     access.permit_overseeing(state, access.writer(state, tx), account)
     if state.tokens.count_by(it => it.account, account.key()) >= max_tokens_per_account {
@@ -85,6 +86,7 @@ fn issue(caller: SignedIn<Text>, request: Request, account: Account, new: NewTok
 
     token = Token { account, label: new.label, hash: codec.hex(secret.hash), issued_at: tx.now }
     state.tokens.insert(id, token)
+    tx.log_after_commit("{tx.user_id} issued the token {id} for {account}")
     Created(view(id, token)).respond().with_token("token", secret)
   })
 }
