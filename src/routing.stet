@@ -43,6 +43,11 @@ pub fn Routes.is_recipient(self, address: Address) -> Bool {
   @table.get(address)?.keeps_copy else true
 }
 
+// For a rule of the store: whether each address whose route has changed passes a test.
+pub inline fn Routes.all_changes(self, before: Routes, rule: fn(Address) -> Bool) -> Bool {
+  @table.all_changes(before.table, (address, _, _) => rule(address))
+}
+
 // The address, and all that its mail passes through or ends at, nearest first.
 pub fn Routes.downstream(self, address: Address) -> Set<Address> {
   graph.reachable([copy address], from => @targets(from))

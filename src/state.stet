@@ -1,4 +1,6 @@
-// The stored data, and the rules that every change to it has to follow.
+// The stored data, and the rules that every change to it has to follow. rules.stet spells them out.
+part rules
+
 import error
 import server/saved_state { Tx }
 import server/store
@@ -103,9 +105,10 @@ pub State is saved_state.Stored {
     }
   }
 
+  // Each of these is proved of every route, including any that's added later.
   fn rules(before: State, after: State, edit tx: Tx) {
     // A new table won't compile until it's listed here.
-    State { resellers: _, domains: _, addresses, routes: _, tokens: _ } = after
+    State { resellers: _, domains: _, addresses: _, routes: _, tokens: _ } = after
 
     // A Budget can't have used more than it was granted, so it's enough that `used` is right.
     kept_reseller_totals = tx.keeps_rule(
@@ -114,54 +117,29 @@ pub State is saved_state.Stored {
     )
     proved require kept_reseller_totals
 
-    kept_domain_totals =
-      tx.keeps_rule("a domain has used what its addresses take", domain_totals_match(before, after))
+    kept_domain_totals = tx.keeps_rule(
+      "a domain has used what its addresses take",
+      domain_totals_match(before, after) and addresses_keep_their_domain(before, after),
+    )
     proved require kept_domain_totals
 
-    in_own_domain = addresses.all_changes(before.addresses, (address, old_entry, new_entry) => {
-      entry = new_entry else return true
-      entry.domain == (old_entry?.domain else address.domain)
-    })
+    actor = before.actor(tx.user_id, tx.role)
+    kept_terms = tx.keeps_rule(
+      "an account's allowance, suspension and tokens are set from above",
+      terms_are_set_from_above(before, after, actor),
+    )
+    proved require kept_terms
 
-    kept_own_domain = tx.keeps_rule("an address counts against its own domain", in_own_domain)
-    proved require kept_own_domain
+    kept_own_addresses = tx.keeps_rule(
+      "only those who manage a domain change its addresses",
+      addresses_are_changed_by_managers(before, after, actor),
+    )
+    proved require kept_own_addresses
+
+    kept_limit = tx.keeps_rule(
+      "only an operator sets the limit on recipients",
+      after.routes.max_recipients == before.routes.max_recipients or actor is some(:operator),
+    )
+    proved require kept_limit
   }
-}
-
-fn reseller_totals_match(before: State, after: State) -> Bool {
-  after.domains.totals_match(
-    before.domains,
-    key: domain => domain.reseller,
-    amount: domain => domain.budget.granted.storage_mb,
-    totals: after.resellers,
-    totals_before: before.resellers,
-    total: reseller => reseller.budget.used.storage_mb,
-  )
-    and after.domains.totals_match(
-      before.domains,
-      key: domain => domain.reseller,
-      amount: domain => domain.budget.granted.addresses,
-      totals: after.resellers,
-      totals_before: before.resellers,
-      total: reseller => reseller.budget.used.addresses,
-    )
-}
-
-fn domain_totals_match(before: State, after: State) -> Bool {
-  after.addresses.totals_match(
-    before.addresses,
-    key: entry => entry.domain,
-    amount: entry => if entry.kind is :mailbox(storage_mb) { storage_mb } else { 0 },
-    totals: after.domains,
-    totals_before: before.domains,
-    total: domain => domain.budget.used.storage_mb,
-  )
-    and after.addresses.totals_match(
-      before.addresses,
-      key: entry => entry.domain,
-      amount: _ => 1,
-      totals: after.domains,
-      totals_before: before.domains,
-      total: domain => domain.budget.used.addresses,
-    )
 }

@@ -1,0 +1,109 @@
+// The tests that `State.rules` makes of each change. They don't call access.stet or the handlers'
+// helpers, or a mistake there would change the rule along with the code.
+part of state
+
+fn reseller_totals_match(before: State, after: State) -> Bool {
+  after.domains.totals_match(
+    before.domains,
+    key: domain => domain.reseller,
+    amount: domain => domain.budget.granted.storage_mb,
+    totals: after.resellers,
+    totals_before: before.resellers,
+    total: reseller => reseller.budget.used.storage_mb,
+  )
+    and after.domains.totals_match(
+      before.domains,
+      key: domain => domain.reseller,
+      amount: domain => domain.budget.granted.addresses,
+      totals: after.resellers,
+      totals_before: before.resellers,
+      total: reseller => reseller.budget.used.addresses,
+    )
+}
+
+fn domain_totals_match(before: State, after: State) -> Bool {
+  after.addresses.totals_match(
+    before.addresses,
+    key: entry => entry.domain,
+    amount: entry => if entry.kind is :mailbox(storage_mb) { storage_mb } else { 0 },
+    totals: after.domains,
+    totals_before: before.domains,
+    total: domain => domain.budget.used.storage_mb,
+  )
+    and after.addresses.totals_match(
+      before.addresses,
+      key: entry => entry.domain,
+      amount: _ => 1,
+      totals: after.domains,
+      totals_before: before.domains,
+      total: domain => domain.budget.used.addresses,
+    )
+}
+
+fn addresses_keep_their_domain(before: State, after: State) -> Bool {
+  after.addresses.all_changes(before.addresses, (address, old_entry, new_entry) => {
+    entry = new_entry else return true
+    entry.domain == (old_entry?.domain else address.domain)
+  })
+}
+
+// Whether the actor is an operator, or is the reseller of this domain.
+fn is_above(actor: Actor?, domain: Domain?) -> Bool {
+  match actor {
+    some(:operator) => true
+    some(:reseller(name)) => domain is some(row) and row.reseller == name
+    some(:domain_admin(_)) | none => false
+  }
+}
+
+fn terms_are_set_from_above(before: State, after: State, actor: Actor?) -> Bool {
+  is_operator = actor is some(:operator)
+  resellers_are = after.resellers.all_changes(before.resellers, (_, old_row, new_row) => {
+    is_operator
+      or (old_row is some(was)
+        and new_row is some(now)
+        and was.budget.granted == now.budget.granted
+        and was.is_suspended == now.is_suspended)
+  })
+
+  domains_are = after.domains.all_changes(before.domains, (_, old_row, new_row) => {
+    has_same_terms = old_row is some(was)
+      and new_row is some(now)
+      and was.budget.granted == now.budget.granted
+      and was.is_suspended == now.is_suspended
+      and was.reseller == now.reseller
+    has_same_terms
+      or ((old_row is none or is_above(actor, old_row))
+        and (new_row is none or is_above(actor, new_row)))
+  })
+
+  tokens_are = after.tokens.all_changes(before.tokens, (_, old_token, new_token) => {
+    may_issue(before, actor, old_token) and may_issue(before, actor, new_token)
+  })
+
+  resellers_are and domains_are and tokens_are
+}
+
+// Whether the actor may issue or revoke this token.
+fn may_issue(state: State, actor: Actor?, token: Token?) -> Bool {
+  match token?.account {
+    none => true
+    some(:reseller(_)) => actor is some(:operator)
+    some(:domain(name)) => is_above(actor, state.domains.get(name))
+  }
+}
+
+fn addresses_are_changed_by_managers(before: State, after: State, actor: Actor?) -> Bool {
+  after.addresses.all_changes(
+    before.addresses,
+    (address, _, _) => is_manager(before, actor, address.domain),
+  )
+    and after.routes.all_changes(
+      before.routes,
+      address => is_manager(before, actor, address.domain),
+    )
+}
+
+fn is_manager(state: State, actor: Actor?, name: DomainName) -> Bool {
+  (actor is some(:domain_admin(own)) and own == name) or is_above(actor, state.domains.get(name))
+}

@@ -1,0 +1,99 @@
+// These break each rule in `State.rules` on purpose. The routes never do, so nothing else would
+// notice if a rule were weakened.
+import ./routing { Route }
+
+const everyone = ["operator", "north", "south", "a.test", "b.test", "revoked"]
+
+fn domain(name: Str) -> DomainName { DomainName.read(name) else panic("a test's name is valid") }
+fn address(text: Str) -> Address { Address.read(text) else panic("a test's address is valid") }
+
+fn budget(granted: Amount, used: Amount) -> Budget {
+  Budget {
+    granted: Allowance { storage_mb: granted, addresses: granted },
+    used: Allowance { storage_mb: used, addresses: used },
+  }
+}
+
+fn add_token(edit state: State, id: Str, account: Account) {
+  state.tokens.put(id, Token { account, label: "test", hash: id, issued_at: Moment.epoch() })
+}
+
+// North has both domains, and South has none. Each account has a token whose id is its name.
+fn starting_state() -> State {
+  var state = State {}
+  for (name, used) in [("north", 10), ("south", 0)] {
+    state.resellers.put(name, Reseller { budget: budget(20, used) })
+    add_token(edit state, name, :reseller(name))
+  }
+
+  for name in ["a.test", "b.test"] {
+    state.domains.put(domain(name), Domain { reseller: "north", budget: budget(5, 0) })
+    add_token(edit state, name, :domain(domain(name)))
+  }
+
+  state
+}
+
+// Those whom the rules let make this edit.
+fn who_may(make_edit: fn(edit State)) -> List<Str> {
+  before = starting_state()
+  var after = copy before
+  make_edit(edit after)
+  everyone.filter(id => {
+    var tx = saved_state.fake_tx(
+      id,
+      Moment.epoch(),
+      role: if id == "operator" { operator_role } else { 0 },
+    )
+    saved_state.run_rules(before, after, edit tx)
+    tx.broken_rule is none
+  })
+}
+
+fn set_budget(edit state: State, name: Str, granted: Amount, used: Amount) {
+  if name.has('.') {
+    _ = state.domains.update(domain(name), row => { row.budget = budget(granted, used) })
+  } else {
+    _ = state.resellers.update(name, row => { row.budget = budget(granted, used) })
+  }
+}
+
+fn add_mailbox(edit state: State, text: Str, charged_to: Str, storage_mb: Amount = 1) {
+  state.addresses.put(address(text), Entry {
+    domain: domain(charged_to),
+    kind: :mailbox(storage_mb),
+  })
+
+  set_budget(edit state, charged_to, granted: 5, used: 1)
+}
+
+test "nobody can put a total out of step" {
+  expect who_may(state => set_budget(edit state, "a.test", granted: 6, used: 0)).is_empty()
+  expect who_may(state => set_budget(edit state, "north", granted: 20, used: 9)).is_empty()
+  expect who_may(state => state.resellers.remove("north")).is_empty()
+  expect who_may(state => add_mailbox(edit state, "m@a.test", "a.test", storage_mb: 2)).is_empty()
+  expect who_may(state => add_mailbox(edit state, "m@a.test", charged_to: "b.test")).is_empty()
+}
+
+test "an account's terms are set from above" {
+  expect who_may(state => set_budget(edit state, "north", granted: 21, used: 10)) == ["operator"]
+  expect who_may(state => add_token(edit state, "new", :reseller("north"))) == ["operator"]
+  expect who_may(state => state.routes.set_max_recipients(101)) == ["operator"]
+
+  above = ["operator", "north"]
+  expect who_may(state => state.tokens.remove("a.test")) == above
+  expect who_may(state => _ =
+      state.domains.update(domain("a.test"), row => { row.is_suspended = true }))
+    == above
+  expect who_may(state => {
+    set_budget(edit state, "a.test", granted: 6, used: 0)
+    set_budget(edit state, "north", granted: 20, used: 11)
+  }) == above
+}
+
+test "only those who manage a domain change its addresses" {
+  managers = ["operator", "north", "a.test"]
+  route = Route { targets: [address("x@b.test")], keeps_copy: false }
+  expect who_may(state => add_mailbox(edit state, "m@a.test", "a.test")) == managers
+  expect who_may(state => state.routes.set(address("m@a.test"), route)) == managers
+}
