@@ -1,6 +1,12 @@
 // Tests of the server as a whole.
-import server/scenarios { as_user, checkpoint }
-import ./scenes { add_alias, add_domain, add_mailbox, add_reseller, operator, with_server }
+import server/access_test { Customer }
+import server/request_search
+import server/scenarios { TestClient, anonymous, as_user, checkpoint }
+import server/two_worlds
+import ./scenes {
+  add_alias, add_domain, add_mailbox, add_reseller, allowance, holder_of, new_customer, operator,
+  with_server,
+}
 
 with scenarios
 
@@ -28,5 +34,84 @@ test "the log says who changed what, and never has a token" {
 
     expect not since.was_logged("refused@a.test")
     expect not since.was_logged(issued.text_at("token"))
+  })
+}
+
+// A customer is a reseller with its domain. The next tests find each route by themselves.
+fn set_up_customer(name: Str) -> Customer {
+  (admin, domain) = (new_customer(name), "{name}.test")
+  reseller = holder_of("/resellers/{name}", name)
+  _ = add_mailbox(admin, "{name}-box@{domain}")
+  _ = scenes.set_storage(admin, "{name}-box@{domain}", 2)
+  _ = scenes.forward(admin, "{name}-box@{domain}", ["{name}@far.test"], keep_copy: true)
+  _ = add_alias(admin, "{name}-list@{domain}", ["{name}-box@{domain}"])
+  _ = scenes.set_targets(admin, "{name}-list@{domain}", ["{name}-box@{domain}", "{name}@far.test"])
+  _ = reseller.put("/domains/{domain}/allowance", allowance(500, 90))
+  _ = reseller.post("/resellers/{name}/domains", scenes.account("{name}-spare.test", 1, 1))
+
+  issued = reseller.post("/domains/{domain}/tokens", "\{\"label\":\"{name}\"}")
+  spare = as_user("{name}-spare").with_login(issued, token_at: "token")
+  revoke = reseller.new_request("DELETE", "/domains/{domain}/tokens/{issued.text_at("id")}", "")
+  Customer {
+    people: [reseller, admin],
+    staff: [operator()],
+    staff_only: [
+      "GET /resellers",
+      "POST /resellers",
+      "DELETE /resellers/:reseller",
+      "/resellers/:reseller/allowance",
+      "/resellers/:reseller/suspension",
+      "/resellers/:reseller/tokens/*",
+      "PUT /limits",
+    ],
+    leavers: [(spare, revoke)],
+  }
+}
+
+test "each route keeps customers apart" {
+  set_time_limit(5m)
+  access_test.run(with_server, set_up_customer)
+}
+
+test "no sequence of requests breaks a rule, or gets a 500" (seed: request_search.Seed) {
+  request_search.run(with_server, seed, set_up_customer)
+}
+
+fn forward_to(bo: TestClient, target: Str) {
+  _ = add_mailbox(bo, "m@bo.test")
+  expect scenes.forward(bo, "m@bo.test", [target], keep_copy: true).status() == 200
+}
+
+// Each of these runs in two worlds, and fails if Bo or a guest is sent anything different.
+test "Bo can't tell that a mailbox he sends to exists, even at the limit" {
+  two_worlds.run(with_server, worlds => {
+    (ann, bo) = (new_customer("ann"), new_customer("bo"))
+    _ = scenes.set_limit(2)
+    _ = add_alias(bo, "probe@bo.test", ["secret@ann.test", "1@far.test"])
+    _ = worlds.secretly(
+      owner: ann,
+      outsiders: [bo, anonymous()],
+      () => add_mailbox(ann, "secret@ann.test"),
+    )
+
+    _ = scenes.set_targets(bo, "probe@bo.test", ["secret@ann.test", "1@far.test", "2@far.test"])
+    forward_to(bo, "secret@ann.test")
+    worlds.also_get(["/domains/bo.test/addresses/probe/preview"])
+  })
+}
+
+test "Bo's preview doesn't show who is on Ann's list, or how many" {
+  two_worlds.run(with_server, worlds => {
+    (ann, bo) = (new_customer("ann"), new_customer("bo"))
+    _ = add_alias(bo, "probe@bo.test", ["list@ann.test", "guess@far.test"])
+    _ = worlds.secretly_either(
+      owner: ann,
+      outsiders: [bo, anonymous()],
+      () => add_alias(ann, "list@ann.test", ["guess@far.test"]),
+      () => add_alias(ann, "list@ann.test", ["1@far.test", "2@far.test", "gone@bo.test"]),
+    )
+
+    forward_to(bo, "list@ann.test")
+    worlds.also_get(["/domains/bo.test/addresses/probe/preview"])
   })
 }
