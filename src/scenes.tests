@@ -38,7 +38,7 @@ pub fn holder_of(path: Str, name: Str) -> TestClient {
 // Adds a domain of 100 MB and 10 addresses under a reseller of its own, and returns its
 // administrator. For "ann" it's ann.test, under the reseller "ann".
 pub fn new_customer(name: Str) -> TestClient {
-  expect add_reseller(name, 1_000, 100).status() == 201
+  expect add_reseller(name, 100_000, 10_000).status() == 201
   expect add_domain(name, "{name}.test", 100, 10).status() == 201
   holder_of("/domains/{name}.test", name)
 }
