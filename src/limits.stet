@@ -7,9 +7,13 @@ import ./refusals
 import ./routing { RecipientLimit }
 import ./state { database }
 
+// Lowering the limit checks every route there is, which on a large server takes more than the
+// second that a change usually gets. Other writers wait meanwhile.
+const whole_table = http.Options { cpu: 20s, memory: 2 << 30 }
+
 pub fn add_routes(edit router: http.Router<Text>) {
   router.read("GET /limits", show)
-  router.write("PUT /limits", set)
+  router.with(whole_table, group => group.write("PUT /limits", set))
 }
 
 data Limits is Json { max_recipients: RecipientLimit }

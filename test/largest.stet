@@ -1,0 +1,107 @@
+// Runs the built server with the largest list that it accepts, a long chain and a crowd of callers,
+// and then kills it. The program's path is in PROGRAM, and its address in URL.
+import exec
+import json { Json }
+import settings
+import tasks
+import web
+
+const token: Literal = "an-operator-token-for-the-script"
+const most_targets = 10_000
+const chain_length = 20_000
+
+fn start() -> exec.Child {
+  program = settings.program("PROGRAM") else panic("PROGRAM isn't set")
+  options = exec.Start {
+    output: :pipe,
+    overrides: exec.any_environment(),
+    settings: [exec.EnvVar { name: "OPERATOR_TOKENS", value: "olga:{token}" }],
+  }
+
+  :started(server) = exec.start(program, options) else panic("the server didn't start")
+  if Exec.stream(server, :output)?.next() is none { panic("the server didn't start") }
+  server
+}
+
+fn status_of(api: web.Client, method: Str, path: Url, body: Text) -> Int {
+  request = web.Request { method, body: :bytes("application/json", copy body.bytes) }
+  :response(response) = api.send(path, request) else panic("the server didn't answer")
+  response.status
+}
+
+fn expect_status(expected: Int, actual: Int) {
+  if actual != expected { panic("expected {expected}, but got {actual}") }
+}
+
+fn add_alias(api: web.Client, name: Str, targets: [Text]) -> Int {
+  body = json.object().put("name", name).put("targets", targets).finish()
+  status_of(api, "POST", "/domains/a.test/aliases", body)
+}
+
+fn account(name: Str) -> Text {
+  allowance = json.object().put("storage_mb", 100).put("addresses", 100_000)
+  json.object().put("name", name).object("allowance", allowance).finish()
+}
+
+fn set_up(api: web.Client) {
+  expect_status(201, status_of(api, "POST", "/resellers", account("north")))
+  expect_status(201, status_of(api, "POST", "/resellers/north/domains", account("a.test")))
+  expect_status(200, status_of(api, "PUT", "/limits", `{"max_recipients":10000}`))
+}
+
+fn crowd_gets_no_more_than_the_allowance(api: web.Client) {
+  statuses = tasks.map_index(200, max_tasks: 50, i => {
+    body = json.object().put("name", "m{i}").put("storage_mb", 3).finish()
+    status_of(api, "POST", "/domains/a.test/mailboxes", body)
+  })
+
+  if statuses.count(it => it == 201) != 33 or statuses.count(it => it == 409) != 167 {
+    panic("33 mailboxes of 3 MB fit in 100 MB")
+  }
+}
+
+fn add_longest_list(api: web.Client) {
+  label = "a".repeat(63)
+  domain = "{label}.{label}.{label}.{"a".repeat(61)}"
+  targets = List.filled_by(most_targets + 1, i => "{i.zero_pad(64)}@{domain}")
+  expect_status(400, add_alias(api, "list", targets))
+  expect_status(201, add_alias(api, "list", targets[1..]))
+}
+
+// Short pieces are joined into longer ones, since each link checks all that it's joined to.
+fn add_chain(api: web.Client) {
+  var step = 1
+  while step <= chain_length {
+    var links = List<Int>()
+    for i in step..=chain_length by 2 * step { links.push(i) }
+    _ = tasks.map(links, max_tasks: 32, i => {
+      expect_status(201, add_alias(api, "c{i}", ["c{i + 1}@a.test"]))
+    })
+
+    step *= 2
+  }
+}
+
+data Preview is Json { elsewhere: List<Text> }
+
+fn main() {
+  url = settings.url("URL") else panic("URL isn't set")
+  api = web.Client { site: web.site(url), auth: web.bearer_from_secret(token, url) }
+  var server = start()
+  set_up(api)
+  crowd_gets_no_more_than_the_allowance(api)
+  add_longest_list(api)
+  add_chain(api)
+
+  last = "c{chain_length + 1}"
+  expect_status(409, add_alias(api, last, ["c1@a.test"]))
+  expect_status(409, add_alias(api, last, ["list@a.test", "m0@a.test"]))
+  expect_status(201, add_alias(api, last, ["list@a.test"]))
+  expect_status(409, status_of(api, "PUT", "/limits", `{"max_recipients":9999}`))
+
+  _ = exec.stop(server, :kill, 0s)
+  server = start()
+  preview = api.get_json<Preview>("/domains/a.test/addresses/c1/preview")
+  if preview.elsewhere.size != most_targets { panic("the chain or the list was lost") }
+  if exec.stop(server, :term, 10s) is not :exited(0) { panic("the server didn't stop cleanly") }
+}
