@@ -3,7 +3,7 @@
 import error
 import server/http { SignedIn }
 import server/saved_state { Tx }
-import ./names { DomainName, ResellerName }
+import ./names { Address, DomainName, ResellerName }
 import ./state { Account, Actor, Domain, Reseller, State }
 
 // Who is reading. Their token may have been revoked since the request was signed in.
@@ -16,8 +16,23 @@ pub fn writer(state: State, tx: Tx) -> Actor {
   state.actor(tx.user_id, tx.role) else panic("check_caller refuses a revoked token")
 }
 
+pub spec fn is_theirs(state: State, actor: Actor, name: DomainName) -> Bool {
+  state.domains.row(name) is some(row)
+    and (actor is :operator or actor == :reseller(row.reseller) or actor == :domain_admin(name))
+}
+
+// An actor may see the addresses that exist in their domains, and the targets that those name.
+pub spec fn is_entitled(state: State, actor: Actor, address: Address) -> Bool {
+  (is_theirs(state, actor, address.domain) and state.addresses.row(address) is not none)
+    or any source: Address {
+      is_theirs(state, actor, source.domain) and state.routes.sends(source, address)
+    }
+}
+
 // Whether the actor may see a domain's addresses, and change them.
 pub fn manages(state: State, actor: Actor, name: DomainName) -> Bool {
+  claim result == is_theirs(state, actor, name)
+
   domain = state.domains.get(name) else return false
   match actor {
     :operator => true
@@ -27,6 +42,8 @@ pub fn manages(state: State, actor: Actor, name: DomainName) -> Bool {
 }
 
 pub fn domain(state: State, actor: Actor, name: DomainName) -> Domain {
+  claim succeeds == is_theirs(state, actor, name)
+
   if not manages(state, actor, name) { fail error.not_found() }
   error.found(state.domains.get(name))
 }

@@ -34,12 +34,22 @@ fn show(caller: SignedIn<Text>, request: Request, domain: DomainName, name: Loca
 // domain. Otherwise a reseller could add a popular provider's domain, and see all the addresses at
 // that provider that someone else's list sends to.
 fn preview(state: State, actor: Actor, address: Address) -> Preview {
+  claim every shown in result.mailboxes { access.is_entitled(state, actor, shown) }
+  claim every shown in result.undeliverable { access.is_entitled(state, actor, shown) }
+  claim every shown in result.elsewhere { access.is_entitled(state, actor, shown) }
+
   var mailboxes = List<Address>(), undeliverable = Set<Address>(), elsewhere = Set<Address>()
   for stop in state.routes.downstream(address) {
+    invariant every shown in undeliverable { access.is_entitled(state, actor, shown) }
+    invariant every shown in elsewhere { access.is_entitled(state, actor, shown) }
+
     if not access.manages(state, actor, stop.domain) or not state.addresses.has(stop) { continue }
 
     if state.routes.is_recipient(stop) { mailboxes.push(stop) }
     for target in state.routes.targets(stop) {
+      invariant every shown in undeliverable { access.is_entitled(state, actor, shown) }
+      invariant every shown in elsewhere { access.is_entitled(state, actor, shown) }
+
       if not access.manages(state, actor, target.domain) {
         elsewhere.add(target)
       } else if not state.addresses.has(target) {

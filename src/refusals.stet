@@ -10,6 +10,10 @@ import ./state { Actor, State }
 
 // The address that the actor may be told is at fault, if any.
 fn shown_address(state: State, actor: Actor, refusal: Refusal) -> Address? {
+  claim if result is some(shown) {
+    refusal == :circle(shown) or access.is_theirs(state, actor, shown.domain)
+  }
+
   match refusal {
     :circle(target) => target  // The actor has just sent this one.
     :too_many(address) => if access.manages(state, actor, address.domain) { address } else { none }

@@ -35,7 +35,13 @@ pub type Refusal = circle(Address) | too_many(Address)
 
 pub fn Routes.get(self, address: Address) -> Route? { @table.get(address) }
 
+pub spec fn Routes.sends(self, from: Address, to: Address) -> Bool {
+  @table.row(from) is some(route) and route.targets.has(to)
+}
+
 pub fn Routes.targets(self, address: Address) -> List<Address> {
+  claim every target: Address { result.has(target) == @sends(address, target) }
+
   @table.get(address)?.targets else []
 }
 
@@ -61,6 +67,8 @@ fn Routes.upstream(self, address: Address) -> Set<Address> {
 // Gives an address a route, or with none, takes its route away. That's checked too, since the
 // address then becomes a recipient.
 pub fn Routes.set(edit self, address: Address, route: Route?) {
+  claim if fails :circle(target) { route is some(new) and new.targets.has(target) }
+
   if @get(address) == route { return }
 
   var changed = copy self
