@@ -3,6 +3,8 @@
 //
 // An address with no route is one recipient, whether it's a mailbox, is hosted somewhere else or
 // doesn't exist. So no check here can give away which of those it is.
+part proofs/routing
+
 import graph
 import server/store
 import ./names { Address }
@@ -16,7 +18,17 @@ pub data RouteIndexes { target: store.Index<Address> }
 
 pub RouteIndexes is store.Indexes<Address, Route> {
   fn add_keys(edit self, _address: Address, route: Route) {
-    for target in route.targets { @target.add(target) }
+    claim every key: Address {
+      @target.has(key) == ((old @target).has(key) or route.targets.has(key))
+    }
+
+    for done, target in route.targets {
+      invariant every key: Address {
+        @target.has(key) == ((old @target).has(key) or route.targets[..done].has(key))
+      }
+
+      @target.add(target)
+    }
   }
 }
 
@@ -33,11 +45,49 @@ pub fn Routes.new() -> Routes { Routes {} }
 // limit, and that may be anyone's, so don't show it without asking who may see it.
 pub type Refusal = circle(Address) | too_many(Address)
 
-pub fn Routes.get(self, address: Address) -> Route? { @table.get(address) }
+// ## What the rules mean
 
 pub spec fn Routes.sends(self, from: Address, to: Address) -> Bool {
   @table.row(from) is some(route) and route.targets.has(to)
 }
+
+pub spec fn Routes.receives(self, address: Address) -> Bool {
+  if @table.row(address) is some(route) { route.keeps_copy } else { true }
+}
+
+pub spec fn Routes.leads_to(self, from: Address, to: Address, hops: Int) -> Bool {
+  decreases hops
+
+  if hops <= 0 { return from == to }
+  any next: Address { @sends(from, next) and @leads_to(next, to, hops - 1) }
+}
+
+spec data Roll { addresses: List<Address> }
+
+// Whether everyone who gets this address's mail is on the roll.
+spec fn Routes.is_covered(self, from: Address, roll: Roll) -> Bool {
+  every to: Address, hops: Int {
+    if @leads_to(from, to, hops) and @receives(to) { roll.addresses.has(to) }
+  }
+}
+
+pub spec fn Routes.reaches_at_most(self, from: Address, limit: Int) -> Bool {
+  any roll: Roll { roll.addresses.size <= limit and @is_covered(from, roll) }
+}
+
+pub spec fn Routes.has_no_circle(self) -> Bool {
+  every address: Address, hops: Int {
+    if hops > 0 { not @leads_to(address, address, hops) }
+  }
+}
+
+pub spec fn Routes.is_within_limit(self) -> Bool {
+  every address: Address { @reaches_at_most(address, @max_recipients) }
+}
+
+// ## Reading
+
+pub fn Routes.get(self, address: Address) -> Route? { @table.get(address) }
 
 pub fn Routes.targets(self, address: Address) -> List<Address> {
   claim every target: Address { result.has(target) == @sends(address, target) }
@@ -46,6 +96,8 @@ pub fn Routes.targets(self, address: Address) -> List<Address> {
 }
 
 pub fn Routes.is_recipient(self, address: Address) -> Bool {
+  claim result == @receives(address)
+
   @table.get(address)?.keeps_copy else true
 }
 
@@ -54,20 +106,62 @@ pub inline fn Routes.all_changes(self, before: Routes, rule: fn(Address) -> Bool
   @table.all_changes(before.table, (address, _, _) => rule(address))
 }
 
-// The address, and all that its mail passes through or ends at, nearest first.
+// The address, and all that its mail passes through or ends at.
 pub fn Routes.downstream(self, address: Address) -> Set<Address> {
-  graph.reachable([copy address], from => @targets(from))
+  claim every to: Address, hops: Int {
+    if @leads_to(address, to, hops) { result.has(to) }
+  }
+
+  reached = graph.reachable([copy address], from => @targets(from))
+  prove every to: Address, hops: Int {
+    if @leads_to(address, to, hops) { reached.has(to) }
+  } by {
+    walk_finds_all(self, reached, address, to, hops)
+  }
+
+  reached
 }
 
-// The address, and all whose mail passes through it or ends at it, nearest first.
+// The address, and all whose mail passes through it or ends at it.
 fn Routes.upstream(self, address: Address) -> Set<Address> {
-  graph.reachable([copy address], to => @table.all_with_key(it => it.target, to).keys())
+  claim result.has(address) and @is_closed_upstream(result)
+
+  // A proof can't use `graph.reachable` here, since it doesn't know that reading an index returns.
+  var found = Set.of([copy address]), waiting: List<Address> = [copy address]
+  while waiting.pop() is some(to) {
+    invariant found.has(address)
+    invariant every from: Address, done: Address {
+      if @sends(from, done) and found.has(done) and not waiting.has(done) { found.has(from) }
+    }
+
+    senders = @senders(to).filter(from => not found.has(from))
+    found.extend(senders)
+    waiting.append(senders)
+  }
+
+  found
 }
+
+fn Routes.senders(self, address: Address) -> List<Address> {
+  claim every from: Address {
+    if @sends(from, address) { result.has(from) }
+  }
+
+  @table.all_with_key(it => it.target, address).keys()
+}
+
+// ## Changing
 
 // Gives an address a route, or with none, takes its route away. That's checked too, since the
 // address then becomes a recipient.
 pub fn Routes.set(edit self, address: Address, route: Route?) {
   claim if fails :circle(target) { route is some(new) and new.targets.has(target) }
+  claim if (old self).has_no_circle() { @has_no_circle() }
+  claim if (old self).is_within_limit() { @is_within_limit() }
+  claim if fails { identical(self, old self) }
+  claim if succeeds {
+    @table.row(address) == route and @table.differs_only_at(old @table, address)
+  }
 
   if @get(address) == route { return }
 
@@ -80,11 +174,17 @@ pub fn Routes.set(edit self, address: Address, route: Route?) {
   }
 
   changed.check_counts(affected.keys(), @max_recipients)
+  proof change_is_safe(self, changed, address, affected)
   self = changed
 }
 
 pub fn Routes.set_max_recipients(edit self, limit: RecipientLimit) {
+  claim if (old self).has_no_circle() { @has_no_circle() }
+  claim if (old self).is_within_limit() { @is_within_limit() }
+  claim @max_recipients == if succeeds { limit } else { old @max_recipients }
+
   if limit < @max_recipients { @check_counts(@table.all().keys(), limit) }
+  proof new_limit_is_safe(self, Routes { ..self, max_recipients: limit })
   @max_recipients = limit
 }
 
@@ -94,8 +194,16 @@ pub fn Routes.set_max_recipients(edit self, limit: RecipientLimit) {
 // from its targets' bounds, which counts a recipient twice if two paths lead there. Only an address
 // whose bound is over the limit is counted exactly. A chain may be too long for recursion.
 fn Routes.check_counts(self, addresses: [Address], limit: RecipientLimit) {
+  claim never fails :circle(_)
+  claim if succeeds {
+    every address in addresses { @reaches_at_most(address, limit) }
+  }
+
   var bounds = Map<Address, Int>(), waiting = addresses.reversed()
   while waiting.pop() is some(address) {
+    invariant every known, bound in bounds { bound <= limit and @reaches_at_most(known, bound) }
+    invariant every wanted in addresses { bounds.has(wanted) or waiting.has(wanted) }
+
     if bounds.has(address) { continue }
 
     targets = @targets(address)
@@ -106,13 +214,41 @@ fn Routes.check_counts(self, addresses: [Address], limit: RecipientLimit) {
       continue
     }
 
-    var bound = if @is_recipient(address) { 1 } else { 0 }
-    for target in targets { bound += bounds[target] }
-    if bound > limit {
-      bound = @downstream(address).count(end => @is_recipient(end))
-    }
-
+    var bound = @add_bounds(address, targets, bounds)
+    if bound > limit { bound = @count_recipients(address) }
     if bound > limit { fail Refusal.too_many(address) }
     bounds[address] = bound
   }
+}
+
+fn Routes.add_bounds(self, address: Address, targets: [Address], bounds: Map<Address, Int>) -> Int {
+  proved require every target: Address {
+    if @sends(address, target) { targets.has(target) }
+  }
+
+  proved require every target in targets {
+    bounds.has(target) and @reaches_at_most(target, bounds[target])
+  }
+
+  claim @reaches_at_most(address, result)
+
+  var total = 0
+  proof none_reach_nobody(self)
+  for done, target in targets {
+    invariant @all_reach_at_most(targets[..done], total)
+
+    proof bounds_add_up(self, targets[..done], total, target, bounds[target])
+    total += bounds[target]
+  }
+
+  proof bound_from_targets(self, address, targets, total)
+  if @is_recipient(address) { total + 1 } else { total }
+}
+
+fn Routes.count_recipients(self, address: Address) -> Int {
+  claim @reaches_at_most(address, result)
+
+  reached = @downstream(address)
+  proof bound_from_walk(self, address, reached)
+  reached.keys().count(end => @is_recipient(end))
 }

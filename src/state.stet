@@ -141,5 +141,17 @@ pub State is saved_state.Stored {
       after.routes.max_recipients == before.routes.max_recipients or actor is some(:operator),
     )
     proved require kept_limit
+
+    // These two never run, since `Routes.set` has already made the same checks.
+    if not tx.skips_proof {
+      proved require if before.routes.has_no_circle() { after.routes.has_no_circle() }
+      proved require if before.routes.is_within_limit() { after.routes.is_within_limit() }
+    }
   }
+}
+
+pub proof fn new_state_is_safe() {
+  claim State {}.routes.has_no_circle() and State {}.routes.is_within_limit()
+
+  routing.new_routes_are_safe()
 }
