@@ -57,9 +57,6 @@ fn preview(state: State, actor: Actor, address: Address) -> Preview {
 
     if state.routes.is_recipient(stop) { mailboxes.push(stop) }
     for target in state.routes.targets(stop) {
-      invariant every shown in undeliverable { access.is_entitled(state, actor, shown) }
-      invariant every shown in elsewhere { access.is_entitled(state, actor, shown) }
-
       if not access.manages(state, actor, target.domain) {
         elsewhere.add(target)
       } else if not state.addresses.has(target) {

@@ -22,13 +22,7 @@ pub RouteIndexes is store.Indexes<Address, Route> {
       @target.has(key) == ((old @target).has(key) or route.targets.has(key))
     }
 
-    for done, target in route.targets {
-      invariant every key: Address {
-        @target.has(key) == ((old @target).has(key) or route.targets[..done].has(key))
-      }
-
-      @target.add(target)
-    }
+    for target in route.targets { @target.add(target) }
   }
 }
 
@@ -129,7 +123,6 @@ fn Routes.upstream(self, address: Address) -> Set<Address> {
   // A proof can't use `graph.reachable` here, since it doesn't know that reading an index returns.
   var found = Set.of([copy address]), waiting: List<Address> = [copy address]
   while waiting.pop() is some(to) {
-    invariant found.has(address)
     invariant every from: Address, done: Address {
       if @sends(from, done) and found.has(done) and not waiting.has(done) { found.has(from) }
     }
@@ -235,6 +228,7 @@ fn Routes.add_bounds(self, address: Address, targets: [Address], bounds: Map<Add
   var total = 0
   proof none_reach_nobody(self)
   for done, target in targets {
+    // The targets so far reach at most `total` recipients between them.
     invariant @all_reach_at_most(targets[..done], total)
 
     proof bounds_add_up(self, targets[..done], total, target, bounds[target])

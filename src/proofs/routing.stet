@@ -166,10 +166,6 @@ proof fn change_is_safe(before: Routes, after: Routes, address: Address, affecte
   } by {
     path_is_old(before, after, address, affected, from, to, hops)
   }
-
-  prove every from: Address, roll: Roll {
-    if not affected.has(from) and before.is_covered(from, roll) { after.is_covered(from, roll) }
-  }
 }
 
 // ## Changing the limit
