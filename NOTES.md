@@ -9,7 +9,7 @@
   be told from an address that doesn't exist. Is that enough, or should refusals be rationed?
 - **One customer can get in another's way.** If their alias is at the recipient limit and leads to
   your address, your address can't grow. The spec asks for that. Only someone who manages both
-  domains, such as an operator, is told which alias it is.
+  domains, such as an operator, is told which alias it is. Rarely, that stops a removal too (below).
 - **Nobody checks that a customer owns a domain's name.** The first reseller to add it has it, and
   the others are told that it's taken.
 
@@ -23,3 +23,31 @@
 5. Only my domain's administrators, my reseller and the operators can see or change my domain, and
    nobody raises their own allowance.
 6. A change that was acknowledged is never lost, and one that was refused changes nothing.
+
+## Other rules
+
+- Each recipient counts once, however many paths lead there. A mailbox that forwards and keeps a
+  copy is one of its own recipients.
+- A target needn't exist, and one that doesn't counts as one recipient. Otherwise errors would show
+  which addresses other customers have, and a full list could stop a mailbox from being added.
+- Removing an address leaves the aliases and forwarding that name it as they are. Mail to it is
+  undeliverable until the address is added again.
+- Removing an alias or a forwarding rule makes its address a recipient. That's refused if an address
+  further up is at the limit, and has other paths to all of the same recipients.
+- A mailbox can't forward to itself. That's what `keep_copy` is for.
+- Addresses and domains are ASCII, and are folded to lower case, even outside the service. Before
+  the @, quotes and `/ | % !` are refused. `ann+tea@` is a different address from `ann@`.
+- A target that's listed twice is kept once.
+- An allowance can't go below what has been handed out of it, nor the recipient limit below what
+  some address reaches.
+- Only an empty domain or reseller can be removed, and its tokens go with it.
+- Tokens don't expire. A domain's token belongs to the domain, so it outlasts the reseller's token
+  that issued it.
+- A suspension stops only that account's own tokens from writing. Mail is routed as before, and a
+  suspended reseller's customers carry on. A reseller can lift any suspension of its own domains.
+- A reseller may have 1,000,000 domains, an account 1,000 tokens, and an alias or a forwarding rule
+  10,000 targets. An allowance or a mailbox's size is 0 to 10^12.
+- A change whose checks take over a second gets 422, and isn't saved. That takes some hundreds of
+  thousands of linked addresses, or thousands of aliases that each overlap a list of thousands
+  that's near the limit. Lowering the limit checks every address, and gets 20 seconds. Other writes
+  wait meanwhile, and no caller's rate is limited.

@@ -2,3 +2,101 @@
 
 An HTTP service where resellers and domain administrators manage mailboxes, aliases and forwarding
 under nested quotas. It stores the configuration, and carries no mail.
+
+Operators grant resellers allowances of storage and addresses, resellers divide them among domains,
+and each domain's administrators add mailboxes and aliases. Each of those takes one address, and a
+mailbox takes its size in storage too. A change is refused if it would overspend an allowance, send
+mail in a circle, or make any address reach more recipients than the limit, which starts at 100.
+NOTES.md has the finer rules, and the open questions.
+
+## Running it
+
+    stet build
+    export OPERATOR=$(od -An -N24 -tx1 /dev/urandom | tr -d ' \n')
+    OPERATOR_TOKENS=olga:$OPERATOR tmp/main
+
+`OPERATOR_TOKENS` is a list of `name:token` pairs, with commas between them. `HOST` and `PORT` say
+where to listen (127.0.0.1:8080), `HOSTS` lists the server's public names, and `DATA` is the folder
+for its data (data/). The log is the audit history: it has the caller, the route and the subject of
+each write, but not the values. It names an operator by name, and anyone else by their token's id.
+
+From another shell that has the same `OPERATOR`:
+
+    api() { curl -s -H "authorization: Bearer $TOKEN" "127.0.0.1:8080$@"; echo; }
+    TOKEN=$OPERATOR
+    api /resellers --json '{"name":"north","allowance":{"storage_mb":50000,"addresses":500}}'
+    api /resellers/north/domains --json '{"name":"example.com","allowance":{"storage_mb":5000,"addresses":20}}'
+
+    TOKEN=$(api /domains/example.com/tokens --json '{"label":"Ann"}' | sed 's/.*"token":"\([^"]*\)".*/\1/')
+    api /domains/example.com/mailboxes --json '{"name":"ann","storage_mb":1000}'
+    api /domains/example.com/aliases --json '{"name":"info","targets":["ann@example.com","bo@example.org"]}'
+    api /domains/example.com/addresses/info/preview
+    # {"mailboxes":["ann@example.com"],"undeliverable":[],"elsewhere":["bo@example.org"]}
+    api /domains/example.com/mailboxes/ann/forwarding -X PUT --json '{"targets":["info@example.com"],"keep_copy":true}'
+    # {"error":"circle","message":"Mail would go around in a circle.","address":"info@example.com"}
+
+## The API
+
+Send a token as `authorization: Bearer …`. "Who" is the lowest role that may call a route on its own
+account, and those above it may too. Someone else's reseller or domain gets 404.
+
+| Route | Who | Body |
+|-|-|-|
+| `GET /healthz` | anyone | |
+| `GET /me`, `GET /limits` | administrator | |
+| `PUT /limits` | operator | `max_recipients`, from 1 to 10,000 |
+| `GET`, `POST /resellers` | operator | `name`, `allowance` |
+| `GET /resellers/R` | reseller | |
+| `DELETE /resellers/R` | operator | |
+| `PUT /resellers/R/allowance` | operator | `storage_mb`, `addresses` |
+| `PUT /resellers/R/suspension` | operator | `suspended` |
+| `GET`, `POST /resellers/R/tokens`, `DELETE …/tokens/ID` | operator | `label` |
+| `GET`, `POST /resellers/R/domains` | reseller | `name`, `allowance` |
+| `GET /domains/D` | administrator | |
+| `DELETE /domains/D` | reseller | |
+| `PUT /domains/D/allowance` | reseller | `storage_mb`, `addresses` |
+| `PUT /domains/D/suspension` | reseller | `suspended` |
+| `GET`, `POST /domains/D/tokens`, `DELETE …/tokens/ID` | reseller | `label` |
+| `GET /domains/D/addresses` | administrator | |
+| `GET`, `DELETE /domains/D/addresses/NAME` | administrator | |
+| `GET /domains/D/addresses/NAME/preview` | administrator | |
+| `POST /domains/D/mailboxes` | administrator | `name`, `storage_mb` |
+| `PUT /domains/D/mailboxes/NAME/storage` | administrator | `storage_mb` |
+| `PUT`, `DELETE /domains/D/mailboxes/NAME/forwarding` | administrator | `targets`, `keep_copy` |
+| `POST /domains/D/aliases` | administrator | `name`, `targets` |
+| `PUT /domains/D/aliases/NAME/targets` | administrator | `targets` |
+
+- **A list** takes `?limit=` and `?cursor=`, and returns its `items` and the `next` cursor.
+- **A new token** is shown once. A write that repeats an `idempotency-key` header isn't done twice.
+- **A preview** follows a message through every domain. It lists the caller's `mailboxes` that get
+  it, the caller's targets that are `undeliverable` because they don't exist, and the targets
+  `elsewhere`, at which it leaves the caller's domains. It neither lists nor counts other
+  customers' recipients.
+- **An error** has a code in `error`, and a `message`. The codes for 409 are `taken`, `not_empty`,
+  `storage_exceeded`, `addresses_exceeded`, `allowance_in_use`, `too_many_domains`,
+  `too_many_tokens`, `circle` and `too_many_recipients`. The last two have an `address`: the target
+  that leads back, or the address that would be over the limit, if the caller manages it.
+
+## What's proved, and what's tested
+
+The proofs take the store's word that it saves what it's given, one change at a time.
+
+Proved, for every route that writes:
+- A reseller's or a domain's `used` moves by exactly what's handed out or taken back. That it stays
+  within the allowance is checked on every change.
+- No change makes a circle, or makes any address reach more recipients than the limit.
+- Only those who manage a domain change its addresses and forwarding. An account's allowance,
+  suspension and tokens are only changed from above, and the limit only by an operator.
+
+Proved, of the functions that choose what to show:
+- A preview lists only addresses that exist in the caller's domains, or that the caller's own
+  aliases and forwarding name. It misses none of the caller's mailboxes that would get the message.
+- A refused change names only a target that the caller has just sent, or an address in their domains.
+
+Only tested:
+- That a change which breaks no rule is accepted, and that a preview is otherwise exact. Both are
+  compared with slow models.
+- Signing in, suspensions, who may read what, and that replies hold nothing else of another
+  customer's. How long a reply takes isn't hidden.
+- Requests that arrive together, crashes and disk faults, a list of 10,000 targets and a chain of
+  20,000 aliases.
