@@ -34,6 +34,8 @@
   undeliverable until the address is added again.
 - Removing an alias or a forwarding rule makes its address a recipient. That's refused if an address
   further up is at the limit, and has other paths to all of the same recipients.
+- A refusal for too many recipients names one of the caller's own addresses that would be over the
+  limit, if there is one. It's the first by name, of those that don't lead to another.
 - A mailbox can't forward to itself. That's what `keep_copy` is for.
 - Addresses and domains are ASCII, and are folded to lower case, even outside the service. Before
   the @, quotes and `/ | % !` are refused. `ann+tea@` is a different address from `ann@`.

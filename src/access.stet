@@ -41,6 +41,11 @@ pub fn manages(state: State, actor: Actor, name: DomainName) -> Bool {
   }
 }
 
+// Whether this address exists, and is in a domain that the actor manages.
+pub fn owns(state: State, actor: Actor, address: Address) -> Bool {
+  manages(state, actor, address.domain) and state.addresses.has(address)
+}
+
 pub fn domain(state: State, actor: Actor, name: DomainName) -> Domain {
   claim succeeds == is_theirs(state, actor, name)
 

@@ -75,8 +75,9 @@ fn route_to(targets: Targets, keeps_copy: Bool) -> Route {
 }
 
 fn reroute(edit state: State, tx: Tx, address: Address, route: Route?) {
-  state.routes.set(address, route) catch refusal {
-    fail refusals.explain(state, access.writer(state, tx), refusal)
+  (before, actor) = (copy state, access.writer(state, tx))
+  state.routes.set(address, route, may_name: it => access.owns(before, actor, it)) catch refusal {
+    fail refusals.explain(refusal)
   }
 }
 

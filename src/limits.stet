@@ -24,10 +24,11 @@ fn show(_: SignedIn<Text>, request: Request) -> Limits {
 
 fn set(caller: SignedIn<Text>, request: Request, new: Limits) -> Response {
   database.write(request, caller, (state, tx) => {
-    actor = access.writer(state, tx)
-    access.permit_operator(actor)
-    state.routes.set_max_recipients(new.max_recipients) catch refusal {
-      fail refusals.explain(state, actor, refusal)
+    access.permit_operator(access.writer(state, tx))
+
+    // An operator may see every address.
+    state.routes.set_max_recipients(new.max_recipients, may_name: _ => true) catch refusal {
+      fail refusals.explain(refusal)
     }
 
     http.json_of(200, new)

@@ -1,5 +1,5 @@
 import tasks
-import server/scenarios { power_loss, start }
+import server/scenarios { Reply, TestClient, power_loss, start }
 import ./scenes {
   add_alias, holder_of, new_customer, operator, refusal, set_limit, set_targets, with_server,
 }
@@ -71,5 +71,45 @@ test "of three changes that only fit one at a time, one is accepted" {
 
     expect statuses.count(status => status == 409) == 2
     expect statuses.count(status => status == 200 or status == 201) == 1
+  })
+}
+
+// ## Which address a refusal names
+
+fn forward_to_one_more(ann: TestClient, address: Str) -> Reply {
+  scenes.forward(ann, address, ["3@far.test"], keep_copy: true)
+}
+
+test "a refusal names the caller's alias, however a hidden one sorts against it" {
+  with_server(() => {
+    bo = new_customer("bo")
+    _ = set_limit(2)
+    for name in ["ann", "zann"] {
+      (ann, mailbox, team) = (new_customer(name), "m@{name}.test", "team@{name}.test")
+      _ = scenes.add_mailbox(ann, mailbox)
+      _ = add_alias(ann, team, [mailbox, "1@far.test"])
+      alone = forward_to_one_more(ann, mailbox)
+      expect alone.text_at("address") == team
+
+      expect add_alias(bo, "{name}@bo.test", [mailbox, "2@far.test"]).status() == 201
+      expect forward_to_one_more(ann, mailbox).body == alone.body
+    }
+  })
+}
+
+test "a refusal names the lowest of the caller's addresses that would be over, even past a hidden one" {
+  with_server(() => {
+    (ann, bo) = (new_customer("ann"), new_customer("bo"))
+    _ = set_limit(2)
+    _ = scenes.add_mailbox(ann, "m@ann.test")
+    _ = add_alias(bo, "full@bo.test", ["m@ann.test", "1@far.test"])
+    _ = add_alias(ann, "all@ann.test", ["full@bo.test"])
+    expect forward_to_one_more(ann, "m@ann.test").text_at("address") == "all@ann.test"
+
+    _ = add_alias(ann, "team@ann.test", ["m@ann.test", "1@far.test"])
+    expect forward_to_one_more(ann, "m@ann.test").text_at("address") == "all@ann.test"
+
+    expect set_targets(bo, "full@bo.test", ["team@ann.test"]).status() == 200
+    expect forward_to_one_more(ann, "m@ann.test").text_at("address") == "team@ann.test"
   })
 }

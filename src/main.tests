@@ -116,3 +116,20 @@ test "Bo's preview doesn't show who is on Ann's list, or how many" {
     worlds.also_get(["/domains/bo.test/addresses/probe/preview"])
   })
 }
+
+test "Bo's refusal doesn't show that Ann has an alias above his, or how its name sorts" {
+  name = each("ann", "zann")
+  two_worlds.run(with_server, worlds => {
+    (ann, bo) = (new_customer(name), new_customer("bo"))
+    _ = scenes.set_limit(2)
+    _ = add_mailbox(bo, "m@bo.test")
+    _ = add_alias(bo, "team@bo.test", ["m@bo.test", "1@far.test"])
+    _ = worlds.secretly(owner: ann, outsiders: [bo, anonymous()], () => {
+      _ = add_alias(ann, "beside@{name}.test", ["m@bo.test", "2@far.test"])
+      add_alias(ann, "above@{name}.test", ["team@bo.test"])
+    })
+
+    refused = scenes.forward(bo, "m@bo.test", ["3@far.test"], keep_copy: true)
+    expect scenes.refusal(refused) == "409 too_many_recipients"
+  })
+}

@@ -53,7 +53,7 @@ fn preview(state: State, actor: Actor, address: Address) -> Preview {
     invariant every shown in undeliverable { access.is_entitled(state, actor, shown) }
     invariant every shown in elsewhere { access.is_entitled(state, actor, shown) }
 
-    if not access.manages(state, actor, stop.domain) or not state.addresses.has(stop) { continue }
+    if not access.owns(state, actor, stop) { continue }
 
     if state.routes.is_recipient(stop) { mailboxes.push(stop) }
     for target in state.routes.targets(stop) {

@@ -3,34 +3,22 @@
 import error
 import json
 import server/http { Request, Response }
-import ./access
 import ./names { Address }
 import ./routing { Refusal }
-import ./state { Actor, State }
 
-// The address that the actor may be told is at fault, if any.
-fn shown_address(state: State, actor: Actor, refusal: Refusal) -> Address? {
-  claim if result is some(shown) {
-    refusal == :circle(shown) or access.is_theirs(state, actor, shown.domain)
-  }
-
+pub fn explain(refusal: Refusal) -> error.Error {
   match refusal {
-    :circle(target) => target  // The actor has just sent this one.
-    :too_many(address) => if access.manages(state, actor, address.domain) { address } else { none }
+    // The caller has just sent this target.
+    :circle(target) =>
+      naming(error.conflict("Mail would go around in a circle.", code: "circle"), target)
+    :too_many(address) => {
+      plain = error.conflict(
+        "An address would reach more recipients than the operator allows.",
+        code: "too_many_recipients",
+      )
+      naming(plain, address else return plain)
+    }
   }
-}
-
-pub fn explain(state: State, actor: Actor, refusal: Refusal) -> error.Error {
-  plain = match refusal {
-    :circle(_) => error.conflict("Mail would go around in a circle.", code: "circle")
-    :too_many(_) => error.conflict(
-      "An address would reach more recipients than the operator allows.",
-      code: "too_many_recipients",
-    )
-  }
-
-  address = shown_address(state, actor, refusal) else return plain
-  naming(plain, address)
 }
 
 fn naming(take plain: error.Error, address: Address) -> error.Error {

@@ -36,8 +36,8 @@ pub Routes is store.Tables
 pub fn Routes.new() -> Routes { Routes {} }
 
 // `circle` has the new target that leads back. `too_many` has an address that would be over the
-// limit, and that may be anyone's, so don't show it without asking who may see it.
-pub type Refusal = circle(Address) | too_many(Address)
+// limit, if any of those passes the caller's `may_name`.
+pub type Refusal = circle(Address) | too_many(Address?)
 
 // ## What the rules mean
 
@@ -116,12 +116,13 @@ pub fn Routes.downstream(self, address: Address) -> Set<Address> {
   reached
 }
 
-// The address, and all whose mail passes through it or ends at it.
-fn Routes.upstream(self, address: Address) -> Set<Address> {
-  claim result.has(address) and @is_closed_upstream(result)
+// These addresses, and all whose mail passes through one or ends at one.
+fn Routes.upstream(self, addresses: [Address]) -> Set<Address> {
+  claim every address in addresses { result.has(address) }
+  claim @is_closed_upstream(result)
 
   // A proof can't use `graph.reachable` here, since it doesn't know that reading an index returns.
-  var found = Set.of([copy address]), waiting: List<Address> = [copy address]
+  var found = Set.of(addresses), waiting = found.keys()
   while waiting.pop() is some(to) {
     invariant every from: Address, done: Address {
       if @sends(from, done) and found.has(done) and not waiting.has(done) { found.has(from) }
@@ -147,7 +148,7 @@ fn Routes.senders(self, address: Address) -> List<Address> {
 
 // Gives an address a route, or with none, takes its route away. That's checked too, since the
 // address then becomes a recipient.
-pub fn Routes.set(edit self, address: Address, route: Route?) {
+pub fn Routes.set(edit self, address: Address, route: Route?, may_name: fn(Address) -> Bool) {
   claim if fails :circle(target) { route is some(new) and new.targets.has(target) }
   claim if (old self).has_no_circle() { @has_no_circle() }
   claim if (old self).is_within_limit() { @is_within_limit() }
@@ -161,40 +162,62 @@ pub fn Routes.set(edit self, address: Address, route: Route?) {
   var changed = copy self
   if route is some(new) { changed.table.put(address, new) } else { changed.table.remove(address) }
 
-  affected = changed.upstream(address)
+  affected = changed.upstream([copy address])
   for target in changed.targets(address) {
     if affected.has(target) { fail Refusal.circle(target) }
   }
 
-  changed.check_counts(affected.keys(), @max_recipients)
+  changed.check_counts(affected.keys(), @max_recipients, may_name)
   proof change_is_safe(self, changed, address, affected)
   self = changed
 }
 
-pub fn Routes.set_max_recipients(edit self, limit: RecipientLimit) {
+pub fn Routes.set_max_recipients(edit self, limit: RecipientLimit, may_name: fn(Address) -> Bool) {
   claim if (old self).has_no_circle() { @has_no_circle() }
   claim if (old self).is_within_limit() { @is_within_limit() }
   claim @max_recipients == if succeeds { limit } else { old @max_recipients }
 
-  if limit < @max_recipients { @check_counts(@table.all().keys(), limit) }
+  if limit < @max_recipients { @check_counts(@table.all().keys(), limit, may_name) }
   proof new_limit_is_safe(self, Routes { ..self, max_recipients: limit })
   @max_recipients = limit
 }
 
 // Fails unless each of these addresses reaches at most `limit` recipients. There must be no circle.
-//
-// Walking down from each one would take quadratic time on a long chain. So each gets an upper bound
-// from its targets' bounds, which counts a recipient twice if two paths lead there. Only an address
-// whose bound is over the limit is counted exactly. A chain may be too long for recursion.
-fn Routes.check_counts(self, addresses: [Address], limit: RecipientLimit) {
+fn Routes.check_counts(
+  self,
+  addresses: [Address],
+  limit: RecipientLimit,
+  may_name: fn(Address) -> Bool,
+) {
   claim never fails :circle(_)
   claim if succeeds {
     every address in addresses { @reaches_at_most(address, limit) }
   }
 
+  over = @over_limit(addresses, limit)
+  if not over.is_empty() {
+    fail Refusal.too_many(@lowest(over.filter(address => may_name(address))))
+  }
+}
+
+// The first by name, of those of these addresses that lead to none of the others. Any other choice,
+// such as the first to be found, would show something of the aliases above it.
+fn Routes.lowest(self, addresses: [Address]) -> Address? {
+  above = @upstream(addresses.flat_map(address => @senders(address)))
+  addresses.filter(address => not above.has(address)).min()
+}
+
+// Those of these addresses that reach more than `limit` recipients. There must be no circle.
+//
+// Walking down from each one would take quadratic time on a long chain. So each gets an upper bound
+// from its targets' bounds, which counts a recipient twice if two paths lead there. Only an address
+// whose bound is over the limit is counted exactly. A chain may be too long for recursion.
+fn Routes.over_limit(self, addresses: [Address], limit: RecipientLimit) -> List<Address> {
+  claim every address in addresses { result.has(address) or @reaches_at_most(address, limit) }
+
   var bounds = Map<Address, Int>(), waiting = addresses.reversed()
   while waiting.pop() is some(address) {
-    invariant every known, bound in bounds { bound <= limit and @reaches_at_most(known, bound) }
+    invariant every known, bound in bounds { bound > limit or @reaches_at_most(known, bound) }
     invariant every wanted in addresses { bounds.has(wanted) or waiting.has(wanted) }
 
     if bounds.has(address) { continue }
@@ -207,11 +230,17 @@ fn Routes.check_counts(self, addresses: [Address], limit: RecipientLimit) {
       continue
     }
 
+    if targets.any(target => bounds[target] > limit) {
+      bounds[address] = limit + 1
+      continue
+    }
+
     var bound = @add_bounds(address, targets, bounds)
     if bound > limit { bound = @count_recipients(address) }
-    if bound > limit { fail Refusal.too_many(address) }
     bounds[address] = bound
   }
+
+  addresses.filter(address => bounds[address] > limit)
 }
 
 fn Routes.add_bounds(self, address: Address, targets: [Address], bounds: Map<Address, Int>) -> Int {

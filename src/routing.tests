@@ -8,56 +8,60 @@ fn alias(names: [Str]) -> Route {
 
 fn limited_to(limit: RecipientLimit) -> Routes { Routes { max_recipients: limit } }
 
+// These act for an operator, who may be told of any address.
+fn Routes.change(edit self, address: Address, route: Route?) { @set(address, route, _ => true) }
+fn Routes.change_limit(edit self, limit: RecipientLimit) { @set_max_recipients(limit, _ => true) }
+
 test "a circle is refused, however long, and changes nothing" {
   var routes = Routes {}
-  expect routes.set(at("a"), alias(["a"])) fails :circle(target) and target == at("a")
+  expect routes.change(at("a"), alias(["a"])) fails :circle(target) and target == at("a")
 
-  routes.set(at("a"), alias(["b"]))
-  routes.set(at("b"), Route { targets: [at("c")], keeps_copy: true })
-  expect routes.set(at("c"), alias(["m", "a"])) fails :circle(back) and back == at("a")
+  routes.change(at("a"), alias(["b"]))
+  routes.change(at("b"), Route { targets: [at("c")], keeps_copy: true })
+  expect routes.change(at("c"), alias(["m", "a"])) fails :circle(back) and back == at("a")
   expect routes.get(at("c")) is none
 }
 
 test "a recipient that two paths reach counts once" {
   var routes = limited_to(2)
-  routes.set(at("left"), alias(["m", "n"]))
-  routes.set(at("right"), alias(["m", "n"]))
-  routes.set(at("top"), alias(["left", "right", "m"]))
-  expect routes.set(at("right"), alias(["m", "o"])) fails :too_many(over) and over == at("top")
+  routes.change(at("left"), alias(["m", "n"]))
+  routes.change(at("right"), alias(["m", "n"]))
+  routes.change(at("top"), alias(["left", "right", "m"]))
+  expect routes.change(at("right"), alias(["m", "o"])) fails :too_many(over) and over == at("top")
 }
 
 test "a mailbox that keeps a copy counts itself" {
   var routes = limited_to(1)
-  routes.set(at("m"), Route { targets: [at("n")], keeps_copy: false })
-  expect routes.set(at("m"), Route { targets: [at("n")], keeps_copy: true }) fails :too_many(_)
+  routes.change(at("m"), Route { targets: [at("n")], keeps_copy: false })
+  expect routes.change(at("m"), Route { targets: [at("n")], keeps_copy: true }) fails :too_many(_)
 }
 
 test "taking a route away is refused if that adds one recipient too many" {
   var routes = limited_to(1)
-  routes.set(at("m"), alias(["n"]))
-  routes.set(at("top"), alias(["m", "n"]))
-  expect routes.set(at("m"), none) fails :too_many(over) and over == at("top")
+  routes.change(at("m"), alias(["n"]))
+  routes.change(at("top"), alias(["m", "n"]))
+  expect routes.change(at("m"), none) fails :too_many(over) and over == at("top")
 }
 
 test "the limit can't go below what an address reaches" {
   var routes = Routes {}
-  routes.set(at("a"), alias(["m", "n"]))
-  routes.set(at("top"), alias(["a", "o"]))
-  expect routes.set_max_recipients(2) fails :too_many(over) and over == at("top")
+  routes.change(at("a"), alias(["m", "n"]))
+  routes.change(at("top"), alias(["a", "o"]))
+  expect routes.change_limit(2) fails :too_many(over) and over == at("top")
   expect routes.max_recipients == 100
-  routes.set_max_recipients(3)
+  routes.change_limit(3)
 }
 
 test "a ladder with 2^60 paths is checked at once" {
   var routes = limited_to(2)
   for rung in reverse 0..60 {
     for side in ["l", "r"] {
-      routes.set(at("{side}{rung}"), alias(["l{rung + 1}", "r{rung + 1}"]))
+      routes.change(at("{side}{rung}"), alias(["l{rung + 1}", "r{rung + 1}"]))
     }
   }
 
-  expect routes.set(at("l60"), alias(["m", "n"])) fails :too_many(_)
-  expect routes.set(at("l60"), alias(["r0"])) fails :circle(_)
+  expect routes.change(at("l60"), alias(["m", "n"])) fails :too_many(_)
+  expect routes.change(at("l60"), alias(["r0"])) fails :circle(_)
 }
 
 // ## A slow model, written from the spec
@@ -110,10 +114,10 @@ fn Model.after(take self, step: Step) -> Model {
 fn take_step(edit routes: Routes, step: Step) -> Verdict {
   match step {
     :send(name, names, keeps_copy) => {
-      routes.set(at(name.name), Route { targets: names.map(each => at(each.name)), keeps_copy })
+      routes.change(at(name.name), Route { targets: names.map(each => at(each.name)), keeps_copy })
     }
-    :clear(name) => routes.set(at(name.name), none)
-    :limit(limit) => routes.set_max_recipients(limit)
+    :clear(name) => routes.change(at(name.name), none)
+    :limit(limit) => routes.change_limit(limit)
   } catch refusal {
     return if refusal is :circle(_) { :circle } else { :too_many }
   }

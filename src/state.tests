@@ -78,7 +78,7 @@ test "nobody can put a total out of step" {
 test "an account's terms are set from above" {
   expect who_may(state => set_budget(edit state, "north", granted: 21, used: 10)) == ["operator"]
   expect who_may(state => add_token(edit state, "new", :reseller("north"))) == ["operator"]
-  expect who_may(state => state.routes.set_max_recipients(101)) == ["operator"]
+  expect who_may(state => state.routes.set_max_recipients(101, _ => true)) == ["operator"]
 
   above = ["operator", "north"]
   expect who_may(state => state.tokens.remove("a.test")) == above
@@ -95,5 +95,5 @@ test "only those who manage a domain change its addresses" {
   managers = ["operator", "north", "a.test"]
   route = Route { targets: [address("x@b.test")], keeps_copy: false }
   expect who_may(state => add_mailbox(edit state, "m@a.test", "a.test")) == managers
-  expect who_may(state => state.routes.set(address("m@a.test"), route)) == managers
+  expect who_may(state => state.routes.set(address("m@a.test"), route, _ => true)) == managers
 }
