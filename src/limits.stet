@@ -9,7 +9,7 @@ import ./state { database }
 
 // Lowering the limit checks every route there is, which on a large server takes more than the
 // second that a change usually gets. Other writers wait meanwhile.
-const whole_table = http.Options { cpu: 20s, memory: 2 << 30 }
+const whole_table = http.Options { cpu: 20s, memory: 4 << 30 }
 
 pub fn add_routes(edit router: http.Router<Text>) {
   router.read("GET /limits", show)

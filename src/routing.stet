@@ -7,6 +7,7 @@ part proofs/routing
 
 import graph
 import server/store
+import ./counting
 import ./names { Address }
 
 pub type RecipientLimit = Int where 1 <= it <= 10_000
@@ -194,7 +195,7 @@ fn Routes.check_counts(
     every address in addresses { @reaches_at_most(address, limit) }
   }
 
-  over = @over_limit(addresses, limit)
+  over = counting.over_limit(self, addresses, limit)
   if not over.is_empty() {
     fail Refusal.too_many(@lowest(over.filter(address => may_name(address))))
   }
@@ -205,73 +206,4 @@ fn Routes.check_counts(
 fn Routes.lowest(self, addresses: [Address]) -> Address? {
   above = @upstream(addresses.flat_map(address => @senders(address)))
   addresses.filter(address => not above.has(address)).min()
-}
-
-// Those of these addresses that reach more than `limit` recipients. There must be no circle.
-//
-// Walking down from each one would take quadratic time on a long chain. So each gets an upper bound
-// from its targets' bounds, which counts a recipient twice if two paths lead there. Only an address
-// whose bound is over the limit is counted exactly. A chain may be too long for recursion.
-fn Routes.over_limit(self, addresses: [Address], limit: RecipientLimit) -> List<Address> {
-  claim every address in addresses { result.has(address) or @reaches_at_most(address, limit) }
-
-  var bounds = Map<Address, Int>(), waiting = addresses.reversed()
-  while waiting.pop() is some(address) {
-    invariant every known, bound in bounds { bound > limit or @reaches_at_most(known, bound) }
-    invariant every wanted in addresses { bounds.has(wanted) or waiting.has(wanted) }
-
-    if bounds.has(address) { continue }
-
-    targets = @targets(address)
-    unknown = targets.filter(target => not bounds.has(target))
-    if not unknown.is_empty() {
-      waiting.push(address)
-      waiting.append(unknown)
-      continue
-    }
-
-    if targets.any(target => bounds[target] > limit) {
-      bounds[address] = limit + 1
-      continue
-    }
-
-    var bound = @add_bounds(address, targets, bounds)
-    if bound > limit { bound = @count_recipients(address) }
-    bounds[address] = bound
-  }
-
-  addresses.filter(address => bounds[address] > limit)
-}
-
-fn Routes.add_bounds(self, address: Address, targets: [Address], bounds: Map<Address, Int>) -> Int {
-  proved require every target: Address {
-    if @sends(address, target) { targets.has(target) }
-  }
-
-  proved require every target in targets {
-    bounds.has(target) and @reaches_at_most(target, bounds[target])
-  }
-
-  claim @reaches_at_most(address, result)
-
-  var total = 0
-  proof none_reach_nobody(self)
-  for done, target in targets {
-    // The targets so far reach at most `total` recipients between them.
-    invariant @all_reach_at_most(targets[..done], total)
-
-    proof bounds_add_up(self, targets[..done], total, target, bounds[target])
-    total += bounds[target]
-  }
-
-  proof bound_from_targets(self, address, targets, total)
-  if @is_recipient(address) { total + 1 } else { total }
-}
-
-fn Routes.count_recipients(self, address: Address) -> Int {
-  claim @reaches_at_most(address, result)
-
-  reached = @downstream(address)
-  proof bound_from_walk(self, address, reached)
-  reached.keys().count(end => @is_recipient(end))
 }

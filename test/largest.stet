@@ -1,5 +1,5 @@
-// Runs the built server with the largest list that it accepts, a long chain and a crowd of callers,
-// and then kills it. The program's path is in PROGRAM, and its address in URL.
+// Runs the built server with the largest list that it accepts, a long chain, tangled aliases and a
+// crowd of callers, and then kills it. The program's path is in PROGRAM, and its address in URL.
 import exec
 import json { Json }
 import settings
@@ -9,6 +9,7 @@ import web
 const token: Literal = "an-operator-token-for-the-script"
 const most_targets = 10_000
 const chain_length = 20_000
+const tangle_width = 2_000
 
 fn start() -> exec.Child {
   program = settings.program("PROGRAM") else panic("PROGRAM isn't set")
@@ -46,7 +47,6 @@ fn account(name: Str) -> Text {
 fn set_up(api: web.Client) {
   expect_status(201, status_of(api, "POST", "/resellers", account("north")))
   expect_status(201, status_of(api, "POST", "/resellers/north/domains", account("a.test")))
-  expect_status(200, status_of(api, "PUT", "/limits", `{"max_recipients":10000}`))
 }
 
 fn crowd_gets_no_more_than_the_allowance(api: web.Client) {
@@ -58,6 +58,37 @@ fn crowd_gets_no_more_than_the_allowance(api: web.Client) {
   if statuses.count(it => it == 201) != 33 or statuses.count(it => it == 409) != 167 {
     panic("33 mailboxes of 3 MB fit in 100 MB")
   }
+}
+
+fn far_addresses(count: Int) -> List<Text> { List.filled_by(count, i => "{i}@far.test") }
+
+fn forward(api: web.Client, name: Str, targets: [Text]) -> Int {
+  body = json.object().put("targets", targets).put("keep_copy", false).finish()
+  status_of(api, "PUT", "/domains/a.test/mailboxes/{name}/forwarding", body)
+}
+
+fn add_mailbox(api: web.Client, name: Str) {
+  body = json.object().put("name", name).put("storage_mb", 0).finish()
+  expect_status(201, status_of(api, "POST", "/domains/a.test/mailboxes", body))
+}
+
+// Each of the aliases on top has over 2,000 paths to one mailbox, so each has to be counted
+// exactly. Walking down from every one would take more time than a change is given.
+fn tangle_does_not_block_a_fair_change(api: web.Client) {
+  add_mailbox(api, "ann")
+  _ = tasks.map_index(tangle_width, max_tasks: 32, i => {
+    expect_status(201, add_alias(api, "low{i}", ["ann@a.test"]))
+  })
+
+  expect_status(201, add_alias(api, "hub", List.filled_by(tangle_width, i => "low{i}@a.test")))
+  _ = tasks.map_index(tangle_width, max_tasks: 32, i => {
+    lows = List.filled_by(101, k => "low{(i + k) % tangle_width}@a.test")
+    expect_status(201, add_alias(api, "top{i}", lows + ["hub@a.test"]))
+  })
+
+  expect_status(200, forward(api, "ann", far_addresses(1)))
+  expect_status(200, forward(api, "ann", far_addresses(100)))
+  expect_status(409, forward(api, "ann", far_addresses(101)))
 }
 
 fn add_longest_list(api: web.Client) {
@@ -90,6 +121,9 @@ fn main() {
   var server = start()
   set_up(api)
   crowd_gets_no_more_than_the_allowance(api)
+  tangle_does_not_block_a_fair_change(api)
+
+  expect_status(200, status_of(api, "PUT", "/limits", `{"max_recipients":10000}`))
   add_longest_list(api)
   add_chain(api)
 

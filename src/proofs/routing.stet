@@ -13,62 +13,6 @@ spec fn Routes.is_closed_upstream(self, addresses: Set<Address>) -> Bool {
   }
 }
 
-// ## Counting
-
-spec fn Routes.all_reach_at_most(self, addresses: [Address], limit: Int) -> Bool {
-  any roll: Roll { @is_roll_for(addresses, limit, roll) }
-}
-
-spec fn Routes.is_roll_for(self, addresses: [Address], limit: Int, roll: Roll) -> Bool {
-  roll.addresses.size <= limit and every from in addresses { @is_covered(from, roll) }
-}
-
-proof fn none_reach_nobody(routes: Routes) {
-  claim routes.all_reach_at_most([], 0)
-
-  prove routes.is_roll_for([], 0, Roll { addresses: [] })
-}
-
-proof fn bounds_add_up(routes: Routes, done: [Address], total: Int, next: Address, bound: Int) {
-  require routes.all_reach_at_most(done, total), routes.reaches_at_most(next, bound)
-  claim routes.all_reach_at_most(done + [next], total + bound)
-
-  prove every first: Roll, second: Roll {
-    if routes.is_roll_for(done, total, first)
-        and second.addresses.size <= bound
-        and routes.is_covered(next, second) {
-      routes.all_reach_at_most(done + [next], total + bound)
-    }
-  } by {
-    prove routes.is_roll_for(done + [next], total + bound, Roll {
-      addresses: first.addresses + second.addresses,
-    })
-  }
-}
-
-proof fn bound_from_targets(routes: Routes, address: Address, targets: [Address], total: Int) {
-  require every target: Address {
-    if routes.sends(address, target) { targets.has(target) }
-  }
-
-  require routes.all_reach_at_most(targets, total)
-  claim routes.reaches_at_most(address, if routes.receives(address) { total + 1 } else { total })
-
-  prove every roll: Roll {
-    if routes.is_roll_for(targets, total, roll) {
-      routes.reaches_at_most(address, if routes.receives(address) { total + 1 } else { total })
-    }
-  } by {
-    whole = if routes.receives(address) {
-      Roll { addresses: roll.addresses + [address] }
-    } else {
-      roll
-    }
-
-    prove routes.is_covered(address, whole)
-  }
-}
-
 proof fn walk_finds_all(
   routes: Routes,
   reached: Set<Address>,
@@ -87,18 +31,6 @@ proof fn walk_finds_all(
       walk_finds_all(routes, reached, next, to, hops - 1)
     }
   }
-}
-
-proof fn bound_from_walk(routes: Routes, address: Address, reached: Set<Address>) {
-  require every to: Address, hops: Int {
-    if routes.leads_to(address, to, hops) { reached.has(to) }
-  }
-
-  claim routes.reaches_at_most(address, reached.keys().count(end => routes.receives(end)))
-
-  prove routes.is_covered(address, Roll {
-    addresses: reached.keys().filter(end => routes.receives(end)),
-  })
 }
 
 // ## Changing one route

@@ -1,0 +1,34 @@
+import ./routing { Route }
+
+fn at(number: Int) -> Address { Address.read("{number}@x.test") else panic("it's valid") }
+
+type Small = Int where 0 <= it <= 11
+type SmallLimit = Int where 1 <= it <= 6
+
+// The address with each number sends to these, as far as they're lower, so there's no circle.
+data Rule { targets: List<Small>, keeps_copy: Bool }
+type Rules = List<Rule> where it.size <= 12
+
+test "the same addresses are over as by plain sets, whichever lists are kept" (
+  rules: Rules,
+  limit: SmallLimit,
+  short: Small,
+) {
+  var routes = Routes(), inboxes = List<Set<Int>>()
+  for number, rule in rules {
+    targets = if number == 0 { List<Int>() } else { rule.targets.map(target => target % number) }
+    var own = Set<Int>()
+    if rule.keeps_copy or targets.is_empty() { own.add(number) }
+    for target in targets { own.add_all(inboxes[target]) }
+    inboxes.push(own)
+
+    if not targets.is_empty() {
+      route = Route { targets: targets.map(at), keeps_copy: rule.keeps_copy }
+      routes.set(at(number), route, _ => true)
+    }
+  }
+
+  numbers = List.filled_by(rules.size, i => i).reversed()
+  expect over_limit(routes, numbers.map(at), limit, short)
+    == numbers.filter(number => inboxes[number].size > limit).map(at)
+}
