@@ -49,7 +49,10 @@
   suspended reseller's customers carry on. A reseller can lift any suspension of its own domains.
 - A reseller may have 1,000,000 domains, an account 1,000 tokens, and an alias or a forwarding rule
   10,000 targets. An allowance or a mailbox's size is 0 to 10^12.
-- A change whose checks take over a second gets 422, and isn't saved. That takes some hundreds of
-  thousands of linked addresses, or thousands of aliases that each overlap a list of thousands
-  that's near the limit. Lowering the limit checks every address, and gets 20 seconds. Other writes
-  wait meanwhile, and no caller's rate is limited.
+- A change whose checks take over a second gets 422, and isn't saved. The checks cover all that
+  leads to the address, and all that those lead to. While no address there reaches over 100
+  recipients, a 422 takes some hundreds of thousands of aliases, or a million targets or so. Over a
+  longer list, a few thousand aliases can be enough, if each has two ways into the same thousands of
+  addresses.
+- Lowering the limit checks every address, and gets 20 seconds. Other writes wait for any check, and
+  no caller's rate is limited.

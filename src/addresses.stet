@@ -18,17 +18,22 @@ type Targets = List<Address> where 1 <= it.size <= 10_000, "must have 1 to 10,00
 // Room for that many of the longest addresses.
 const long_lists = http.Options { max_body: 4 << 20 }
 
+// The store gives any change a second. But a 422 names the route's own limit, so that has to match.
+const checked_changes = http.Options { cpu: 1s }
+
 pub fn add_routes(edit router: http.Router<Text>) {
   router.read("GET /domains/:domain/addresses", list)
   router.read("GET /domains/:domain/addresses/:name", show)
-  router.write("DELETE /domains/:domain/addresses/:name", remove)
   router.write("POST /domains/:domain/mailboxes", add_mailbox)
   router.write("PUT /domains/:domain/mailboxes/:name/storage", set_storage)
-  router.write("DELETE /domains/:domain/mailboxes/:name/forwarding", stop_forwarding)
-  router.with(long_lists, group => {
-    group.write("PUT /domains/:domain/mailboxes/:name/forwarding", set_forwarding)
-    group.write("POST /domains/:domain/aliases", add_alias)
-    group.write("PUT /domains/:domain/aliases/:name/targets", set_targets)
+  router.with(checked_changes, checked => {
+    checked.write("DELETE /domains/:domain/addresses/:name", remove)
+    checked.write("DELETE /domains/:domain/mailboxes/:name/forwarding", stop_forwarding)
+    checked.with(long_lists, group => {
+      group.write("PUT /domains/:domain/mailboxes/:name/forwarding", set_forwarding)
+      group.write("POST /domains/:domain/aliases", add_alias)
+      group.write("PUT /domains/:domain/aliases/:name/targets", set_targets)
+    })
   })
 }
 

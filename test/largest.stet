@@ -24,10 +24,14 @@ fn start() -> exec.Child {
   server
 }
 
-fn status_of(api: web.Client, method: Str, path: Url, body: Text) -> Int {
+fn send(api: web.Client, method: Str, path: Url, body: Text) -> web.Response {
   request = web.Request { method, body: :bytes("application/json", copy body.bytes) }
   :response(response) = api.send(path, request) else panic("the server didn't answer")
-  response.status
+  response
+}
+
+fn status_of(api: web.Client, method: Str, path: Url, body: Text) -> Int {
+  send(api, method, path, body).status
 }
 
 fn expect_status(expected: Int, actual: Int) {
@@ -113,6 +117,37 @@ fn add_chain(api: web.Client) {
   }
 }
 
+data Used is Json { addresses: Int }
+data Domain is Json { used: Used }
+
+fn addresses_used(api: web.Client) -> Int { api.get_json<Domain>("/domains/a.test").used.addresses }
+
+// With "gate" leading to the chain, each of these aliases would need a walk down all of it. That's
+// ten seconds' work or so, so it's too much even for a far faster machine.
+fn add_gate_that_takes_too_long(api: web.Client) {
+  expect_status(201, add_alias(api, "side", ["gate@a.test"]))
+  _ = tasks.map_index(10_000, max_tasks: 32, i => {
+    expect_status(201, add_alias(api, "over{i}", ["gate@a.test", "side@a.test"]))
+  })
+
+  used = addresses_used(api)
+  refused = send(api, "POST", "/domains/a.test/aliases", `{"name":"gate","targets":["c1@a.test"]}`)
+  expect_status(422, refused.status)
+  if not refused.body.contains("limit of 1000 ms") {
+    panic("a 422 names the limit that was met: {refused.body.utf8_lossy()}")
+  }
+
+  expect_no_gate(api, used)
+}
+
+fn expect_no_gate(api: web.Client, used: Int) {
+  expect_status(404, status_of(api, "GET", "/domains/a.test/addresses/gate", ""))
+  if addresses_used(api) != used { panic("a change that ran out of time used an address") }
+
+  preview = api.get_json<Preview>("/domains/a.test/addresses/over0/preview")
+  if not preview.elsewhere.is_empty() { panic("a change that ran out of time left a route") }
+}
+
 data Preview is Json { elsewhere: List<Text> }
 
 fn main() {
@@ -133,8 +168,15 @@ fn main() {
   expect_status(201, add_alias(api, last, ["list@a.test"]))
   expect_status(409, status_of(api, "PUT", "/limits", `{"max_recipients":9999}`))
 
+  add_gate_that_takes_too_long(api)
+
+  // This write would take along anything that the last one had left behind.
+  add_mailbox(api, "after")
+  used = addresses_used(api)
+
   _ = exec.stop(server, :kill, 0s)
   server = start()
+  expect_no_gate(api, used)
   preview = api.get_json<Preview>("/domains/a.test/addresses/c1/preview")
   if preview.elsewhere.size != most_targets { panic("the chain or the list was lost") }
   if exec.stop(server, :term, 10s) is not :exited(0) { panic("the server didn't stop cleanly") }
