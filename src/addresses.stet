@@ -181,11 +181,10 @@ fn set_forwarding(
   name: LocalPart,
   new: Forwarding,
 ) -> Response {
-  route = route_to(new.targets, new.keep_copy)
   database.write(request, caller, (state, tx) => {
     address = address_to_change(state, tx, domain, name)
     entry = mailbox_at(state, address)
-    reroute(edit state, tx, address, route)
+    reroute(edit state, tx, address, route_to(new.targets, new.keep_copy))
     http.json_of(200, view(state, address, entry))
   })
 }
@@ -212,11 +211,10 @@ fn add_alias(
   domain: DomainName,
   new: NewAlias,
 ) -> Response {
-  route = route_to(new.targets, keeps_copy: false)
   database.write(request, caller, (state, tx) => {
     address = address_to_change(state, tx, domain, new.name)
     entry = add_entry(edit state, edit tx, address, :alias)
-    reroute(edit state, tx, address, route)
+    reroute(edit state, tx, address, route_to(new.targets, keeps_copy: false))
     Created(view(state, address, entry)).respond()
   })
 }
@@ -230,13 +228,12 @@ fn set_targets(
   name: LocalPart,
   new: NewTargets,
 ) -> Response {
-  route = route_to(new.targets, keeps_copy: false)
   database.write(request, caller, (state, tx) => {
     address = address_to_change(state, tx, domain, name)
     entry = error.found(state.addresses.get(address))
     if entry.kind is not :alias { fail error.not_found() }
 
-    reroute(edit state, tx, address, route)
+    reroute(edit state, tx, address, route_to(new.targets, keeps_copy: false))
     http.json_of(200, view(state, address, entry))
   })
 }

@@ -109,9 +109,11 @@ fn remove(caller: SignedIn<Text>, request: Request, domain: DomainName) -> Respo
   database.write(request, caller, (state, tx) => {
     access.permit_overseeing(state, access.writer(state, tx), :domain(domain))
     row = error.found(state.domains.get(domain))
-    if row.budget.used != nothing_allowed {
+    if state.addresses.count_by(it => it.domain, domain) > 0 {
       fail error.conflict("Remove this domain's addresses first.", code: "not_empty")
     }
+
+    if row.budget.used != nothing_allowed { panic("only addresses use a domain's allowance") }
 
     reshare(edit state, row.reseller, from: row.budget.granted, to: nothing_allowed)
     tokens.revoke_all(edit state, :domain(domain))

@@ -42,6 +42,8 @@ pub type Refusal = circle(Address) | too_many(Address?)
 
 // ## What the rules mean
 
+pub spec fn Routes.row(self, address: Address) -> Route? { @table.row(address) }
+
 pub spec fn Routes.sends(self, from: Address, to: Address) -> Bool {
   @table.row(from) is some(route) and route.targets.has(to)
 }

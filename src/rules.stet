@@ -107,3 +107,84 @@ fn addresses_are_changed_by_managers(before: State, after: State, actor: Actor?)
 fn is_manager(state: State, actor: Actor?, name: DomainName) -> Bool {
   (actor is some(:domain_admin(own)) and own == name) or is_above(actor, state.domains.get(name))
 }
+
+// ## What ties the tables together
+
+// Handlers rely on all of this, and some of them panic without it.
+spec fn State.is_consistent(self) -> Bool {
+  (every address: Address { route_suits(@addresses.row(address), @routes.row(address)) })
+    and (every address: Address {
+      if @addresses.row(address) is some(entry) {
+        entry.domain == address.domain and @domains.row(address.domain) is not none
+      }
+    })
+    and (every name: DomainName {
+      if @domains.row(name) is some(domain) { @resellers.row(domain.reseller) is not none }
+    })
+    and (every id: Text {
+      if @tokens.row(id) is some(token) { @has_account(token.account) }
+    })
+}
+
+// An alias has targets and keeps nothing, a mailbox may have targets, and nothing else has any.
+fn route_suits(entry: Entry?, route: Route?) -> Bool {
+  match (entry?.kind, route) {
+    (some(:alias), some(it)) => not it.targets.is_empty() and not it.keeps_copy
+    (some(:mailbox(_)), some(it)) => not it.targets.is_empty()
+    (some(:mailbox(_)), none) | (none, none) => true
+    (some(:alias), none) | (none, some(_)) => false
+  }
+}
+
+fn State.has_account(self, account: Account) -> Bool {
+  match account {
+    :reseller(name) => @resellers.has(name)
+    :domain(name) => @domains.has(name)
+  }
+}
+
+fn routes_suit_addresses(before: State, after: State) -> Bool {
+  after.addresses.all_changes(
+    before.addresses,
+    (address, _, entry) => route_suits(entry, after.routes.get(address)),
+  )
+    and after.routes.all_changes(
+      before.routes,
+      address => route_suits(after.addresses.get(address), after.routes.get(address)),
+    )
+}
+
+fn saved_rows_have_accounts(before: State, after: State) -> Bool {
+  after.addresses.all_new_values(
+    before.addresses,
+    entry => entry.domain,
+    name => after.domains.has(name),
+  )
+    and after.domains.all_new_values(
+      before.domains,
+      domain => domain.reseller,
+      name => after.resellers.has(name),
+    )
+    and after.tokens.all_new_values(
+      before.tokens,
+      token => token.account,
+      account => after.has_account(account),
+    )
+}
+
+fn removed_accounts_leave_nothing(before: State, after: State) -> Bool {
+  after.domains.all_changes(before.domains, (name, _, row) => {
+    row is not none
+      or (after.addresses.count_by(it => it.domain, name) == 0
+        and has_no_token(after, :domain(name)))
+  })
+    and after.resellers.all_changes(before.resellers, (name, _, row) => {
+      row is not none
+        or (after.domains.count_by(it => it.reseller, name) == 0
+          and has_no_token(after, :reseller(name)))
+    })
+}
+
+fn has_no_token(state: State, account: Account) -> Bool {
+  state.tokens.count_by(it => it.account, account.key()) == 0
+}

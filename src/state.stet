@@ -6,7 +6,7 @@ import server/saved_state { Tx }
 import server/store
 import ./allowance { Allowance, Amount, Budget }
 import ./names { Address, DomainName, ResellerName }
-import ./routing { Routes }
+import ./routing { Route, Routes }
 
 pub data Reseller { budget: Budget, is_suspended: Bool = false }
 pub data Domain { reseller: ResellerName, budget: Budget, is_suspended: Bool = false }
@@ -142,8 +142,21 @@ pub State is saved_state.Stored {
     )
     proved require kept_limit
 
-    // These two never run, since `Routes.set` has already made the same checks.
+    routes_suit = routes_suit_addresses(before, after)
+    tx.guard_rule("an alias has targets, and only an address that exists has any", routes_suit)
+
+    accounts_exist =
+      saved_rows_have_accounts(before, after) and removed_accounts_leave_nothing(before, after)
+    tx.guard_rule(
+      "each address, domain and token belongs to an account that exists",
+      accounts_exist,
+    )
+
     if not tx.skips_proof {
+      proved require if before.is_consistent() { after.is_consistent() }
+      proved require if before.is_consistent() { routes_suit and accounts_exist }
+
+      // These two have no guard, since `Routes.set` has already made the same checks.
       proved require if before.routes.has_no_circle() { after.routes.has_no_circle() }
       proved require if before.routes.is_within_limit() { after.routes.is_within_limit() }
     }
@@ -152,6 +165,7 @@ pub State is saved_state.Stored {
 
 pub proof fn new_state_is_safe() {
   claim State {}.routes.has_no_circle() and State {}.routes.is_within_limit()
+  claim State {}.is_consistent()
 
   routing.new_routes_are_safe()
 }

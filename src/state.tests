@@ -1,8 +1,7 @@
 // These break each rule in `State.rules` on purpose. The routes never do, so nothing else would
 // notice if a rule were weakened.
-import ./routing { Route }
 
-const everyone = ["operator", "north", "south", "a.test", "b.test", "revoked"]
+const everyone: List<Text> = ["operator", "north", "south", "a.test", "b.test", "revoked"]
 
 fn domain(name: Str) -> DomainName { DomainName.read(name) else panic("a test's name is valid") }
 fn address(text: Str) -> Address { Address.read(text) else panic("a test's address is valid") }
@@ -35,8 +34,9 @@ fn starting_state() -> State {
 }
 
 // Those whom the rules let make this edit.
-fn who_may(make_edit: fn(edit State)) -> List<Str> {
-  before = starting_state()
+fn who_may(make_edit: fn(edit State)) -> List<Text> { who_may_change(starting_state(), make_edit) }
+
+fn who_may_change(before: State, make_edit: fn(edit State)) -> List<Text> {
   var after = copy before
   make_edit(edit after)
   everyone.filter(id => {
@@ -80,7 +80,7 @@ test "an account's terms are set from above" {
   expect who_may(state => add_token(edit state, "new", :reseller("north"))) == ["operator"]
   expect who_may(state => state.routes.set_max_recipients(101, _ => true)) == ["operator"]
 
-  above = ["operator", "north"]
+  above: List<Text> = ["operator", "north"]
   expect who_may(state => state.tokens.remove("a.test")) == above
   expect who_may(state => _ =
       state.domains.update(domain("a.test"), row => { row.is_suspended = true }))
@@ -92,8 +92,91 @@ test "an account's terms are set from above" {
 }
 
 test "only those who manage a domain change its addresses" {
-  managers = ["operator", "north", "a.test"]
-  route = Route { targets: [address("x@b.test")], keeps_copy: false }
+  managers: List<Text> = ["operator", "north", "a.test"]
   expect who_may(state => add_mailbox(edit state, "m@a.test", "a.test")) == managers
-  expect who_may(state => state.routes.set(address("m@a.test"), route, _ => true)) == managers
+  expect who_may_change(with_address(:mailbox(1)), state => send(edit state, ["x@b.test"]))
+    == managers
+}
+
+// ## What ties the tables together
+
+fn send(edit state: State, targets: [Str], keeps_copy: Bool = false) {
+  route = Route { targets: targets.map(address), keeps_copy }
+  state.routes.set(address("m@a.test"), route, _ => true)
+}
+
+fn stop_sending(edit state: State) { state.routes.set(address("m@a.test"), none, _ => true) }
+
+// Saves m@a.test or removes it, and keeps its domain's totals right.
+fn set_address(edit state: State, kind: Kind?) {
+  entry = kind.map(it => Entry { domain: domain("a.test"), kind: it })
+  if entry is some(row) {
+    state.addresses.put(address("m@a.test"), row)
+  } else {
+    state.addresses.remove(address("m@a.test"))
+  }
+
+  _ = state.domains.update(domain("a.test"), row => {
+    row.budget = Budget { granted: row.budget.granted, used: entry?.share() else budget(0, 0).used }
+  })
+}
+
+fn with_address(kind: Kind) -> State {
+  var state = starting_state()
+  set_address(edit state, kind)
+  if kind is :alias { send(edit state, ["x@far.test"]) }
+  state
+}
+
+test "nobody can leave an alias without targets, or targets without an address" {
+  (with_alias, with_mailbox) = (with_address(:alias), with_address(:mailbox(1)))
+  expect who_may(state => set_address(edit state, :alias)).is_empty()
+  expect who_may(state => send(edit state, ["x@far.test"])).is_empty()
+  expect who_may_change(with_alias, state => stop_sending(edit state)).is_empty()
+  expect who_may_change(with_alias, state => set_address(edit state, none)).is_empty()
+  expect who_may_change(with_alias, state => send(edit state, [])).is_empty()
+  expect who_may_change(with_alias, state => send(edit state, ["x@far.test"], keeps_copy: true))
+    .is_empty()
+  expect who_may_change(with_mailbox, state => send(edit state, [])).is_empty()
+  expect who_may_change(with_mailbox, state => set_address(edit state, :alias)).is_empty()
+
+  expect who_may(state => {
+    set_address(edit state, :alias)
+    send(edit state, ["x@far.test"])
+  }).has("a.test")
+
+  expect who_may_change(with_alias, state => {
+    set_address(edit state, none)
+    stop_sending(edit state)
+  }).has("a.test")
+}
+
+fn add_empty_domain(edit state: State, reseller: ResellerName) {
+  state.domains.put(domain("c.test"), Domain { reseller, budget: budget(0, 0) })
+}
+
+fn remove_a_test(edit state: State) {
+  state.domains.remove(domain("a.test"))
+  set_budget(edit state, "north", granted: 20, used: 5)
+}
+
+test "nobody can save a token or a domain for an account that doesn't exist" {
+  expect who_may(state => add_token(edit state, "new", :reseller("west"))).is_empty()
+  expect who_may(state => add_token(edit state, "new", :domain(domain("c.test")))).is_empty()
+  expect who_may(state => add_empty_domain(edit state, "west")).is_empty()
+  expect who_may(state => add_empty_domain(edit state, "south")) == ["operator", "south"]
+}
+
+test "nobody can remove an account, and leave its tokens or domains behind" {
+  expect who_may(state => state.resellers.remove("south")).is_empty()
+  expect who_may(state => remove_a_test(edit state)).is_empty()
+
+  var no_tokens = starting_state()
+  no_tokens.tokens.remove("south")
+  no_tokens.tokens.remove("a.test")
+  expect who_may_change(no_tokens, state => state.resellers.remove("south")) == ["operator"]
+  expect who_may_change(no_tokens, state => remove_a_test(edit state)) == ["operator", "north"]
+
+  add_empty_domain(edit no_tokens, "south")
+  expect who_may_change(no_tokens, state => state.resellers.remove("south")).is_empty()
 }
