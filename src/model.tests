@@ -1,20 +1,47 @@
-// Runs random changes on the server and on a slow model that's written from the spec, and
-// compares each answer and each administrator's previews.
+// Runs random changes by every kind of caller, on the server and on a slow model that's written
+// from the spec. It compares each answer, the address that a refusal names, what each account has
+// used, and the previews.
 import json
 import random
 import server/scenarios { Reply, TestClient, kill, start }
-import ./scenes { allowance, new_customer, operator, with_server }
+import ./scenes { allowance, holder_of, operator, with_server }
 
-table Spot | owner: Int | text: Str {
-  ann1     | 0          | "1@ann.test"
-  ann2     | 0          | "2@ann.test"
-  ann3     | 0          | "3@ann.test"
-  bo1      | 1          | "1@bo.test"
-  bo2      | 1          | "2@bo.test"
-  far      | 2          | "1@far.test"
+// Who makes a request. The resellers and the domains are also the accounts that have allowances.
+table Party | above: Party? | path: Str {
+  olga      | none          | ""
+  north     | :olga         | "/resellers/north"
+  south     | :olga         | "/resellers/south"
+  ann       | :north        | "/domains/ann.test"
+  bo        | :south        | "/domains/bo.test"
+  cy        | :north        | "/domains/cy.test"
 }
 
-const hosted = [Spot.ann1, :ann2, :ann3, :bo1, :bo2]
+const resellers = [Party.north, :south]
+const domains = [Party.ann, :bo, :cy]
+
+fn Party.manages(self, account: Party?) -> Bool {
+  account is some(it) and (it == self or @manages(it.above))
+}
+
+// These are in the order that the server sorts them in, which puts Bo between North's domains.
+table Spot | domain: Party? | text: Str {
+  ann1     | :ann           | "1@ann.test"
+  ann2     | :ann           | "2@ann.test"
+  ann3     | :ann           | "3@ann.test"
+  ann4     | :ann           | "4@ann.test"
+  bo1      | :bo            | "1@bo.test"
+  bo2      | :bo            | "2@bo.test"
+  bo3      | :bo            | "3@bo.test"
+  cy1      | :cy            | "1@cy.test"
+  cy2      | :cy            | "2@cy.test"
+  cy3      | :cy            | "3@cy.test"
+  far1     | none           | "1@far.test"
+  far2     | none           | "2@far.test"
+}
+
+const hosted = Spot.all.filter(spot => spot.domain is not none)
+
+data Amounts { storage_mb: Int, addresses: Int }
 
 // Each of these is sent as whichever request suits what's at the address.
 type Action =
@@ -22,13 +49,20 @@ type Action =
   | send(Spot, List<Spot>, keep_copy: Bool)
   | stop_forwarding(Spot)
   | remove(Spot)
+  | grant(Party, Amounts)
   | limit(Int)
-  | crash
 
-const storage_mb = 6
-const addresses = 2
+// Those who may take an action are this party and all above it.
+fn Action.lowest_allowed(self) -> Party? {
+  match self {
+    :mailbox(spot, _) | :send(spot, _, _) | :stop_forwarding(spot) | :remove(spot) => spot.domain
+    :grant(account, _) => account.above
+    :limit(_) => :olga
+  }
+}
 
 data Model {
+  granted: Map<Party, Amounts> = Map(),
   mailboxes: Map<Spot, Int> = Map(),
   sends_to: Map<Spot, List<Spot>> = Map(),
   keeps_nothing: Set<Spot> = Set(),
@@ -37,44 +71,70 @@ data Model {
 
 fn Model.exists(self, spot: Spot) -> Bool { @mailboxes.has(spot) or @sends_to.has(spot) }
 
+fn Model.used(self, account: Party) -> Amounts {
+  own = Spot.all.filter(spot => spot.domain == account and @exists(spot))
+  shares = own.map(spot => Amounts { storage_mb: @mailboxes.get(spot) else 0, addresses: 1 })
+    + domains.filter(domain => domain.above == account).map(domain => @granted[domain])
+  Amounts { storage_mb: shares.sum(it => it.storage_mb), addresses: shares.sum(it => it.addresses) }
+}
+
 // Where a message gets to in one or more hops.
 fn Model.beyond(self, spot: Spot) -> Set<Spot> {
   var reached = Set.of(@sends_to.get(spot) else [])
-  for _ in Spot.all {
-    for from in reached.keys() { reached.extend(@sends_to.get(from) else []) }
+  loop {
+    known = reached.keys()
+    for from in known { reached.extend(@sends_to.get(from) else []) }
+    if reached.size == known.size { return reached }
   }
-
-  reached
 }
 
 fn Model.visited(self, spot: Spot) -> List<Spot> {
-  Spot.all.filter(other => other == spot or @beyond(spot).has(other))
+  beyond = @beyond(spot)
+  Spot.all.filter(other => other == spot or beyond.has(other))
 }
 
-// The code of the first rule that this breaks.
-fn Model.fault(self) -> Str? {
-  for owner in 0..2 {
-    own = Spot.all.filter(spot => spot.owner == owner)
-    if own.sum(spot => @mailboxes.get(spot) else 0) > storage_mb { return "storage_exceeded" }
-    if own.count(spot => @exists(spot)) > addresses { return "addresses_exceeded" }
+data Refused { status: Int = 409, code: Text, address: Spot? = none }
+
+// Why the action that led to this model should have been refused, if it should.
+fn Model.fault(self, caller: Party, action: Action) -> Refused? {
+  if not caller.manages(action.lowest_allowed()) {
+    is_in_sight = action is :limit(_) or (action is :grant(account, _) and account == caller)
+    if is_in_sight { return Refused { status: 403, code: "forbidden" } }
+    return Refused { status: 404, code: "not_found" }
   }
 
-  if Spot.all.any(spot => @beyond(spot).has(spot)) { return "circle" }
-  for spot in Spot.all {
-    recipients = @visited(spot).count(end => not @keeps_nothing.has(end))
-    if recipients > @limit { return "too_many_recipients" }
+  for account, granted in @granted {
+    used = @used(account)
+    if used.storage_mb <= granted.storage_mb and used.addresses <= granted.addresses { continue }
+    if action is :grant(lowered, _) and lowered == account {
+      return Refused { code: "allowance_in_use" }
+    }
+
+    if used.storage_mb > granted.storage_mb { return Refused { code: "storage_exceeded" } }
+    return Refused { code: "addresses_exceeded" }
   }
 
-  none
+  if Spot.all.any(spot => @beyond(spot).has(spot)) {
+    :send(spot, targets, _) = action else panic("only new targets can make a circle")
+    address = targets.first_where(target => @visited(target).has(spot))
+    return Refused { code: "circle", address }
+  }
+
+  over = Spot.all.filter(spot => @visited(spot).count(end => not @keeps_nothing.has(end)) > @limit)
+  if over.is_empty() { return none }
+
+  own = over.filter(spot => caller.manages(spot.domain))
+  address = own.first_where(spot => not own.any(other => @beyond(spot).has(other)))
+  Refused { code: "too_many_recipients", address }
 }
 
-fn Model.preview(self, spot: Spot) -> Text {
-  own = @visited(spot).filter(stop => stop.owner == spot.owner)
+fn Model.preview(self, caller: Party, spot: Spot) -> Text {
+  own = @visited(spot).filter(stop => caller.manages(stop.domain))
   named = Spot.all.filter(target => own.any(stop => (@sends_to.get(stop) else []).has(target)))
   json.object()
     .put("mailboxes", texts(own.filter(it => @mailboxes.has(it) and not @keeps_nothing.has(it))))
-    .put("undeliverable", texts(named.filter(it => it.owner == spot.owner and not @exists(it))))
-    .put("elsewhere", texts(named.filter(it => it.owner != spot.owner)))
+    .put("undeliverable", texts(named.filter(it => caller.manages(it.domain) and not @exists(it))))
+    .put("elsewhere", texts(named.filter(it => not caller.manages(it.domain))))
     .finish()
 }
 
@@ -87,49 +147,45 @@ fn Model.stop_sending(edit self, spot: Spot) {
 
 // Takes the action in the model, whatever that breaks, and sends it to the server. Returns none if
 // no request suits.
-fn Model.act(edit self, admins: [TestClient], action: Action) -> Reply? {
+fn Model.act(edit self, client: TestClient, action: Action) -> Reply? {
   match action {
     :mailbox(spot, size) => {
       (existed, was_mailbox) = (@exists(spot), @mailboxes.has(spot))
       if existed and not was_mailbox { return none }
       @mailboxes[spot] = size
-      if existed {
-        return scenes.set_storage(admins[spot.owner], spot.text, size)
-      }
-
-      scenes.add_mailbox(admins[spot.owner], spot.text, size)
+      if existed { return scenes.set_storage(client, spot.text, size) }
+      scenes.add_mailbox(client, spot.text, size)
     }
     :send(spot, targets, keep_copy) => {
-      (admin, existed, is_mailbox) = (admins[spot.owner], @exists(spot), @mailboxes.has(spot))
+      (existed, is_mailbox) = (@exists(spot), @mailboxes.has(spot))
       @stop_sending(spot)
       @sends_to[spot] = targets
       if not (is_mailbox and keep_copy) { @keeps_nothing.add(spot) }
       if is_mailbox {
-        return scenes.forward(admin, spot.text, texts(targets), keep_copy)
+        return scenes.forward(client, spot.text, texts(targets), keep_copy)
       }
 
-      if existed { return scenes.set_targets(admin, spot.text, texts(targets)) }
-      scenes.add_alias(admin, spot.text, texts(targets))
+      if existed { return scenes.set_targets(client, spot.text, texts(targets)) }
+      scenes.add_alias(client, spot.text, texts(targets))
     }
     :stop_forwarding(spot) => {
       if not @mailboxes.has(spot) { return none }
       @stop_sending(spot)
-      scenes.stop_forwarding(admins[spot.owner], spot.text)
+      scenes.stop_forwarding(client, spot.text)
     }
     :remove(spot) => {
       if not @exists(spot) { return none }
       @stop_sending(spot)
       _ = @mailboxes.swap_remove(spot)
-      scenes.remove(admins[spot.owner], spot.text)
+      scenes.remove(client, spot.text)
+    }
+    :grant(account, amounts) => {
+      @granted[account] = amounts
+      client.put("{account.path}/allowance", allowance(amounts.storage_mb, amounts.addresses))
     }
     :limit(limit) => {
       @limit = limit
-      scenes.set_limit(limit)
-    }
-    :crash => {
-      kill()
-      start([])
-      none
+      client.put("/limits", json.object().put("max_recipients", limit).finish())
     }
   }
 }
@@ -140,56 +196,108 @@ fn pick<T: Copy + Owned>(edit rng: random.Rng, choices: [T]) -> T {
 
 fn random_action(edit rng: random.Rng) -> Action {
   (spot, number) = (pick(edit rng, hosted), 1 + rng.below(4))
-  match rng.below(20) {
+  match rng.below(24) {
     0..=3 => :mailbox(spot, number)
-    4..=12 => {
+    4..=15 => {
       var targets = List<Spot>()
       for _ in 0..=rng.below(3) { targets.push(pick(edit rng, Spot.all)) }
       :send(spot, targets, keep_copy: number > 2)
     }
-    13 => :stop_forwarding(spot)
-    14..=16 => :remove(spot)
-    17..=18 => :limit(number)
-    else => :crash
+    16 => :stop_forwarding(spot)
+    17..=18 => :remove(spot)
+    19..=21 =>
+      :grant(pick(edit rng, domains), Amounts { storage_mb: rng.below(9), addresses: number + 1 })
+    22 => :grant(pick(edit rng, resellers), Amounts {
+      storage_mb: rng.below(20),
+      addresses: 3 * number,
+    })
+    else => :limit(number + 1)
   }
 }
 
-fn expect_same_previews(model: Model, admins: [TestClient]) {
+// Most callers may take the action, and half of those are the lowest who may, so see the least.
+fn random_caller(edit rng: random.Rng, action: Action) -> Party {
+  allowed = Party.all.filter(party => party.manages(action.lowest_allowed()))
+  match rng.below(9) {
+    0 => pick(edit rng, Party.all)
+    1..=4 => pick(edit rng, allowed)
+    else => allowed[allowed.size - 1]
+  }
+}
+
+fn expect_refusal(reply: Reply, refused: Refused) {
+  expect scenes.refusal(reply) == "{refused.status} {refused.code}"
+  expect reply.body.count("@") == if refused.address is none { 0 } else { 1 }
+  if refused.address is some(spot) { expect reply.text_at("address") == spot.text }
+}
+
+fn expect_same_view(model: Model, caller: Party, client: TestClient) {
   for spot in hosted {
-    shown = admins[spot.owner].get("{scenes.path_of("addresses", spot.text)}/preview")
-    if model.exists(spot) {
-      expect shown.body == model.preview(spot)
+    shown = client.get("{scenes.path_of("addresses", spot.text)}/preview")
+    if model.exists(spot) and caller.manages(spot.domain) {
+      expect shown.body == model.preview(caller, spot)
+    } else {
+      expect shown.status() == 404
+    }
+  }
+
+  for account, granted in model.granted {
+    (shown, used) = (client.get(account.path), model.used(account))
+    if caller.manages(account) {
+      expect shown.json_at("allowance") == allowance(granted.storage_mb, granted.addresses)
+      expect shown.json_at("used") == allowance(used.storage_mb, used.addresses)
     } else {
       expect shown.status() == 404
     }
   }
 }
 
+fn add_accounts() -> Model {
+  var model = Model {}
+  _ = scenes.set_limit(model.limit)
+  for reseller in resellers {
+    model.granted[reseller] = Amounts { storage_mb: 14, addresses: 8 }
+    expect scenes.add_reseller(reseller.name, 14, 8).status() == 201
+    for domain in domains.filter(it => it.above == reseller) {
+      model.granted[domain] = Amounts { storage_mb: 6, addresses: 3 }
+      expect scenes.add_domain(reseller.name, "{domain.name}.test", 6, 3).status() == 201
+    }
+  }
+
+  model
+}
+
 // Starting a server is the slow part, so this has a few long runs and not many short ones.
 test "the server agrees with the model" with scenarios {
-  set_time_limit(120s)
+  set_time_limit(5m)
   seed = each(1, 2, 3)
   with_server(() => {
-    var model = Model {}, rng = random.new(seed), faults = Set<Text>()
-    admins = [new_customer("ann"), new_customer("bo")]
-    _ = scenes.set_limit(model.limit)
-    for name in ["ann", "bo"] {
-      _ = operator().put("/domains/{name}.test/allowance", allowance(storage_mb, addresses))
-    }
-
-    for _ in 0..400 {
+    var model = add_accounts(), rng = random.new(seed), met = Set<(Text, Bool)>()
+    clients =
+      Party.all.map(it => if it is :olga { operator() } else { holder_of(it.path, it.name) })
+    for _ in 0..800 {
+      action = random_action(edit rng)
+      caller = random_caller(edit rng, action)
       var proposed = copy model
-      reply = proposed.act(admins, random_action(edit rng)) else continue
-      if proposed.fault() is some(code) {
-        expect scenes.refusal(reply) == "409 {code}"
-        faults.add(code)
+      reply = proposed.act(clients[Int(caller)], action) else continue
+      if proposed.fault(caller, action) is some(refused) {
+        expect_refusal(reply, refused)
+        met.add((refused.code, refused.address is none))
       } else {
         expect 200 <= reply.status() <= 204
         model = proposed
-        expect_same_previews(model, admins)
       }
+
+      if rng.below(40) == 0 {
+        kill()
+        start([])
+      }
+
+      viewer = pick(edit rng, Party.all)
+      expect_same_view(model, viewer, clients[Int(viewer)])
     }
 
-    expect faults.size == 4  // The run met every kind of refusal.
+    // The run met every code, and too many recipients both with an address and without.
+    expect met.size == 8
   })
 }
