@@ -39,9 +39,8 @@ fn preview(state: State, actor: Actor, address: Address) -> Preview {
   claim every shown in result.elsewhere { access.is_entitled(state, actor, shown) }
 
   // None of the actor's mailboxes is missed.
-  claim every end: Address, hops: Int {
-    is_reached = state.routes.leads_to(address, end, hops) and state.routes.receives(end)
-    if is_reached
+  claim every end: Address {
+    if state.routes.delivers(address, end)
         and access.is_theirs(state, actor, end.domain)
         and state.addresses.row(end) is not none {
       result.mailboxes.has(end)

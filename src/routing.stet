@@ -3,7 +3,7 @@
 //
 // An address with no route is one recipient, whether it's a mailbox, is hosted somewhere else or
 // doesn't exist. So no check here can give away which of those it is.
-part proofs/routing
+part proofs/paths, proofs/routing
 
 import graph
 import server/store
@@ -52,19 +52,40 @@ pub spec fn Routes.receives(self, address: Address) -> Bool {
   if @table.row(address) is some(route) { route.keeps_copy } else { true }
 }
 
-pub spec fn Routes.leads_to(self, from: Address, to: Address, hops: Int) -> Bool {
-  decreases hops
+// Unlike an Int, this has no upper limit, so two paths can always be joined.
+spec data Hops { count: Int }
 
-  if hops <= 0 { return from == to }
-  any next: Address { @sends(from, next) and @leads_to(next, to, hops - 1) }
+spec fn Routes.leads_in(self, from: Address, to: Address, hops: Hops) -> Bool {
+  decreases hops.count
+
+  if hops.count <= 0 { return from == to }
+  any next: Address {
+    @sends(from, next) and @leads_in(next, to, Hops { count: hops.count - 1 })
+  }
 }
 
-spec data Roll { addresses: List<Address> }
+// Whether mail gets from one to the other in any number of hops, even none.
+pub spec fn Routes.leads_to(self, from: Address, to: Address) -> Bool {
+  opaque
+
+  any hops: Hops { @leads_in(from, to, hops) }
+}
+
+// The same, in at least one hop.
+pub spec fn Routes.is_above(self, from: Address, to: Address) -> Bool {
+  any next: Address { @sends(from, next) and @leads_to(next, to) }
+}
+
+pub spec fn Routes.delivers(self, from: Address, to: Address) -> Bool {
+  @leads_to(from, to) and @receives(to)
+}
+
+pub spec data Roll { addresses: List<Address> }
 
 // Whether everyone who gets this address's mail is on the roll.
-spec fn Routes.is_covered(self, from: Address, roll: Roll) -> Bool {
-  every to: Address, hops: Int {
-    if @leads_to(from, to, hops) and @receives(to) { roll.addresses.has(to) }
+pub spec fn Routes.is_covered(self, from: Address, roll: Roll) -> Bool {
+  every to: Address {
+    if @delivers(from, to) { roll.addresses.has(to) }
   }
 }
 
@@ -72,14 +93,48 @@ pub spec fn Routes.reaches_at_most(self, from: Address, limit: Int) -> Bool {
   any roll: Roll { roll.addresses.size <= limit and @is_covered(from, roll) }
 }
 
+pub spec fn Routes.is_over(self, address: Address) -> Bool {
+  not @reaches_at_most(address, @max_recipients)
+}
+
 pub spec fn Routes.has_no_circle(self) -> Bool {
-  every address: Address, hops: Int {
-    if hops > 0 { not @leads_to(address, address, hops) }
-  }
+  every address: Address { not @is_above(address, address) }
 }
 
 pub spec fn Routes.is_within_limit(self) -> Bool {
-  every address: Address { @reaches_at_most(address, @max_recipients) }
+  every address: Address { not @is_over(address) }
+}
+
+// ## What a refusal means
+
+// Whether these routes and their limit are the same as before, except at one address.
+pub spec fn Routes.is_edit_of(self, before: Routes, address: Address) -> Bool {
+  @max_recipients == before.max_recipients
+    and every other: Address { other == address or @row(other) == before.row(other) }
+}
+
+spec fn Routes.has_routes_of(self, other: Routes) -> Bool {
+  every address: Address { @row(address) == other.row(address) }
+}
+
+// Whether this address is over the limit and may be named, and none below it is both.
+pub spec fn Routes.is_lowest_over(self, address: Address, may_name: fn(Address) -> Bool) -> Bool {
+  may_name(address) and @is_over(address) and every below: Address {
+    if @is_above(address, below) and may_name(below) { not @is_over(below) }
+  }
+}
+
+// Whether this is the refusal to give for a change that would lead to these routes.
+pub spec fn Routes.calls_for(self, refusal: Refusal, may_name: fn(Address) -> Bool) -> Bool {
+  match refusal {
+    :circle(target) => @is_above(target, target)
+    :too_many(none) => not @is_within_limit() and every address: Address {
+      if may_name(address) { not @is_over(address) }
+    }
+    :too_many(some(named)) => @is_lowest_over(named, may_name) and every other: Address {
+      if @is_lowest_over(other, may_name) { named <= other }
+    }
+  }
 }
 
 // ## Reading
@@ -105,44 +160,48 @@ pub inline fn Routes.all_changes(self, before: Routes, rule: fn(Address) -> Bool
 
 // The address, and all that its mail passes through or ends at.
 pub fn Routes.downstream(self, address: Address) -> Set<Address> {
-  claim every to: Address, hops: Int {
-    if @leads_to(address, to, hops) { result.has(to) }
-  }
+  claim every to: Address { result.has(to) == @leads_to(address, to) }
 
   reached = graph.reachable([copy address], from => @targets(from))
-  prove every to: Address, hops: Int {
-    if @leads_to(address, to, hops) { reached.has(to) }
-  } by {
-    walk_finds_all(self, reached, address, to, hops)
-  }
-
+  proof walk_is_exact(self, address, reached)
   reached
 }
 
 // These addresses, and all whose mail passes through one or ends at one.
 fn Routes.upstream(self, addresses: [Address]) -> Set<Address> {
-  claim every address in addresses { result.has(address) }
-  claim @is_closed_upstream(result)
+  claim every from: Address { result.has(from) == @leads_to_any(from, addresses) }
 
   // A proof can't use `graph.reachable` here, since it doesn't know that reading an index returns.
   var found = Set.of(addresses), waiting = found.keys()
+  prove every from in addresses { @leads_to(from, from) } by { first_hop(self, from, from) }
   while waiting.pop() is some(to) {
+    invariant every address in addresses { found.has(address) }
+    invariant every address in waiting { found.has(address) }
+    invariant every from: Address {
+      if found.has(from) { @leads_to_any(from, addresses) }
+    }
+
     invariant every from: Address, done: Address {
       if @sends(from, done) and found.has(done) and not waiting.has(done) { found.has(from) }
     }
 
     senders = @senders(to).filter(from => not found.has(from))
+    prove every from: Address, end: Address {
+      if @sends(from, to) and @leads_to(to, end) { @leads_to(from, end) }
+    } by {
+      first_hop(self, from, end)
+    }
+
     found.extend(senders)
     waiting.append(senders)
   }
 
+  proof stays_inside(self, address => not found.has(address))
   found
 }
 
 fn Routes.senders(self, address: Address) -> List<Address> {
-  claim every from: Address {
-    if @sends(from, address) { result.has(from) }
-  }
+  claim every from: Address { result.has(from) == @sends(from, address) }
 
   @table.all_with_key(it => it.target, address).keys()
 }
@@ -152,12 +211,23 @@ fn Routes.senders(self, address: Address) -> List<Address> {
 // Gives an address a route, or with none, takes its route away. That's checked too, since the
 // address then becomes a recipient.
 pub fn Routes.set(edit self, address: Address, route: Route?, may_name: fn(Address) -> Bool) {
-  claim if fails :circle(target) { route is some(new) and new.targets.has(target) }
   claim if (old self).has_no_circle() { @has_no_circle() }
   claim if (old self).is_within_limit() { @is_within_limit() }
   claim if fails { identical(self, old self) }
   claim if succeeds {
-    @table.row(address) == route and @table.differs_only_at(old @table, address)
+    @row(address) == route and @table.differs_only_at(old @table, address)
+  }
+
+  claim if fails :circle(target) { route is some(new) and new.targets.has(target) }
+  claim if fails :too_many(some(named)) { may_name(named) }
+
+  // Only a change that would break a rule is refused, and the refusal is the right one.
+  claim if (old self).has_no_circle() and (old self).is_within_limit() and fails refusal {
+    any changed: Routes {
+      changed.is_edit_of(old self, address)
+        and changed.row(address) == route
+        and changed.calls_for(refusal, may_name)
+    }
   }
 
   if @get(address) == route { return }
@@ -165,13 +235,16 @@ pub fn Routes.set(edit self, address: Address, route: Route?, may_name: fn(Addre
   var changed = copy self
   if route is some(new) { changed.table.put(address, new) } else { changed.table.remove(address) }
 
+  proof only_upstream_matters(self, changed, address)
   affected = changed.upstream([copy address])
+  prove every from: Address { affected.has(from) == changed.leads_to(from, address) }
   for target in changed.targets(address) {
+    proof last_hop(changed, target, address, target)
     if affected.has(target) { fail Refusal.circle(target) }
   }
 
-  changed.check_counts(affected.keys(), @max_recipients, may_name)
-  proof change_is_safe(self, changed, address, affected)
+  prove not changed.is_above(address, address)
+  changed.check_counts(affected.keys(), may_name)
   self = changed
 }
 
@@ -179,25 +252,30 @@ pub fn Routes.set_max_recipients(edit self, limit: RecipientLimit, may_name: fn(
   claim if (old self).has_no_circle() { @has_no_circle() }
   claim if (old self).is_within_limit() { @is_within_limit() }
   claim @max_recipients == if succeeds { limit } else { old @max_recipients }
-
-  if limit < @max_recipients { @check_counts(@table.all().keys(), limit, may_name) }
-  proof new_limit_is_safe(self, Routes { ..self, max_recipients: limit })
-  @max_recipients = limit
-}
-
-// Fails unless each of these addresses reaches at most `limit` recipients. There must be no circle.
-fn Routes.check_counts(
-  self,
-  addresses: [Address],
-  limit: RecipientLimit,
-  may_name: fn(Address) -> Bool,
-) {
-  claim never fails :circle(_)
-  claim if succeeds {
-    every address in addresses { @reaches_at_most(address, limit) }
+  claim identical(@table, old @table)
+  claim if (old self).has_no_circle() and fails refusal {
+    Routes { ..old self, max_recipients: limit }.calls_for(refusal, may_name)
   }
 
-  over = counting.over_limit(self, addresses, limit)
+  changed = Routes { table: copy @table, max_recipients: limit }
+  proof only_routes_matter(self, changed)
+  if limit < @max_recipients { changed.check_counts(@table.all().keys(), may_name) }
+  self = changed
+}
+
+// Fails if any of these addresses is over the limit. There must be no circle.
+fn Routes.check_counts(self, addresses: [Address], may_name: fn(Address) -> Bool) {
+  claim never fails :circle(_)
+  claim if succeeds {
+    every address in addresses { not @is_over(address) }
+  }
+
+  claim if fails :too_many(some(named)) { may_name(named) }
+  claim if @has_no_circle() and @is_only_over_at(addresses) and fails refusal {
+    @calls_for(refusal, may_name)
+  }
+
+  over = counting.over_limit(self, addresses, @max_recipients)
   if not over.is_empty() {
     fail Refusal.too_many(@lowest(over.filter(address => may_name(address))))
   }
@@ -206,6 +284,34 @@ fn Routes.check_counts(
 // The first by name, of those of these addresses that lead to none of the others. Any other choice,
 // such as the first to be found, would show something of the aliases above it.
 fn Routes.lowest(self, addresses: [Address]) -> Address? {
-  above = @upstream(addresses.flat_map(address => @senders(address)))
+  claim if @has_no_circle() and result is none { addresses.is_empty() }
+  claim if result is some(chosen) {
+    addresses.has(chosen)
+      and not @is_above_any(chosen, addresses)
+      and every other in addresses { @is_above_any(other, addresses) or chosen <= other }
+  }
+
+  senders = addresses.flat_map(address => @senders(address))
+  above = @upstream(senders)
+  prove every from: Address { above.has(from) == @is_above_any(from, addresses) } by {
+    prove every to in addresses {
+      if @is_above(from, to) { @leads_to_any(from, senders) }
+    } by {
+      has_last_hop(self, from, to)
+    }
+
+    prove every last: Address, to: Address {
+      if @leads_to(from, last) and @sends(last, to) { @is_above(from, to) }
+    } by {
+      last_hop(self, from, last, to)
+    }
+  }
+
+  prove if @has_no_circle() and addresses.size > 0 {
+    any low in addresses { not @is_above_any(low, addresses) }
+  } by {
+    has_a_lowest(self, addresses)
+  }
+
   addresses.filter(address => not above.has(address)).min()
 }

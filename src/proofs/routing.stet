@@ -1,151 +1,163 @@
 // Why the checks in routing.stet are enough.
 part of routing
 
-spec fn Routes.is_closed_downstream(self, addresses: Set<Address>) -> Bool {
-  every from: Address, to: Address {
-    if @sends(from, to) and addresses.has(from) { addresses.has(to) }
+spec fn Routes.leads_to_any(self, from: Address, ends: [Address]) -> Bool {
+  any end in ends { @leads_to(from, end) }
+}
+
+spec fn Routes.is_above_any(self, from: Address, ends: [Address]) -> Bool {
+  any end in ends { @is_above(from, end) }
+}
+
+spec fn Routes.is_only_over_at(self, addresses: [Address]) -> Bool {
+  every address: Address {
+    if @is_over(address) { addresses.has(address) }
   }
 }
 
-spec fn Routes.is_closed_upstream(self, addresses: Set<Address>) -> Bool {
-  every from: Address, to: Address {
-    if @sends(from, to) and addresses.has(to) { addresses.has(from) }
+proof fn walk_is_exact(routes: Routes, from: Address, found: Set<Address>) {
+  require found.has(from)
+  require every a: Address, b: Address {
+    if found.has(a) and routes.sends(a, b) { found.has(b) }
   }
+
+  require every at, stop in found.keys() {
+    stop == from or any earlier in 0..at { routes.sends(found.keys()[earlier], stop) }
+  }
+
+  claim every to: Address { found.has(to) == routes.leads_to(from, to) }
+
+  stays_inside(routes, stop => found.has(stop))
+  first_found_are_reached(routes, from, found.keys(), found.size)
 }
 
-proof fn walk_finds_all(
-  routes: Routes,
-  reached: Set<Address>,
-  from: Address,
-  to: Address,
-  hops: Int,
-) {
-  require routes.is_closed_downstream(reached)
-  claim if reached.has(from) and routes.leads_to(from, to, hops) { reached.has(to) }
-  decreases hops
+proof fn first_found_are_reached(routes: Routes, from: Address, found: [Address], count: Int) {
+  require 0 <= count <= found.size
+  require every at, stop in found {
+    stop == from or any earlier in 0..at { routes.sends(found[earlier], stop) }
+  }
 
-  if hops > 0 {
-    prove every next: Address {
-      if reached.has(next) and routes.leads_to(next, to, hops - 1) { reached.has(to) }
+  claim every at in 0..count { routes.leads_to(from, found[at]) }
+  decreases count
+
+  if count > 0 {
+    first_found_are_reached(routes, from, found, count - 1)
+    first_hop(routes, from, from)
+    prove every earlier in 0..count - 1 {
+      if routes.sends(found[earlier], found[count - 1]) { routes.leads_to(from, found[count - 1]) }
     } by {
-      walk_finds_all(routes, reached, next, to, hops - 1)
+      last_hop(routes, from, found[earlier], found[count - 1])
     }
   }
 }
 
 // ## Changing one route
 
-spec fn differs_at(before: Routes, after: Routes, address: Address) -> Bool {
-  every other: Address {
-    other == address or after.table.row(other) == before.table.row(other)
-  }
-}
-
-// A path that starts outside `affected` stays outside, and one that ends inside never uses the new
-// route, whose targets are outside. Either way, the path was there before.
-proof fn path_is_old(
-  before: Routes,
-  after: Routes,
-  address: Address,
-  affected: Set<Address>,
-  from: Address,
-  to: Address,
-  hops: Int,
-) {
-  require differs_at(before, after, address),
-    affected.has(address),
-    after.is_closed_upstream(affected)
-  require every target: Address {
-    if after.sends(address, target) { not affected.has(target) }
+// A path that's new goes through the changed address.
+proof fn path_is_old(before: Routes, after: Routes, address: Address, from: Address, to: Address) {
+  require after.is_edit_of(before, address)
+  claim if after.is_above(from, to) {
+    before.is_above(from, to) or (after.leads_to(from, address) and after.is_above(address, to))
   }
 
-  claim if after.leads_to(from, to, hops) and affected.has(to) { affected.has(from) }
-  claim if after.leads_to(from, to, hops) and affected.has(from) == affected.has(to) {
-    before.leads_to(from, to, hops)
-  }
-
-  decreases hops
-
-  if hops > 0 {
-    prove every next: Address {
-      (if after.leads_to(next, to, hops - 1) and affected.has(to) { affected.has(next) })
-        and (if after.leads_to(next, to, hops - 1) and affected.has(next) == affected.has(to) {
-          before.leads_to(next, to, hops - 1)
-        })
-    } by {
-      path_is_old(before, after, address, affected, next, to, hops - 1)
-    }
-  }
-}
-
-proof fn change_is_safe(before: Routes, after: Routes, address: Address, affected: Set<Address>) {
-  require differs_at(before, after, address),
-    affected.has(address),
-    after.is_closed_upstream(affected)
-  require every target: Address {
-    if after.sends(address, target) { not affected.has(target) }
-  }
-
-  require after.max_recipients == before.max_recipients
-  require every from in affected { after.reaches_at_most(from, after.max_recipients) }
-  claim if before.has_no_circle() { after.has_no_circle() }
-  claim if before.is_within_limit() { after.is_within_limit() }
-
-  prove every from: Address, to: Address, hops: Int {
-    if after.leads_to(from, to, hops) and (from == to or not affected.has(from)) {
-      before.leads_to(from, to, hops) and affected.has(from) == affected.has(to)
+  first_hop(after, from, from)
+  first_hop(before, from, from)
+  first_hop(after, address, address)
+  prove every a: Address, b: Address {
+    if after.leads_to(from, a)
+        and after.sends(a, b)
+        and (before.leads_to(from, a)
+          or (after.leads_to(from, address) and after.leads_to(address, a))) {
+      after.leads_to(from, b)
+        and ((before.leads_to(from, b) and before.is_above(from, b))
+          or (after.leads_to(from, address)
+            and after.leads_to(address, b)
+            and after.is_above(address, b)))
     }
   } by {
-    path_is_old(before, after, address, affected, from, to, hops)
+    last_hop(after, from, a, b)
+    last_hop(before, from, a, b)
+    last_hop(after, address, a, b)
+  }
+
+  stays_inside(
+    after,
+    stop => after.leads_to(from, stop)
+      and (before.leads_to(from, stop)
+        or (after.leads_to(from, address) and after.leads_to(address, stop))),
+  )
+  if after.is_above(from, to) { has_last_hop(after, from, to) }
+}
+
+// A new circle would go through the changed address, and only what leads there can reach more.
+proof fn only_upstream_matters(before: Routes, after: Routes, address: Address) {
+  require after.is_edit_of(before, address)
+  claim if before.has_no_circle() and not after.is_above(address, address) { after.has_no_circle() }
+  claim if before.is_within_limit() {
+    every from: Address {
+      if after.is_over(from) { after.leads_to(from, address) }
+    }
+  }
+
+  prove every from: Address {
+    if after.is_above(from, from) {
+      before.is_above(from, from) or after.is_above(address, address)
+    }
+  } by {
+    path_is_old(before, after, address, from, from)
+    prove every next: Address {
+      if after.leads_to(next, from) and after.leads_to(from, address) {
+        after.leads_to(next, address)
+      }
+    } by {
+      paths_join(after, next, from, address)
+    }
+  }
+
+  prove every from: Address {
+    if not after.leads_to(from, address) { after.is_over(from) == before.is_over(from) }
+  } by {
+    same_below(after, before, from)
   }
 }
 
 // ## Changing the limit
 
-proof fn same_paths(before: Routes, after: Routes, from: Address, to: Address, hops: Int) {
-  require identical(before.table, after.table)
-  claim after.leads_to(from, to, hops) == before.leads_to(from, to, hops)
-  decreases hops
-
-  if hops > 0 {
-    prove every next: Address {
-      after.leads_to(next, to, hops - 1) == before.leads_to(next, to, hops - 1)
-    } by {
-      same_paths(before, after, next, to, hops - 1)
-    }
-  }
-}
-
 proof fn no_route_reaches_one(routes: Routes, address: Address) {
-  require routes.table.row(address) is none
+  require routes.row(address) is none
   claim routes.reaches_at_most(address, 1)
+
+  prove every to: Address { routes.leads_to(address, to) == (to == address) } by {
+    first_hop(routes, address, to)
+  }
 
   prove routes.is_covered(address, Roll { addresses: [address] })
 }
 
-proof fn new_limit_is_safe(before: Routes, after: Routes) {
-  require identical(before.table, after.table)
-  require after.max_recipients >= before.max_recipients or every from: Address {
-    before.table.row(from) is none or before.reaches_at_most(from, after.max_recipients)
+// The limit doesn't change where mail goes, and only an address with a route can be over it.
+proof fn only_routes_matter(before: Routes, after: Routes) {
+  require after.has_routes_of(before)
+  claim if before.has_no_circle() { after.has_no_circle() }
+  claim if before.is_within_limit() and after.max_recipients >= before.max_recipients {
+    after.is_within_limit()
   }
 
-  claim if before.has_no_circle() { after.has_no_circle() }
-  claim if before.is_within_limit() { after.is_within_limit() }
-
-  prove every from: Address, to: Address, hops: Int {
-    after.leads_to(from, to, hops) == before.leads_to(from, to, hops)
-  } by {
-    same_paths(before, after, from, to, hops)
+  claim every from: Address {
+    if after.is_over(from) { after.row(from) is not none }
   }
 
   prove every from: Address {
-    if before.table.row(from) is none { before.reaches_at_most(from, 1) }
+    after.is_above(from, from) == before.is_above(from, from)
+      and after.reaches_at_most(from, before.max_recipients)
+        == before.reaches_at_most(from, before.max_recipients)
   } by {
-    no_route_reaches_one(before, from)
+    same_below(after, before, from)
   }
 
-  prove every from: Address, roll: Roll {
-    after.is_covered(from, roll) == before.is_covered(from, roll)
+  prove every from: Address {
+    if after.row(from) is none { after.reaches_at_most(from, 1) }
+  } by {
+    no_route_reaches_one(after, from)
   }
 }
 
@@ -154,5 +166,34 @@ pub proof fn new_routes_are_safe() {
 
   prove every from: Address { Routes().reaches_at_most(from, 1) } by {
     no_route_reaches_one(Routes(), from)
+  }
+}
+
+// ## Choosing an address
+
+// With no circle, some address of any list is above none of the others.
+proof fn has_a_lowest(routes: Routes, addresses: [Address]) {
+  require routes.has_no_circle(), addresses.size > 0
+  claim any low in addresses {
+    every other in addresses { not routes.is_above(low, other) }
+  }
+
+  decreases addresses.size
+
+  (last, rest) = (addresses[addresses.size - 1], addresses[..addresses.size - 1])
+  if rest.size > 0 {
+    has_a_lowest(routes, rest)
+    prove every low: Address, other: Address {
+      if routes.is_above(low, last) and routes.is_above(last, other) { routes.is_above(low, other) }
+    } by {
+      first_hop(routes, low, last)
+      has_last_hop(routes, last, other)
+      prove every stop: Address {
+        if routes.leads_to(last, stop) and routes.sends(stop, other) { routes.is_above(low, other) }
+      } by {
+        paths_join(routes, low, last, stop)
+        last_hop(routes, low, stop, other)
+      }
+    }
   }
 }
