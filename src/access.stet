@@ -21,12 +21,15 @@ pub spec fn is_theirs(state: State, actor: Actor, name: DomainName) -> Bool {
     and (actor is :operator or actor == :reseller(row.reseller) or actor == :domain_admin(name))
 }
 
+pub spec fn is_own(state: State, actor: Actor, address: Address) -> Bool {
+  is_theirs(state, actor, address.domain) and state.addresses.row(address) is not none
+}
+
 // An actor may see the addresses that exist in their domains, and the targets that those name.
 pub spec fn is_entitled(state: State, actor: Actor, address: Address) -> Bool {
-  (is_theirs(state, actor, address.domain) and state.addresses.row(address) is not none)
-    or any source: Address {
-      is_theirs(state, actor, source.domain) and state.routes.sends(source, address)
-    }
+  is_own(state, actor, address) or any source: Address {
+    is_theirs(state, actor, source.domain) and state.routes.sends(source, address)
+  }
 }
 
 // Whether the actor may see a domain's addresses, and change them.
@@ -43,6 +46,8 @@ pub fn manages(state: State, actor: Actor, name: DomainName) -> Bool {
 
 // Whether this address exists, and is in a domain that the actor manages.
 pub fn owns(state: State, actor: Actor, address: Address) -> Bool {
+  claim result == is_own(state, actor, address)
+
   manages(state, actor, address.domain) and state.addresses.has(address)
 }
 

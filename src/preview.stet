@@ -19,13 +19,21 @@ data Preview is Json {
 }
 
 fn show(caller: SignedIn<Text>, request: Request, domain: DomainName, name: LocalPart) -> Preview {
-  database.read(request, state => {
-    actor = access.reader(state, caller)
-    _ = access.domain(state, actor, domain)
-    address = Address { domain, local: name }
-    if not state.addresses.has(address) { fail error.not_found() }
-    preview(state, actor, address)
-  })
+  address = Address { domain, local: name }
+  database.read(request, state => preview(state, access.reader(state, caller), address))
+}
+
+// Whether the message passes through one of the actor's own addresses that has this target.
+spec fn is_own_target(state: State, actor: Actor, address: Address, target: Address) -> Bool {
+  any stop: Address {
+    state.routes.leads_to(address, stop)
+      and access.is_own(state, actor, stop)
+      and state.routes.sends(stop, target)
+  }
+}
+
+spec fn is_in_order(addresses: [Address]) -> Bool {
+  every at in 1..addresses.size { addresses[at - 1] < addresses[at] }
 }
 
 // Follows the message through everyone's domains, since it may come back to the actor's.
@@ -34,40 +42,84 @@ fn show(caller: SignedIn<Text>, request: Request, domain: DomainName, name: Loca
 // domain. Otherwise a reseller could add a popular provider's domain, and see all the addresses at
 // that provider that someone else's list sends to.
 fn preview(state: State, actor: Actor, address: Address) -> Preview {
-  claim every shown in result.mailboxes { access.is_entitled(state, actor, shown) }
-  claim every shown in result.undeliverable { access.is_entitled(state, actor, shown) }
-  claim every shown in result.elsewhere { access.is_entitled(state, actor, shown) }
+  claim succeeds == access.is_own(state, actor, address)
 
-  // None of the actor's mailboxes is missed.
-  claim every end: Address {
-    if state.routes.delivers(address, end)
-        and access.is_theirs(state, actor, end.domain)
-        and state.addresses.row(end) is not none {
+  // Each list has just what it should, once each and in order.
+  claim if succeeds {
+    every end: Address {
       result.mailboxes.has(end)
+        == (state.routes.delivers(address, end) and access.is_own(state, actor, end))
     }
   }
 
-  var mailboxes = List<Address>(), undeliverable = Set<Address>(), elsewhere = Set<Address>()
-  for stop in state.routes.downstream(address) {
-    invariant every shown in undeliverable { access.is_entitled(state, actor, shown) }
-    invariant every shown in elsewhere { access.is_entitled(state, actor, shown) }
+  claim if succeeds {
+    every target: Address {
+      is_listed =
+        is_own_target(state, actor, address, target) and not access.is_own(state, actor, target)
+      is_theirs = access.is_theirs(state, actor, target.domain)
+      result.undeliverable.has(target) == (is_listed and is_theirs)
+        and result.elsewhere.has(target) == (is_listed and not is_theirs)
+    }
+  }
+
+  claim if succeeds {
+    is_in_order(result.mailboxes)
+      and is_in_order(result.undeliverable)
+      and is_in_order(result.elsewhere)
+  }
+
+  // Nothing is shown that the actor may not see, and no alias passes for a mailbox.
+  claim if succeeds {
+    every shown in result.mailboxes + result.undeliverable + result.elsewhere {
+      access.is_entitled(state, actor, shown)
+    }
+  }
+
+  claim if succeeds and state.is_consistent() {
+    every shown in result.mailboxes { state.addresses.row(shown)?.kind is some(:mailbox(_)) }
+  }
+
+  if not access.owns(state, actor, address) { fail error.not_found() }
+
+  var mailboxes = Set<Address>(), targets = Set<Address>()
+  stops = state.routes.downstream(address).into_list()
+  for done, stop in stops {
+    invariant every end: Address {
+      mailboxes.has(end)
+        == (stops[..done].has(end)
+          and state.routes.receives(end)
+          and access.is_own(state, actor, end))
+    }
+
+    invariant every target: Address {
+      targets.has(target) == any earlier in stops[..done] {
+        access.is_own(state, actor, earlier) and state.routes.sends(earlier, target)
+      }
+    }
 
     if not access.owns(state, actor, stop) { continue }
 
-    if state.routes.is_recipient(stop) { mailboxes.push(stop) }
-    for target in state.routes.targets(stop) {
-      if not access.manages(state, actor, target.domain) {
-        elsewhere.add(target)
-      } else if not state.addresses.has(target) {
-        undeliverable.add(target)
-      }
-    }
+    if state.routes.is_recipient(stop) { mailboxes.add(stop) }
+    targets.extend(state.routes.targets(stop))
   }
 
-  // They're sorted, since the order that they were found in would show a hidden chain's shape.
-  Preview {
-    mailboxes: mailboxes.sorted(),
-    undeliverable: undeliverable.keys().sorted(),
-    elsewhere: elsewhere.keys().sorted(),
+  prove every target: Address {
+    targets.has(target) == is_own_target(state, actor, address, target)
   }
+
+  Preview {
+    mailboxes: in_order(mailboxes),
+    undeliverable: in_order(
+      targets.filter(it => access.manages(state, actor, it.domain) and not state.addresses.has(it))
+    ),
+    elsewhere: in_order(targets.filter(it => not access.manages(state, actor, it.domain))),
+  }
+}
+
+// The order that they were found in would show a hidden chain's shape.
+fn in_order(addresses: Set<Address>) -> List<Address> {
+  claim is_in_order(result)
+  claim every address: Address { result.has(address) == addresses.has(address) }
+
+  addresses.keys().sorted()
 }

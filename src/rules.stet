@@ -111,7 +111,7 @@ fn is_manager(state: State, actor: Actor?, name: DomainName) -> Bool {
 // ## What ties the tables together
 
 // Handlers rely on all of this, and some of them panic without it.
-spec fn State.is_consistent(self) -> Bool {
+pub spec fn State.is_consistent(self) -> Bool {
   (every address: Address { route_suits(@addresses.row(address), @routes.row(address)) })
     and (every address: Address {
       if @addresses.row(address) is some(entry) {
