@@ -9,7 +9,7 @@ import ./allowance { Allowance, Amount, nothing_allowed }
 import ./names { Address, DomainName, LocalPart }
 import ./paging { Listing, Paging, listing }
 import ./refusals
-import ./routing { Route }
+import ./routing { Route, Routes }
 import ./state { database, Entry, Kind, State }
 
 // As many as the highest limit on recipients.
@@ -80,6 +80,28 @@ fn route_to(targets: Targets, keeps_copy: Bool) -> Route {
 }
 
 fn reroute(edit state: State, tx: Tx, address: Address, route: Route?) {
+  // A refusal names only a target that the caller has just sent, or an address of their own.
+  claim before refusals.explain(refusal) {
+    match refusal {
+      :circle(target) => route is some(sent) and sent.targets.has(target)
+      :too_many(some(named)) => access.is_own(old state, access.writer(old state, tx), named)
+      :too_many(none) => true
+    }
+  }
+
+  // The change would have broken a rule, and the refusal names the address that it should.
+  claim before refusals.explain(refusal) {
+    if (old state).routes.has_no_circle() and (old state).routes.is_within_limit() {
+      any changed: Routes {
+        changed.is_edit_of((old state).routes, address)
+          and changed.row(address) == route
+          and refusals.is_right(refusal, changed, old state, access.writer(old state, tx))
+      }
+    }
+  }
+
+  claim if fails failure { refusals.explain returned failure }
+
   (before, actor) = (copy state, access.writer(state, tx))
   state.routes.set(address, route, may_name: it => access.owns(before, actor, it)) catch refusal {
     fail refusals.explain(refusal)

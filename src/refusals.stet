@@ -3,10 +3,32 @@
 import error
 import json
 import server/http { Request, Response }
+import ./access
 import ./names { Address }
-import ./routing { Refusal }
+import ./routing { Refusal, Routes }
+import ./state { Actor, State }
+
+// Whether this is what to tell the actor of a change that would lead to these routes.
+pub spec fn is_right(refusal: Refusal, changed: Routes, state: State, actor: Actor) -> Bool {
+  changed.calls_for(refusal, address => access.is_own(state, actor, address))
+}
+
+// Whether the failure has just this address for `respond` to send, or with none, has no address.
+spec fn names_just(failure: error.Error, address: Address?) -> Bool {
+  match (failure.sentence(), address) {
+    (none, none) => true
+    (some((_, values)), some(named)) =>
+      values.size == 1 and values[0].0 == "address" and values[0].1 == named.text()
+    else => false
+  }
+}
 
 pub fn explain(refusal: Refusal) -> error.Error {
+  claim match refusal {
+    :circle(target) => result.code == "circle" and names_just(result, target)
+    :too_many(address) => result.code == "too_many_recipients" and names_just(result, address)
+  }
+
   match refusal {
     // The caller has just sent this target.
     :circle(target) =>
@@ -33,4 +55,60 @@ pub fn respond(request: Request, failure: error.Error) -> Response {
     .put("message", failure.public_message())
     .put("address", address)
   http.json(failure.status, body.finish())
+}
+
+// Two servers refuse a change for too many recipients, and their routes differ at some aliases. If
+// each of those is above the address that the first one names, or is out of reach of the actor's
+// own addresses, then the second names the same.
+pub proof fn hidden_aliases_change_nothing(
+  one: State,
+  other: State,
+  actor: Actor,
+  named: Address?,
+  other_named: Address?,
+) {
+  require is_right(:too_many(named), one.routes, one, actor)
+  require is_right(:too_many(other_named), other.routes, other, actor)
+  require other.routes.has_no_circle(), one.routes.max_recipients == other.routes.max_recipients
+  require every address: Address {
+    access.is_own(one, actor, address) == access.is_own(other, actor, address)
+  }
+
+  require every alias: Address {
+    one.routes.row(alias) == other.routes.row(alias)
+      or (named is some(address) and other.routes.is_above(alias, address))
+      or every own: Address {
+        if access.is_own(other, actor, own) { not other.routes.leads_to(own, alias) }
+      }
+  }
+
+  claim other_named == named
+
+  prove every own: Address {
+    if access.is_own(other, actor, own)
+        and not (named is some(address) and other.routes.is_above(own, address)) {
+      one.routes.is_over(own) == other.routes.is_over(own) and every below: Address {
+        one.routes.is_above(own, below) == other.routes.is_above(own, below)
+      }
+    }
+  } by {
+    prove every alias: Address, address: Address {
+      if other.routes.leads_to(own, alias) and other.routes.is_above(alias, address) {
+        other.routes.is_above(own, address)
+      }
+    } by {
+      routing.stays_above(other.routes, own, alias, address)
+    }
+
+    routing.same_below(other.routes, one.routes, own)
+  }
+
+  prove every high: Address, middle: Address, low: Address {
+    if other.routes.is_above(high, middle) and other.routes.is_above(middle, low) {
+      other.routes.is_above(high, low)
+    }
+  } by {
+    routing.first_hop(other.routes, high, middle)
+    routing.stays_above(other.routes, high, middle, low)
+  }
 }

@@ -100,6 +100,19 @@ pub proof fn has_last_hop(routes: Routes, from: Address, to: Address) {
   }
 }
 
+pub proof fn stays_above(routes: Routes, from: Address, middle: Address, to: Address) {
+  require routes.leads_to(from, middle), routes.is_above(middle, to)
+  claim routes.is_above(from, to)
+
+  has_last_hop(routes, middle, to)
+  prove every last: Address {
+    if routes.leads_to(middle, last) and routes.sends(last, to) { routes.is_above(from, to) }
+  } by {
+    paths_join(routes, from, middle, last)
+    last_hop(routes, from, last, to)
+  }
+}
+
 // An address reaches all the recipients that one below it does.
 pub proof fn more_above(routes: Routes, from: Address, below: Address, limit: Int) {
   require routes.leads_to(from, below)

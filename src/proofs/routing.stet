@@ -187,13 +187,7 @@ proof fn has_a_lowest(routes: Routes, addresses: [Address]) {
       if routes.is_above(low, last) and routes.is_above(last, other) { routes.is_above(low, other) }
     } by {
       first_hop(routes, low, last)
-      has_last_hop(routes, last, other)
-      prove every stop: Address {
-        if routes.leads_to(last, stop) and routes.sends(stop, other) { routes.is_above(low, other) }
-      } by {
-        paths_join(routes, low, last, stop)
-        last_hop(routes, low, stop, other)
-      }
+      stays_above(routes, low, last, other)
     }
   }
 }
