@@ -41,7 +41,7 @@ pub fn over_limit(
   // A chain may be too long for recursion.
   var tally = Tally { routes, limit, short }, waiting = addresses.reversed()
   while waiting.pop() is some(address) {
-    invariant identical(tally.routes, routes) and tally.limit == limit
+    // Each address so far has the right recipients, and a bound that says whether it's over.
     invariant tally.is_mapped() and tally.has_bounds_below(tally.reaches.size)
     invariant every wanted in addresses { tally.addresses.has(wanted) or waiting.has(wanted) }
 
@@ -85,13 +85,11 @@ fn Tally.add(edit self, address: Address, targets: [Address]) {
   number = @reaches.size
   ends: List<Int> = if @routes.is_recipient(address) { [number] } else { [] }
   via = targets.map(target => @number(target))
-  prove every at, target in targets { 0 <= via[at] < number and @names()[via[at]] == target }
   is_above_too_many = via.any(next => @reaches[next].bound > @limit)
   prove if is_above_too_many { not @routes.reaches_at_most(address, @limit) } by {
     prove every at, next in via {
       if @routes.reaches_at_most(address, @limit) { @reaches[next].bound <= @limit }
     } by {
-      routing.first_hop(@routes, address, address)
       routing.last_hop(@routes, address, address, targets[at])
       routing.more_above(@routes, address, targets[at], @limit)
     }
@@ -150,7 +148,6 @@ fn Tally.count_exactly(edit self, number: Int) {
   stops = @stops(number).keys().sorted()
   for stop in stops {
     invariant @is_mapped() and @has_bounds_below(number)
-    invariant identical(self, Tally { ..old self, reaches: @reaches })
 
     via = @reaches[stop].via
     if stop != number and not via.is_empty() and via.all(next => @reaches[next].bound <= @short) {
@@ -178,8 +175,6 @@ fn Tally.recount(edit self, number: Int, longest_list: Int) {
   } else {
     @reaches[number].bound = recipients.size
   }
-
-  prove fits(@routes, @names(), number, @reaches[number].ends, @reaches[number].via)
 }
 
 fn Tally.recipients(self, number: Int) -> Set<Int> {

@@ -109,6 +109,5 @@ pub proof fn hidden_aliases_change_nothing(
     }
   } by {
     routing.first_hop(other.routes, high, middle)
-    routing.stays_above(other.routes, high, middle, low)
   }
 }

@@ -173,7 +173,6 @@ fn Routes.upstream(self, addresses: [Address]) -> Set<Address> {
 
   // A proof can't use `graph.reachable` here, since it doesn't know that reading an index returns.
   var found = Set.of(addresses), waiting = found.keys()
-  prove every from in addresses { @leads_to(from, from) } by { first_hop(self, from, from) }
   while waiting.pop() is some(to) {
     invariant every address in addresses { found.has(address) }
     invariant every address in waiting { found.has(address) }
@@ -302,8 +301,6 @@ fn Routes.lowest(self, addresses: [Address]) -> Address? {
 
     prove every last: Address, to: Address {
       if @leads_to(from, last) and @sends(last, to) { @is_above(from, to) }
-    } by {
-      last_hop(self, from, last, to)
     }
   }
 

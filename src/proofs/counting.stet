@@ -53,16 +53,11 @@ proof fn new_reach_fits(
   claim fits(routes, names + [address], names.size, reach.ends, reach.via)
 
   routing.first_hop(routes, address, address)
-  prove every at, next in reach.via { routes.leads_to(address, names[next]) } by {
-    routing.last_hop(routes, address, address, targets[at])
-  }
 
   prove every to: Address {
     if routes.delivers(address, to) {
       to == address or any next in reach.via { routes.delivers(names[next], to) }
     }
-  } by {
-    routing.first_hop(routes, address, to)
   }
 }
 
@@ -79,10 +74,6 @@ proof fn growing_keeps_the_map(before: Tally, after: Tally, address: Address, re
     reach.via,
   )
   claim after.is_mapped() and after.has_bounds_below(before.reaches.size)
-
-  prove every number, each in before.reaches {
-    fits(after.routes, after.names(), number, each.ends, each.via)
-  }
 }
 
 spec fn all_reach_at_most(routes: Routes, addresses: [Address], limit: Int) -> Bool {
@@ -140,8 +131,6 @@ proof fn bound_from_targets(routes: Routes, address: Address, targets: [Address]
     } by {
       routing.first_hop(routes, address, to)
     }
-
-    prove routes.is_covered(address, whole)
   }
 }
 
@@ -165,7 +154,6 @@ proof fn walk_misses_nobody(tally: Tally, stops: [Int], found: [Int], number: In
   decreases number
 
   reach = tally.reaches[number]
-  prove fits(tally.routes, tally.names(), number, reach.ends, reach.via)
   if reach.via.first_where(next => tally.routes.delivers(tally.names()[next], to)) is some(next) {
     walk_misses_nobody(tally, stops, found, next, to)
   }

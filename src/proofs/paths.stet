@@ -4,11 +4,9 @@ part of routing
 pub proof fn first_hop(routes: Routes, from: Address, to: Address) {
   claim routes.leads_to(from, to) == (from == to or routes.is_above(from, to))
 
-  prove routes.leads_in(from, from, Hops { count: 0 })
   prove every next: Address, hops: Hops {
     if routes.sends(from, next) and routes.leads_in(next, to, hops) { routes.leads_to(from, to) }
   } by {
-    prove routes.leads_in(next, to, Hops { count: max(hops.count, 0) })
     prove routes.leads_in(from, to, Hops { count: max(hops.count, 0) + 1 })
   }
 }
@@ -73,10 +71,8 @@ pub proof fn last_hop(routes: Routes, from: Address, middle: Address, to: Addres
     routes.leads_to(from, to) and routes.is_above(from, to)
   }
 
-  first_hop(routes, to, to)
   first_hop(routes, middle, to)
   first_hop(routes, from, middle)
-  first_hop(routes, from, to)
   prove every next: Address {
     if routes.leads_to(next, middle) and routes.leads_to(middle, to) { routes.leads_to(next, to) }
   } by {
@@ -123,10 +119,6 @@ pub proof fn more_above(routes: Routes, from: Address, below: Address, limit: In
   } by {
     paths_join(routes, from, below, to)
   }
-
-  prove every roll: Roll {
-    if routes.is_covered(from, roll) { routes.is_covered(below, roll) }
-  }
 }
 
 // Where an address's mail goes depends only on the routes below it.
@@ -152,16 +144,12 @@ pub proof fn same_below(one: Routes, other: Routes, from: Address) {
     }
   } by {
     last_hop(one, from, a, b)
-    last_hop(other, from, a, b)
   }
 
   stays_inside(one, stop => one.leads_to(from, stop) and other.leads_to(from, stop))
   stays_inside(other, stop => one.leads_to(from, stop) and other.leads_to(from, stop))
-  prove every to: Address { one.leads_to(from, to) == other.leads_to(from, to) }
   prove every to: Address { one.is_above(from, to) == other.is_above(from, to) } by {
     if one.is_above(from, to) { has_last_hop(one, from, to) }
     if other.is_above(from, to) { has_last_hop(other, from, to) }
   }
-
-  prove every roll: Roll { one.is_covered(from, roll) == other.is_covered(from, roll) }
 }

@@ -42,7 +42,6 @@ proof fn first_found_are_reached(routes: Routes, from: Address, found: [Address]
 
   if count > 0 {
     first_found_are_reached(routes, from, found, count - 1)
-    first_hop(routes, from, from)
     prove every earlier in 0..count - 1 {
       if routes.sends(found[earlier], found[count - 1]) { routes.leads_to(from, found[count - 1]) }
     } by {
@@ -61,7 +60,6 @@ proof fn path_is_old(before: Routes, after: Routes, address: Address, from: Addr
   }
 
   first_hop(after, from, from)
-  first_hop(before, from, from)
   first_hop(after, address, address)
   prove every a: Address, b: Address {
     if after.leads_to(from, a)
@@ -76,8 +74,6 @@ proof fn path_is_old(before: Routes, after: Routes, address: Address, from: Addr
     }
   } by {
     last_hop(after, from, a, b)
-    last_hop(before, from, a, b)
-    last_hop(after, address, a, b)
   }
 
   stays_inside(
@@ -126,10 +122,6 @@ proof fn only_upstream_matters(before: Routes, after: Routes, address: Address) 
 proof fn no_route_reaches_one(routes: Routes, address: Address) {
   require routes.row(address) is none
   claim routes.reaches_at_most(address, 1)
-
-  prove every to: Address { routes.leads_to(address, to) == (to == address) } by {
-    first_hop(routes, address, to)
-  }
 
   prove routes.is_covered(address, Roll { addresses: [address] })
 }
