@@ -122,14 +122,29 @@ data Domain is Json { used: Used }
 
 fn addresses_used(api: web.Client) -> Int { api.get_json<Domain>("/domains/a.test").used.addresses }
 
-// With "gate" leading to the chain, each of these aliases would need a walk down all of it. That's
-// ten seconds' work or so, so it's too much even for a far faster machine.
-fn add_gate_that_takes_too_long(api: web.Client) {
+fn remove(api: web.Client, name: Str) {
+  expect_status(204, status_of(api, "DELETE", "/domains/a.test/addresses/{name}", ""))
+}
+
+// Each of these has two ways to "gate", which doesn't exist yet.
+fn add_aliases_over_gate(api: web.Client) {
   expect_status(201, add_alias(api, "side", ["gate@a.test"]))
   _ = tasks.map_index(10_000, max_tasks: 32, i => {
     expect_status(201, add_alias(api, "over{i}", ["gate@a.test", "side@a.test"]))
   })
+}
 
+// The chain ends in a short list here, so it's only walked once, however many aliases are over it.
+fn gate_to_a_short_list_is_accepted(api: web.Client, last: Str) {
+  expect_status(201, add_alias(api, last, far_addresses(100)))
+  expect_status(201, add_alias(api, "gate", ["c1@a.test"]))
+  remove(api, "gate")
+  remove(api, last)
+}
+
+// Now it ends in the longest list, and each alias over the gate would need a walk down all of it.
+// That's ten seconds' work or so, which is too much even for a far faster machine.
+fn gate_to_a_long_list_runs_out_of_time(api: web.Client) {
   used = addresses_used(api)
   refused = send(api, "POST", "/domains/a.test/aliases", `{"name":"gate","targets":["c1@a.test"]}`)
   expect_status(422, refused.status)
@@ -157,18 +172,20 @@ fn main() {
   set_up(api)
   crowd_gets_no_more_than_the_allowance(api)
   tangle_does_not_block_a_fair_change(api)
+  add_chain(api)
+  add_aliases_over_gate(api)
+
+  last = "c{chain_length + 1}"
+  gate_to_a_short_list_is_accepted(api, last)
 
   expect_status(200, status_of(api, "PUT", "/limits", `{"max_recipients":10000}`))
   add_longest_list(api)
-  add_chain(api)
-
-  last = "c{chain_length + 1}"
   expect_status(409, add_alias(api, last, ["c1@a.test"]))
   expect_status(409, add_alias(api, last, ["list@a.test", "m0@a.test"]))
   expect_status(201, add_alias(api, last, ["list@a.test"]))
   expect_status(409, status_of(api, "PUT", "/limits", `{"max_recipients":9999}`))
 
-  add_gate_that_takes_too_long(api)
+  gate_to_a_long_list_runs_out_of_time(api)
 
   // This write would take along anything that the last one had left behind.
   add_mailbox(api, "after")
