@@ -6,7 +6,9 @@
   a change is accepted depends on those chains. An administrator who guesses an address can learn,
   by trying changes, that it leads back to them, that it reaches several recipients, or that it
   shares a recipient with their own alias. No reply names such an address, and a plain mailbox can't
-  be told from an address that doesn't exist. Is that enough, or should refusals be rationed?
+  be told from an address that doesn't exist. Which of the caller's own addresses a refusal names
+  can also depend on hidden aliases that those addresses lead to, since these decide which ones are
+  over the limit. Is that enough, or should refusals be rationed?
 - **One customer can get in another's way.** If their alias is at the recipient limit and leads to
   your address, your address can't grow. The spec asks for that. Only someone who manages both
   domains, such as an operator, is told which alias it is. Rarely, that stops a removal too (below).
@@ -19,10 +21,13 @@
    together.
 2. Mail never goes around in a circle, whoever's domains the circle runs through.
 3. No address reaches more recipients than the operator allows, however far up the chain it is.
-4. No error or preview shows me an address that I'm not entitled to see.
+4. No error or preview shows me an address that I'm not entitled to see. If one of my addresses
+   would be over the limit, the refusal names one, whatever hidden aliases are added above it.
 5. Only my domain's administrators, my reseller and the operators can see or change my domain, and
    nobody raises their own allowance.
 6. A change that was acknowledged is never lost, and one that was refused changes nothing.
+7. Each alias has targets, and only an address that exists has any. Each address, domain and token
+   belongs to an account that exists.
 
 ## Other rules
 
@@ -34,8 +39,8 @@
   undeliverable until the address is added again.
 - Removing an alias or a forwarding rule makes its address a recipient. That's refused if an address
   further up is at the limit, and has other paths to all of the same recipients.
-- A refusal for too many recipients names one of the caller's own addresses that would be over the
-  limit, if there is one. It's the first by name, of those that don't lead to another.
+- Of the caller's addresses that would be over the limit, a refusal names one that leads to none of
+  the others. If several are like that, it's the first by domain, and then by name.
 - A mailbox can't forward to itself. That's what `keep_copy` is for.
 - Addresses and domains are ASCII, and are folded to lower case, even outside the service. Before
   the @, quotes and `/ | % !` are refused. `ann+tea@` is a different address from `ann@`.

@@ -75,11 +75,13 @@ account, and those above it may too. Someone else's reseller or domain gets 404.
 - **An error** has a code in `error`, and a `message`. The codes for 409 are `taken`, `not_empty`,
   `storage_exceeded`, `addresses_exceeded`, `allowance_in_use`, `too_many_domains`,
   `too_many_tokens`, `circle` and `too_many_recipients`. The last two have an `address`: the target
-  that leads back, or the address that would be over the limit, if the caller manages it.
+  that leads back, or one of the caller's own addresses that would be over the limit, if any would.
+  A change whose checks take too long gets 422 and `over_cpu`.
 
 ## What's proved, and what's tested
 
-The proofs take the store's word that it saves what it's given, one change at a time.
+The proofs take the store's word that it saves what it's given, one change at a time. They're about
+calls that return, so none says that a check ends in time.
 
 Proved, for every route that writes:
 - A reseller's or a domain's `used` moves by exactly what's handed out or taken back. That it stays
@@ -87,16 +89,34 @@ Proved, for every route that writes:
 - No change makes a circle, or makes any address reach more recipients than the limit.
 - Only those who manage a domain change its addresses and forwarding. An account's allowance,
   suspension and tokens are only changed from above, and the limit only by an operator.
+- Each alias has targets, only an address that exists has any, and each address, domain and token
+  belongs to an account that exists. That's true of a new server, and no change makes it false. The
+  rows that a change touches are also checked at run time, but older rows aren't checked at startup.
 
-Proved, of the functions that choose what to show:
-- A preview lists only addresses that exist in the caller's domains, or that the caller's own
-  aliases and forwarding name. It misses none of the caller's mailboxes that would get the message.
-- A refused change names only a target that the caller has just sent, or an address in their domains.
+Proved, of the one function through which the routes change aliases and forwarding:
+- It only refuses a change that would really make a circle, or put some address over the limit. The
+  routing table is also proved to refuse a new limit only if some address is over it.
+- Its error names only a target that the caller has just sent, or an address that exists in their
+  domains. If any of those addresses would be over the limit, a refusal for that names one, as
+  NOTES.md says.
+- The same address is named if aliases are added above it, or are changed and stay above it. Nor do
+  aliases matter that none of the caller's addresses leads to. Whether a change is refused at all
+  does depend on hidden aliases (NOTES.md).
+
+Proved, of the function that makes a preview:
+- It answers for the caller's own addresses, and for no others.
+- `mailboxes` is exactly the caller's mailboxes that would get the message. `undeliverable` and
+  `elsewhere` are exactly the other targets that the caller's own addresses name on the way. Each
+  list is sorted, and has no repeats.
+
+Those two proofs stop at the error and the lists. Finding who the caller is, and writing the reply
+as JSON, are only tested.
 
 Only tested:
-- That a change which breaks no rule is accepted, and that a preview is otherwise exact. Both are
-  compared with slow models.
-- Signing in, suspensions, who may read what, and that replies hold nothing else of another
-  customer's. How long a reply takes isn't hidden.
-- Requests that arrive together, crashes and disk faults, a list of 10,000 targets and a chain of
-  20,000 aliases.
+- That a valid request is accepted from end to end, and saves what was asked for. For addresses,
+  allowances and the limit, the server is compared with a slow model, as every kind of caller.
+- Signing in, suspensions, who may read anything but a preview, and that replies hold nothing else
+  of another customer's. How long a reply takes isn't hidden.
+- Requests that arrive together, crashes and disk faults.
+- On the built program: a list of 10,000 targets, a chain of 20,000 aliases, that thousands of
+  overlapping aliases don't stop a fair change at the usual limit, and that a 422 saves nothing.

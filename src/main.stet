@@ -4,12 +4,13 @@
 // - More is handed out than was given. A Budget's type forbids it, and `State.rules` keeps each
 //   budget equal to the sum of its shares.
 // - Mail goes in a circle, or reaches too many. Only routing.stet can change a route, and it checks
-//   all that leads there, in the same change.
-// - A caller is shown someone else's address. preview.stet and refusals.stet are the only modules
-//   that reply with what's found along a chain, and each has a claim about what it shows.
+//   all that leads there, in the same change, with counting.stet.
+// - A caller is shown someone else's address. Only a preview or a refusal replies with what's found
+//   along a chain. `preview` and `addresses.reroute` claim just what each of those shows.
 // - Someone sees or changes what they don't manage. Handlers go through access.stet, and
 //   `State.rules` refuses such a change whichever route tries.
 // - A change is lost, or half made. Each request makes one `database.write`.
+// - The tables disagree, as when an alias has no targets. `State.rules` refuses such a change.
 
 import cores
 import settings
