@@ -99,15 +99,15 @@ Proved, of the one function through which the routes change aliases and forwardi
 - Its error names only a target that the caller has just sent, or an address that exists in their
   domains. If any of those addresses would be over the limit, a refusal for that names one, as
   NOTES.md says.
-- The same address is named if aliases are added above it, or are changed and stay above it. Nor do
-  aliases matter that none of the caller's addresses leads to. Whether a change is refused at all
-  does depend on hidden aliases (NOTES.md).
+- The same address is named if hidden aliases are added above it, or are changed and stay above it.
+  Nor does the choice depend on any alias that none of the caller's addresses leads to. Whether a
+  change is refused at all does depend on hidden aliases (NOTES.md).
 
 Proved, of the function that makes a preview:
 - It answers for the caller's own addresses, and for no others.
-- `mailboxes` is exactly the caller's mailboxes that would get the message. `undeliverable` and
-  `elsewhere` are exactly the other targets that the caller's own addresses name on the way. Each
-  list is sorted, and has no repeats.
+- `mailboxes` is exactly the caller's mailboxes that would get the message. Of the targets that the
+  caller's own addresses name on the way, `undeliverable` is exactly those that are missing from the
+  caller's domains, and `elsewhere` those outside them. Each list is sorted, and has no repeats.
 
 Those two proofs stop at the error and the lists. Finding who the caller is, and writing the reply
 as JSON, are only tested.

@@ -7,5 +7,6 @@ limits src/main.stet
   // `including` lets an operator link a subfolder to another disk, which they name in MORE_DATA.
   may edit ($DATA or data) including $MORE_DATA
   nobody may use saved_state.Tx.skip_proof
-  // That's how an address gets into an error.
+  // These are how an address gets into an error, so a new use needs a claim about what it shows.
+  only src/addresses, src/limits may use src/refusals.explain
   only src/refusals may use error.with_sentence
