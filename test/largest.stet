@@ -66,8 +66,8 @@ fn crowd_gets_no_more_than_the_allowance(api: web.Client) {
 
 fn far_addresses(count: Int) -> List<Text> { List.filled_by(count, i => "{i}@far.test") }
 
-fn forward(api: web.Client, name: Str, targets: [Text]) -> Int {
-  body = json.object().put("targets", targets).put("keep_copy", false).finish()
+fn forward(api: web.Client, name: Str, targets: [Text], keep_copy: Bool = false) -> Int {
+  body = json.object().put("targets", targets).put("keep_copy", keep_copy).finish()
   status_of(api, "PUT", "/domains/a.test/mailboxes/{name}/forwarding", body)
 }
 
@@ -165,6 +165,32 @@ fn expect_no_gate(api: web.Client, used: Int) {
 
 data Preview is Json { elsewhere: List<Text> }
 
+// The lists over "team" have two million recipients between them, which is more than one change
+// has the time or the memory to count.
+fn long_lists_do_not_stop_cutting_back(api: web.Client) {
+  mailboxes = ["copied", "stopped", "removed"]
+  for name in mailboxes {
+    add_mailbox(api, name)
+    expect_status(200, forward(api, name, ["{name}@far.test"], keep_copy: true))
+  }
+
+  staying = mailboxes.map(name => "{name}@a.test")
+  expect_status(201, add_alias(api, "team", staying + ["leaver@far.test"]))
+  _ = tasks.map_index(200, max_tasks: 4, i => {
+    own = List.filled_by(most_targets - 10, k => "{k}@far{i}.test")
+    expect_status(201, add_alias(api, "wide{i}", own + ["team@a.test"]))
+  })
+
+  body = json.object().put("targets", staying).finish()
+  expect_status(200, status_of(api, "PUT", "/domains/a.test/aliases/team/targets", body))
+  expect_status(200, forward(api, "copied", ["copied@far.test"], keep_copy: false))
+  expect_status(204, status_of(api, "DELETE", "/domains/a.test/mailboxes/stopped/forwarding", ""))
+  remove(api, "removed")
+
+  preview = api.get_json<Preview>("/domains/a.test/addresses/team/preview")
+  if preview.elsewhere != ["copied@far.test"] { panic("mail still goes to one who was taken off") }
+}
+
 fn main() {
   url = settings.url("URL") else panic("URL isn't set")
   api = web.Client { site: web.site(url), auth: web.bearer_from_secret(token, url) }
@@ -196,5 +222,7 @@ fn main() {
   expect_no_gate(api, used)
   preview = api.get_json<Preview>("/domains/a.test/addresses/c1/preview")
   if preview.elsewhere.size != most_targets { panic("the chain or the list was lost") }
+
+  long_lists_do_not_stop_cutting_back(api)
   if exec.stop(server, :term, 10s) is not :exited(0) { panic("the server didn't stop cleanly") }
 }
