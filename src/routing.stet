@@ -105,6 +105,13 @@ pub spec fn Routes.is_within_limit(self) -> Bool {
   every address: Address { not @is_over(address) }
 }
 
+// Whether this route would send the address's mail nowhere that it doesn't go already.
+spec fn Routes.is_cut_back_by(self, address: Address, route: Route?) -> Bool {
+  new = route else return @receives(address)
+  (@receives(address) or not new.keeps_copy)
+    and every target in new.targets { @sends(address, target) }
+}
+
 // ## What a refusal means
 
 // Whether these routes and their limit are the same as before, except at one address.
@@ -227,6 +234,11 @@ pub fn Routes.set(edit self, address: Address, route: Route?, may_name: fn(Addre
         and changed.row(address) == route
         and changed.calls_for(refusal, may_name)
     }
+  }
+
+  // Cutting a route back always works, and others' aliases can't make it run out of time.
+  claim if (old self).is_cut_back_by(address, route) {
+    succeeds and Routes.senders never called and counting.over_limit never called
   }
 
   if @get(address) == route { return }
