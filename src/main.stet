@@ -5,6 +5,8 @@
 //   budget equal to the sum of its shares.
 // - Mail goes in a circle, or reaches too many. Only routing.stet can change a route, and it checks
 //   all that leads there, in the same change, with counting.stet.
+// - Others' aliases stop someone from taking a target off a list. `Routes.set` claims that such a
+//   change succeeds, and doesn't look at them.
 // - A caller is shown someone else's address. Only a preview or a refusal replies with what's found
 //   along a chain. `preview` and `addresses.reroute` claim just what each of those shows.
 // - Someone sees or changes what they don't manage. Handlers go through access.stet, and

@@ -214,8 +214,8 @@ fn Routes.senders(self, address: Address) -> List<Address> {
 
 // ## Changing
 
-// Gives an address a route, or with none, takes its route away. That's checked too, since the
-// address then becomes a recipient.
+// Gives an address a route, or with none, takes its route away. That's checked too, if the address
+// then becomes a recipient.
 pub fn Routes.set(edit self, address: Address, route: Route?, may_name: fn(Address) -> Bool) {
   claim if (old self).has_no_circle() { @has_no_circle() }
   claim if (old self).is_within_limit() { @is_within_limit() }
@@ -246,6 +246,12 @@ pub fn Routes.set(edit self, address: Address, route: Route?, may_name: fn(Addre
   var changed = copy self
   if route is some(new) { changed.table.put(address, new) } else { changed.table.remove(address) }
 
+  if @is_cutting_back(address, route) {
+    proof cutting_back_is_safe(self, changed)
+    self = changed
+    return
+  }
+
   proof only_upstream_matters(self, changed, address)
   affected = changed.upstream([copy address])
   prove every from: Address { affected.has(from) == changed.leads_to(from, address) }
@@ -257,6 +263,15 @@ pub fn Routes.set(edit self, address: Address, route: Route?, may_name: fn(Addre
   prove not changed.is_above(address, address)
   changed.check_counts(affected.keys(), may_name)
   self = changed
+}
+
+fn Routes.is_cutting_back(self, address: Address, route: Route?) -> Bool {
+  claim result == @is_cut_back_by(address, route)
+
+  was_recipient = @is_recipient(address)
+  new = route else return was_recipient
+  known = Set.of(@targets(address))
+  (was_recipient or not new.keeps_copy) and new.targets.all(target => known.has(target))
 }
 
 pub fn Routes.set_max_recipients(edit self, limit: RecipientLimit, may_name: fn(Address) -> Bool) {

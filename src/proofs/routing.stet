@@ -117,6 +117,38 @@ proof fn only_upstream_matters(before: Routes, after: Routes, address: Address) 
   }
 }
 
+// With no new hop and no new recipient, there's no new path, and nobody reaches more.
+proof fn cutting_back_is_safe(before: Routes, after: Routes) {
+  require after.max_recipients == before.max_recipients
+  require every from: Address, to: Address {
+    if after.sends(from, to) { before.sends(from, to) }
+  }
+
+  require every address: Address {
+    if after.receives(address) { before.receives(address) }
+  }
+
+  claim if before.has_no_circle() { after.has_no_circle() }
+  claim if before.is_within_limit() { after.is_within_limit() }
+
+  prove every from: Address, to: Address {
+    if after.leads_to(from, to) { before.leads_to(from, to) }
+  } by {
+    first_hop(before, from, from)
+    prove every a: Address, b: Address {
+      if before.leads_to(from, a) and before.sends(a, b) { before.leads_to(from, b) }
+    } by {
+      last_hop(before, from, a, b)
+    }
+
+    stays_inside(after, stop => before.leads_to(from, stop))
+  }
+
+  prove every from: Address, roll: Roll {
+    if before.is_covered(from, roll) { after.is_covered(from, roll) }
+  }
+}
+
 // ## Changing the limit
 
 proof fn no_route_reaches_one(routes: Routes, address: Address) {
