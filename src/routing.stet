@@ -325,10 +325,6 @@ fn Routes.lowest(self, addresses: [Address]) -> Address? {
     } by {
       has_last_hop(self, from, to)
     }
-
-    prove every last: Address, to: Address {
-      if @leads_to(from, last) and @sends(last, to) { @is_above(from, to) }
-    }
   }
 
   prove if @has_no_circle() and addresses.size > 0 {

@@ -60,7 +60,6 @@ proof fn path_is_old(before: Routes, after: Routes, address: Address, from: Addr
   }
 
   first_hop(after, from, from)
-  first_hop(after, address, address)
   prove every a: Address, b: Address {
     if after.leads_to(from, a)
         and after.sends(a, b)
@@ -142,10 +141,6 @@ proof fn cutting_back_is_safe(before: Routes, after: Routes) {
     }
 
     stays_inside(after, stop => before.leads_to(from, stop))
-  }
-
-  prove every from: Address, roll: Roll {
-    if before.is_covered(from, roll) { after.is_covered(from, roll) }
   }
 }
 
