@@ -10,10 +10,27 @@
   can also depend on hidden aliases that those addresses lead to, since these decide which ones are
   over the limit. Is that enough, or should refusals be rationed?
 - **One customer can get in another's way.** If their alias is at the recipient limit and leads to
-  your address, your address can't grow. The spec asks for that. Only someone who manages both
-  domains, such as an operator, is told which alias it is. Rarely, that stops a removal too (below).
+  your address, your address can't grow. The spec asks for that. But it can be done on purpose:
+  whoever your mail is forwarded to can, with one alias, keep you from stopping that forwarding or
+  removing the mailbox. Only someone who manages both domains, such as an operator, is told which
+  alias it is. Should your change win, and their alias be switched off?
+- **One customer can make another's checks too costly.** With some 1,300 aliases over your address
+  at the usual limit, or 120 at the highest, any change to its targets but cutting back (rule 8)
+  gets 422. So does removing an alias, even by an operator, and nobody is told whose aliases are the
+  cause. Should targets count against an allowance, or an address have a say in who sends to it?
+- **One reseller can hold up everyone's writes.** Costly checks from 40 tokens at once kept another
+  customer waiting for half a minute. And domains and tokens take no allowance, so a reseller with
+  none can fill the memory, at about 1 GB for a million requests. Nobody can then add anything until
+  an operator removes them. Should each reseller have a rate, and an allowance of domains?
 - **Nobody checks that a customer owns a domain's name.** The first reseller to add it has it, and
-  the others are told that it's taken.
+  the others are told that it's taken. So a reseller can add a public provider's domain, and forward
+  the addresses there that other customers send to. Its previews then also show which of the
+  mailboxes that it made there are on someone else's list. Should an operator approve each domain?
+- **A suspension is easy to get around.** A reseller can lift an operator's suspension of its
+  domain, and a suspended reseller can still write with the tokens that it issued for its domains.
+  Should only an operator lift an operator's suspension, and should a reseller's cover its domains?
+- **Do the mail servers deliver `ann+tea@` to `ann@`?** The checks assume that they don't. If they
+  do, forwarding `ann@` to `ann+tea@` is a circle that's accepted.
 
 ## Rules that must always hold
 
@@ -22,12 +39,14 @@
 2. Mail never goes around in a circle, whoever's domains the circle runs through.
 3. No address reaches more recipients than the operator allows, however far up the chain it is.
 4. No error or preview shows me an address that I'm not entitled to see. If one of my addresses
-   would be over the limit, the refusal names one, whatever hidden aliases are added above it.
+   would be over the limit, a refusal for that names one, whatever hidden aliases are above it.
 5. Only my domain's administrators, my reseller and the operators can see or change my domain, and
    nobody raises their own allowance.
 6. A change that was acknowledged is never lost, and one that was refused changes nothing.
 7. Each alias has targets, and only an address that exists has any. Each address, domain and token
    belongs to an account that exists.
+8. No alias, whoever's it is, can stop me from cutting back: dropping some of an address's targets,
+   no longer keeping a copy, or ending a forwarding that keeps one.
 
 ## Other rules
 
@@ -54,10 +73,10 @@
   suspended reseller's customers carry on. A reseller can lift any suspension of its own domains.
 - A reseller may have 1,000,000 domains, an account 1,000 tokens, and an alias or a forwarding rule
   10,000 targets. An allowance or a mailbox's size is 0 to 10^12.
-- A change whose checks take over a second gets 422, and isn't saved. The checks cover all that
-  leads to the address, and all that those lead to. While no address there reaches over 100
-  recipients, a 422 takes some hundreds of thousands of aliases, or a million targets or so. Over a
-  longer list, a few thousand aliases can be enough, if each has two ways into the same thousands of
-  addresses.
+- A change whose checks take over a second gets 422, or 413 if they take over 256 MiB, and isn't
+  saved. The checks cover all that leads to the address, and all that those lead to. That takes
+  about a million targets between them, or half as many if their names are long. Over a list of more
+  than 100 recipients, a few thousand aliases can be enough, if each has two ways into the same
+  thousands of addresses.
 - Lowering the limit checks every address, and gets 20 seconds. Other writes wait for any check, and
   no caller's rate is limited.

@@ -67,7 +67,8 @@ account, and those above it may too. Someone else's reseller or domain gets 404.
 | `PUT /domains/D/aliases/NAME/targets` | administrator | `targets` |
 
 - **A list** takes `?limit=` and `?cursor=`, and returns its `items` and the `next` cursor.
-- **A new token** is shown once. A write that repeats an `idempotency-key` header isn't done twice.
+- **A new token** is shown once. A write that repeats an `idempotency-key` header within a day isn't
+  done twice. It gets the first reply, or 409 `already_done` if that had a token or wasn't kept.
 - **A preview** follows a message through every domain. It lists the caller's `mailboxes` that get
   it, the caller's targets that are `undeliverable` because they don't exist, and the targets
   `elsewhere`, at which it leaves the caller's domains. It neither lists nor counts other
@@ -76,12 +77,13 @@ account, and those above it may too. Someone else's reseller or domain gets 404.
   `storage_exceeded`, `addresses_exceeded`, `allowance_in_use`, `too_many_domains`,
   `too_many_tokens`, `circle` and `too_many_recipients`. The last two have an `address`: the target
   that leads back, or one of the caller's own addresses that would be over the limit, if any would.
-  A change whose checks take too long gets 422 and `over_cpu`.
+  A change whose checks cost too much gets 422 and `over_cpu`, or 413 and `over_memory`.
 
 ## What's proved, and what's tested
 
-The proofs take the store's word that it saves what it's given, one change at a time. They're about
-calls that return, so none says that a check ends in time.
+The proofs take the store's word that it saves what it's given, one change at a time. They all start
+from who the caller is, and finding that from a token is only tested. None says that a check ends in
+time, so a fair change can still get 422 or 413 (NOTES.md).
 
 Proved, for every route that writes:
 - A reseller's or a domain's `used` moves by exactly what's handed out or taken back. That it stays
@@ -94,8 +96,11 @@ Proved, for every route that writes:
   rows that a change touches are also checked at run time, but older rows aren't checked at startup.
 
 Proved, of the one function through which the routes change aliases and forwarding:
-- It only refuses a change that would really make a circle, or put some address over the limit. The
-  routing table is also proved to refuse a new limit only if some address is over it.
+- It only says `circle` or `too_many_recipients` of a change that would really make a circle, or put
+  some address over the limit. The routing table is also proved to refuse a new limit only if some
+  address is over it.
+- The routing table accepts any change that only drops targets or a kept copy, and doesn't look at
+  the aliases that lead there.
 - Its error names only a target that the caller has just sent, or an address that exists in their
   domains. If any of those addresses would be over the limit, a refusal for that names one, as
   NOTES.md says.
@@ -109,8 +114,8 @@ Proved, of the function that makes a preview:
   caller's own addresses name on the way, `undeliverable` is exactly those that are missing from the
   caller's domains, and `elsewhere` those outside them. Each list is sorted, and has no repeats.
 
-Those two proofs stop at the error and the lists. Finding who the caller is, and writing the reply
-as JSON, are only tested.
+Those two proofs stop at the error and the lists. Writing the reply as JSON is only tested. And they
+say which addresses a reply names, not what a caller can learn by trying guesses (NOTES.md).
 
 Only tested:
 - That a valid request is accepted from end to end, and saves what was asked for. For addresses,
@@ -118,5 +123,6 @@ Only tested:
 - Signing in, suspensions, who may read anything but a preview, and that replies hold nothing else
   of another customer's. How long a reply takes isn't hidden.
 - Requests that arrive together, crashes and disk faults.
-- On the built program: a list of 10,000 targets, a chain of 20,000 aliases, that thousands of
-  overlapping aliases don't stop a fair change at the usual limit, and that a 422 saves nothing.
+- On the built program: a list of 10,000 targets, a chain of 20,000 aliases, that one tangle of
+  4,000 overlapping aliases doesn't stop a fair change at the usual limit, that two million targets
+  above a list don't stop it from being cut back, and that a 422 saves nothing.
