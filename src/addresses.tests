@@ -1,6 +1,8 @@
 import tasks
 import server/scenarios { TestClient, power_loss, start }
-import ./scenes { add_domain, allowance, new_customer, operator, refusal, with_server }
+import ./scenes {
+  add_domain, allowance, new_customer, operator, refusal, seen_by, showing, with_server,
+}
 
 with scenarios
 
@@ -141,5 +143,72 @@ test "of three requests that would close a circle together, one is refused" {
     }))
 
     expect statuses.sorted() == [201, 201, 409]
+  })
+}
+
+// ## Emptying an address
+
+test "Ann can stop her mail going to someone, though their alias pins her forwarding" {
+  with_server(() => {
+    (a, b) = (new_customer("a"), new_customer("b"))
+    _ = scenes.set_limit(2)
+    _ = scenes.add_mailbox(a, "ann@a.test")
+    _ = scenes.forward(a, "ann@a.test", ["ex@b.test"], keep_copy: false)
+    _ = scenes.add_alias(b, "pin@b.test", ["ann@a.test", "ex@b.test", "x@far.test"])
+    expect refusal(scenes.remove(a, "ann@a.test")) == "409 too_many_recipients"
+
+    emptied = scenes.forward(a, "ann@a.test", [], keep_copy: false)
+    expect emptied.status() == 200
+    expect emptied.json_at("forwarding") == `{"targets":[],"keep_copy":false}`
+    expect seen_by(a, "ann@a.test") == showing(undeliverable: ["ann@a.test"])
+
+    power_loss()
+    start([])
+    expect a.get("/domains/a.test/addresses/ann").body == emptied.body
+    expect seen_by(a, "ann@a.test") == showing(undeliverable: ["ann@a.test"])
+    expect seen_by(b, "pin@b.test")
+      == showing(undeliverable: ["ex@b.test"], elsewhere: ["ann@a.test", "x@far.test"])
+
+    refused = scenes.stop_forwarding(a, "ann@a.test")
+    expect refusal(refused) == "409 too_many_recipients" and not refused.body.has('@')
+
+    expect scenes.set_targets(operator(), "pin@b.test", []).status() == 200
+    expect scenes.stop_forwarding(a, "ann@a.test").status() == 204
+    expect seen_by(a, "ann@a.test") == showing(mailboxes: ["ann@a.test"])
+  })
+}
+
+test "an emptied alias keeps its share but is no recipient, and its next change is checked" {
+  with_server(() => {
+    a = new_customer("a")
+    _ = scenes.set_limit(2)
+    _ = scenes.add_alias(a, "gone@a.test", ["r@far.test"])
+    expect scenes.set_targets(a, "gone@a.test", []).body
+      == `{"kind":"alias","address":"gone@a.test","targets":[]}`
+    expect scenes.add_alias(a, "list@a.test", ["p@far.test", "q@far.test", "gone@a.test"]).status()
+      == 201
+    expect seen_by(a, "list@a.test")
+      == showing(undeliverable: ["gone@a.test"], elsewhere: ["p@far.test", "q@far.test"])
+    expect a.get("/domains/a.test").int_at("used.addresses") == 2
+
+    for refused in [
+      scenes.set_targets(a, "gone@a.test", ["r@far.test"]),
+      scenes.remove(a, "gone@a.test"),
+    ] {
+      expect refusal(refused) == "409 too_many_recipients"
+      expect refused.text_at("address") == "list@a.test"
+    }
+
+    expect refusal(scenes.set_targets(a, "gone@a.test", ["list@a.test"])) == "409 circle"
+    expect scenes.set_targets(a, "gone@a.test", ["p@far.test"]).status() == 200
+  })
+}
+
+test "a new alias needs targets, and so does a forwarding that keeps a copy" {
+  with_server(() => {
+    a = new_customer("a")
+    _ = scenes.add_mailbox(a, "ann@a.test")
+    expect scenes.add_alias(a, "new@a.test", []).status() == 400
+    expect scenes.forward(a, "ann@a.test", [], keep_copy: true).status() == 400
   })
 }

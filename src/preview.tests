@@ -1,23 +1,10 @@
-import json
-import server/scenarios { TestClient }
+import server/scenarios
 import ./scenes {
-  add_alias, add_domain, add_mailbox, forward, holder_of, new_customer, operator, path_of,
+  add_alias, add_domain, add_mailbox, forward, holder_of, new_customer, operator, seen_by, showing,
   with_server,
 }
 
 with scenarios
-
-fn seen_by(client: TestClient, address: Str) -> Text {
-  client.get("{path_of("addresses", address)}/preview").body
-}
-
-fn showing(mailboxes: [Str] = [], undeliverable: [Str] = [], elsewhere: [Str] = []) -> Text {
-  json.object()
-    .put("mailboxes", mailboxes)
-    .put("undeliverable", undeliverable)
-    .put("elsewhere", elsewhere)
-    .finish()
-}
 
 test "a preview follows aliases and forwarding, and shows each recipient once" {
   with_server(() => {

@@ -89,6 +89,19 @@ pub fn remove(client: TestClient, address: Str) -> Reply {
   client.delete(path_of("addresses", address))
 }
 
+// The address's preview, to compare with `showing`.
+pub fn seen_by(client: TestClient, address: Str) -> Text {
+  client.get("{path_of("addresses", address)}/preview").body
+}
+
+pub fn showing(mailboxes: [Str] = [], undeliverable: [Str] = [], elsewhere: [Str] = []) -> Text {
+  json.object()
+    .put("mailboxes", mailboxes)
+    .put("undeliverable", undeliverable)
+    .put("elsewhere", elsewhere)
+    .finish()
+}
+
 pub fn set_limit(max_recipients: Int) -> Reply {
   operator().put("/limits", json.object().put("max_recipients", max_recipients).finish())
 }
