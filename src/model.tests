@@ -47,6 +47,7 @@ data Amounts { storage_mb: Int, addresses: Int }
 type Action =
   | mailbox(Spot, Int)
   | send(Spot, List<Spot>, keep_copy: Bool)
+  | empty(Spot)
   | stop_forwarding(Spot)
   | remove(Spot)
   | grant(Party, Amounts)
@@ -55,7 +56,8 @@ type Action =
 // Those who may take an action are this party and all above it.
 fn Action.lowest_allowed(self) -> Party? {
   match self {
-    :mailbox(spot, _) | :send(spot, _, _) | :stop_forwarding(spot) | :remove(spot) => spot.domain
+    :mailbox(spot, _) | :send(spot, _, _) | :empty(spot) | :stop_forwarding(spot) | :remove(spot) =>
+      spot.domain
     :grant(account, _) => account.above
     :limit(_) => :olga
   }
@@ -70,6 +72,8 @@ data Model {
 }
 
 fn Model.exists(self, spot: Spot) -> Bool { @mailboxes.has(spot) or @sends_to.has(spot) }
+
+fn Model.is_emptied(self, spot: Spot) -> Bool { @sends_to.get(spot) is some([]) }
 
 fn Model.used(self, account: Party) -> Amounts {
   own = Spot.all.filter(spot => spot.domain == account and @exists(spot))
@@ -131,9 +135,14 @@ fn Model.fault(self, caller: Party, action: Action) -> Refused? {
 fn Model.preview(self, caller: Party, spot: Spot) -> Text {
   own = @visited(spot).filter(stop => caller.manages(stop.domain))
   named = Spot.all.filter(target => own.any(stop => (@sends_to.get(stop) else []).has(target)))
+  undeliverable = Spot.all.filter(it => {
+    if @exists(it) { return own.has(it) and @is_emptied(it) }
+    named.has(it) and caller.manages(it.domain)
+  })
+
   json.object()
     .put("mailboxes", texts(own.filter(it => @mailboxes.has(it) and not @keeps_nothing.has(it))))
-    .put("undeliverable", texts(named.filter(it => caller.manages(it.domain) and not @exists(it))))
+    .put("undeliverable", texts(undeliverable))
     .put("elsewhere", texts(named.filter(it => not caller.manages(it.domain))))
     .finish()
 }
@@ -168,6 +177,10 @@ fn Model.act(edit self, client: TestClient, action: Action) -> Reply? {
       if existed { return scenes.set_targets(client, spot.text, texts(targets)) }
       scenes.add_alias(client, spot.text, texts(targets))
     }
+    :empty(spot) => {
+      if not @exists(spot) { return none }
+      @act(client, :send(spot, [], keep_copy: false))
+    }
     :stop_forwarding(spot) => {
       if not @mailboxes.has(spot) { return none }
       @stop_sending(spot)
@@ -196,7 +209,7 @@ fn pick<T: Copy + Owned>(edit rng: random.Rng, choices: [T]) -> T {
 
 fn random_action(edit rng: random.Rng) -> Action {
   (spot, number) = (pick(edit rng, hosted), 1 + rng.below(4))
-  match rng.below(24) {
+  match rng.below(26) {
     0..=3 => :mailbox(spot, number)
     4..=15 => {
       var targets = List<Spot>()
@@ -211,6 +224,7 @@ fn random_action(edit rng: random.Rng) -> Action {
       storage_mb: rng.below(20),
       addresses: 3 * number,
     })
+    23..=24 => :empty(spot)
     else => :limit(number + 1)
   }
 }
@@ -280,6 +294,10 @@ test "the server agrees with the model" with scenarios {
       caller = random_caller(edit rng, action)
       var proposed = copy model
       reply = proposed.act(clients[Int(caller)], action) else continue
+
+      // Whatever aliases there are by now, nobody is stuck with sending their mail to someone.
+      if action is :empty(spot) and caller.manages(spot.domain) { expect reply.status() == 200 }
+
       if proposed.fault(caller, action) is some(refused) {
         expect_refusal(reply, refused)
         met.add((refused.code, refused.address is none))

@@ -15,6 +15,9 @@ pub type RecipientLimit = Int where 1 <= it <= 10_000
 // An alias, or a mailbox's forwarding. With `keeps_copy`, the address is a recipient as well.
 pub data Route { targets: List<Address>, keeps_copy: Bool }
 
+// The route of an address that has been emptied.
+pub const to_nobody = Route { targets: [], keeps_copy: false }
+
 pub data RouteIndexes { target: store.Index<Address> }
 
 pub RouteIndexes is store.Indexes<Address, Route> {
@@ -106,7 +109,7 @@ pub spec fn Routes.is_within_limit(self) -> Bool {
 }
 
 // Whether this route would send the address's mail nowhere that it doesn't go already.
-spec fn Routes.is_cut_back_by(self, address: Address, route: Route?) -> Bool {
+pub spec fn Routes.is_cut_back_by(self, address: Address, route: Route?) -> Bool {
   new = route else return @receives(address)
   (@receives(address) or not new.keeps_copy)
     and every target in new.targets { @sends(address, target) }

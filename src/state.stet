@@ -169,3 +169,10 @@ pub proof fn new_state_is_safe() {
 
   routing.new_routes_are_safe()
 }
+
+// Nobody is stuck with sending their mail to someone. Any address may be given a route to nobody,
+// and that's cutting back, which `Routes.set` accepts without a look at other aliases.
+pub proof fn any_address_can_be_emptied(state: State, address: Address, entry: Entry) {
+  claim route_suits(entry, routing.to_nobody)
+  claim state.routes.is_cut_back_by(address, routing.to_nobody)
+}
