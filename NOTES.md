@@ -9,11 +9,6 @@
   be told from an address that doesn't exist. Which of the caller's own addresses a refusal names
   can also depend on hidden aliases that those addresses lead to, since these decide which ones are
   over the limit. Is that enough, or should refusals be rationed?
-- **One customer can get in another's way.** If their alias is at the recipient limit and leads to
-  your address, your address can't grow. The spec asks for that. But it can be done on purpose:
-  whoever your mail is forwarded to can, with one alias, keep you from stopping that forwarding or
-  removing the mailbox. Only someone who manages both domains, such as an operator, is told which
-  alias it is. Should your change win, and their alias be switched off?
 - **One customer can make another's checks too costly.** With some 1,300 aliases over your address
   at the usual limit, or 120 at the highest, any change to its targets but cutting back (rule 8)
   gets 422. So does removing an alias, even by an operator, and nobody is told whose aliases are the
@@ -43,10 +38,11 @@
 5. Only my domain's administrators, my reseller and the operators can see or change my domain, and
    nobody raises their own allowance.
 6. A change that was acknowledged is never lost, and one that was refused changes nothing.
-7. Each alias has targets, and only an address that exists has any. Each address, domain and token
-   belongs to an account that exists.
-8. No alias, whoever's it is, can stop me from cutting back: dropping some of an address's targets,
-   no longer keeping a copy, or ending a forwarding that keeps one.
+7. Each alias has a list of targets, though it may be empty, and only an address that exists has
+   one. Each address, domain and token belongs to an account that exists.
+8. Whatever aliases others have, I can always stop my address from sending mail to someone. No alias
+   can stop me from cutting back: dropping some or all of an address's targets, no longer keeping a
+   copy, or ending a forwarding that keeps one.
 
 ## Other rules
 
@@ -57,7 +53,9 @@
 - Removing an address leaves the aliases and forwarding that name it as they are. Mail to it is
   undeliverable until the address is added again.
 - Removing an alias or a forwarding rule makes its address a recipient. That's refused if an address
-  further up is at the limit, and has other paths to all of the same recipients.
+  further up is at the limit, and has other paths to all of the same recipients, or if there were
+  none.
+- A mailbox with no forwarding can be emptied too, and then gets no mail.
 - Of the caller's addresses that would be over the limit, a refusal names one that leads to none of
   the others. If several are like that, it's the first by domain, and then by name.
 - A mailbox can't forward to itself. That's what `keep_copy` is for.

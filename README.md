@@ -69,10 +69,14 @@ account, and those above it may too. Someone else's reseller or domain gets 404.
 - **A list** takes `?limit=` and `?cursor=`, and returns its `items` and the `next` cursor.
 - **A new token** is shown once. A write that repeats an `idempotency-key` header within a day isn't
   done twice. It gets the first reply, or 409 `already_done` if that had a token or wasn't kept.
+- **To empty an address,** send `"targets": []` for an alias that exists, or that and
+  `"keep_copy": false` as a mailbox's forwarding. No other alias can get that refused. The address
+  then delivers to nobody and counts as no recipient, but keeps its share of the allowance. Giving
+  it targets, ending its forwarding and removing it are checked as usual. A new alias needs targets.
 - **A preview** follows a message through every domain. It lists the caller's `mailboxes` that get
-  it, the caller's targets that are `undeliverable` because they don't exist, and the targets
-  `elsewhere`, at which it leaves the caller's domains. It neither lists nor counts other
-  customers' recipients.
+  it, and the targets `elsewhere`, at which it leaves the caller's domains. `undeliverable` has the
+  caller's emptied addresses that it reaches, even the one previewed, and the caller's targets that
+  don't exist. It neither lists nor counts other customers' recipients.
 - **An error** has a code in `error`, and a `message`. The codes for 409 are `taken`, `not_empty`,
   `storage_exceeded`, `addresses_exceeded`, `allowance_in_use`, `too_many_domains`,
   `too_many_tokens`, `circle` and `too_many_recipients`. The last two have an `address`: the target
@@ -91,16 +95,18 @@ Proved, for every route that writes:
 - No change makes a circle, or makes any address reach more recipients than the limit.
 - Only those who manage a domain change its addresses and forwarding. An account's allowance,
   suspension and tokens are only changed from above, and the limit only by an operator.
-- Each alias has targets, only an address that exists has any, and each address, domain and token
-  belongs to an account that exists. That's true of a new server, and no change makes it false. The
-  rows that a change touches are also checked at run time, but older rows aren't checked at startup.
+- Each alias has a list of targets, only an address that exists has one, and each address, domain
+  and token belongs to an account that exists. That's true of a new server, and no change makes it
+  false. The rows that a change touches are also checked at run time, but older rows aren't checked
+  at startup.
 
 Proved, of the one function through which the routes change aliases and forwarding:
 - It only says `circle` or `too_many_recipients` of a change that would really make a circle, or put
   some address over the limit. The routing table is also proved to refuse a new limit only if some
   address is over it.
 - The routing table accepts any change that only drops targets or a kept copy, and doesn't look at
-  the aliases that lead there.
+  the aliases that lead there. Emptying an address is always such a change, and the rule about
+  lists of targets allows it. That the routes pass such a request on is only tested.
 - Its error names only a target that the caller has just sent, or an address that exists in their
   domains. If any of those addresses would be over the limit, a refusal for that names one, as
   NOTES.md says.
@@ -112,7 +118,8 @@ Proved, of the function that makes a preview:
 - It answers for the caller's own addresses, and for no others.
 - `mailboxes` is exactly the caller's mailboxes that would get the message. Of the targets that the
   caller's own addresses name on the way, `undeliverable` is exactly those that are missing from the
-  caller's domains, and `elsewhere` those outside them. Each list is sorted, and has no repeats.
+  caller's domains, and `elsewhere` those outside them. The only others in `undeliverable` are all
+  of the caller's emptied addresses on the way. Each list is sorted, and has no repeats.
 
 Those two proofs stop at the error and the lists. Writing the reply as JSON is only tested. And they
 say which addresses a reply names, not what a caller can learn by trying guesses (NOTES.md).

@@ -13,7 +13,10 @@ import ./routing { Route, Routes }
 import ./state { database, Entry, Kind, State }
 
 // As many as the highest limit on recipients.
-type Targets = List<Address> where 1 <= it.size <= 10_000, "must have 1 to 10,000 addresses"
+type Targets = List<Address> where it.size <= 10_000, "must have at most 10,000 addresses"
+
+// Only an address that exists can be emptied.
+type FirstTargets = List<Address> where 1 <= it.size <= 10_000, "must have 1 to 10,000 addresses"
 
 // Room for that many of the longest addresses.
 const long_lists = http.Options { max_body: 4 << 20 }
@@ -38,6 +41,8 @@ pub fn add_routes(edit router: http.Router<Text>) {
 }
 
 data Forwarding is Json { targets: Targets, keep_copy: Bool }
+  where not (targets.is_empty() and keep_copy), "needs targets to keep a copy"
+
 data MailboxView { address: Address, storage_mb: Amount, forwarding: Forwarding? }
 data AliasView { address: Address, targets: List<Address> }
 type AddressView = mailbox(MailboxView) | alias(AliasView)
@@ -225,7 +230,7 @@ fn stop_forwarding(
   })
 }
 
-data NewAlias is Json { name: LocalPart, targets: Targets }
+data NewAlias is Json { name: LocalPart, targets: FirstTargets }
 
 fn add_alias(
   caller: SignedIn<Text>,

@@ -96,7 +96,6 @@ test "an alias takes one address and no storage, and outlasts a power failure" {
     expect refusal(scenes.add_mailbox(ann, "team@ann.test")) == "409 taken"
     expect scenes.set_storage(ann, "team@ann.test", 1).status() == 404
     expect scenes.stop_forwarding(ann, "team@ann.test").status() == 404
-    expect scenes.set_targets(ann, "team@ann.test", []).status() == 400
     expect scenes.set_targets(ann, "team@ann.test", ["nonsense"]).status() == 400
   })
 }

@@ -18,11 +18,12 @@ test "the same addresses are over as by plain sets, whichever lists are kept" (
   for number, rule in rules {
     targets = if number == 0 { List<Int>() } else { rule.targets.map(target => target % number) }
     var own = Set<Int>()
-    if rule.keeps_copy or targets.is_empty() { own.add(number) }
+    if rule.keeps_copy { own.add(number) }
     for target in targets { own.add_all(inboxes[target]) }
     inboxes.push(own)
 
-    if not targets.is_empty() {
+    // With no targets, it's either a plain mailbox or an address that has been emptied.
+    if not (targets.is_empty() and rule.keeps_copy) {
       route = Route { targets: targets.map(at), keeps_copy: rule.keeps_copy }
       routes.set(at(number), route, _ => true)
     }

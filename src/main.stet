@@ -6,13 +6,14 @@
 // - Mail goes in a circle, or reaches too many. Only routing.stet can change a route, and it checks
 //   all that leads there, in the same change, with counting.stet.
 // - Others' aliases stop someone from taking a target off a list. `Routes.set` claims that such a
-//   change succeeds, and doesn't look at them.
+//   change succeeds, and doesn't look at them. `any_address_can_be_emptied` adds that even the last
+//   target can go.
 // - A caller is shown someone else's address. Only a preview or a refusal replies with what's found
 //   along a chain. `preview` and `addresses.reroute` claim just what each of those shows.
 // - Someone sees or changes what they don't manage. Handlers go through access.stet, and
 //   `State.rules` refuses such a change whichever route tries.
 // - A change is lost, or half made. Each request makes one `database.write`.
-// - The tables disagree, as when an alias has no targets. `State.rules` refuses such a change.
+// - The tables disagree, as when an alias has no route. `State.rules` refuses such a change.
 
 import cores
 import settings

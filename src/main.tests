@@ -117,6 +117,21 @@ test "Bo's preview doesn't show who is on Ann's list, or how many" {
   })
 }
 
+test "Bo's preview doesn't show that Ann has emptied an address" {
+  two_worlds.run(with_server, worlds => {
+    (ann, bo) = (new_customer("ann"), new_customer("bo"))
+    _ = add_alias(ann, "list@ann.test", ["1@far.test"])
+    _ = add_alias(bo, "probe@bo.test", ["list@ann.test"])
+    _ = worlds.secretly(
+      owner: ann,
+      outsiders: [bo, anonymous()],
+      () => scenes.set_targets(ann, "list@ann.test", []),
+    )
+
+    worlds.also_get(["/domains/bo.test/addresses/probe/preview"])
+  })
+}
+
 test "Bo's refusal doesn't show that Ann has an alias above his, or how its name sorts" {
   name = each("ann", "zann")
   two_worlds.run(with_server, worlds => {

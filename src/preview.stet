@@ -13,9 +13,10 @@ pub fn add_routes(edit router: http.Router<Text>) {
 
 // There's no count of what's hidden, because that would show whether a guess at it was right.
 data Preview is Json {
-  mailboxes: List<Address>,      // the caller's mailboxes that get the message
-  undeliverable: List<Address>,  // targets in the caller's domains that don't exist
-  elsewhere: List<Address>,      // targets at which the message leaves the caller's domains
+  mailboxes: List<Address>,  // the caller's mailboxes that get the message
+  // the caller's emptied addresses, and their targets that don't exist
+  undeliverable: List<Address>,
+  elsewhere: List<Address>,  // targets at which the message leaves the caller's domains
 }
 
 fn show(caller: SignedIn<Text>, request: Request, domain: DomainName, name: LocalPart) -> Preview {
@@ -30,6 +31,13 @@ spec fn is_own_target(state: State, actor: Actor, address: Address, target: Addr
       and access.is_own(state, actor, stop)
       and state.routes.sends(stop, target)
   }
+}
+
+// Whether the message reaches this address of the actor's own, which has been emptied.
+spec fn is_own_dead_end(state: State, actor: Actor, address: Address, end: Address) -> Bool {
+  state.routes.leads_to(address, end)
+    and access.is_own(state, actor, end)
+    and state.routes.goes_nowhere(end)
 }
 
 spec fn is_in_order(addresses: [Address]) -> Bool {
@@ -57,7 +65,8 @@ fn preview(state: State, actor: Actor, address: Address) -> Preview {
       is_listed =
         is_own_target(state, actor, address, target) and not access.is_own(state, actor, target)
       is_theirs = access.is_theirs(state, actor, target.domain)
-      result.undeliverable.has(target) == (is_listed and is_theirs)
+      result.undeliverable.has(target)
+          == ((is_listed and is_theirs) or is_own_dead_end(state, actor, address, target))
         and result.elsewhere.has(target) == (is_listed and not is_theirs)
     }
   }
@@ -81,13 +90,20 @@ fn preview(state: State, actor: Actor, address: Address) -> Preview {
 
   if not access.owns(state, actor, address) { fail error.not_found() }
 
-  var mailboxes = Set<Address>(), targets = Set<Address>()
+  var mailboxes = Set<Address>(), emptied = Set<Address>(), targets = Set<Address>()
   stops = state.routes.downstream(address).into_list()
   for done, stop in stops {
     invariant every end: Address {
       mailboxes.has(end)
         == (stops[..done].has(end)
           and state.routes.receives(end)
+          and access.is_own(state, actor, end))
+    }
+
+    invariant every end: Address {
+      emptied.has(end)
+        == (stops[..done].has(end)
+          and state.routes.goes_nowhere(end)
           and access.is_own(state, actor, end))
     }
 
@@ -100,6 +116,7 @@ fn preview(state: State, actor: Actor, address: Address) -> Preview {
     if not access.owns(state, actor, stop) { continue }
 
     if state.routes.is_recipient(stop) { mailboxes.add(stop) }
+    if state.routes.is_emptied(stop) { emptied.add(stop) }
     targets.extend(state.routes.targets(stop))
   }
 
@@ -107,11 +124,11 @@ fn preview(state: State, actor: Actor, address: Address) -> Preview {
     targets.has(target) == is_own_target(state, actor, address, target)
   }
 
+  missing =
+    targets.filter(it => access.manages(state, actor, it.domain) and not state.addresses.has(it))
   Preview {
     mailboxes: in_order(mailboxes),
-    undeliverable: in_order(
-      targets.filter(it => access.manages(state, actor, it.domain) and not state.addresses.has(it))
-    ),
+    undeliverable: in_order(missing.union(emptied)),
     elsewhere: in_order(targets.filter(it => not access.manages(state, actor, it.domain))),
   }
 }

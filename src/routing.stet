@@ -55,6 +55,10 @@ pub spec fn Routes.receives(self, address: Address) -> Bool {
   if @table.row(address) is some(route) { route.keeps_copy } else { true }
 }
 
+pub spec fn Routes.goes_nowhere(self, address: Address) -> Bool {
+  not @receives(address) and every to: Address { not @sends(address, to) }
+}
+
 // Unlike an Int, this has no upper limit, so two paths can always be joined.
 spec data Hops { count: Int }
 
@@ -161,6 +165,12 @@ pub fn Routes.is_recipient(self, address: Address) -> Bool {
   claim result == @receives(address)
 
   @table.get(address)?.keeps_copy else true
+}
+
+pub fn Routes.is_emptied(self, address: Address) -> Bool {
+  claim result == @goes_nowhere(address)
+
+  @table.get(address) == to_nobody
 }
 
 // For a rule of the store: whether each address whose route has changed passes a test.

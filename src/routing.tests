@@ -67,7 +67,7 @@ test "a ladder with 2^60 paths is checked at once" {
 // ## A slow model, written from the spec
 
 type Name = a | b | c | d | e | f
-type Names = List<Name> where 1 <= it.size <= 3
+type Names = List<Name> where it.size <= 3
 type SmallLimit = Int where 1 <= it <= 4
 type Step = send(Name, Names, Bool) | clear(Name) | limit(SmallLimit)
 type Verdict = accepted | circle | too_many

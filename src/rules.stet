@@ -126,11 +126,12 @@ pub spec fn State.is_consistent(self) -> Bool {
     })
 }
 
-// An alias has targets and keeps nothing, a mailbox may have targets, and nothing else has any.
+// An alias has a route that keeps nothing, a mailbox may have a route, and nothing else has one. A
+// route with no targets keeps nothing either.
 fn route_suits(entry: Entry?, route: Route?) -> Bool {
   match (entry?.kind, route) {
-    (some(:alias), some(it)) => not it.targets.is_empty() and not it.keeps_copy
-    (some(:mailbox(_)), some(it)) => not it.targets.is_empty()
+    (some(:alias), some(it)) => not it.keeps_copy
+    (some(:mailbox(_)), some(it)) => not (it.targets.is_empty() and it.keeps_copy)
     (some(:mailbox(_)), none) | (none, none) => true
     (some(:alias), none) | (none, some(_)) => false
   }

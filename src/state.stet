@@ -143,7 +143,7 @@ pub State is saved_state.Stored {
     proved require kept_limit
 
     routes_suit = routes_suit_addresses(before, after)
-    tx.guard_rule("an alias has targets, and only an address that exists has any", routes_suit)
+    tx.guard_rule("an alias has a route, and only an address that exists has one", routes_suit)
 
     accounts_exist =
       saved_rows_have_accounts(before, after) and removed_accounts_leave_nothing(before, after)

@@ -128,16 +128,15 @@ fn with_address(kind: Kind) -> State {
   state
 }
 
-test "nobody can leave an alias without targets, or targets without an address" {
+test "nobody can leave an alias without a route, or a route without an address" {
   (with_alias, with_mailbox) = (with_address(:alias), with_address(:mailbox(1)))
   expect who_may(state => set_address(edit state, :alias)).is_empty()
   expect who_may(state => send(edit state, ["x@far.test"])).is_empty()
   expect who_may_change(with_alias, state => stop_sending(edit state)).is_empty()
   expect who_may_change(with_alias, state => set_address(edit state, none)).is_empty()
-  expect who_may_change(with_alias, state => send(edit state, [])).is_empty()
   expect who_may_change(with_alias, state => send(edit state, ["x@far.test"], keeps_copy: true))
     .is_empty()
-  expect who_may_change(with_mailbox, state => send(edit state, [])).is_empty()
+  expect who_may_change(with_mailbox, state => send(edit state, [], keeps_copy: true)).is_empty()
   expect who_may_change(with_mailbox, state => set_address(edit state, :alias)).is_empty()
 
   expect who_may(state => {
@@ -149,6 +148,11 @@ test "nobody can leave an alias without targets, or targets without an address" 
     set_address(edit state, none)
     stop_sending(edit state)
   }).has("a.test")
+}
+
+test "those who manage an address may empty it" {
+  before = with_address(each(Kind.alias, :mailbox(1)))
+  expect who_may_change(before, state => send(edit state, [])) == ["operator", "north", "a.test"]
 }
 
 fn add_empty_domain(edit state: State, reseller: ResellerName) {
