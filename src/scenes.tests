@@ -102,6 +102,10 @@ pub fn showing(mailboxes: [Str] = [], undeliverable: [Str] = [], elsewhere: [Str
     .finish()
 }
 
+pub fn senders(client: TestClient, address: Str, query: Str = "") -> Reply {
+  client.get("{path_of("addresses", address)}/senders{query}")
+}
+
 pub fn set_limit(max_recipients: Int) -> Reply {
   operator().put("/limits", json.object().put("max_recipients", max_recipients).finish())
 }

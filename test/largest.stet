@@ -10,6 +10,7 @@ const token: Literal = "an-operator-token-for-the-script"
 const most_targets = 10_000
 const chain_length = 20_000
 const tangle_width = 2_000
+const long_list_count = 200
 
 fn start() -> exec.Child {
   program = settings.program("PROGRAM") else panic("PROGRAM isn't set")
@@ -38,9 +39,14 @@ fn expect_status(expected: Int, actual: Int) {
   if actual != expected { panic("expected {expected}, but got {actual}") }
 }
 
-fn add_alias(api: web.Client, name: Str, targets: [Text]) -> Int {
+fn add_alias(api: web.Client, name: Str, targets: [Text], domain: Str = "a.test") -> Int {
   body = json.object().put("name", name).put("targets", targets).finish()
-  status_of(api, "POST", "/domains/a.test/aliases", body)
+  status_of(api, "POST", "/domains/{domain}/aliases", body)
+}
+
+fn set_targets(api: web.Client, name: Str, targets: [Text], domain: Str = "a.test") -> Int {
+  body = json.object().put("targets", targets).finish()
+  status_of(api, "PUT", "/domains/{domain}/aliases/{name}/targets", body)
 }
 
 fn account(name: Str) -> Text {
@@ -49,8 +55,10 @@ fn account(name: Str) -> Text {
 }
 
 fn set_up(api: web.Client) {
-  expect_status(201, status_of(api, "POST", "/resellers", account("north")))
-  expect_status(201, status_of(api, "POST", "/resellers/north/domains", account("a.test")))
+  for (reseller, domain) in [("north", "a.test"), ("south", "b.test")] {
+    expect_status(201, status_of(api, "POST", "/resellers", account(reseller)))
+    expect_status(201, status_of(api, "POST", "/resellers/{reseller}/domains", account(domain)))
+  }
 }
 
 fn crowd_gets_no_more_than_the_allowance(api: web.Client) {
@@ -176,19 +184,50 @@ fn long_lists_do_not_stop_cutting_back(api: web.Client) {
 
   staying = mailboxes.map(name => "{name}@a.test")
   expect_status(201, add_alias(api, "team", staying + ["leaver@far.test"]))
-  _ = tasks.map_index(200, max_tasks: 4, i => {
+  _ = tasks.map_index(long_list_count, max_tasks: 4, i => {
     own = List.filled_by(most_targets - 10, k => "{k}@far{i}.test")
-    expect_status(201, add_alias(api, "wide{i}", own + ["team@a.test"]))
+    expect_status(201, add_alias(api, "wide{i}", own + ["team@a.test"], "b.test"))
   })
 
-  body = json.object().put("targets", staying).finish()
-  expect_status(200, status_of(api, "PUT", "/domains/a.test/aliases/team/targets", body))
+  expect_status(200, set_targets(api, "team", staying))
   expect_status(200, forward(api, "copied", ["copied@far.test"], keep_copy: false))
   expect_status(204, status_of(api, "DELETE", "/domains/a.test/mailboxes/stopped/forwarding", ""))
   remove(api, "removed")
 
   preview = api.get_json<Preview>("/domains/a.test/addresses/team/preview")
   if preview.elsewhere != ["copied@far.test"] { panic("mail still goes to one who was taken off") }
+}
+
+data Sender is Json { address: Text }
+data Senders is Json { items: List<Sender>, next: Text? }
+
+fn senders_of_team(api: web.Client) -> List<Text> {
+  var found = List<Text>(), cursor = ""
+  loop {
+    page = api.get_json<Senders>("/domains/a.test/addresses/team/senders?limit=50&cursor={cursor}")
+    found.append(page.items.map(it => it.address))
+    cursor = page.next else return found
+  }
+}
+
+data Issued is Json { token: Text }
+
+fn administrator(api: web.Client, url: Url) -> web.Client {
+  issued = send(api, "POST", "/domains/a.test/tokens", `{"label":"Ann"}`)
+  secret = json.decode<Issued>(issued.body).token
+  web.Client { site: web.site(url), auth: web.bearer_from_secret(secret, url) }
+}
+
+// Removing "team" would have to count those lists, until they've been emptied.
+fn operator_clears_the_long_lists(api: web.Client, url: Url) {
+  names = List.filled_by(long_list_count, i => "wide{i}")
+  if senders_of_team(api).sorted() != names.map(name => "{name}@b.test").sorted() {
+    panic("each long list is a sender, once")
+  }
+
+  expect_status(200, set_targets(administrator(api, url), "team", []))
+  for name in names { expect_status(200, set_targets(api, name, [], "b.test")) }
+  remove(api, "team")
 }
 
 fn main() {
@@ -224,5 +263,6 @@ fn main() {
   if preview.elsewhere.size != most_targets { panic("the chain or the list was lost") }
 
   long_lists_do_not_stop_cutting_back(api)
+  operator_clears_the_long_lists(api, url)
   if exec.stop(server, :term, 10s) is not :exited(0) { panic("the server didn't stop cleanly") }
 }
