@@ -62,6 +62,7 @@ fn set_up_customer(name: Str) -> Customer {
       "/resellers/:reseller/allowance",
       "/resellers/:reseller/suspension",
       "/resellers/:reseller/tokens/*",
+      "/domains/:domain/addresses/:name/senders",
       "PUT /limits",
     ],
     leavers: [(spare, revoke)],

@@ -1,6 +1,6 @@
 // Runs random changes by every kind of caller, on the server and on a slow model that's written
 // from the spec. It compares each answer, the address that a refusal names, what each account has
-// used, and the previews.
+// used, the previews and the senders.
 import json
 import random
 import server/scenarios { Reply, TestClient, kill, start }
@@ -266,6 +266,19 @@ fn expect_same_view(model: Model, caller: Party, client: TestClient) {
   }
 }
 
+fn expect_same_senders(model: Model, caller: Party, client: TestClient, spot: Spot) {
+  shown = scenes.senders(client, spot.text)
+  if not caller.manages(spot.domain) {
+    expect scenes.refusal(shown) == "404 not_found"
+  } else if caller is not :olga {
+    expect scenes.refusal(shown) == "403 forbidden"
+  } else {
+    senders = Spot.all.filter(from => (model.sends_to.get(from) else []).has(spot))
+    items = senders.map(from => json.object().put("address", from.text).finish())
+    expect shown.json_at("items") == "[{items.join(",")}]"
+  }
+}
+
 fn add_accounts() -> Model {
   var model = Model {}
   _ = scenes.set_limit(model.limit)
@@ -313,6 +326,7 @@ test "the server agrees with the model" with scenarios {
 
       viewer = pick(edit rng, Party.all)
       expect_same_view(model, viewer, clients[Int(viewer)])
+      expect_same_senders(model, viewer, clients[Int(viewer)], pick(edit rng, Spot.all))
     }
 
     // The run met every code, and too many recipients both with an address and without.
