@@ -9,10 +9,6 @@
   be told from an address that doesn't exist. Which of the caller's own addresses a refusal names
   can also depend on hidden aliases that those addresses lead to, since these decide which ones are
   over the limit. Is that enough, or should refusals be rationed?
-- **One customer can make another's checks too costly.** With some 1,300 aliases over your address
-  at the usual limit, or 120 at the highest, any change to its targets but cutting back (rule 8)
-  gets 422. So does removing an alias, even by an operator, and nobody is told whose aliases are the
-  cause. Should targets count against an allowance, or an address have a say in who sends to it?
 - **One reseller can hold up everyone's writes.** Costly checks from 40 tokens at once kept another
   customer waiting for half a minute. And domains and tokens take no allowance, so a reseller with
   none can fill the memory, at about 1 GB for a million requests. Nobody can then add anything until

@@ -60,6 +60,7 @@ account, and those above it may too. Someone else's reseller or domain gets 404.
 | `GET /domains/D/addresses` | administrator | |
 | `GET`, `DELETE /domains/D/addresses/NAME` | administrator | |
 | `GET /domains/D/addresses/NAME/preview` | administrator | |
+| `GET /domains/D/addresses/NAME/senders` | operator | |
 | `POST /domains/D/mailboxes` | administrator | `name`, `storage_mb` |
 | `PUT /domains/D/mailboxes/NAME/storage` | administrator | `storage_mb` |
 | `PUT`, `DELETE /domains/D/mailboxes/NAME/forwarding` | administrator | `targets`, `keep_copy` |
@@ -77,6 +78,8 @@ account, and those above it may too. Someone else's reseller or domain gets 404.
   it, and the targets `elsewhere`, at which it leaves the caller's domains. `undeliverable` has the
   caller's emptied addresses that it reaches, even the one previewed, and the caller's targets that
   don't exist. It neither lists nor counts other customers' recipients.
+- **An address's senders** are the aliases and mailboxes, in any domain, that have it among their
+  own targets. Each item is an `address`. NAME needn't exist, but D must.
 - **An error** has a code in `error`, and a `message`. The codes for 409 are `taken`, `not_empty`,
   `storage_exceeded`, `addresses_exceeded`, `allowance_in_use`, `too_many_domains`,
   `too_many_tokens`, `circle` and `too_many_recipients`. The last two have an `address`: the target
@@ -124,12 +127,15 @@ Proved, of the function that makes a preview:
 Those two proofs stop at the error and the lists. Writing the reply as JSON is only tested. And they
 say which addresses a reply names, not what a caller can learn by trying guesses (NOTES.md).
 
+Proved, of the function that lists an address's senders: it answers nobody but an operator.
+
 Only tested:
 - That a valid request is accepted from end to end, and saves what was asked for. For addresses,
-  allowances and the limit, the server is compared with a slow model, as every kind of caller.
+  senders, allowances and the limit, the server is compared with a slow model, as every kind of caller.
 - Signing in, suspensions, who may read anything but a preview, and that replies hold nothing else
   of another customer's. How long a reply takes isn't hidden.
 - Requests that arrive together, crashes and disk faults.
 - On the built program: a list of 10,000 targets, a chain of 20,000 aliases, that one tangle of
   4,000 overlapping aliases doesn't stop a fair change at the usual limit, that two million targets
-  above a list don't stop it from being cut back, and that a 422 saves nothing.
+  above a list don't stop it from being cut back or emptied, that an operator can find and empty
+  the 200 lists that hold them, and that a 422 saves nothing.

@@ -10,7 +10,7 @@ import ./names { Address, DomainName, LocalPart }
 import ./paging { Listing, Paging, listing }
 import ./refusals
 import ./routing { Route, Routes }
-import ./state { database, Entry, Kind, State }
+import ./state { database, Actor, Entry, Kind, State }
 
 // As many as the highest limit on recipients.
 type Targets = List<Address> where it.size <= 10_000, "must have at most 10,000 addresses"
@@ -27,6 +27,7 @@ const checked_changes = http.Options { cpu: 1s }
 pub fn add_routes(edit router: http.Router<Text>) {
   router.read("GET /domains/:domain/addresses", list)
   router.read("GET /domains/:domain/addresses/:name", show)
+  router.read("GET /domains/:domain/addresses/:name/senders", list_senders)
   router.write("POST /domains/:domain/mailboxes", add_mailbox)
   router.write("PUT /domains/:domain/mailboxes/:name/storage", set_storage)
   router.with(checked_changes, checked => {
@@ -149,6 +150,29 @@ fn show(
     address = Address { domain, local: name }
     view(state, address, error.found(state.addresses.get(address)))
   })
+}
+
+data SenderView is Json { address: Address }
+
+fn list_senders(
+  caller: SignedIn<Text>,
+  request: Request,
+  domain: DomainName,
+  name: LocalPart,
+  paging: Paging,
+) -> Listing<SenderView> {
+  address = Address { domain, local: name }
+  database.read(request, state => senders(state, access.reader(state, caller), address, paging))
+}
+
+fn senders(state: State, actor: Actor, address: Address, paging: Paging) -> Listing<SenderView> {
+  // These may be any customer's addresses.
+  claim if succeeds { actor is :operator }
+
+  _ = access.domain(state, actor, address.domain)
+  access.permit_operator(actor)
+  page = state.routes.page_of_senders(address, paging.cursor, paging.limit)
+  Listing { items: page.items.map(from => SenderView { address: from }), next: page.next }
 }
 
 fn remove(

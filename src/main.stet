@@ -8,8 +8,9 @@
 // - Others' aliases stop someone from taking a target off a list. `Routes.set` claims that such a
 //   change succeeds, and doesn't look at them. `any_address_can_be_emptied` adds that even the last
 //   target can go.
-// - A caller is shown someone else's address. Only a preview or a refusal replies with what's found
-//   along a chain. `preview` and `addresses.reroute` claim just what each of those shows.
+// - A caller is shown someone else's address. Only a preview, a refusal or a list of senders
+//   replies with what's found along a chain. `preview` and `addresses.reroute` claim just what the
+//   first two show, and `addresses.senders` that only an operator gets the last.
 // - Someone sees or changes what they don't manage. Handlers go through access.stet, and
 //   `State.rules` refuses such a change whichever route tries.
 // - A change is lost, or half made. Each request makes one `database.write`.

@@ -225,6 +225,16 @@ fn Routes.senders(self, address: Address) -> List<Address> {
   @table.all_with_key(it => it.target, address).keys()
 }
 
+// Those that have this address among their own targets.
+pub fn Routes.page_of_senders(
+  self,
+  address: Address,
+  cursor: Str,
+  limit: Int,
+) -> store.Page<Address> {
+  @table.all_with_key(it => it.target, address).page(cursor, limit, (from, _) => some(from))
+}
+
 // ## Changing
 
 // Gives an address a route, or with none, takes its route away. That's checked too, if the address
