@@ -106,6 +106,10 @@ pub fn senders(client: TestClient, address: Str, query: Str = "") -> Reply {
   client.get("{path_of("addresses", address)}/senders{query}")
 }
 
+pub fn suspend(client: TestClient, path: Str, suspended: Bool = true) -> Reply {
+  client.put("{path}/suspension", "\{\"suspended\":{suspended}}")
+}
+
 pub fn set_limit(max_recipients: Int) -> Reply {
   operator().put("/limits", json.object().put("max_recipients", max_recipients).finish())
 }

@@ -1,13 +1,10 @@
-import server/scenarios { Reply, TestClient }
+import tasks
+import server/scenarios { power_loss, start }
 import ./scenes {
-  account, add_alias, add_mailbox, holder_of, new_customer, operator, refusal, with_server,
+  account, add_alias, add_mailbox, holder_of, new_customer, operator, refusal, suspend, with_server,
 }
 
 with scenarios
-
-fn suspend(client: TestClient, path: Str, suspended: Bool = true) -> Reply {
-  client.put("{path}/suspension", "\{\"suspended\":{suspended}}")
-}
 
 test "a suspended domain's administrator can read but not write, until it's lifted" {
   with_server(() => {
@@ -23,7 +20,7 @@ test "a suspended domain's administrator can read but not write, until it's lift
   })
 }
 
-test "a suspended reseller can't write, but its customers can" {
+test "a suspended reseller can't write, even with its domains' tokens" {
   with_server(() => {
     (ann, rae) = (new_customer("ann"), holder_of("/resellers/ann", "rae"))
     expect suspend(operator(), "/resellers/ann").status() == 200
@@ -31,7 +28,68 @@ test "a suspended reseller can't write, but its customers can" {
     expect refusal(rae.post("/resellers/ann/domains", account("b.test", 1, 1))) == "403 suspended"
     expect refusal(rae.post("/domains/ann.test/tokens", `{"label":"back door"}`)) == "403 suspended"
     expect suspend(rae, "/resellers/ann", false).status() == 403
-    expect add_mailbox(ann, "m@ann.test").status() == 201
+    expect refusal(add_mailbox(ann, "m@ann.test")) == "403 suspended"
+  })
+}
+
+test "a suspended reseller's domains are still read and routed, and can write once it's lifted" {
+  with_server(() => {
+    (a, b) = (new_customer("a"), new_customer("b"))
+    _ = add_mailbox(a, "ann@a.test")
+    _ = suspend(operator(), "/resellers/a")
+    expect refusal(add_mailbox(a, "new@a.test")) == "403 suspended"
+    expect scenes.seen_by(a, "ann@a.test") == scenes.showing(mailboxes: ["ann@a.test"])
+    expect a.get("/domains/a.test").json_at("suspended") == "false"
+    expect add_mailbox(b, "new@b.test").status() == 201
+
+    _ = suspend(operator(), "/resellers/a", false)
+    expect add_mailbox(a, "new@a.test").status() == 201
+  })
+}
+
+test "only an operator lifts an operator's suspension of a domain, or removes the domain" {
+  with_server(() => {
+    (_, north, path) = (new_customer("a"), holder_of("/resellers/a", "north"), "/domains/a.test")
+    for client in [copy north, operator(), copy north] {
+      expect suspend(client, path).status() == 200
+    }
+
+    power_loss()
+    start([])
+    expect refusal(suspend(north, path, false)) == "403 forbidden"
+    expect refusal(north.delete(path)) == "403 forbidden"
+    expect add_mailbox(north, "m@a.test").status() == 201
+    expect north.put("{path}/allowance", scenes.allowance(50, 5)).status() == 200
+    expect refusal(north.delete(path)) == "403 forbidden"
+    expect refusal(operator().delete(path)) == "409 not_empty"
+
+    expect suspend(operator(), path, false).status() == 200
+    expect suspend(north, path).status() == 200
+    expect suspend(north, path, false).status() == 200
+  })
+}
+
+test "a domain is removed by whoever may lift its suspension" {
+  with_server(() => {
+    (_, north) = (new_customer("a"), holder_of("/resellers/a", "north"))
+    for client in [operator(), copy north] {
+      expect suspend(client, "/domains/a.test").status() == 200
+      expect client.delete("/domains/a.test").status() == 204
+      expect scenes.add_domain("a", "a.test", 1, 1).json_at("suspended") == "false"
+    }
+  })
+}
+
+test "an operator's suspension holds, whatever the reseller sends at the same time" {
+  with_server(() => {
+    (_, north) = (new_customer("a"), holder_of("/resellers/a", "north"))
+    _ = simulate(only: [], () => tasks.map_index(3, i => match i {
+      0 => suspend(operator(), "/domains/a.test").status()
+      else => suspend(north, "/domains/a.test", i == 1).status()
+    }))
+
+    expect north.get("/domains/a.test").json_at("suspended") == "true"
+    expect refusal(suspend(north, "/domains/a.test", false)) == "403 forbidden"
   })
 }
 
