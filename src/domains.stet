@@ -30,7 +30,7 @@ data DomainView is Json {
 }
 
 fn view(name: DomainName, domain: Domain) -> DomainView {
-  Domain { reseller, budget, is_suspended } = domain
+  Domain { reseller, budget, is_suspended, .. } = domain
   DomainView {
     name,
     reseller,

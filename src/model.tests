@@ -51,6 +51,7 @@ type Action =
   | stop_forwarding(Spot)
   | remove(Spot)
   | grant(Party, Amounts)
+  | suspend(Party, Bool)
   | limit(Int)
 
 // Those who may take an action are this party and all above it.
@@ -58,7 +59,7 @@ fn Action.lowest_allowed(self) -> Party? {
   match self {
     :mailbox(spot, _) | :send(spot, _, _) | :empty(spot) | :stop_forwarding(spot) | :remove(spot) =>
       spot.domain
-    :grant(account, _) => account.above
+    :grant(account, _) | :suspend(account, _) => account.above
     :limit(_) => :olga
   }
 }
@@ -68,6 +69,7 @@ data Model {
   mailboxes: Map<Spot, Int> = Map(),
   sends_to: Map<Spot, List<Spot>> = Map(),
   keeps_nothing: Set<Spot> = Set(),
+  suspensions: Set<(Party, Party)> = Set(),  // an account, and one who has suspended it
   limit: Int = 3,
 }
 
@@ -99,10 +101,26 @@ fn Model.visited(self, spot: Spot) -> List<Spot> {
 
 data Refused { status: Int = 409, code: Text, address: Spot? = none }
 
+fn Model.is_suspended(self, account: Party) -> Bool {
+  Party.all.any(by => @suspensions.has((account, by)))
+}
+
+// Why a suspension stops the caller from taking this action, if one does.
+fn Model.bar(self, caller: Party, action: Action) -> Refused? {
+  if Party.all.any(account => account.manages(caller) and @is_suspended(account)) {
+    return Refused { status: 403, code: "suspended" }
+  }
+
+  :suspend(account, false) = action else return none
+  if caller is :olga or not caller.manages(account) { return none }
+  if @suspensions.has((account, :olga)) { Refused { status: 403, code: "forbidden" } } else { none }
+}
+
 // Why the action that led to this model should have been refused, if it should.
 fn Model.fault(self, caller: Party, action: Action) -> Refused? {
   if not caller.manages(action.lowest_allowed()) {
-    is_in_sight = action is :limit(_) or (action is :grant(account, _) and account == caller)
+    is_in_sight = action is :limit(_)
+      or (action is :grant(account, _) | :suspend(account, _) and account == caller)
     if is_in_sight { return Refused { status: 403, code: "forbidden" } }
     return Refused { status: 404, code: "not_found" }
   }
@@ -156,7 +174,7 @@ fn Model.stop_sending(edit self, spot: Spot) {
 
 // Takes the action in the model, whatever that breaks, and sends it to the server. Returns none if
 // no request suits.
-fn Model.act(edit self, client: TestClient, action: Action) -> Reply? {
+fn Model.act(edit self, caller: Party, client: TestClient, action: Action) -> Reply? {
   match action {
     :mailbox(spot, size) => {
       (existed, was_mailbox) = (@exists(spot), @mailboxes.has(spot))
@@ -179,7 +197,7 @@ fn Model.act(edit self, client: TestClient, action: Action) -> Reply? {
     }
     :empty(spot) => {
       if not @exists(spot) { return none }
-      @act(client, :send(spot, [], keep_copy: false))
+      @act(caller, client, :send(spot, [], keep_copy: false))
     }
     :stop_forwarding(spot) => {
       if not @mailboxes.has(spot) { return none }
@@ -196,6 +214,15 @@ fn Model.act(edit self, client: TestClient, action: Action) -> Reply? {
       @granted[account] = amounts
       client.put("{account.path}/allowance", allowance(amounts.storage_mb, amounts.addresses))
     }
+    :suspend(account, suspended) => {
+      if suspended {
+        @suspensions.add((account, caller))
+      } else {
+        @suspensions.retain(it => it.0 != account)
+      }
+
+      scenes.suspend(client, account.path, suspended)
+    }
     :limit(limit) => {
       @limit = limit
       client.put("/limits", json.object().put("max_recipients", limit).finish())
@@ -209,7 +236,7 @@ fn pick<T: Copy + Owned>(edit rng: random.Rng, choices: [T]) -> T {
 
 fn random_action(edit rng: random.Rng) -> Action {
   (spot, number) = (pick(edit rng, hosted), 1 + rng.below(4))
-  match rng.below(26) {
+  match rng.below(31) {
     0..=3 => :mailbox(spot, number)
     4..=15 => {
       var targets = List<Spot>()
@@ -225,6 +252,7 @@ fn random_action(edit rng: random.Rng) -> Action {
       addresses: 3 * number,
     })
     23..=24 => :empty(spot)
+    25..=29 => :suspend(pick(edit rng, resellers[..] + domains), number == 1)
     else => :limit(number + 1)
   }
 }
@@ -259,6 +287,7 @@ fn expect_same_view(model: Model, caller: Party, client: TestClient) {
     (shown, used) = (client.get(account.path), model.used(account))
     if caller.manages(account) {
       expect shown.json_at("allowance") == allowance(granted.storage_mb, granted.addresses)
+      expect shown.json_at("suspended") == "{model.is_suspended(account)}"
       expect shown.json_at("used") == allowance(used.storage_mb, used.addresses)
     } else {
       expect shown.status() == 404
@@ -302,16 +331,19 @@ test "the server agrees with the model" with scenarios {
     var model = add_accounts(), rng = random.new(seed), met = Set<(Text, Bool)>()
     clients =
       Party.all.map(it => if it is :olga { operator() } else { holder_of(it.path, it.name) })
-    for _ in 0..800 {
+    for _ in 0..1_200 {
       action = random_action(edit rng)
       caller = random_caller(edit rng, action)
       var proposed = copy model
-      reply = proposed.act(clients[Int(caller)], action) else continue
+      reply = proposed.act(caller, clients[Int(caller)], action) else continue
+      bar = model.bar(caller, action)
 
       // Whatever aliases there are by now, nobody is stuck with sending their mail to someone.
-      if action is :empty(spot) and caller.manages(spot.domain) { expect reply.status() == 200 }
+      if action is :empty(spot) and caller.manages(spot.domain) and bar is none {
+        expect reply.status() == 200
+      }
 
-      if proposed.fault(caller, action) is some(refused) {
+      if (bar else proposed.fault(caller, action)) is some(refused) {
         expect_refusal(reply, refused)
         met.add((refused.code, refused.address is none))
       } else {
@@ -330,6 +362,6 @@ test "the server agrees with the model" with scenarios {
     }
 
     // The run met every code, and too many recipients both with an address and without.
-    expect met.size == 8
+    expect met.size == 9
   })
 }

@@ -93,6 +93,22 @@ fn may_issue(state: State, actor: Actor?, token: Token?) -> Bool {
   }
 }
 
+// Removing a domain would end its suspension too. A reseller's own is one of its terms, above.
+fn operators_suspensions_hold(before: State, after: State, actor: Actor?) -> Bool {
+  actor is some(:operator) or after.domains.all_changes(before.domains, (_, old_row, new_row) => {
+    (old_row?.is_suspended_by_operator else false) == (new_row?.is_suspended_by_operator else false)
+  })
+}
+
+fn is_shut_out(state: State, actor: Actor?) -> Bool {
+  match actor {
+    some(:operator) | none => false
+    some(:reseller(name)) => state.resellers.get(name)?.is_suspended == true
+    some(:domain_admin(name)) => state.domains.get(name) is some(domain)
+      and (domain.is_suspended or state.resellers.get(domain.reseller)?.is_suspended == true)
+  }
+}
+
 fn addresses_are_changed_by_managers(before: State, after: State, actor: Actor?) -> Bool {
   after.addresses.all_changes(
     before.addresses,

@@ -9,7 +9,13 @@ import ./names { Address, DomainName, ResellerName }
 import ./routing { Route, Routes }
 
 pub data Reseller { budget: Budget, is_suspended: Bool = false }
-pub data Domain { reseller: ResellerName, budget: Budget, is_suspended: Bool = false }
+
+pub data Domain {
+  reseller: ResellerName,
+  budget: Budget,
+  is_suspended: Bool = false,
+  is_suspended_by_operator: Bool = false,
+} where is_suspended or not is_suspended_by_operator
 
 pub data DomainIndexes { reseller: store.Index<ResellerName> }
 
@@ -105,7 +111,7 @@ pub State is saved_state.Stored {
     }
   }
 
-  // Each of these is proved of every route, including any that's added later.
+  // Each of these holds for every route, including any that's added later.
   fn rules(before: State, after: State, edit tx: Tx) {
     // A new table won't compile until it's listed here.
     State { resellers: _, domains: _, addresses: _, routes: _, tokens: _ } = after
@@ -129,6 +135,18 @@ pub State is saved_state.Stored {
       terms_are_set_from_above(before, after, actor),
     )
     proved require kept_terms
+
+    kept_suspensions = tx.keeps_rule(
+      "only an operator undoes an operator's suspension",
+      operators_suspensions_hold(before, after, actor),
+    )
+    proved require kept_suspensions
+
+    // A proof isn't told that `check_caller` has run, so this one is only guarded.
+    tx.guard_rule(
+      "no token writes while its account, or the reseller above it, is suspended",
+      not is_shut_out(before, actor),
+    )
 
     kept_own_addresses = tx.keeps_rule(
       "only those who manage a domain change its addresses",

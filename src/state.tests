@@ -98,6 +98,36 @@ test "only those who manage a domain change its addresses" {
     == managers
 }
 
+fn suspend_a_test(edit state: State, is_suspended: Bool, by_operator: Bool) {
+  _ = state.domains.update(domain("a.test"), row => {
+    row = Domain { ..row, is_suspended, is_suspended_by_operator: by_operator }
+  })
+}
+
+test "only an operator makes an operator's suspension, lifts it or removes its domain" {
+  expect who_may(state => suspend_a_test(edit state, true, by_operator: true)) == ["operator"]
+
+  var before = starting_state()
+  before.tokens.remove("a.test")
+  suspend_a_test(edit before, true, by_operator: true)
+  expect who_may_change(before, state => remove_a_test(edit state)) == ["operator"]
+  expect who_may_change(
+    before,
+    state => suspend_a_test(edit state, each(true, false), by_operator: false),
+  ) == ["operator"]
+}
+
+test "no token writes while its account or its reseller is suspended" {
+  var before = starting_state()
+  suspend_a_test(edit before, true, by_operator: false)
+  expect who_may_change(before, state => add_mailbox(edit state, "m@a.test", "a.test"))
+    == ["operator", "north"]
+
+  _ = before.resellers.update("north", row => { row.is_suspended = true })
+  expect who_may_change(before, state => add_mailbox(edit state, "m@b.test", "b.test"))
+    == ["operator"]
+}
+
 // ## What ties the tables together
 
 fn send(edit state: State, targets: [Str], keeps_copy: Bool = false) {
