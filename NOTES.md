@@ -17,9 +17,6 @@
   the others are told that it's taken. So a reseller can add a public provider's domain, and forward
   the addresses there that other customers send to. Its previews then also show which of the
   mailboxes that it made there are on someone else's list. Should an operator approve each domain?
-- **A suspension is easy to get around.** A reseller can lift an operator's suspension of its
-  domain, and a suspended reseller can still write with the tokens that it issued for its domains.
-  Should only an operator lift an operator's suspension, and should a reseller's cover its domains?
 - **Do the mail servers deliver `ann+tea@` to `ann@`?** The checks assume that they don't. If they
   do, forwarding `ann@` to `ann+tea@` is a circle that's accepted.
 
@@ -39,6 +36,8 @@
 8. Whatever aliases others have, I can always stop my address from sending mail to someone. No alias
    can stop me from cutting back: dropping some or all of an address's targets, no longer keeping a
    copy, or ending a forwarding that keeps one.
+9. Only an operator undoes an operator's suspension, and no token of a suspended reseller or its
+   domains changes anything.
 
 ## Other rules
 
@@ -63,8 +62,10 @@
 - Only an empty domain or reseller can be removed, and its tokens go with it.
 - Tokens don't expire. A domain's token belongs to the domain, so it outlasts the reseller's token
   that issued it.
-- A suspension stops only that account's own tokens from writing. Mail is routed as before, and a
-  suspended reseller's customers carry on. A reseller can lift any suspension of its own domains.
+- A token that a suspension stops from writing can't cut back or empty an address either. Someone
+  above it still can.
+- An operator who lifts a domain's suspension lifts the reseller's along with their own.
+- A domain's suspension that was saved before the service recorded who made it is the reseller's.
 - A reseller may have 1,000,000 domains, an account 1,000 tokens, and an alias or a forwarding rule
   10,000 targets. An allowance or a mailbox's size is 0 to 10^12.
 - A change whose checks take over a second gets 422, or 413 if they take over 256 MiB, and isn't

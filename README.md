@@ -80,6 +80,10 @@ account, and those above it may too. Someone else's reseller or domain gets 404.
   don't exist. It neither lists nor counts other customers' recipients.
 - **An address's senders** are the aliases and mailboxes, in any domain, that have it among their
   own targets. Each item is an `address`. NAME needn't exist, but D must.
+- **A suspension** gives 403 `suspended` to every write by the account's tokens, and for a reseller,
+  by its domains' tokens too. They still read, mail is routed as before, and each domain's own
+  `suspended` stays as it was. Once an operator has suspended a domain, even one that was suspended
+  already, its reseller gets 403 `forbidden` for lifting that or removing the domain.
 - **An error** has a code in `error`, and a `message`. The codes for 409 are `taken`, `not_empty`,
   `storage_exceeded`, `addresses_exceeded`, `allowance_in_use`, `too_many_domains`,
   `too_many_tokens`, `circle` and `too_many_recipients`. The last two have an `address`: the target
@@ -98,10 +102,15 @@ Proved, for every route that writes:
 - No change makes a circle, or makes any address reach more recipients than the limit.
 - Only those who manage a domain change its addresses and forwarding. An account's allowance,
   suspension and tokens are only changed from above, and the limit only by an operator.
+- Once a domain is recorded as suspended by an operator, nobody else lifts that or removes the
+  domain. That an operator's request makes that record is only tested.
 - Each alias has a list of targets, only an address that exists has one, and each address, domain
   and token belongs to an account that exists. That's true of a new server, and no change makes it
   false. The rows that a change touches are also checked at run time, but older rows aren't checked
   at startup.
+
+Checked on every change, but not proved: no token writes while its account or its reseller is
+suspended.
 
 Proved, of the one function through which the routes change aliases and forwarding:
 - It only says `circle` or `too_many_recipients` of a change that would really make a circle, or put
@@ -131,9 +140,10 @@ Proved, of the function that lists an address's senders: it answers nobody but a
 
 Only tested:
 - That a valid request is accepted from end to end, and saves what was asked for. For addresses,
-  senders, allowances and the limit, the server is compared with a slow model, as every kind of caller.
-- Signing in, suspensions, who may read anything but a preview, and that replies hold nothing else
-  of another customer's. How long a reply takes isn't hidden.
+  senders, allowances, suspensions and the limit, the server is compared with a slow model, as every
+  kind of caller.
+- Signing in, who may read anything but a preview or senders, and that replies hold nothing else of
+  another customer's. How long a reply takes isn't hidden.
 - Requests that arrive together, crashes and disk faults.
 - On the built program: a list of 10,000 targets, a chain of 20,000 aliases, that one tangle of
   4,000 overlapping aliases doesn't stop a fair change at the usual limit, that two million targets

@@ -83,3 +83,10 @@ pub fn permit_overseeing(state: State, actor: Actor, account: Account) {
     }
   }
 }
+
+// Lifting a domain's suspension ends it, and so does removing the domain.
+pub fn permit_ending_suspension(actor: Actor, row: Domain) {
+  if row.is_suspended_by_operator and actor is not :operator {
+    fail error.forbidden("An operator has suspended this domain, so only an operator may do that.")
+  }
+}

@@ -107,8 +107,10 @@ fn set_allowance(
 
 fn remove(caller: SignedIn<Text>, request: Request, domain: DomainName) -> Response {
   database.write(request, caller, (state, tx) => {
-    access.permit_overseeing(state, access.writer(state, tx), :domain(domain))
+    actor = access.writer(state, tx)
+    access.permit_overseeing(state, actor, :domain(domain))
     row = error.found(state.domains.get(domain))
+    access.permit_ending_suspension(actor, row)
     if state.addresses.count_by(it => it.domain, domain) > 0 {
       fail error.conflict("Remove this domain's addresses first.", code: "not_empty")
     }

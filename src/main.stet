@@ -13,6 +13,8 @@
 //   first two show, and `addresses.senders` that only an operator gets the last.
 // - Someone sees or changes what they don't manage. Handlers go through access.stet, and
 //   `State.rules` refuses such a change whichever route tries.
+// - A suspension is got around. `State.check_caller` refuses a suspended token's write, and
+//   `State.rules` refuses that too, and any change by which a reseller undoes an operator's.
 // - A change is lost, or half made. Each request makes one `database.write`.
 // - The tables disagree, as when an alias has no route. `State.rules` refuses such a change.
 

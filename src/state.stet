@@ -96,11 +96,17 @@ pub fn State.actor(self, id: Str, role: Int) -> Actor? {
 }
 
 fn State.is_suspended(self, actor: Actor) -> Bool {
-  match actor {
-    :operator => false
-    :reseller(name) => (@resellers.get(name) else panic("a token's reseller exists")).is_suspended
-    :domain_admin(name) => (@domains.get(name) else panic("a token's domain exists")).is_suspended
+  reseller = match actor {
+    :operator => return false
+    :reseller(name) => name
+    :domain_admin(name) => {
+      domain = @domains.get(name) else panic("a token's domain exists")
+      if domain.is_suspended { return true }
+      domain.reseller
+    }
   }
+
+  (@resellers.get(reseller) else panic("a token's reseller exists")).is_suspended
 }
 
 pub State is saved_state.Stored {
