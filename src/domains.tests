@@ -68,3 +68,39 @@ test "of three requests for the same storage at once, only one gets it" {
     expect statuses.count(status => status == 200 or status == 201) == 1
   })
 }
+
+// ## How many domains a reseller may add
+
+test "a reseller that's granted nothing can't add a domain" {
+  with_server(() => {
+    _ = add_reseller("east", 0, 0)
+    expect refusal(add_domain("east", "a.test", 0, 0)) == "409 too_many_domains"
+  })
+}
+
+test "of 30 domains at once, a reseller gets one for each address, and keeps them with fewer" {
+  with_server(() => {
+    _ = add_reseller("east", 1_000, 2)
+    client = if each(true, false) { operator() } else { scenes.holder_of("/resellers/east", "eve") }
+    replies = tasks.map_index(30, i => {
+      client.post("/resellers/east/domains", scenes.account("d{i}.test", 0, 0))
+    })
+
+    (added, refused) =
+      (replies.filter(it => it.status() == 201), replies.filter(it => it.status() != 201))
+    expect added.size == 2 and refused.all(it => refusal(it) == "409 too_many_domains")
+
+    // Any other reason comes first.
+    name = added[0].text_at("name")
+    expect refusal(add_domain("east", name, 0, 0)) == "409 taken"
+    expect refusal(add_domain("east", "more.test", 1_001, 0)) == "409 storage_exceeded"
+    expect refusal(add_domain("east", "more.test", 0, 3)) == "409 addresses_exceeded"
+    expect refusal(add_domain("east", "more.test", 1, 1)) == "409 too_many_domains"
+    expect client.get("/resellers/east").json_at("used") == allowance(0, 0)
+
+    expect operator().put("/resellers/east/allowance", allowance(1_000, 0)).status() == 200
+    expect client.get("/resellers/east/domains").int_at("items.size") == 2
+    expect client.put("/domains/{name}/allowance", allowance(5, 0)).status() == 200
+    expect client.delete("/domains/{name}").status() == 204
+  })
+}

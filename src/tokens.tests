@@ -1,5 +1,8 @@
-import server/scenarios { as_user, count_writes_containing }
-import ./scenes { account, add_domain, add_reseller, allowance, holder_of, operator, with_server }
+import tasks
+import server/scenarios { Reply, as_user, count_writes_containing }
+import ./scenes {
+  account, add_domain, add_reseller, allowance, holder_of, operator, refusal, with_server,
+}
 
 with scenarios
 
@@ -73,5 +76,24 @@ test "a removed account's tokens don't open a new one of the same name" {
     _ = add_reseller("north", 100, 10)
     _ = add_domain("north", "a.test", 1, 1)
     expect holders.all(holder => holder.get("/domains/a.test").status() == 401)
+  })
+}
+
+fn issue_at(path: Str) -> Reply { operator().post("{path}/tokens", `{"label":"one more"}`) }
+
+test "a domain has at most 20 tokens, even if they're asked for at once, but a reseller has more" {
+  with_server(() => {
+    add_accounts()
+    path = "/domains/north1.test"
+    statuses = tasks.map_index(25, _ => issue_at(path).status())
+    expect statuses.count(it => it == 201) == 20
+    expect refusal(issue_at(path)) == "409 too_many_tokens"
+    expect issue_at("/domains/north2.test").status() == 201
+
+    id = operator().get("{path}/tokens").text_at("items.0.id")
+    expect operator().delete("{path}/tokens/{id}").status() == 204
+    expect issue_at(path).status() == 201
+
+    for _ in 0..21 { expect issue_at("/resellers/north").status() == 201 }
   })
 }
