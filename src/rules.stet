@@ -47,6 +47,25 @@ fn addresses_keep_their_domain(before: State, after: State) -> Bool {
   })
 }
 
+// Only what's added is tested. An account may have more, from before its limit was this low.
+fn additions_have_room(before: State, after: State) -> Bool {
+  after.domains.all_new_values(
+    before.domains,
+    domain => domain.reseller,
+    name => {
+      after.resellers.get(name) is some(reseller)
+        and after.domains.count_by(it => it.reseller, name) <= reseller.budget.granted.addresses
+    },
+  )
+    and after.tokens.all_new_values(
+      before.tokens,
+      token => token.account,
+      account => {
+        account is :reseller(_) or after.tokens.count_by(it => it.account, account.key()) <= 20
+      },
+    )
+}
+
 // Whether the actor is an operator, or is the reseller of this domain.
 fn is_above(actor: Actor?, domain: Domain?) -> Bool {
   match actor {

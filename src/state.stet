@@ -135,6 +135,12 @@ pub State is saved_state.Stored {
     )
     proved require kept_domain_totals
 
+    kept_counts = tx.keeps_rule(
+      "a reseller adds at most a domain for each address it was granted, and 20 tokens to each",
+      additions_have_room(before, after),
+    )
+    proved require kept_counts
+
     actor = before.actor(tx.user_id, tx.role)
     kept_terms = tx.keeps_rule(
       "an account's allowance, suspension and tokens are set from above",

@@ -214,3 +214,31 @@ test "nobody can remove an account, and leave its tokens or domains behind" {
   add_empty_domain(edit no_tokens, "south")
   expect who_may_change(no_tokens, state => state.resellers.remove("south")).is_empty()
 }
+
+// ## How much an account may add
+
+test "nobody can add more domains than their reseller has addresses, but those it has may stay" {
+  var before = starting_state()
+  set_budget(edit before, "south", granted: 0, used: 0)
+  expect who_may_change(before, state => add_empty_domain(edit state, "south")).is_empty()
+
+  add_empty_domain(edit before, "south")
+  expect who_may_change(before, state => add_token(edit state, "new", :domain(domain("c.test"))))
+    == ["operator", "south"]
+  expect who_may_change(before, state => _ =
+      state.domains.update(domain("c.test"), row => { row.is_suspended = true }))
+    == ["operator", "south"]
+}
+
+test "nobody can give a domain a 21st token, but one that has more may lose them" {
+  account = Account.domain(domain("a.test"))
+  above: List<Text> = ["operator", "north"]
+  var before = starting_state()
+  for number in 2..=30 {
+    allowed = who_may_change(before, state => add_token(edit state, "{number}", account))
+    expect if number <= 20 { allowed == above } else { allowed.is_empty() }
+    add_token(edit before, "{number}", account)
+  }
+
+  expect who_may_change(before, state => state.tokens.remove("a.test")) == above
+}
