@@ -10,9 +10,7 @@
   can also depend on hidden aliases that those addresses lead to, since these decide which ones are
   over the limit. Is that enough, or should refusals be rationed?
 - **One reseller can hold up everyone's writes.** Costly checks from 40 tokens at once kept another
-  customer waiting for half a minute. And domains and tokens take no allowance, so a reseller with
-  none can fill the memory, at about 1 GB for a million requests. Nobody can then add anything until
-  an operator removes them. Should each reseller have a rate, and an allowance of domains?
+  customer waiting for half a minute. Should each reseller have a rate?
 - **Nobody checks that a customer owns a domain's name.** The first reseller to add it has it, and
   the others are told that it's taken. So a reseller can add a public provider's domain, and forward
   the addresses there that other customers send to. Its previews then also show which of the
@@ -66,8 +64,8 @@
   above it still can.
 - An operator who lifts a domain's suspension lifts the reseller's along with their own.
 - A domain's suspension that was saved before the service recorded who made it is the reseller's.
-- A reseller may have 1,000,000 domains, an account 1,000 tokens, and an alias or a forwarding rule
-  10,000 targets. An allowance or a mailbox's size is 0 to 10^12.
+- Whatever its allowance, a reseller may have 1,000,000 domains and 1,000 tokens of its own. An alias
+  or a forwarding rule may have 10,000 targets. An allowance or a mailbox's size is 0 to 10^12.
 - A change whose checks take over a second gets 422, or 413 if they take over 256 MiB, and isn't
   saved. The checks cover all that leads to the address, and all that those lead to. That takes
   about a million targets between them, or half as many if their names are long. Over a list of more

@@ -70,6 +70,10 @@ account, and those above it may too. Someone else's reseller or domain gets 404.
 - **A list** takes `?limit=` and `?cursor=`, and returns its `items` and the `next` cursor.
 - **A new token** is shown once. A write that repeats an `idempotency-key` header within a day isn't
   done twice. It gets the first reply, or 409 `already_done` if that had a token or wasn't kept.
+- **Domains and tokens are limited.** Adding a domain that nothing else refuses gets 409
+  `too_many_domains` if the reseller already has as many as its allowance has addresses. A domain
+  with 20 tokens or more gets 409 `too_many_tokens` for another. Only adding is refused: what exists
+  keeps working, and an allowance can be lowered to fewer addresses than there are domains.
 - **To empty an address,** send `"targets": []` for an alias that exists, or that and
   `"keep_copy": false` as a mailbox's forwarding. No other alias can get that refused. The address
   then delivers to nobody and counts as no recipient, but keeps its share of the allowance. Giving
@@ -99,6 +103,8 @@ time, so a fair change can still get 422 or 413 (NOTES.md).
 Proved, for every route that writes:
 - A reseller's or a domain's `used` moves by exactly what's handed out or taken back. That it stays
   within the allowance is checked on every change.
+- No domain is added that leaves its reseller with more domains than its allowance has addresses,
+  and no token that leaves its domain with more than 20.
 - No change makes a circle, or makes any address reach more recipients than the limit.
 - Only those who manage a domain change its addresses and forwarding. An account's allowance,
   suspension and tokens are only changed from above, and the limit only by an operator.

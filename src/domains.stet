@@ -10,7 +10,7 @@ import ./paging { Listing, Paging, listing }
 import ./state { database, Domain, State }
 import ./tokens
 
-// A domain's allowance may be zero, so allowances alone wouldn't limit how many there are.
+// However many addresses the reseller was granted.
 const max_domains_per_reseller = 1_000_000
 
 pub fn add_routes(edit router: http.Router<Text>) {
@@ -75,13 +75,24 @@ fn add(
   new: NewDomain,
 ) -> Response {
   database.write(request, caller, (state, tx) => {
-    _ = access.reseller(state, access.writer(state, tx), reseller)
+    granted = access.reseller(state, access.writer(state, tx), reseller).budget.granted
     if state.domains.has(new.name) { fail error.conflict("That name is taken.", code: "taken") }
-    if state.domains.count_by(it => it.reseller, reseller) >= max_domains_per_reseller {
+
+    count = state.domains.count_by(it => it.reseller, reseller)
+    if count >= max_domains_per_reseller {
       fail error.conflict("This reseller has too many domains.", code: "too_many_domains")
     }
 
     reshare(edit state, reseller, from: nothing_allowed, to: new.allowance)
+
+    // A domain's allowance may be zero, so sharing out the reseller's doesn't limit their number.
+    if count >= granted.addresses {
+      fail error.conflict(
+        "A reseller may have one domain for each address of its allowance.",
+        code: "too_many_domains",
+      )
+    }
+
     row = Domain { reseller, budget: Budget { granted: new.allowance } }
     state.domains.insert(new.name, row)
     tx.log_after_commit("{tx.user_id} added the domain {new.name}")

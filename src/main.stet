@@ -3,6 +3,7 @@
 // What must never happen (NOTES.md), and what stops it:
 // - More is handed out than was given. A Budget's type forbids it, and `State.rules` keeps each
 //   budget equal to the sum of its shares.
+// - A reseller adds domains or tokens that no allowance covers. `State.rules` limits both.
 // - Mail goes in a circle, or reaches too many. Only routing.stet can change a route, and it checks
 //   all that leads there, in the same change, with counting.stet.
 // - Others' aliases stop someone from taking a target off a list. `Routes.set` claims that such a

@@ -11,7 +11,10 @@ import ./names { DomainName, ResellerName }
 import ./paging { Listing, Paging, listing }
 import ./state { database, operator_role, Account, Label, State, Token }
 
-const max_tokens_per_account = 1_000
+table max_tokens(account: Account) -> Int {
+  :reseller(_) => 1_000
+  :domain(_)   => 20
+}
 
 pub fn add_routes(edit router: http.Router<Text>) {
   router.read("GET /me", show_caller)
@@ -38,6 +41,11 @@ pub fn sign_in(operators: config.Tokens, request: http.SignInRequest) -> auth.Si
 // Called as an account is removed, so that its tokens won't open a later one of the same name.
 pub fn revoke_all(edit state: State, account: Account) {
   for id in state.tokens.all_with_key(it => it.account, account.key()).keys() {
+    // No token is added or changed.
+    invariant every any_id: Text {
+      state.tokens.row(any_id) is none or state.tokens.row(any_id) == (old state).tokens.row(any_id)
+    }
+
     state.tokens.remove(id)
   }
 }
@@ -80,7 +88,7 @@ fn issue(caller: SignedIn<Text>, request: Request, account: Account, new: NewTok
   id = codec.hex(secret.hash[..8])
   database.write(request, caller, (state, tx) => {
     access.permit_overseeing(state, access.writer(state, tx), account)
-    if state.tokens.count_by(it => it.account, account.key()) >= max_tokens_per_account {
+    if state.tokens.count_by(it => it.account, account.key()) >= max_tokens(account) {
       fail error.conflict("Revoke some tokens first.", code: "too_many_tokens")
     }
 
