@@ -2,21 +2,10 @@
 
 ## Open questions about the spec
 
-- **A refusal is itself a hint.** The spec has the checks follow other customers' chains, so whether
-  a change is accepted depends on those chains. An administrator who guesses an address can learn,
-  by trying changes, that it leads back to them, that it reaches several recipients, or that it
-  shares a recipient with their own alias. No reply names such an address, and a plain mailbox can't
-  be told from an address that doesn't exist. Which of the caller's own addresses a refusal names
-  can also depend on hidden aliases that those addresses lead to, since these decide which ones are
-  over the limit. Is that enough, or should refusals be rationed?
-- **One reseller can hold up everyone's writes.** Costly checks from 40 tokens at once kept another
-  customer waiting for half a minute. Should each reseller have a rate?
-- **Nobody checks that a customer owns a domain's name.** The first reseller to add it has it, and
-  the others are told that it's taken. So a reseller can add a public provider's domain, and forward
-  the addresses there that other customers send to. Its previews then also show which of the
-  mailboxes that it made there are on someone else's list. Should an operator approve each domain?
-- **Do the mail servers deliver `ann+tea@` to `ann@`?** The checks assume that they don't. If they
-  do, forwarding `ann@` to `ann+tea@` is a circle that's accepted.
+- **Should rule 8 hold on a server whose memory is full?** Targets take no allowance, so one
+  customer can fill the memory: about 100 lists of 10,000 filled 256 MB. A short list can still be
+  emptied then. But emptying or removing a list of 10,000 gets 507, even for an operator, until
+  memory is freed or added. Closing that would take a limit on each customer's targets.
 
 ## Rules that must always hold
 
@@ -46,14 +35,14 @@
 - Removing an address leaves the aliases and forwarding that name it as they are. Mail to it is
   undeliverable until the address is added again.
 - Removing an alias or a forwarding rule makes its address a recipient. That's refused if an address
-  further up is at the limit, and has other paths to all of the same recipients, or if there were
-  none.
+  further up is at the limit, and has other paths to all of the same recipients. An emptied address
+  has no recipients, so for one of those it's enough that an address further up is at the limit.
 - A mailbox with no forwarding can be emptied too, and then gets no mail.
 - Of the caller's addresses that would be over the limit, a refusal names one that leads to none of
   the others. If several are like that, it's the first by domain, and then by name.
 - A mailbox can't forward to itself. That's what `keep_copy` is for.
 - Addresses and domains are ASCII, and are folded to lower case, even outside the service. Before
-  the @, quotes and `/ | % !` are refused. `ann+tea@` is a different address from `ann@`.
+  the @, quotes and `/ | % !` are refused.
 - A target that's listed twice is kept once.
 - An allowance can't go below what has been handed out of it, nor the recipient limit below what
   some address reaches.
@@ -64,12 +53,12 @@
   above it still can.
 - An operator who lifts a domain's suspension lifts the reseller's along with their own.
 - A domain's suspension that was saved before the service recorded who made it is the reseller's.
-- Whatever its allowance, a reseller may have 1,000,000 domains and 1,000 tokens of its own. An alias
-  or a forwarding rule may have 10,000 targets. An allowance or a mailbox's size is 0 to 10^12.
+- However large its allowance, a reseller may have at most 1,000,000 domains, and 1,000 tokens of
+  its own. An alias or a forwarding rule may have 10,000 targets. An allowance or a mailbox's size
+  is 0 to 10^12.
 - A change whose checks take over a second gets 422, or 413 if they take over 256 MiB, and isn't
   saved. The checks cover all that leads to the address, and all that those lead to. That takes
   about a million targets between them, or half as many if their names are long. Over a list of more
   than 100 recipients, a few thousand aliases can be enough, if each has two ways into the same
   thousands of addresses.
-- Lowering the limit checks every address, and gets 20 seconds. Other writes wait for any check, and
-  no caller's rate is limited.
+- Lowering the limit checks every address, and gets 20 seconds. Other writes wait for any check.

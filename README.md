@@ -7,7 +7,7 @@ Operators grant resellers allowances of storage and addresses, resellers divide 
 and each domain's administrators add mailboxes and aliases. Each of those takes one address, and a
 mailbox takes its size in storage too. A change is refused if it would overspend an allowance, send
 mail in a circle, or make any address reach more recipients than the limit, which starts at 100.
-NOTES.md has the finer rules, and the open questions.
+NOTES.md has the finer rules, and an open question.
 
 ## Running it
 
@@ -94,11 +94,23 @@ account, and those above it may too. Someone else's reseller or domain gets 404.
   that leads back, or one of the caller's own addresses that would be over the limit, if any would.
   A change whose checks cost too much gets 422 and `over_cpu`, or 413 and `over_memory`.
 
+## Limits
+
+- That a change is refused may hint at hidden chains, since the checks follow them. By trying
+  changes, a caller can learn that an address they've guessed leads back to them, or shares a
+  recipient with their own alias. That's accepted, as the reply names nothing hidden.
+- Another customer's alias can block any change to your address's targets but cutting them back, by
+  the limit on recipients or by what it costs to check. An operator settles that, and can find the
+  alias by following the address's senders up the chain.
+- No rate is limited. An operator suspends a reseller that holds others up.
+- Who owns a domain's name is checked outside this service.
+- `ann+tea@` and `ann@` are different addresses.
+
 ## What's proved, and what's tested
 
 The proofs take the store's word that it saves what it's given, one change at a time. They all start
 from who the caller is, and finding that from a token is only tested. None says that a check ends in
-time, so a fair change can still get 422 or 413 (NOTES.md).
+time, so a fair change can still get 422 or 413, or 507 if the server is full (NOTES.md).
 
 Proved, for every route that writes:
 - A reseller's or a domain's `used` moves by exactly what's handed out or taken back. That it stays
@@ -130,7 +142,7 @@ Proved, of the one function through which the routes change aliases and forwardi
   NOTES.md says.
 - The same address is named if hidden aliases are added above it, or are changed and stay above it.
   Nor does the choice depend on any alias that none of the caller's addresses leads to. Whether a
-  change is refused at all does depend on hidden aliases (NOTES.md).
+  change is refused at all does depend on hidden aliases (see Limits).
 
 Proved, of the function that makes a preview:
 - It answers for the caller's own addresses, and for no others.
@@ -140,7 +152,7 @@ Proved, of the function that makes a preview:
   of the caller's emptied addresses on the way. Each list is sorted, and has no repeats.
 
 Those two proofs stop at the error and the lists. Writing the reply as JSON is only tested. And they
-say which addresses a reply names, not what a caller can learn by trying guesses (NOTES.md).
+say which addresses a reply names, not what a caller can learn by trying guesses (see Limits).
 
 Proved, of the function that lists an address's senders: it answers nobody but an operator.
 

@@ -10,7 +10,7 @@ import ./paging { Listing, Paging, listing }
 import ./state { database, Domain, State }
 import ./tokens
 
-// However many addresses the reseller was granted.
+// This applies however many addresses the reseller was granted.
 const max_domains_per_reseller = 1_000_000
 
 pub fn add_routes(edit router: http.Router<Text>) {
