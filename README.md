@@ -7,7 +7,7 @@ Operators grant resellers allowances of storage and addresses, resellers divide 
 and each domain's administrators add mailboxes and aliases. Each of those takes one address, and a
 mailbox takes its size in storage too. A change is refused if it would overspend an allowance, send
 mail in a circle, or make any address reach more recipients than the limit, which starts at 100.
-NOTES.md has the finer rules, and an open question.
+NOTES.md has the finer rules.
 
 ## Running it
 
@@ -102,6 +102,9 @@ account, and those above it may too. Someone else's reseller or domain gets 404.
 - Another customer's alias can block any change to your address's targets but cutting them back, by
   the limit on recipients or by what it costs to check. An operator settles that, and can find the
   alias by following the address's senders up the chain.
+- A server whose memory is full may refuse any write with 507, even cutting back, until an operator
+  adds more. Targets take no allowance, so one customer can fill it: about 100 lists of 10,000
+  filled 256 MB.
 - No rate is limited. An operator suspends a reseller that holds others up.
 - Who owns a domain's name is checked outside this service.
 - `ann+tea@` and `ann@` are different addresses.
@@ -110,7 +113,7 @@ account, and those above it may too. Someone else's reseller or domain gets 404.
 
 The proofs take the store's word that it saves what it's given, one change at a time. They all start
 from who the caller is, and finding that from a token is only tested. None says that a check ends in
-time, so a fair change can still get 422 or 413, or 507 if the server is full (NOTES.md).
+time, so a fair change can still get 422 or 413, or 507 if the server is full (see Limits).
 
 Proved, for every route that writes:
 - A reseller's or a domain's `used` moves by exactly what's handed out or taken back. That it stays
