@@ -22,7 +22,7 @@ pub spec fn is_theirs(state: State, actor: Actor, name: DomainName) -> Bool {
 }
 
 pub spec fn is_own(state: State, actor: Actor, address: Address) -> Bool {
-  is_theirs(state, actor, address.domain) and state.addresses.row(address) is not none
+  is_theirs(state, actor, address.domain) and state.routes.addresses.row(address) is not none
 }
 
 // An actor may see the addresses that exist in their domains, and the targets that those name.
@@ -48,7 +48,7 @@ pub fn manages(state: State, actor: Actor, name: DomainName) -> Bool {
 pub fn owns(state: State, actor: Actor, address: Address) -> Bool {
   claim result == is_own(state, actor, address)
 
-  manages(state, actor, address.domain) and state.addresses.has(address)
+  manages(state, actor, address.domain) and state.routes.addresses.has(address)
 }
 
 pub fn domain(state: State, actor: Actor, name: DomainName) -> Domain {

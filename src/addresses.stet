@@ -6,11 +6,12 @@ import server/saved_state { Tx }
 import server/verbs { Verbs }
 import ./access
 import ./allowance { Allowance, Amount, nothing_allowed }
+import ./entries { Entry, Kind }
 import ./names { Address, DomainName, LocalPart }
 import ./paging { Listing, Paging, listing }
 import ./refusals
 import ./routing { Route, Routes }
-import ./state { database, Actor, Entry, Kind, State }
+import ./state { database, Actor, State }
 
 // As many as the highest limit on recipients.
 type Targets = List<Address> where it.size <= 10_000, "must have at most 10,000 addresses"
@@ -75,7 +76,7 @@ fn reshare(edit state: State, name: DomainName, from: Allowance, to: Allowance) 
 }
 
 fn mailbox_at(state: State, address: Address) -> Entry {
-  entry = error.found(state.addresses.get(address))
+  entry = error.found(state.routes.addresses.get(address))
   if entry.kind is not :mailbox(_) { fail error.not_found() }
   entry
 }
@@ -85,12 +86,22 @@ fn route_to(targets: Targets, keeps_copy: Bool) -> Route {
   Route { targets: Set.of(targets).keys(), keeps_copy }
 }
 
-fn reroute(edit state: State, tx: Tx, address: Address, route: Route?) {
+// Every change to an address is saved here.
+fn reroute(edit state: State, tx: Tx, address: Address, entry: Entry?, route: Route?) {
   // A refusal names only a target that the caller has just sent, or an address of their own.
   claim before refusals.explain(refusal) {
     match refusal {
       :circle(target) => route is some(sent) and sent.targets.has(target)
-      :too_many(some(named)) => access.is_own(old state, access.writer(old state, tx), named)
+      :too_many(some(named)) => access.is_theirs(
+        old state,
+        access.writer(old state, tx),
+        named.domain,
+      )
+        and if named == address {
+          entry is not none
+        } else {
+          (old state).routes.addresses.row(named) is not none
+        }
       :too_many(none) => true
     }
   }
@@ -101,6 +112,7 @@ fn reroute(edit state: State, tx: Tx, address: Address, route: Route?) {
       any changed: Routes {
         changed.is_edit_of((old state).routes, address)
           and changed.row(address) == route
+          and changed.addresses.row(address) == entry
           and refusals.is_right(refusal, changed, old state, access.writer(old state, tx))
       }
     }
@@ -109,17 +121,24 @@ fn reroute(edit state: State, tx: Tx, address: Address, route: Route?) {
   claim if fails failure { refusals.explain returned failure }
 
   (before, actor) = (copy state, access.writer(state, tx))
-  state.routes.set(address, route, may_name: it => access.owns(before, actor, it)) catch refusal {
+  state.routes.set(
+    address,
+    entry,
+    route,
+    may_name: it => access.manages(before, actor, it.domain),
+  ) catch refusal {
     fail refusals.explain(refusal)
   }
 }
 
-fn add_entry(edit state: State, edit tx: Tx, address: Address, kind: Kind) -> Entry {
-  if state.addresses.has(address) { fail error.conflict("That name is taken.", code: "taken") }
+fn add_entry(edit state: State, edit tx: Tx, address: Address, kind: Kind, route: Route?) -> Entry {
+  if state.routes.addresses.has(address) {
+    fail error.conflict("That name is taken.", code: "taken")
+  }
 
   entry = Entry { domain: address.domain, kind }
   reshare(edit state, entry.domain, from: nothing_allowed, to: entry.share())
-  state.addresses.insert(address, entry)
+  reroute(edit state, tx, address, entry, route)
   tx.log_after_commit("{tx.user_id} added the address {address}")
   entry
 }
@@ -132,7 +151,7 @@ fn list(
 ) -> Listing<AddressView> {
   database.read(request, state => {
     _ = access.domain(state, access.reader(state, caller), domain)
-    rows = state.addresses.all_with_key(it => it.domain, domain)
+    rows = state.routes.addresses.all_with_key(it => it.domain, domain)
     listing(
       rows.page(paging.cursor, paging.limit, (address, entry) => some(view(state, address, entry)))
     )
@@ -148,7 +167,7 @@ fn show(
   database.read(request, state => {
     _ = access.domain(state, access.reader(state, caller), domain)
     address = Address { domain, local: name }
-    view(state, address, error.found(state.addresses.get(address)))
+    view(state, address, error.found(state.routes.addresses.get(address)))
   })
 }
 
@@ -183,10 +202,9 @@ fn remove(
 ) -> Response {
   database.write(request, caller, (state, tx) => {
     address = address_to_change(state, tx, domain, name)
-    entry = error.found(state.addresses.get(address))
+    entry = error.found(state.routes.addresses.get(address))
     reshare(edit state, entry.domain, from: entry.share(), to: nothing_allowed)
-    state.addresses.remove(address)
-    reroute(edit state, tx, address, none)
+    reroute(edit state, tx, address, entry: none, route: none)
     http.empty(204)
   })
 }
@@ -201,7 +219,7 @@ fn add_mailbox(
 ) -> Response {
   database.write(request, caller, (state, tx) => {
     address = address_to_change(state, tx, domain, new.name)
-    entry = add_entry(edit state, edit tx, address, :mailbox(new.storage_mb))
+    entry = add_entry(edit state, edit tx, address, :mailbox(new.storage_mb), route: none)
     Created(view(state, address, entry)).respond()
   })
 }
@@ -220,7 +238,7 @@ fn set_storage(
     entry = mailbox_at(state, address)
     resized = Entry { ..entry, kind: :mailbox(new.storage_mb) }
     reshare(edit state, entry.domain, from: entry.share(), to: resized.share())
-    state.addresses.put(address, resized)
+    reroute(edit state, tx, address, resized, state.routes.get(address))
     http.json_of(200, view(state, address, resized))
   })
 }
@@ -235,7 +253,7 @@ fn set_forwarding(
   database.write(request, caller, (state, tx) => {
     address = address_to_change(state, tx, domain, name)
     entry = mailbox_at(state, address)
-    reroute(edit state, tx, address, route_to(new.targets, new.keep_copy))
+    reroute(edit state, tx, address, entry, route_to(new.targets, new.keep_copy))
     http.json_of(200, view(state, address, entry))
   })
 }
@@ -248,8 +266,7 @@ fn stop_forwarding(
 ) -> Response {
   database.write(request, caller, (state, tx) => {
     address = address_to_change(state, tx, domain, name)
-    _ = mailbox_at(state, address)
-    reroute(edit state, tx, address, none)
+    reroute(edit state, tx, address, mailbox_at(state, address), route: none)
     http.empty(204)
   })
 }
@@ -264,8 +281,8 @@ fn add_alias(
 ) -> Response {
   database.write(request, caller, (state, tx) => {
     address = address_to_change(state, tx, domain, new.name)
-    entry = add_entry(edit state, edit tx, address, :alias)
-    reroute(edit state, tx, address, route_to(new.targets, keeps_copy: false))
+    entry =
+      add_entry(edit state, edit tx, address, :alias, route_to(new.targets, keeps_copy: false))
     Created(view(state, address, entry)).respond()
   })
 }
@@ -281,10 +298,10 @@ fn set_targets(
 ) -> Response {
   database.write(request, caller, (state, tx) => {
     address = address_to_change(state, tx, domain, name)
-    entry = error.found(state.addresses.get(address))
+    entry = error.found(state.routes.addresses.get(address))
     if entry.kind is not :alias { fail error.not_found() }
 
-    reroute(edit state, tx, address, route_to(new.targets, keeps_copy: false))
+    reroute(edit state, tx, address, entry, route_to(new.targets, keeps_copy: false))
     http.json_of(200, view(state, address, entry))
   })
 }

@@ -1,3 +1,4 @@
+import ./entries { Entry }
 import ./routing { Route }
 
 fn at(number: Int) -> Address { Address.read("{number}@x.test") else panic("it's valid") }
@@ -25,7 +26,12 @@ test "the same addresses are over as by plain sets, whichever lists are kept" (
     // With no targets, it's either a plain mailbox or an address that has been emptied.
     if not (targets.is_empty() and rule.keeps_copy) {
       route = Route { targets: targets.map(at), keeps_copy: rule.keeps_copy }
-      routes.set(at(number), route, _ => true)
+      routes.set(
+        at(number),
+        Entry { domain: at(number).domain, kind: :mailbox(0) },
+        route,
+        _ => true,
+      )
     }
   }
 

@@ -122,7 +122,7 @@ fn remove(caller: SignedIn<Text>, request: Request, domain: DomainName) -> Respo
     access.permit_overseeing(state, actor, :domain(domain))
     row = error.found(state.domains.get(domain))
     access.permit_ending_suspension(actor, row)
-    if state.addresses.count_by(it => it.domain, domain) > 0 {
+    if state.routes.addresses.count_by(it => it.domain, domain) > 0 {
       fail error.conflict("Remove this domain's addresses first.", code: "not_empty")
     }
 

@@ -85,7 +85,7 @@ fn preview(state: State, actor: Actor, address: Address) -> Preview {
   }
 
   claim if succeeds and state.is_consistent() {
-    every shown in result.mailboxes { state.addresses.row(shown)?.kind is some(:mailbox(_)) }
+    every shown in result.mailboxes { state.routes.addresses.row(shown)?.kind is some(:mailbox(_)) }
   }
 
   if not access.owns(state, actor, address) { fail error.not_found() }
@@ -124,8 +124,9 @@ fn preview(state: State, actor: Actor, address: Address) -> Preview {
     targets.has(target) == is_own_target(state, actor, address, target)
   }
 
-  missing =
-    targets.filter(it => access.manages(state, actor, it.domain) and not state.addresses.has(it))
+  missing = targets.filter(
+    it => access.manages(state, actor, it.domain) and not state.routes.addresses.has(it)
+  )
   Preview {
     mailboxes: in_order(mailboxes),
     undeliverable: in_order(missing.union(emptied)),

@@ -10,7 +10,7 @@ import ./state { Actor, State }
 
 // Whether this is what to tell the actor of a change that would lead to these routes.
 pub spec fn is_right(refusal: Refusal, changed: Routes, state: State, actor: Actor) -> Bool {
-  changed.calls_for(refusal, address => access.is_own(state, actor, address))
+  changed.calls_for(refusal, address => access.is_theirs(state, actor, address.domain))
 }
 
 // Whether the failure has just this address for `respond` to send, or with none, has no address.

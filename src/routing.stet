@@ -1,4 +1,4 @@
-// Where each address sends its mail, across all domains. The table is private, so it only changes
+// Which addresses exist, and where each sends its mail, across all domains. The tables only change
 // through the methods here, which refuse a circle or too many recipients.
 //
 // An address with no route is one recipient, whether it's a mailbox, is hosted somewhere else or
@@ -8,6 +8,7 @@ part proofs/paths, proofs/routing
 import graph
 import server/store
 import ./counting
+import ./entries { Entry, EntryIndexes }
 import ./names { Address }
 
 pub type RecipientLimit = Int where 1 <= it <= 10_000
@@ -31,16 +32,21 @@ pub RouteIndexes is store.Indexes<Address, Route> {
 }
 
 pub type Routes {
+  pub readonly addresses: store.Table<Address, Entry, store.InMemory, EntryIndexes> = store.Table(),
   table: store.Table<Address, Route, store.InMemory, RouteIndexes> = store.Table(),
   pub readonly max_recipients: RecipientLimit = 100,
 }
 
-pub Routes is store.Tables
+// These are the names that they had before `addresses` was kept here.
+pub Routes is store.Tables {
+  table as "routes.table"
+  max_recipients as "routes.max_recipients"
+}
 
 pub fn Routes.new() -> Routes { Routes {} }
 
 // `circle` has the new target that leads back. `too_many` has an address that would be over the
-// limit, if any of those passes the caller's `may_name`.
+// limit, if any of those exists and passes the caller's `may_name`.
 pub type Refusal = circle(Address) | too_many(Address?)
 
 // ## What the rules mean
@@ -123,18 +129,24 @@ pub spec fn Routes.is_cut_back_by(self, address: Address, route: Route?) -> Bool
 
 // Whether these routes and their limit are the same as before, except at one address.
 pub spec fn Routes.is_edit_of(self, before: Routes, address: Address) -> Bool {
-  @max_recipients == before.max_recipients
-    and every other: Address { other == address or @row(other) == before.row(other) }
+  @max_recipients == before.max_recipients and every other: Address {
+    other == address
+      or (@row(other) == before.row(other) and @addresses.row(other) == before.addresses.row(other))
+  }
 }
 
 spec fn Routes.has_routes_of(self, other: Routes) -> Bool {
   every address: Address { @row(address) == other.row(address) }
 }
 
-// Whether this address is over the limit and may be named, and none below it is both.
+pub spec fn Routes.can_name(self, address: Address, may_name: fn(Address) -> Bool) -> Bool {
+  @addresses.row(address) is not none and may_name(address)
+}
+
+// Whether this address is over the limit and can be named, and none below it is both.
 pub spec fn Routes.is_lowest_over(self, address: Address, may_name: fn(Address) -> Bool) -> Bool {
-  may_name(address) and @is_over(address) and every below: Address {
-    if @is_above(address, below) and may_name(below) { not @is_over(below) }
+  @can_name(address, may_name) and @is_over(address) and every below: Address {
+    if @is_above(address, below) and @can_name(below, may_name) { not @is_over(below) }
   }
 }
 
@@ -143,7 +155,7 @@ pub spec fn Routes.calls_for(self, refusal: Refusal, may_name: fn(Address) -> Bo
   match refusal {
     :circle(target) => @is_above(target, target)
     :too_many(none) => not @is_within_limit() and every address: Address {
-      if may_name(address) { not @is_over(address) }
+      if @can_name(address, may_name) { not @is_over(address) }
     }
     :too_many(some(named)) => @is_lowest_over(named, may_name) and every other: Address {
       if @is_lowest_over(other, may_name) { named <= other }
@@ -237,9 +249,15 @@ pub fn Routes.page_of_senders(
 
 // ## Changing
 
-// Gives an address a route, or with none, takes its route away. That's checked too, if the address
-// then becomes a recipient.
-pub fn Routes.set(edit self, address: Address, route: Route?, may_name: fn(Address) -> Bool) {
+// Saves an address and its route. With none, either is taken away. That's checked too, if the
+// address then becomes a recipient.
+pub fn Routes.set(
+  edit self,
+  address: Address,
+  entry: Entry?,
+  route: Route?,
+  may_name: fn(Address) -> Bool,
+) {
   claim if (old self).has_no_circle() { @has_no_circle() }
   claim if (old self).is_within_limit() { @is_within_limit() }
   claim if fails { identical(self, old self) }
@@ -247,14 +265,22 @@ pub fn Routes.set(edit self, address: Address, route: Route?, may_name: fn(Addre
     @row(address) == route and @table.differs_only_at(old @table, address)
   }
 
+  claim if succeeds {
+    @addresses.row(address) == entry and @addresses.differs_only_at(old @addresses, address)
+  }
+
   claim if fails :circle(target) { route is some(new) and new.targets.has(target) }
-  claim if fails :too_many(some(named)) { may_name(named) }
+  claim if fails :too_many(some(named)) {
+    may_name(named)
+      and if named == address { entry is not none } else { (old self).can_name(named, may_name) }
+  }
 
   // Only a change that would break a rule is refused, and the refusal is the right one.
   claim if (old self).has_no_circle() and (old self).is_within_limit() and fails refusal {
     any changed: Routes {
       changed.is_edit_of(old self, address)
         and changed.row(address) == route
+        and changed.addresses.row(address) == entry
         and changed.calls_for(refusal, may_name)
     }
   }
@@ -264,10 +290,7 @@ pub fn Routes.set(edit self, address: Address, route: Route?, may_name: fn(Addre
     succeeds and Routes.senders never called and counting.over_limit never called
   }
 
-  if @get(address) == route { return }
-
-  var changed = copy self
-  if route is some(new) { changed.table.put(address, new) } else { changed.table.remove(address) }
+  changed = @with_address(address, entry, route)
 
   if @is_cutting_back(address, route) {
     proof cutting_back_is_safe(self, changed)
@@ -288,6 +311,24 @@ pub fn Routes.set(edit self, address: Address, route: Route?, may_name: fn(Addre
   self = changed
 }
 
+// Only a row that differs is written, since a route may be long.
+fn Routes.with_address(self, address: Address, entry: Entry?, route: Route?) -> Routes {
+  var changed = copy self
+  if @addresses.get(address) != entry {
+    if entry is some(new) {
+      changed.addresses.put(address, new)
+    } else {
+      changed.addresses.remove(address)
+    }
+  }
+
+  if @get(address) != route {
+    if route is some(new) { changed.table.put(address, new) } else { changed.table.remove(address) }
+  }
+
+  changed
+}
+
 fn Routes.is_cutting_back(self, address: Address, route: Route?) -> Bool {
   claim result == @is_cut_back_by(address, route)
 
@@ -301,12 +342,13 @@ pub fn Routes.set_max_recipients(edit self, limit: RecipientLimit, may_name: fn(
   claim if (old self).has_no_circle() { @has_no_circle() }
   claim if (old self).is_within_limit() { @is_within_limit() }
   claim @max_recipients == if succeeds { limit } else { old @max_recipients }
-  claim identical(@table, old @table)
+  claim identical(self, Routes { ..old self, max_recipients: @max_recipients })
   claim if (old self).has_no_circle() and fails refusal {
     Routes { ..old self, max_recipients: limit }.calls_for(refusal, may_name)
   }
 
-  changed = Routes { table: copy @table, max_recipients: limit }
+  var changed = copy self
+  changed.max_recipients = limit
   proof only_routes_matter(self, changed)
   if limit < @max_recipients { changed.check_counts(@table.all().keys(), may_name) }
   self = changed
@@ -319,14 +361,16 @@ fn Routes.check_counts(self, addresses: [Address], may_name: fn(Address) -> Bool
     every address in addresses { not @is_over(address) }
   }
 
-  claim if fails :too_many(some(named)) { may_name(named) }
+  claim if fails :too_many(some(named)) { @can_name(named, may_name) }
   claim if @has_no_circle() and @is_only_over_at(addresses) and fails refusal {
     @calls_for(refusal, may_name)
   }
 
   over = counting.over_limit(self, addresses, @max_recipients)
   if not over.is_empty() {
-    fail Refusal.too_many(@lowest(over.filter(address => may_name(address))))
+    fail Refusal.too_many(
+      @lowest(over.filter(address => @addresses.has(address) and may_name(address)))
+    )
   }
 }
 

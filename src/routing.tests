@@ -9,7 +9,10 @@ fn alias(names: [Str]) -> Route {
 fn limited_to(limit: RecipientLimit) -> Routes { Routes { max_recipients: limit } }
 
 // These act for an operator, who may be told of any address.
-fn Routes.change(edit self, address: Address, route: Route?) { @set(address, route, _ => true) }
+fn Routes.change(edit self, address: Address, route: Route?) {
+  @set(address, Entry { domain: address.domain, kind: :mailbox(0) }, route, _ => true)
+}
+
 fn Routes.change_limit(edit self, limit: RecipientLimit) { @set_max_recipients(limit, _ => true) }
 
 test "a circle is refused, however long, and changes nothing" {

@@ -22,16 +22,16 @@ fn reseller_totals_match(before: State, after: State) -> Bool {
 }
 
 fn domain_totals_match(before: State, after: State) -> Bool {
-  after.addresses.totals_match(
-    before.addresses,
+  after.routes.addresses.totals_match(
+    before.routes.addresses,
     key: entry => entry.domain,
     amount: entry => if entry.kind is :mailbox(storage_mb) { storage_mb } else { 0 },
     totals: after.domains,
     totals_before: before.domains,
     total: domain => domain.budget.used.storage_mb,
   )
-    and after.addresses.totals_match(
-      before.addresses,
+    and after.routes.addresses.totals_match(
+      before.routes.addresses,
       key: entry => entry.domain,
       amount: _ => 1,
       totals: after.domains,
@@ -41,7 +41,7 @@ fn domain_totals_match(before: State, after: State) -> Bool {
 }
 
 fn addresses_keep_their_domain(before: State, after: State) -> Bool {
-  after.addresses.all_changes(before.addresses, (address, old_entry, new_entry) => {
+  after.routes.addresses.all_changes(before.routes.addresses, (address, old_entry, new_entry) => {
     entry = new_entry else return true
     entry.domain == (old_entry?.domain else address.domain)
   })
@@ -129,8 +129,8 @@ fn is_shut_out(state: State, actor: Actor?) -> Bool {
 }
 
 fn addresses_are_changed_by_managers(before: State, after: State, actor: Actor?) -> Bool {
-  after.addresses.all_changes(
-    before.addresses,
+  after.routes.addresses.all_changes(
+    before.routes.addresses,
     (address, _, _) => is_manager(before, actor, address.domain),
   )
     and after.routes.all_changes(
@@ -147,9 +147,11 @@ fn is_manager(state: State, actor: Actor?, name: DomainName) -> Bool {
 
 // Handlers rely on all of this, and some of them panic without it.
 pub spec fn State.is_consistent(self) -> Bool {
-  (every address: Address { route_suits(@addresses.row(address), @routes.row(address)) })
+  (every address: Address {
+    route_suits(@routes.addresses.row(address), @routes.row(address))
+  })
     and (every address: Address {
-      if @addresses.row(address) is some(entry) {
+      if @routes.addresses.row(address) is some(entry) {
         entry.domain == address.domain and @domains.row(address.domain) is not none
       }
     })
@@ -180,19 +182,19 @@ fn State.has_account(self, account: Account) -> Bool {
 }
 
 fn routes_suit_addresses(before: State, after: State) -> Bool {
-  after.addresses.all_changes(
-    before.addresses,
+  after.routes.addresses.all_changes(
+    before.routes.addresses,
     (address, _, entry) => route_suits(entry, after.routes.get(address)),
   )
     and after.routes.all_changes(
       before.routes,
-      address => route_suits(after.addresses.get(address), after.routes.get(address)),
+      address => route_suits(after.routes.addresses.get(address), after.routes.get(address)),
     )
 }
 
 fn saved_rows_have_accounts(before: State, after: State) -> Bool {
-  after.addresses.all_new_values(
-    before.addresses,
+  after.routes.addresses.all_new_values(
+    before.routes.addresses,
     entry => entry.domain,
     name => after.domains.has(name),
   )
@@ -211,7 +213,7 @@ fn saved_rows_have_accounts(before: State, after: State) -> Bool {
 fn removed_accounts_leave_nothing(before: State, after: State) -> Bool {
   after.domains.all_changes(before.domains, (name, _, row) => {
     row is not none
-      or (after.addresses.count_by(it => it.domain, name) == 0
+      or (after.routes.addresses.count_by(it => it.domain, name) == 0
         and has_no_token(after, :domain(name)))
   })
     and after.resellers.all_changes(before.resellers, (name, _, row) => {

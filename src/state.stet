@@ -4,7 +4,8 @@ part rules
 import error
 import server/saved_state { Tx }
 import server/store
-import ./allowance { Allowance, Amount, Budget }
+import ./allowance { Budget }
+import ./entries { Entry }
 import ./names { Address, DomainName, ResellerName }
 import ./routing { Route, Routes }
 
@@ -21,26 +22,6 @@ pub data DomainIndexes { reseller: store.Index<ResellerName> }
 
 pub DomainIndexes is store.Indexes<DomainName, Domain> {
   fn add_keys(edit self, _name: DomainName, domain: Domain) { @reseller.add(domain.reseller) }
-}
-
-// An alias's targets and a mailbox's forwarding are in `State.routes`.
-pub type Kind = mailbox(storage_mb: Amount) | alias
-
-// An address that exists. It repeats its key's domain, since `totals_match` isn't given keys.
-pub data Entry { domain: DomainName, kind: Kind }
-
-// How much of its domain's allowance an address takes.
-pub fn Entry.share(self) -> Allowance {
-  match @kind {
-    :mailbox(storage_mb) => Allowance { storage_mb, addresses: 1 }
-    :alias => Allowance { storage_mb: 0, addresses: 1 }
-  }
-}
-
-pub data EntryIndexes { domain: store.Index<DomainName> }
-
-pub EntryIndexes is store.Indexes<Address, Entry> {
-  fn add_keys(edit self, address: Address, _entry: Entry) { @domain.add(address.domain) }
 }
 
 // What a token opens.
@@ -72,12 +53,11 @@ pub TokenIndexes is store.Indexes<Text, Token> {
 pub type State {
   pub resellers: store.Table<ResellerName, Reseller> = store.Table(),
   pub domains: store.Table<DomainName, Domain, store.InMemory, DomainIndexes> = store.Table(),
-  pub addresses: store.Table<Address, Entry, store.InMemory, EntryIndexes> = store.Table(),
   pub routes: Routes = Routes(),
   pub tokens: store.Table<Text, Token, store.InMemory, TokenIndexes> = store.Table(),  // by id
 }
 
-pub State is store.Tables
+pub State is store.Tables { routes as store.flat }
 
 pub const database = saved_state.Database<State>.new()
 
@@ -120,7 +100,7 @@ pub State is saved_state.Stored {
   // Each of these holds for every route, including any that's added later.
   fn rules(before: State, after: State, edit tx: Tx) {
     // A new table won't compile until it's listed here.
-    State { resellers: _, domains: _, addresses: _, routes: _, tokens: _ } = after
+    State { resellers: _, domains: _, routes: _, tokens: _ } = after
 
     // A Budget can't have used more than it was granted, so it's enough that `used` is right.
     kept_reseller_totals = tx.keeps_rule(

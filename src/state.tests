@@ -1,5 +1,7 @@
 // These break each rule in `State.rules` on purpose. The routes never do, so nothing else would
 // notice if a rule were weakened.
+import ./allowance { Allowance, Amount }
+import ./entries { Kind }
 
 const everyone: List<Text> = ["operator", "north", "south", "a.test", "b.test", "revoked"]
 
@@ -59,11 +61,8 @@ fn set_budget(edit state: State, name: Str, granted: Amount, used: Amount) {
 }
 
 fn add_mailbox(edit state: State, text: Str, charged_to: Str, storage_mb: Amount = 1) {
-  state.addresses.put(address(text), Entry {
-    domain: domain(charged_to),
-    kind: :mailbox(storage_mb),
-  })
-
+  entry = Entry { domain: domain(charged_to), kind: :mailbox(storage_mb) }
+  state.routes.set(address(text), entry, none, _ => true)
   set_budget(edit state, charged_to, granted: 5, used: 1)
 }
 
@@ -130,22 +129,24 @@ test "no token writes while its account or its reseller is suspended" {
 
 // ## What ties the tables together
 
-fn send(edit state: State, targets: [Str], keeps_copy: Bool = false) {
-  route = Route { targets: targets.map(address), keeps_copy }
-  state.routes.set(address("m@a.test"), route, _ => true)
+fn save(edit state: State, entry: Entry?, route: Route?) {
+  state.routes.set(address("m@a.test"), entry, route, _ => true)
 }
 
-fn stop_sending(edit state: State) { state.routes.set(address("m@a.test"), none, _ => true) }
+fn set_route(edit state: State, route: Route?) {
+  save(edit state, state.routes.addresses.get(address("m@a.test")), route)
+}
+
+fn send(edit state: State, targets: [Str], keeps_copy: Bool = false) {
+  set_route(edit state, Route { targets: targets.map(address), keeps_copy })
+}
+
+fn stop_sending(edit state: State) { set_route(edit state, none) }
 
 // Saves m@a.test or removes it, and keeps its domain's totals right.
 fn set_address(edit state: State, kind: Kind?) {
   entry = kind.map(it => Entry { domain: domain("a.test"), kind: it })
-  if entry is some(row) {
-    state.addresses.put(address("m@a.test"), row)
-  } else {
-    state.addresses.remove(address("m@a.test"))
-  }
-
+  save(edit state, entry, state.routes.get(address("m@a.test")))
   _ = state.domains.update(domain("a.test"), row => {
     row.budget = Budget { granted: row.budget.granted, used: entry?.share() else budget(0, 0).used }
   })
