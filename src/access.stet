@@ -28,7 +28,7 @@ pub spec fn is_own(state: State, actor: Actor, address: Address) -> Bool {
 // An actor may see the addresses that exist in their domains, and the targets that those name.
 pub spec fn is_entitled(state: State, actor: Actor, address: Address) -> Bool {
   is_own(state, actor, address) or any source: Address {
-    is_theirs(state, actor, source.domain) and state.routes.sends(source, address)
+    is_theirs(state, actor, source.domain) and state.routes.sends(:at(source), :at(address))
   }
 }
 

@@ -1,118 +1,113 @@
-// Finds the addresses that reach too many recipients.
+// Finds the nodes that reach too many recipients.
 //
 // Walking down from each one would take quadratic time. So each gets an upper bound from its
-// targets' bounds, which counts a recipient twice if two paths lead there. Only an address whose
-// bound is over the limit is counted exactly. That lists the recipients of the addresses on the
+// targets' bounds, which counts a recipient twice if two paths lead there. Only a node whose
+// bound is over the limit is counted exactly. That lists the recipients of the nodes on the
 // way, where they're few, so that no later count has to walk past those.
 part proofs/counting
 
-import ./names { Address }
-import ./routing { RecipientLimit, Roll, Routes }
+import ./routing { Node, RecipientLimit, Roll, Routes }
 
-// The usual limit. While no address reaches more than this, a check takes about this many steps
+// The usual limit. While no node reaches more than this, a check takes about this many steps
 // for each target at worst.
 const short_list = 100
 
-// An address's recipients are its `ends`, and the recipients of its `via`. Both hold numbers from
-// the Tally, which are far quicker to compare than addresses.
+// A node's recipients are its `ends`, and the recipients of its `via`. Both hold numbers from
+// the Tally, which are far quicker to compare than names.
 data Reach { ends: List<Int>, via: List<Int>, bound: Int }
 
-// An address's number is its position in the last two of these, and is higher than its targets'.
+// A node's number is its position in the last two of these, and is higher than its targets'.
 data Tally {
   routes: read Routes,
   limit: RecipientLimit,
   short: Int,
-  addresses: Set<Address> = Set(),
+  nodes: Set<Node> = Set(),
   reaches: List<Reach> = [],
 }
 
-// Those of these addresses that reach more than `limit` recipients. There must be no circle.
+// Those of these nodes that reach more than `limit` recipients. There must be no circle.
 // `short` only changes how long it takes.
 pub fn over_limit(
   routes: read Routes,
-  addresses: [Address],
+  nodes: [Node],
   limit: RecipientLimit,
   short: Int = short_list,
-) -> List<Address> {
-  claim every address: Address {
-    result.has(address) == (addresses.has(address) and not routes.reaches_at_most(address, limit))
+) -> List<Node> {
+  claim every node: Node {
+    result.has(node) == (nodes.has(node) and not routes.reaches_at_most(node, limit))
   }
 
   // A chain may be too long for recursion.
-  var tally = Tally { routes, limit, short }, waiting = addresses.reversed()
-  while waiting.pop() is some(address) {
-    // Each address so far has the right recipients, and a bound that says whether it's over.
+  var tally = Tally { routes, limit, short }, waiting = nodes.reversed()
+  while waiting.pop() is some(node) {
+    // Each node so far has the right recipients, and a bound that says whether it's over.
     invariant tally.is_mapped() and tally.has_bounds_below(tally.reaches.size)
-    invariant every wanted in addresses { tally.addresses.has(wanted) or waiting.has(wanted) }
+    invariant every wanted in nodes { tally.nodes.has(wanted) or waiting.has(wanted) }
 
-    if tally.addresses.has(address) { continue }
+    if tally.nodes.has(node) { continue }
 
-    targets = routes.targets(address)
-    unknown = targets.filter(target => not tally.addresses.has(target))
+    targets = routes.targets(node)
+    unknown = targets.filter(target => not tally.nodes.has(target))
     if unknown.is_empty() {
-      tally.add(address, targets)
+      tally.add(node, targets)
     } else {
-      waiting.push(address)
+      waiting.push(node)
       waiting.append(unknown)
     }
   }
 
-  addresses.filter(address => tally.is_over(address))
+  nodes.filter(node => tally.is_over(node))
 }
 
-fn Tally.is_over(self, address: Address) -> Bool {
-  proved require @is_mapped() and @has_bounds_below(@reaches.size) and @addresses.has(address)
-  claim result == not @routes.reaches_at_most(address, @limit)
+fn Tally.is_over(self, node: Node) -> Bool {
+  proved require @is_mapped() and @has_bounds_below(@reaches.size) and @nodes.has(node)
+  claim result == not @routes.reaches_at_most(node, @limit)
 
-  @reaches[@number(address)].bound > @limit
+  @reaches[@number(node)].bound > @limit
 }
 
-fn Tally.number(self, address: Address) -> Int {
-  claim 0 <= result < @addresses.size and @names()[result] == address
+fn Tally.number(self, node: Node) -> Int {
+  claim 0 <= result < @nodes.size and @names()[result] == node
 
-  @addresses.position(address) else panic("the address has been counted")
+  @nodes.position(node) else panic("the node has been counted")
 }
 
-fn Tally.add(edit self, address: Address, targets: [Address]) {
-  proved require @is_mapped() and @has_bounds_below(@reaches.size) and not @addresses.has(address)
-  proved require every target: Address { targets.has(target) == @routes.sends(address, target) }
+fn Tally.add(edit self, node: Node, targets: [Node]) {
+  proved require @is_mapped() and @has_bounds_below(@reaches.size) and not @nodes.has(node)
+  proved require every target: Node { targets.has(target) == @routes.sends(node, target) }
   claim @is_mapped() and @has_bounds_below(@reaches.size)
   claim identical(@routes, old @routes) and @limit == old @limit
-  claim every known: Address {
-    @addresses.has(known) == (known == address or (old @addresses).has(known))
+  claim every known: Node {
+    @nodes.has(known) == (known == node or (old @nodes).has(known))
   }
 
   number = @reaches.size
-  ends: List<Int> = if @routes.is_recipient(address) { [number] } else { [] }
+  ends: List<Int> = if @routes.is_recipient(node) { [number] } else { [] }
   via = targets.map(target => @number(target))
   is_above_too_many = via.any(next => @reaches[next].bound > @limit)
-  prove if is_above_too_many { not @routes.reaches_at_most(address, @limit) } by {
+  prove if is_above_too_many { not @routes.reaches_at_most(node, @limit) } by {
     prove every at, next in via {
-      if @routes.reaches_at_most(address, @limit) { @reaches[next].bound <= @limit }
+      if @routes.reaches_at_most(node, @limit) { @reaches[next].bound <= @limit }
     } by {
-      routing.last_hop(@routes, address, address, targets[at])
-      routing.more_above(@routes, address, targets[at], @limit)
+      routing.last_hop(@routes, node, node, targets[at])
+      routing.more_above(@routes, node, targets[at], @limit)
     }
   }
 
-  bound = if is_above_too_many {
-    @limit + 1
-  } else {
-    @add_bounds(address, targets, via) + ends.size
-  }
+  bound = if is_above_too_many { @limit + 1 } else { @add_bounds(node, targets, via) + ends.size }
 
   spec before = self
   reach = Reach { ends, via, bound }
-  proof new_reach_fits(@routes, @names(), address, targets, reach)
-  @addresses.add(address)
+  proof new_reach_fits(@routes, @names(), node, targets, reach)
+  @nodes.add(node)
   @reaches.push(reach)
-  proof growing_keeps_the_map(before, self, address, @reaches[number])
+  proof growing_keeps_the_map(before, self, node, @reaches[number])
   if bound > @limit and not is_above_too_many { @count_exactly(number) }
 }
 
-fn Tally.add_bounds(self, address: Address, targets: [Address], via: [Int]) -> Int {
-  proved require every target: Address {
-    if @routes.sends(address, target) { targets.has(target) }
+fn Tally.add_bounds(self, node: Node, targets: [Node], via: [Int]) -> Int {
+  proved require every target: Node {
+    if @routes.sends(node, target) { targets.has(target) }
   }
 
   proved require via.size == targets.size
@@ -120,10 +115,7 @@ fn Tally.add_bounds(self, address: Address, targets: [Address], via: [Int]) -> I
     0 <= next < @reaches.size and @routes.reaches_at_most(targets[at], @reaches[next].bound)
   }
 
-  claim @routes.reaches_at_most(
-    address,
-    if @routes.receives(address) { result + 1 } else { result },
-  )
+  claim @routes.reaches_at_most(node, if @routes.receives(node) { result + 1 } else { result })
 
   var total = 0
   proof none_reach_nobody(@routes)
@@ -135,7 +127,7 @@ fn Tally.add_bounds(self, address: Address, targets: [Address], via: [Int]) -> I
     total += @reaches[next].bound
   }
 
-  proof bound_from_targets(@routes, address, targets, total)
+  proof bound_from_targets(@routes, node, targets, total)
   total
 }
 
@@ -159,7 +151,7 @@ fn Tally.count_exactly(edit self, number: Int) {
   @recount(number, longest_list: max(@short, stops.size))
 }
 
-// Makes an address's bound exact, and keeps the list of its recipients unless that's too long.
+// Makes a node's bound exact, and keeps the list of its recipients unless that's too long.
 fn Tally.recount(edit self, number: Int, longest_list: Int) {
   proved require @is_mapped() and 0 <= number < @reaches.size
   claim @is_mapped() and @has_bound(number)
@@ -201,7 +193,7 @@ fn Tally.recipients(self, number: Int) -> Set<Int> {
     found.extend(@reaches[stop].ends)
   }
 
-  prove every to: Address {
+  prove every to: Node {
     if @routes.delivers(@names()[number], to) {
       any end in found.keys() { @names()[end] == to }
     }
@@ -212,7 +204,7 @@ fn Tally.recipients(self, number: Int) -> Set<Int> {
   found
 }
 
-// This address, and all that following `via` gets to.
+// This node, and all that following `via` gets to.
 fn Tally.stops(self, number: Int) -> Set<Int> {
   proved require @is_mapped() and 0 <= number < @reaches.size
   claim result.has(number)

@@ -1,7 +1,9 @@
 import ./entries { Entry }
+import ./names { Address }
 import ./routing { Route }
 
 fn at(number: Int) -> Address { Address.read("{number}@x.test") else panic("it's valid") }
+fn node(number: Int) -> Node { :at(at(number)) }
 
 type Small = Int where 0 <= it <= 11
 type SmallLimit = Int where 1 <= it <= 6
@@ -36,6 +38,6 @@ test "the same addresses are over as by plain sets, whichever lists are kept" (
   }
 
   numbers = List.filled_by(rules.size, i => i).reversed()
-  expect over_limit(routes, numbers.map(at), limit, short)
-    == numbers.filter(number => inboxes[number].size > limit).map(at)
+  expect over_limit(routes, numbers.map(node), limit, short)
+    == numbers.filter(number => inboxes[number].size > limit).map(node)
 }

@@ -5,6 +5,7 @@ import server/http { Request, SignedIn }
 import server/verbs { Verbs }
 import ./access
 import ./names { Address, DomainName, LocalPart }
+import ./routing { addresses_among }
 import ./state { database, Actor, State }
 
 pub fn add_routes(edit router: http.Router<Text>) {
@@ -27,17 +28,17 @@ fn show(caller: SignedIn<Text>, request: Request, domain: DomainName, name: Loca
 // Whether the message passes through one of the actor's own addresses that has this target.
 spec fn is_own_target(state: State, actor: Actor, address: Address, target: Address) -> Bool {
   any stop: Address {
-    state.routes.leads_to(address, stop)
+    state.routes.leads_to(:at(address), :at(stop))
       and access.is_own(state, actor, stop)
-      and state.routes.sends(stop, target)
+      and state.routes.sends(:at(stop), :at(target))
   }
 }
 
 // Whether the message reaches this address of the actor's own, which has been emptied.
 spec fn is_own_dead_end(state: State, actor: Actor, address: Address, end: Address) -> Bool {
-  state.routes.leads_to(address, end)
+  state.routes.leads_to(:at(address), :at(end))
     and access.is_own(state, actor, end)
-    and state.routes.goes_nowhere(end)
+    and state.routes.goes_nowhere(:at(end))
 }
 
 spec fn is_in_order(addresses: [Address]) -> Bool {
@@ -56,7 +57,7 @@ fn preview(state: State, actor: Actor, address: Address) -> Preview {
   claim if succeeds {
     every end: Address {
       result.mailboxes.has(end)
-        == (state.routes.delivers(address, end) and access.is_own(state, actor, end))
+        == (state.routes.delivers(:at(address), :at(end)) and access.is_own(state, actor, end))
     }
   }
 
@@ -91,33 +92,33 @@ fn preview(state: State, actor: Actor, address: Address) -> Preview {
   if not access.owns(state, actor, address) { fail error.not_found() }
 
   var mailboxes = Set<Address>(), emptied = Set<Address>(), targets = Set<Address>()
-  stops = state.routes.downstream(address).into_list()
+  stops = addresses_among(state.routes.downstream(:at(address)).into_list())
   for done, stop in stops {
     invariant every end: Address {
       mailboxes.has(end)
         == (stops[..done].has(end)
-          and state.routes.receives(end)
+          and state.routes.receives(:at(end))
           and access.is_own(state, actor, end))
     }
 
     invariant every end: Address {
       emptied.has(end)
         == (stops[..done].has(end)
-          and state.routes.goes_nowhere(end)
+          and state.routes.goes_nowhere(:at(end))
           and access.is_own(state, actor, end))
     }
 
     invariant every target: Address {
       targets.has(target) == any earlier in stops[..done] {
-        access.is_own(state, actor, earlier) and state.routes.sends(earlier, target)
+        access.is_own(state, actor, earlier) and state.routes.sends(:at(earlier), :at(target))
       }
     }
 
     if not access.owns(state, actor, stop) { continue }
 
-    if state.routes.is_recipient(stop) { mailboxes.add(stop) }
-    if state.routes.is_emptied(stop) { emptied.add(stop) }
-    targets.extend(state.routes.targets(stop))
+    if state.routes.is_recipient(:at(stop)) { mailboxes.add(stop) }
+    if state.routes.is_emptied(:at(stop)) { emptied.add(stop) }
+    targets.extend(addresses_among(state.routes.targets(:at(stop))))
   }
 
   prove every target: Address {

@@ -5,7 +5,7 @@ import json
 import server/http { Request, Response }
 import ./access
 import ./names { Address }
-import ./routing { Refusal, Routes }
+import ./routing { Node, Refusal, Routes }
 import ./state { Actor, State }
 
 // Whether this is what to tell the actor of a change that would lead to these routes.
@@ -74,11 +74,11 @@ pub proof fn hidden_aliases_change_nothing(
     access.is_own(one, actor, address) == access.is_own(other, actor, address)
   }
 
-  require every alias: Address {
-    one.routes.row(alias) == other.routes.row(alias)
-      or (named is some(address) and other.routes.is_above(alias, address))
+  require every alias: Node {
+    one.routes.way_of(alias) == other.routes.way_of(alias)
+      or (named is some(address) and other.routes.is_above(alias, :at(address)))
       or every own: Address {
-        if access.is_own(other, actor, own) { not other.routes.leads_to(own, alias) }
+        if access.is_own(other, actor, own) { not other.routes.leads_to(:at(own), alias) }
       }
   }
 
@@ -86,24 +86,24 @@ pub proof fn hidden_aliases_change_nothing(
 
   prove every own: Address {
     if access.is_own(other, actor, own)
-        and not (named is some(address) and other.routes.is_above(own, address)) {
-      one.routes.is_over(own) == other.routes.is_over(own) and every below: Address {
-        one.routes.is_above(own, below) == other.routes.is_above(own, below)
+        and not (named is some(address) and other.routes.is_above(:at(own), :at(address))) {
+      one.routes.is_over(:at(own)) == other.routes.is_over(:at(own)) and every below: Node {
+        one.routes.is_above(:at(own), below) == other.routes.is_above(:at(own), below)
       }
     }
   } by {
-    prove every alias: Address, address: Address {
-      if other.routes.leads_to(own, alias) and other.routes.is_above(alias, address) {
-        other.routes.is_above(own, address)
+    prove every alias: Node, below: Node {
+      if other.routes.leads_to(:at(own), alias) and other.routes.is_above(alias, below) {
+        other.routes.is_above(:at(own), below)
       }
     } by {
-      routing.stays_above(other.routes, own, alias, address)
+      routing.stays_above(other.routes, :at(own), alias, below)
     }
 
-    routing.same_below(other.routes, one.routes, own)
+    routing.same_below(other.routes, one.routes, :at(own))
   }
 
-  prove every high: Address, middle: Address, low: Address {
+  prove every high: Node, middle: Node, low: Node {
     if other.routes.is_above(high, middle) and other.routes.is_above(middle, low) {
       other.routes.is_above(high, low)
     }

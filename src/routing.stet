@@ -9,7 +9,7 @@ import graph
 import server/store
 import ./counting
 import ./entries { Entry, EntryIndexes }
-import ./names { Address }
+import ./names { Address, DomainName }
 
 pub type RecipientLimit = Int where 1 <= it <= 10_000
 
@@ -45,6 +45,12 @@ pub Routes is store.Tables {
 
 pub fn Routes.new() -> Routes { Routes {} }
 
+// A place that mail passes through or ends at. `rest` stands for the names that a domain lacks.
+pub type Node = at(Address) | rest(DomainName)
+
+// What a node does with its mail. If that's `kept`, the node is one recipient.
+pub type Way = kept | listed(Route)
+
 // `circle` has the new target that leads back. `too_many` has an address that would be over the
 // limit, if any of those exists and passes the caller's `may_name`.
 pub type Refusal = circle(Address) | too_many(Address?)
@@ -53,76 +59,81 @@ pub type Refusal = circle(Address) | too_many(Address?)
 
 pub spec fn Routes.row(self, address: Address) -> Route? { @table.row(address) }
 
-pub spec fn Routes.sends(self, from: Address, to: Address) -> Bool {
-  @table.row(from) is some(route) and route.targets.has(to)
+pub spec fn Routes.way_of(self, node: Node) -> Way {
+  if node is :at(address) and @row(address) is some(route) { :listed(route) } else { :kept }
 }
 
-pub spec fn Routes.receives(self, address: Address) -> Bool {
-  if @table.row(address) is some(route) { route.keeps_copy } else { true }
+pub spec fn Routes.sends(self, from: Node, to: Node) -> Bool {
+  @way_of(from) is :listed(route) and to is :at(target) and route.targets.has(target)
 }
 
-pub spec fn Routes.goes_nowhere(self, address: Address) -> Bool {
-  not @receives(address) and every to: Address { not @sends(address, to) }
+pub spec fn Routes.receives(self, node: Node) -> Bool {
+  match @way_of(node) {
+    :kept => true
+    :listed(route) => route.keeps_copy
+  }
+}
+
+pub spec fn Routes.goes_nowhere(self, node: Node) -> Bool {
+  not @receives(node) and every to: Node { not @sends(node, to) }
 }
 
 // Unlike an Int, this has no upper limit, so two paths can always be joined.
 spec data Hops { count: Int }
 
-spec fn Routes.leads_in(self, from: Address, to: Address, hops: Hops) -> Bool {
+spec fn Routes.leads_in(self, from: Node, to: Node, hops: Hops) -> Bool {
   decreases hops.count
 
   if hops.count <= 0 { return from == to }
-  any next: Address {
+  any next: Node {
     @sends(from, next) and @leads_in(next, to, Hops { count: hops.count - 1 })
   }
 }
 
 // Whether mail gets from one to the other in any number of hops, even none.
-pub spec fn Routes.leads_to(self, from: Address, to: Address) -> Bool {
+pub spec fn Routes.leads_to(self, from: Node, to: Node) -> Bool {
   opaque
 
   any hops: Hops { @leads_in(from, to, hops) }
 }
 
 // The same, in at least one hop.
-pub spec fn Routes.is_above(self, from: Address, to: Address) -> Bool {
-  any next: Address { @sends(from, next) and @leads_to(next, to) }
+pub spec fn Routes.is_above(self, from: Node, to: Node) -> Bool {
+  any next: Node { @sends(from, next) and @leads_to(next, to) }
 }
 
-pub spec fn Routes.delivers(self, from: Address, to: Address) -> Bool {
+pub spec fn Routes.delivers(self, from: Node, to: Node) -> Bool {
   @leads_to(from, to) and @receives(to)
 }
 
-pub spec data Roll { addresses: List<Address> }
+pub spec data Roll { nodes: List<Node> }
 
-// Whether everyone who gets this address's mail is on the roll.
-pub spec fn Routes.is_covered(self, from: Address, roll: Roll) -> Bool {
-  every to: Address {
-    if @delivers(from, to) { roll.addresses.has(to) }
+// Whether everyone who gets this node's mail is on the roll.
+pub spec fn Routes.is_covered(self, from: Node, roll: Roll) -> Bool {
+  every to: Node {
+    if @delivers(from, to) { roll.nodes.has(to) }
   }
 }
 
-pub spec fn Routes.reaches_at_most(self, from: Address, limit: Int) -> Bool {
-  any roll: Roll { roll.addresses.size <= limit and @is_covered(from, roll) }
+pub spec fn Routes.reaches_at_most(self, from: Node, limit: Int) -> Bool {
+  any roll: Roll { roll.nodes.size <= limit and @is_covered(from, roll) }
 }
 
-pub spec fn Routes.is_over(self, address: Address) -> Bool {
-  not @reaches_at_most(address, @max_recipients)
-}
+pub spec fn Routes.is_over(self, node: Node) -> Bool { not @reaches_at_most(node, @max_recipients) }
 
 pub spec fn Routes.has_no_circle(self) -> Bool {
-  every address: Address { not @is_above(address, address) }
+  every node: Node { not @is_above(node, node) }
 }
 
 pub spec fn Routes.is_within_limit(self) -> Bool {
-  every address: Address { not @is_over(address) }
+  every node: Node { not @is_over(node) }
 }
 
 // Whether this route would send the address's mail nowhere that it doesn't go already.
 pub spec fn Routes.is_cut_back_by(self, address: Address, route: Route?) -> Bool {
-  new = route else return @receives(address)
-  (@receives(address) or not new.keeps_copy)
-    and every target in new.targets { @sends(address, target) }
+  new = route else return @receives(:at(address))
+  (@receives(:at(address)) or not new.keeps_copy)
+    and every target in new.targets { @sends(:at(address), :at(target)) }
 }
 
 // ## What a refusal means
@@ -136,7 +147,7 @@ pub spec fn Routes.is_edit_of(self, before: Routes, address: Address) -> Bool {
 }
 
 spec fn Routes.has_routes_of(self, other: Routes) -> Bool {
-  every address: Address { @row(address) == other.row(address) }
+  every node: Node { @way_of(node) == other.way_of(node) }
 }
 
 pub spec fn Routes.can_name(self, address: Address, may_name: fn(Address) -> Bool) -> Bool {
@@ -145,17 +156,19 @@ pub spec fn Routes.can_name(self, address: Address, may_name: fn(Address) -> Boo
 
 // Whether this address is over the limit and can be named, and none below it is both.
 pub spec fn Routes.is_lowest_over(self, address: Address, may_name: fn(Address) -> Bool) -> Bool {
-  @can_name(address, may_name) and @is_over(address) and every below: Address {
-    if @is_above(address, below) and @can_name(below, may_name) { not @is_over(below) }
+  @can_name(address, may_name) and @is_over(:at(address)) and every below: Address {
+    if @is_above(:at(address), :at(below)) and @can_name(below, may_name) {
+      not @is_over(:at(below))
+    }
   }
 }
 
 // Whether this is the refusal to give for a change that would lead to these routes.
 pub spec fn Routes.calls_for(self, refusal: Refusal, may_name: fn(Address) -> Bool) -> Bool {
   match refusal {
-    :circle(target) => @is_above(target, target)
+    :circle(target) => @is_above(:at(target), :at(target))
     :too_many(none) => not @is_within_limit() and every address: Address {
-      if @can_name(address, may_name) { not @is_over(address) }
+      if @can_name(address, may_name) { not @is_over(:at(address)) }
     }
     :too_many(some(named)) => @is_lowest_over(named, may_name) and every other: Address {
       if @is_lowest_over(other, may_name) { named <= other }
@@ -167,22 +180,52 @@ pub spec fn Routes.calls_for(self, refusal: Refusal, may_name: fn(Address) -> Bo
 
 pub fn Routes.get(self, address: Address) -> Route? { @table.get(address) }
 
-pub fn Routes.targets(self, address: Address) -> List<Address> {
-  claim every target: Address { result.has(target) == @sends(address, target) }
+fn Routes.way(self, node: Node) -> Way {
+  claim result == @way_of(node)
 
-  @table.get(address)?.targets else []
+  :at(address) = node else return :kept
+  :listed(@table.get(address) else return :kept)
 }
 
-pub fn Routes.is_recipient(self, address: Address) -> Bool {
-  claim result == @receives(address)
+pub fn Routes.targets(self, node: Node) -> List<Node> {
+  claim every target: Node { result.has(target) == @sends(node, target) }
 
-  @table.get(address)?.keeps_copy else true
+  match take @way(node) {
+    :kept => []
+    :listed(route) => nodes_at(take route.targets)
+  }
 }
 
-pub fn Routes.is_emptied(self, address: Address) -> Bool {
-  claim result == @goes_nowhere(address)
+fn nodes_at(take addresses: List<Address>) -> List<Node> {
+  claim every node: Node {
+    result.has(node) == (node is :at(address) and (old addresses).has(address))
+  }
 
-  @table.get(address) == to_nobody
+  var nodes = List<Node>()
+  nodes.reserve(addresses.size)
+  for address in take addresses { nodes.push(:at(address)) }
+  nodes
+}
+
+pub fn addresses_among(nodes: [Node]) -> List<Address> {
+  claim every address: Address { result.has(address) == nodes.has(:at(address)) }
+
+  nodes.filter_map(node => if node is :at(address) { some(address) } else { none })
+}
+
+pub fn Routes.is_recipient(self, node: Node) -> Bool {
+  claim result == @receives(node)
+
+  match @way(node) {
+    :kept => true
+    :listed(route) => route.keeps_copy
+  }
+}
+
+pub fn Routes.is_emptied(self, node: Node) -> Bool {
+  claim result == @goes_nowhere(node)
+
+  @way(node) == :listed(to_nobody)
 }
 
 // For a rule of the store: whether each address whose route has changed passes a test.
@@ -190,34 +233,34 @@ pub inline fn Routes.all_changes(self, before: Routes, rule: fn(Address) -> Bool
   @table.all_changes(before.table, (address, _, _) => rule(address))
 }
 
-// The address, and all that its mail passes through or ends at.
-pub fn Routes.downstream(self, address: Address) -> Set<Address> {
-  claim every to: Address { result.has(to) == @leads_to(address, to) }
+// The node, and all that its mail passes through or ends at.
+pub fn Routes.downstream(self, node: Node) -> Set<Node> {
+  claim every to: Node { result.has(to) == @leads_to(node, to) }
 
-  reached = graph.reachable([copy address], from => @targets(from))
-  proof walk_is_exact(self, address, reached)
+  reached = graph.reachable([copy node], from => @targets(from))
+  proof walk_is_exact(self, node, reached)
   reached
 }
 
-// These addresses, and all whose mail passes through one or ends at one.
-fn Routes.upstream(self, addresses: [Address]) -> Set<Address> {
-  claim every from: Address { result.has(from) == @leads_to_any(from, addresses) }
+// These nodes, and all whose mail passes through one or ends at one.
+fn Routes.upstream(self, nodes: [Node]) -> Set<Node> {
+  claim every from: Node { result.has(from) == @leads_to_any(from, nodes) }
 
   // A proof can't use `graph.reachable` here, since it doesn't know that reading an index returns.
-  var found = Set.of(addresses), waiting = found.keys()
+  var found = Set.of(nodes), waiting = found.keys()
   while waiting.pop() is some(to) {
-    invariant every address in addresses { found.has(address) }
-    invariant every address in waiting { found.has(address) }
-    invariant every from: Address {
-      if found.has(from) { @leads_to_any(from, addresses) }
+    invariant every node in nodes { found.has(node) }
+    invariant every node in waiting { found.has(node) }
+    invariant every from: Node {
+      if found.has(from) { @leads_to_any(from, nodes) }
     }
 
-    invariant every from: Address, done: Address {
+    invariant every from: Node, done: Node {
       if @sends(from, done) and found.has(done) and not waiting.has(done) { found.has(from) }
     }
 
     senders = @senders(to).filter(from => not found.has(from))
-    prove every from: Address, end: Address {
+    prove every from: Node, end: Node {
       if @sends(from, to) and @leads_to(to, end) { @leads_to(from, end) }
     } by {
       first_hop(self, from, end)
@@ -227,14 +270,15 @@ fn Routes.upstream(self, addresses: [Address]) -> Set<Address> {
     waiting.append(senders)
   }
 
-  proof stays_inside(self, address => not found.has(address))
+  proof stays_inside(self, node => not found.has(node))
   found
 }
 
-fn Routes.senders(self, address: Address) -> List<Address> {
-  claim every from: Address { result.has(from) == @sends(from, address) }
+fn Routes.senders(self, node: Node) -> List<Node> {
+  claim every from: Node { result.has(from) == @sends(from, node) }
 
-  @table.all_with_key(it => it.target, address).keys()
+  :at(address) = node else return []
+  nodes_at(@table.all_with_key(it => it.target, address).keys())
 }
 
 // Those that have this address among their own targets.
@@ -298,15 +342,16 @@ pub fn Routes.set(
     return
   }
 
-  proof only_upstream_matters(self, changed, address)
-  affected = changed.upstream([copy address])
-  prove every from: Address { affected.has(from) == changed.leads_to(from, address) }
-  for target in changed.targets(address) {
-    proof last_hop(changed, target, address, target)
-    if affected.has(target) { fail Refusal.circle(target) }
+  node = Node.at(address)
+  proof only_upstream_matters(self, changed, node)
+  affected = changed.upstream([copy node])
+  prove every from: Node { affected.has(from) == changed.leads_to(from, node) }
+  for target in route?.targets else [] {
+    proof last_hop(changed, :at(target), node, :at(target))
+    if affected.has(:at(target)) { fail Refusal.circle(target) }
   }
 
-  prove not changed.is_above(address, address)
+  prove not changed.is_above(node, node)
   changed.check_counts(affected.keys(), may_name)
   self = changed
 }
@@ -332,10 +377,10 @@ fn Routes.with_address(self, address: Address, entry: Entry?, route: Route?) -> 
 fn Routes.is_cutting_back(self, address: Address, route: Route?) -> Bool {
   claim result == @is_cut_back_by(address, route)
 
-  was_recipient = @is_recipient(address)
+  was_recipient = @is_recipient(:at(address))
   new = route else return was_recipient
-  known = Set.of(@targets(address))
-  (was_recipient or not new.keeps_copy) and new.targets.all(target => known.has(target))
+  known = Set.of(@targets(:at(address)))
+  (was_recipient or not new.keeps_copy) and new.targets.all(target => known.has(:at(target)))
 }
 
 pub fn Routes.set_max_recipients(edit self, limit: RecipientLimit, may_name: fn(Address) -> Bool) {
@@ -350,55 +395,60 @@ pub fn Routes.set_max_recipients(edit self, limit: RecipientLimit, may_name: fn(
   var changed = copy self
   changed.max_recipients = limit
   proof only_routes_matter(self, changed)
-  if limit < @max_recipients { changed.check_counts(@table.all().keys(), may_name) }
+  if limit < @max_recipients {
+    changed.check_counts(nodes_at(@table.all().keys()), may_name)
+  }
+
   self = changed
 }
 
-// Fails if any of these addresses is over the limit. There must be no circle.
-fn Routes.check_counts(self, addresses: [Address], may_name: fn(Address) -> Bool) {
+// Fails if any of these nodes is over the limit. There must be no circle.
+fn Routes.check_counts(self, nodes: [Node], may_name: fn(Address) -> Bool) {
   claim never fails :circle(_)
   claim if succeeds {
-    every address in addresses { not @is_over(address) }
+    every node in nodes { not @is_over(node) }
   }
 
   claim if fails :too_many(some(named)) { @can_name(named, may_name) }
-  claim if @has_no_circle() and @is_only_over_at(addresses) and fails refusal {
+  claim if @has_no_circle() and @is_only_over_at(nodes) and fails refusal {
     @calls_for(refusal, may_name)
   }
 
-  over = counting.over_limit(self, addresses, @max_recipients)
+  over = counting.over_limit(self, nodes, @max_recipients)
   if not over.is_empty() {
-    fail Refusal.too_many(
-      @lowest(over.filter(address => @addresses.has(address) and may_name(address)))
+    own = over.filter(
+      node => node is :at(address) and @addresses.has(address) and may_name(address)
     )
+    fail Refusal.too_many(@lowest(own))
   }
 }
 
-// The first by name, of those of these addresses that lead to none of the others. Any other choice,
-// such as the first to be found, would show something of the aliases above it.
-fn Routes.lowest(self, addresses: [Address]) -> Address? {
-  claim if @has_no_circle() and result is none { addresses.is_empty() }
+// The first by name, of the addresses among these that lead to none of the others. Any other
+// choice, such as the first to be found, would show something of the aliases above it.
+fn Routes.lowest(self, nodes: [Node]) -> Address? {
+  proved require every node in nodes { node is :at(_) }
+  claim if @has_no_circle() and result is none { nodes.is_empty() }
   claim if result is some(chosen) {
-    addresses.has(chosen)
-      and not @is_above_any(chosen, addresses)
-      and every other in addresses { @is_above_any(other, addresses) or chosen <= other }
+    nodes.has(:at(chosen)) and not @is_above_any(:at(chosen), nodes) and every other: Address {
+      if nodes.has(:at(other)) { @is_above_any(:at(other), nodes) or chosen <= other }
+    }
   }
 
-  senders = addresses.flat_map(address => @senders(address))
+  senders = nodes.flat_map(node => @senders(node))
   above = @upstream(senders)
-  prove every from: Address { above.has(from) == @is_above_any(from, addresses) } by {
-    prove every to in addresses {
+  prove every from: Node { above.has(from) == @is_above_any(from, nodes) } by {
+    prove every to in nodes {
       if @is_above(from, to) { @leads_to_any(from, senders) }
     } by {
       has_last_hop(self, from, to)
     }
   }
 
-  prove if @has_no_circle() and addresses.size > 0 {
-    any low in addresses { not @is_above_any(low, addresses) }
+  prove if @has_no_circle() and nodes.size > 0 {
+    any low in nodes { not @is_above_any(low, nodes) }
   } by {
-    has_a_lowest(self, addresses)
+    has_a_lowest(self, nodes)
   }
 
-  addresses.filter(address => not above.has(address)).min()
+  addresses_among(nodes.filter(node => not above.has(node))).min()
 }
