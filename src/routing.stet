@@ -3,7 +3,7 @@
 //
 // An address with no route is one recipient, whether it's a mailbox, is hosted somewhere else or
 // doesn't exist. So no check here can give away which of those it is.
-part proofs/paths, proofs/routing
+part walks, proofs/paths, proofs/routing
 
 import graph
 import server/store
@@ -233,54 +233,6 @@ pub inline fn Routes.all_changes(self, before: Routes, rule: fn(Address) -> Bool
   @table.all_changes(before.table, (address, _, _) => rule(address))
 }
 
-// The node, and all that its mail passes through or ends at.
-pub fn Routes.downstream(self, node: Node) -> Set<Node> {
-  claim every to: Node { result.has(to) == @leads_to(node, to) }
-
-  reached = graph.reachable([copy node], from => @targets(from))
-  proof walk_is_exact(self, node, reached)
-  reached
-}
-
-// These nodes, and all whose mail passes through one or ends at one.
-fn Routes.upstream(self, nodes: [Node]) -> Set<Node> {
-  claim every from: Node { result.has(from) == @leads_to_any(from, nodes) }
-
-  // A proof can't use `graph.reachable` here, since it doesn't know that reading an index returns.
-  var found = Set.of(nodes), waiting = found.keys()
-  while waiting.pop() is some(to) {
-    invariant every node in nodes { found.has(node) }
-    invariant every node in waiting { found.has(node) }
-    invariant every from: Node {
-      if found.has(from) { @leads_to_any(from, nodes) }
-    }
-
-    invariant every from: Node, done: Node {
-      if @sends(from, done) and found.has(done) and not waiting.has(done) { found.has(from) }
-    }
-
-    senders = @senders(to).filter(from => not found.has(from))
-    prove every from: Node, end: Node {
-      if @sends(from, to) and @leads_to(to, end) { @leads_to(from, end) }
-    } by {
-      first_hop(self, from, end)
-    }
-
-    found.extend(senders)
-    waiting.append(senders)
-  }
-
-  proof stays_inside(self, node => not found.has(node))
-  found
-}
-
-fn Routes.senders(self, node: Node) -> List<Node> {
-  claim every from: Node { result.has(from) == @sends(from, node) }
-
-  :at(address) = node else return []
-  nodes_at(@table.all_with_key(it => it.target, address).keys())
-}
-
 // Those that have this address among their own targets.
 pub fn Routes.page_of_senders(
   self,
@@ -335,7 +287,6 @@ pub fn Routes.set(
   }
 
   changed = @with_address(address, entry, route)
-
   if @is_cutting_back(address, route) {
     proof cutting_back_is_safe(self, changed)
     self = changed
@@ -345,13 +296,10 @@ pub fn Routes.set(
   node = Node.at(address)
   proof only_upstream_matters(self, changed, node)
   affected = changed.upstream([copy node])
-  prove every from: Node { affected.has(from) == changed.leads_to(from, node) }
-  for target in route?.targets else [] {
-    proof last_hop(changed, :at(target), node, :at(target))
-    if affected.has(:at(target)) { fail Refusal.circle(target) }
+  if changed.first_into_circle(changed.targets(node), affected) is some(:at(target)) {
+    fail Refusal.circle(target)
   }
 
-  prove not changed.is_above(node, node)
   changed.check_counts(affected.keys(), may_name)
   self = changed
 }
@@ -421,34 +369,4 @@ fn Routes.check_counts(self, nodes: [Node], may_name: fn(Address) -> Bool) {
     )
     fail Refusal.too_many(@lowest(own))
   }
-}
-
-// The first by name, of the addresses among these that lead to none of the others. Any other
-// choice, such as the first to be found, would show something of the aliases above it.
-fn Routes.lowest(self, nodes: [Node]) -> Address? {
-  proved require every node in nodes { node is :at(_) }
-  claim if @has_no_circle() and result is none { nodes.is_empty() }
-  claim if result is some(chosen) {
-    nodes.has(:at(chosen)) and not @is_above_any(:at(chosen), nodes) and every other: Address {
-      if nodes.has(:at(other)) { @is_above_any(:at(other), nodes) or chosen <= other }
-    }
-  }
-
-  senders = nodes.flat_map(node => @senders(node))
-  above = @upstream(senders)
-  prove every from: Node { above.has(from) == @is_above_any(from, nodes) } by {
-    prove every to in nodes {
-      if @is_above(from, to) { @leads_to_any(from, senders) }
-    } by {
-      has_last_hop(self, from, to)
-    }
-  }
-
-  prove if @has_no_circle() and nodes.size > 0 {
-    any low in nodes { not @is_above_any(low, nodes) }
-  } by {
-    has_a_lowest(self, nodes)
-  }
-
-  addresses_among(nodes.filter(node => not above.has(node))).min()
 }

@@ -25,6 +25,15 @@ test "a circle is refused, however long, and changes nothing" {
   expect routes.get(at("c")) is none
 }
 
+test "a circle names the first target that leads back, however many ways there are" {
+  var routes = Routes {}
+  routes.change(at("far"), alias(["near", "side"]))
+  routes.change(at("side"), alias(["near"]))
+  routes.change(at("near"), alias(["a"]))
+  expect routes.change(at("a"), alias(["m", "far", "near"])) fails :circle(back)
+    and back == at("far")
+}
+
 test "a recipient that two paths reach counts once" {
   var routes = limited_to(2)
   routes.change(at("left"), alias(["m", "n"]))
