@@ -91,7 +91,7 @@ fn reroute(edit state: State, tx: Tx, address: Address, entry: Entry?, route: Ro
   // A refusal names only a target that the caller has just sent, or an address of their own.
   claim before refusals.explain(refusal) {
     match refusal {
-      :circle(target) => route is some(sent) and sent.targets.has(target)
+      :circle(named) => routing.is_from(named, route?.targets)
       :too_many(some(named)) => access.is_theirs(
         old state,
         access.writer(old state, tx),

@@ -38,12 +38,13 @@ pub fn explain(refusal: Refusal) -> error.Error {
         "An address would reach more recipients than the operator allows.",
         code: "too_many_recipients",
       )
-      naming(plain, address else return plain)
+      naming(plain, address)
     }
   }
 }
 
-fn naming(take plain: error.Error, address: Address) -> error.Error {
+fn naming(take plain: error.Error, named: Address?) -> error.Error {
+  address = named else return plain
   error.with_sentence(plain, `{address}`, [("address", "{address}")])
 }
 

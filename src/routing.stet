@@ -1,8 +1,8 @@
 // Which addresses exist, and where each sends its mail, across all domains. The tables only change
 // through the methods here, which refuse a circle or too many recipients.
 //
-// An address with no route is one recipient, whether it's a mailbox, is hosted somewhere else or
-// doesn't exist. So no check here can give away which of those it is.
+// Without a fallback, an address with no route is one recipient, whether it's a mailbox, is hosted
+// somewhere else or doesn't exist. So no check here can give away which of those it is.
 part walks, proofs/paths, proofs/routing
 
 import graph
@@ -19,7 +19,11 @@ pub data Route { targets: List<Address>, keeps_copy: Bool }
 // The route of an address that has been emptied.
 pub const to_nobody = Route { targets: [], keeps_copy: false }
 
-pub data RouteIndexes { target: store.Index<Address> }
+// Where a domain sends the names that it lacks: to the same name at another, or to a catch-all's
+// targets.
+pub type Fallback = domain(DomainName) | targets(List<Address>)
+
+pub data RouteIndexes { target: store.Index<Address>, target_domain: store.Index<DomainName> }
 
 pub RouteIndexes is store.Indexes<Address, Route> {
   fn add_keys(edit self, _address: Address, route: Route) {
@@ -27,13 +31,56 @@ pub RouteIndexes is store.Indexes<Address, Route> {
       @target.has(key) == ((old @target).has(key) or route.targets.has(key))
     }
 
-    for target in route.targets { @target.add(target) }
+    claim every key: DomainName {
+      @target_domain.has(key)
+        == ((old @target_domain).has(key) or route.targets.any(it => it.domain == key))
+    }
+
+    for target in route.targets {
+      @target.add(target)
+      @target_domain.add(target.domain)
+    }
+  }
+}
+
+pub data FallbackIndexes {
+  target: store.Index<Address>,
+  target_domain: store.Index<DomainName>,
+  alias_of: store.Index<DomainName>,
+}
+
+pub FallbackIndexes is store.Indexes<DomainName, Fallback> {
+  fn add_keys(edit self, _domain: DomainName, fallback: Fallback) {
+    claim every key: Address {
+      @target.has(key)
+        == ((old @target).has(key) or (fallback is :targets(targets) and targets.has(key)))
+    }
+
+    claim every key: DomainName {
+      @target_domain.has(key)
+        == ((old @target_domain).has(key)
+          or (fallback is :targets(targets) and targets.any(it => it.domain == key)))
+    }
+
+    claim every key: DomainName {
+      @alias_of.has(key) == ((old @alias_of).has(key) or fallback == :domain(key))
+    }
+
+    match fallback {
+      :domain(other) => @alias_of.add(other)
+      :targets(targets) => for target in targets {
+        @target.add(target)
+        @target_domain.add(target.domain)
+      }
+    }
   }
 }
 
 pub type Routes {
   pub readonly addresses: store.Table<Address, Entry, store.InMemory, EntryIndexes> = store.Table(),
   table: store.Table<Address, Route, store.InMemory, RouteIndexes> = store.Table(),
+  pub readonly fallbacks: store.Table<DomainName, Fallback, store.InMemory, FallbackIndexes> =
+    store.Table(),
   pub readonly max_recipients: RecipientLimit = 100,
 }
 
@@ -45,32 +92,63 @@ pub Routes is store.Tables {
 
 pub fn Routes.new() -> Routes { Routes {} }
 
-// A place that mail passes through or ends at. `rest` stands for the names that a domain lacks.
+// A place that mail passes through or ends at. Each address is one, whether or not it exists. A
+// domain's `rest` is a name that no domain has, so it follows the fallbacks alone. Under a
+// catch-all, every missing name goes by way of it, so the targets are only walked once.
 pub type Node = at(Address) | rest(DomainName)
 
 // What a node does with its mail. If that's `kept`, the node is one recipient.
-pub type Way = kept | listed(Route)
+pub type Way = kept | listed(Route) | passed(Node)
 
-// `circle` has the new target that leads back. `too_many` has an address that would be over the
-// limit, if any of those exists and passes the caller's `may_name`.
-pub type Refusal = circle(Address) | too_many(Address?)
+// `circle` has the new target that leads back, if any targets were given. `too_many` has an address
+// that would be over the limit, if any of those exists and passes the caller's `may_name`.
+pub type Refusal = circle(Address?) | too_many(Address?)
 
 // ## What the rules mean
 
 pub spec fn Routes.row(self, address: Address) -> Route? { @table.row(address) }
 
+// An address that has a route exists, though that's a rule of the State and not of this type.
+pub spec fn Routes.lacks(self, address: Address) -> Bool {
+  @addresses.row(address) is none and @row(address) is none
+}
+
 pub spec fn Routes.way_of(self, node: Node) -> Way {
-  if node is :at(address) and @row(address) is some(route) { :listed(route) } else { :kept }
+  match node {
+    :at(address) => {
+      if @row(address) is some(route) { return :listed(route) }
+      if not @lacks(address) { return :kept }
+      match @fallbacks.row(address.domain) {
+        none => :kept
+        some(:domain(other)) => :passed(:at(Address { domain: other, local: address.local }))
+        some(:targets(targets)) => if targets.is_empty() {
+          :listed(to_nobody)
+        } else {
+          :passed(:rest(address.domain))
+        }
+      }
+    }
+    :rest(domain) => match @fallbacks.row(domain) {
+      none => :kept
+      some(:domain(other)) => :passed(:rest(other))
+      some(:targets(targets)) => :listed(Route { targets, keeps_copy: false })
+    }
+  }
 }
 
 pub spec fn Routes.sends(self, from: Node, to: Node) -> Bool {
-  @way_of(from) is :listed(route) and to is :at(target) and route.targets.has(target)
+  match @way_of(from) {
+    :kept => false
+    :listed(route) => to is :at(target) and route.targets.has(target)
+    :passed(next) => to == next
+  }
 }
 
 pub spec fn Routes.receives(self, node: Node) -> Bool {
   match @way_of(node) {
     :kept => true
     :listed(route) => route.keeps_copy
+    :passed(_) => false
   }
 }
 
@@ -130,19 +208,39 @@ pub spec fn Routes.is_within_limit(self) -> Bool {
 }
 
 // Whether this route would send the address's mail nowhere that it doesn't go already.
-pub spec fn Routes.is_cut_back_by(self, address: Address, route: Route?) -> Bool {
-  new = route else return @receives(:at(address))
+pub spec fn Routes.is_cut_back_by(self, address: Address, entry: Entry?, route: Route?) -> Bool {
+  new = route
+    else return @receives(:at(address))
+      and (entry is not none or @fallbacks.row(address.domain) is none)
+
   (@receives(:at(address)) or not new.keeps_copy)
     and every target in new.targets { @sends(:at(address), :at(target)) }
+}
+
+// Whether this is a catch-all that has no targets but those of the domain's present one, if any.
+pub spec fn Routes.is_fallback_cut_back_by(self, domain: DomainName, fallback: Fallback?) -> Bool {
+  fallback is some(:targets(targets)) and every target in targets {
+    @fallbacks.row(domain) is some(:targets(known)) and known.has(target)
+  }
 }
 
 // ## What a refusal means
 
 // Whether these routes and their limit are the same as before, except at one address.
 pub spec fn Routes.is_edit_of(self, before: Routes, address: Address) -> Bool {
-  @max_recipients == before.max_recipients and every other: Address {
-    other == address
-      or (@row(other) == before.row(other) and @addresses.row(other) == before.addresses.row(other))
+  @max_recipients == before.max_recipients
+    and identical(@fallbacks, before.fallbacks)
+    and every other: Address {
+      other == address
+        or (@row(other) == before.row(other)
+          and @addresses.row(other) == before.addresses.row(other))
+    }
+}
+
+// The same, except for one domain's fallback.
+pub spec fn Routes.is_fallback_edit_of(self, before: Routes, domain: DomainName) -> Bool {
+  identical(self, Routes { ..before, fallbacks: @fallbacks }) and every other: DomainName {
+    other == domain or @fallbacks.row(other) == before.fallbacks.row(other)
   }
 }
 
@@ -166,7 +264,8 @@ pub spec fn Routes.is_lowest_over(self, address: Address, may_name: fn(Address) 
 // Whether this is the refusal to give for a change that would lead to these routes.
 pub spec fn Routes.calls_for(self, refusal: Refusal, may_name: fn(Address) -> Bool) -> Bool {
   match refusal {
-    :circle(target) => @is_above(:at(target), :at(target))
+    :circle(none) => not @has_no_circle()
+    :circle(some(target)) => @is_above(:at(target), :at(target))
     :too_many(none) => not @is_within_limit() and every address: Address {
       if @can_name(address, may_name) { not @is_over(:at(address)) }
     }
@@ -176,15 +275,51 @@ pub spec fn Routes.calls_for(self, refusal: Refusal, may_name: fn(Address) -> Bo
   }
 }
 
+// Whether this is one of the targets that were given, or is none if there were none.
+pub spec fn is_from(named: Address?, given: List<Address>?) -> Bool {
+  match (named, given) {
+    (some(target), some(targets)) => targets.has(target)
+    (none, none) => true
+    else => false
+  }
+}
+
+pub spec fn targets_of(fallback: Fallback?) -> List<Address>? {
+  if fallback is some(:targets(targets)) { targets } else { none }
+}
+
 // ## Reading
 
 pub fn Routes.get(self, address: Address) -> Route? { @table.get(address) }
 
+pub fn Routes.is_missing(self, address: Address) -> Bool {
+  claim result == @lacks(address)
+
+  not @addresses.has(address) and not @table.has(address)
+}
+
 fn Routes.way(self, node: Node) -> Way {
   claim result == @way_of(node)
 
-  :at(address) = node else return :kept
-  :listed(@table.get(address) else return :kept)
+  match node {
+    :at(address) => {
+      if @table.get(address) is some(route) { return :listed(route) }
+      way = @fallbacks.read(address.domain, it => way_if_missing(address, it)) else return :kept
+      if @addresses.has(address) { :kept } else { way }
+    }
+    :rest(domain) => match take @fallbacks.get(domain) else return :kept {
+      :domain(other) => :passed(:rest(other))
+      :targets(targets) => :listed(Route { targets, keeps_copy: false })
+    }
+  }
+}
+
+fn way_if_missing(address: Address, fallback: Fallback) -> Way {
+  match fallback {
+    :domain(other) => :passed(:at(Address { domain: other, local: address.local }))
+    :targets([]) => :listed(to_nobody)
+    :targets(_) => :passed(:rest(address.domain))
+  }
 }
 
 pub fn Routes.targets(self, node: Node) -> List<Node> {
@@ -193,6 +328,7 @@ pub fn Routes.targets(self, node: Node) -> List<Node> {
   match take @way(node) {
     :kept => []
     :listed(route) => nodes_at(take route.targets)
+    :passed(next) => [next]
   }
 }
 
@@ -207,6 +343,14 @@ fn nodes_at(take addresses: List<Address>) -> List<Node> {
   nodes
 }
 
+fn rests_of(domains: [DomainName]) -> List<Node> {
+  claim every node: Node {
+    result.has(node) == (node is :rest(domain) and domains.has(domain))
+  }
+
+  domains.map(domain => Node.rest(domain))
+}
+
 pub fn addresses_among(nodes: [Node]) -> List<Address> {
   claim every address: Address { result.has(address) == nodes.has(:at(address)) }
 
@@ -219,6 +363,7 @@ pub fn Routes.is_recipient(self, node: Node) -> Bool {
   match @way(node) {
     :kept => true
     :listed(route) => route.keeps_copy
+    :passed(_) => false
   }
 }
 
@@ -246,7 +391,7 @@ pub fn Routes.page_of_senders(
 // ## Changing
 
 // Saves an address and its route. With none, either is taken away. That's checked too, if the
-// address then becomes a recipient.
+// address then becomes a recipient, or is left to its domain's fallback.
 pub fn Routes.set(
   edit self,
   address: Address,
@@ -265,7 +410,8 @@ pub fn Routes.set(
     @addresses.row(address) == entry and @addresses.differs_only_at(old @addresses, address)
   }
 
-  claim if fails :circle(target) { route is some(new) and new.targets.has(target) }
+  claim identical(@fallbacks, old @fallbacks)
+  claim if fails :circle(named) { is_from(named, route?.targets) }
   claim if fails :too_many(some(named)) {
     may_name(named)
       and if named == address { entry is not none } else { (old self).can_name(named, may_name) }
@@ -282,12 +428,12 @@ pub fn Routes.set(
   }
 
   // Cutting a route back always works, and others' aliases can't make it run out of time.
-  claim if (old self).is_cut_back_by(address, route) {
+  claim if (old self).is_cut_back_by(address, entry, route) {
     succeeds and Routes.senders never called and counting.over_limit never called
   }
 
   changed = @with_address(address, entry, route)
-  if @is_cutting_back(address, route) {
+  if @is_cutting_back(address, entry, route) {
     proof cutting_back_is_safe(self, changed)
     self = changed
     return
@@ -296,8 +442,8 @@ pub fn Routes.set(
   node = Node.at(address)
   proof only_upstream_matters(self, changed, node)
   affected = changed.upstream([copy node])
-  if changed.first_into_circle(changed.targets(node), affected) is some(:at(target)) {
-    fail Refusal.circle(target)
+  if changed.first_into_circle(changed.targets(node), affected) is some(back) {
+    fail Refusal.circle(if route is not none and back is :at(target) { target } else { none })
   }
 
   changed.check_counts(affected.keys(), may_name)
@@ -322,13 +468,82 @@ fn Routes.with_address(self, address: Address, entry: Entry?, route: Route?) -> 
   changed
 }
 
-fn Routes.is_cutting_back(self, address: Address, route: Route?) -> Bool {
-  claim result == @is_cut_back_by(address, route)
+fn Routes.is_cutting_back(self, address: Address, entry: Entry?, route: Route?) -> Bool {
+  claim result == @is_cut_back_by(address, entry, route)
 
   was_recipient = @is_recipient(:at(address))
-  new = route else return was_recipient
+  new = route
+    else return was_recipient and (entry is not none or not @fallbacks.has(address.domain))
   known = Set.of(@targets(:at(address)))
   (was_recipient or not new.keeps_copy) and new.targets.all(target => known.has(:at(target)))
+}
+
+// Gives a domain a fallback, or with none, ends it.
+pub fn Routes.set_fallback(
+  edit self,
+  domain: DomainName,
+  fallback: Fallback?,
+  may_name: fn(Address) -> Bool,
+) {
+  claim if (old self).has_no_circle() { @has_no_circle() }
+  claim if (old self).is_within_limit() { @is_within_limit() }
+  claim if fails { identical(self, old self) }
+  claim identical(self, Routes { ..old self, fallbacks: @fallbacks })
+  claim if succeeds {
+    @fallbacks.row(domain) == fallback and @fallbacks.differs_only_at(old @fallbacks, domain)
+  }
+
+  claim if fails :circle(named) { is_from(named, targets_of(fallback)) }
+  claim if fails :too_many(some(named)) { (old self).can_name(named, may_name) }
+
+  // Only a change that would break a rule is refused, and the refusal is the right one.
+  claim if (old self).has_no_circle() and (old self).is_within_limit() and fails refusal {
+    any changed: Routes {
+      changed.is_fallback_edit_of(old self, domain)
+        and changed.fallbacks.row(domain) == fallback
+        and changed.calls_for(refusal, may_name)
+    }
+  }
+
+  // Cutting back always works, and others' routing can't make it run out of time.
+  claim if (old self).is_fallback_cut_back_by(domain, fallback) {
+    succeeds and Routes.senders never called and counting.over_limit never called
+  }
+
+  if @fallbacks.get(domain) == fallback { return }
+
+  var changed = copy self
+  if fallback is some(new) {
+    changed.fallbacks.put(domain, new)
+  } else {
+    changed.fallbacks.remove(domain)
+  }
+
+  if @is_cutting_fallback_back(domain, fallback) {
+    self = changed
+    return
+  }
+
+  rest = Node.rest(domain)
+  affected = changed.upstream([copy rest])
+
+  // An alias domain sends each name its own way, so a circle may pass through any list above it.
+  is_alias_domain = fallback is some(:domain(_))
+  starts = if is_alias_domain { affected.keys() } else { changed.targets(rest) }
+  if changed.first_into_circle(starts, affected) is some(back) {
+    fail Refusal.circle(if not is_alias_domain and back is :at(target) { target } else { none })
+  }
+
+  changed.check_counts(affected.keys(), may_name)
+  self = changed
+}
+
+fn Routes.is_cutting_fallback_back(self, domain: DomainName, fallback: Fallback?) -> Bool {
+  claim result == @is_fallback_cut_back_by(domain, fallback)
+
+  some(:targets(targets)) = fallback else return false
+  known = Set.of(@targets(:rest(domain)))
+  targets.all(target => known.has(:at(target)))
 }
 
 pub fn Routes.set_max_recipients(edit self, limit: RecipientLimit, may_name: fn(Address) -> Bool) {
@@ -344,7 +559,10 @@ pub fn Routes.set_max_recipients(edit self, limit: RecipientLimit, may_name: fn(
   changed.max_recipients = limit
   proof only_routes_matter(self, changed)
   if limit < @max_recipients {
-    changed.check_counts(nodes_at(@table.all().keys()), may_name)
+    changed.check_counts(
+      nodes_at(@table.all().keys()) + rests_of(@fallbacks.all().keys()),
+      may_name,
+    )
   }
 
   self = changed

@@ -1,3 +1,5 @@
+import random
+
 fn at(name: Str) -> Address {
   Address.read("{name}@x.test") else panic("a test's name is valid")
 }
@@ -147,4 +149,136 @@ test "a change is refused exactly when the model finds fault" (
     expect take_step(edit routes, step) == proposed.verdict()
     if proposed.verdict() is :accepted { model = proposed }
   }
+}
+
+// ## Fallbacks, against a slow model that follows each name by the ticket's words
+
+// No step uses the last name, so it's one that nothing has or names.
+const domains: List<Text> = ["a.test", "b.test", "c.test"]
+const locals: List<Text> = ["p", "q", "r", "unused"]
+
+fn address(local: Str, domain: Str) -> Address {
+  Address.read("{local}@{domain}") else panic("a test's name is valid")
+}
+
+data World {
+  existing: Map<Address, Route?> = Map(),
+  fallbacks: Map<DomainName, Fallback> = Map(),
+  limit: Int,
+}
+
+fn World.next(self, from: Address) -> List<Address> {
+  if @existing.get(from) is some(route) { return route?.targets else [] }
+  match @fallbacks.get(from.domain) else return [] {
+    :domain(domain) => [Address { domain, local: from.local }]
+    :targets(targets) => targets
+  }
+}
+
+fn World.is_recipient(self, name: Address) -> Bool {
+  route = @existing.get(name) else return not @fallbacks.has(name.domain)
+  route?.keeps_copy else true
+}
+
+fn World.beyond(self, from: Address) -> Set<Address> {
+  graph.reachable(@next(from), name => @next(name))
+}
+
+fn World.refusal(self, sent: [Address], may_name: fn(Address) -> Bool) -> Refusal? {
+  names = domains.flat_map(domain => locals.map(local => address(local, domain)))
+  if names.any(name => @beyond(name).has(name)) {
+    return :circle(sent.first_where(it => @beyond(it).any(below => @beyond(below).has(below))))
+  }
+
+  over = names.filter(name => {
+    names.count(end => (end == name or @beyond(name).has(end)) and @is_recipient(end)) > @limit
+  })
+
+  if over.is_empty() { return none }
+  own = over.filter(name => @existing.has(name) and may_name(name))
+  :too_many(own.first_where(name => not own.any(other => @beyond(name).has(other))))
+}
+
+fn any_address(edit rng: random.Rng) -> Address {
+  address(locals[rng.below(locals.size - 1)], domains[rng.below(domains.size)])
+}
+
+// Makes one change in both, whatever that breaks in the world. Returns the targets that it sends,
+// and the table's refusal.
+fn change_both(
+  edit rng: random.Rng,
+  edit world: World,
+  edit routes: Routes,
+  may_name: fn(Address) -> Bool,
+) -> (List<Address>, Refusal?) {
+  var targets = List<Address>(), sent = List<Address>()
+  for _ in 0..rng.below(4) { targets.push_unique(any_address(edit rng)) }
+  name = any_address(edit rng)
+  (entry, kind) = (Entry { domain: name.domain, kind: :mailbox(0) }, rng.below(12))
+  match kind {
+    0..=3 => {
+      route: Route? = if kind == 0 { none } else { Route { targets, keeps_copy: kind == 1 } }
+      sent = route?.targets else []
+      world.existing[name] = route
+      routes.set(name, entry, route, may_name)
+    }
+    4..=6 => {
+      _ = world.existing.swap_remove(name)
+      routes.set(name, none, none, may_name)
+    }
+    7..=9 => {
+      fallback = if kind == 7 {
+        Fallback.targets(targets)
+      } else {
+        :domain(any_address(edit rng).domain)
+      }
+
+      if kind == 7 { sent = targets }
+      world.fallbacks[name.domain] = fallback
+      routes.set_fallback(name.domain, fallback, may_name)
+    }
+    10 => {
+      _ = world.fallbacks.swap_remove(name.domain)
+      routes.set_fallback(name.domain, none, may_name)
+    }
+    else => {
+      world.limit = 1 + rng.below(4)
+      routes.set_max_recipients(world.limit, may_name)
+    }
+  } catch refusal {
+    return (sent, refusal)
+  }
+
+  (sent, none)
+}
+
+test "with fallbacks, each refusal is the one that the model gives" {
+  var rng = random.new(each(0..20)), routes = limited_to(3), world = World { limit: 3 }
+  for _ in 0..1_000 {
+    var proposed = copy world
+    hidden = any_address(edit rng).domain
+    (sent, refusal) = change_both(edit rng, edit proposed, edit routes, it => it.domain != hidden)
+    expect refusal == proposed.refusal(sent, it => it.domain != hidden)
+    if refusal is none { world = proposed }
+  }
+}
+
+test "an alias domain is refused for a circle that changes its name on the way" {
+  var routes = Routes {}
+  routes.change(address("p", "b.test"), Route {
+    targets: [address("q", "a.test")],
+    keeps_copy: false,
+  })
+
+  routes.change(address("q", "b.test"), Route {
+    targets: [address("p", "a.test")],
+    keeps_copy: false,
+  })
+
+  (a, b) = (address("p", "a.test").domain, address("p", "b.test").domain)
+  expect routes.set_fallback(a, :domain(b), _ => true) fails :circle(none)
+
+  routes.change(address("p", "a.test"), none)
+  routes.set_fallback(a, :domain(b), _ => true)
+  expect routes.set(address("p", "a.test"), none, none, _ => true) fails :circle(none)
 }

@@ -184,5 +184,5 @@ pub proof fn new_state_is_safe() {
 // and that's cutting back, which `Routes.set` accepts without a look at other aliases.
 pub proof fn any_address_can_be_emptied(state: State, address: Address, entry: Entry) {
   claim route_suits(entry, routing.to_nobody)
-  claim state.routes.is_cut_back_by(address, routing.to_nobody)
+  claim state.routes.is_cut_back_by(address, entry, routing.to_nobody)
 }

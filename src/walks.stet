@@ -10,43 +10,63 @@ pub fn Routes.downstream(self, node: Node) -> Set<Node> {
   reached
 }
 
-// These nodes, and all whose mail passes through one or ends at one.
-fn Routes.upstream(self, nodes: [Node]) -> Set<Node> {
-  claim every from: Node { result.has(from) == @leads_to_any(from, nodes) }
+// There's no end to the names that a domain lacks, so in a region, its `rest` stands for them all.
+spec fn Routes.is_in(self, node: Node, region: [Node]) -> Bool {
+  region.has(node)
+    or (node is :at(address) and @lacks(address) and region.has(:rest(address.domain)))
+}
 
+fn Routes.is_inside(self, node: Node, region: Set<Node>) -> Bool {
+  claim result == @is_in(node, region.keys())
+
+  region.has(node)
+    or (node is :at(address) and region.has(:rest(address.domain)) and @is_missing(address))
+}
+
+// A region that has these nodes, and all whose mail passes through one or ends at one. Once it has
+// the rest of a domain, it may have more than that.
+fn Routes.upstream(self, nodes: [Node]) -> Set<Node> {
   // A proof can't use `graph.reachable` here, since it doesn't know that reading an index returns.
   var found = Set.of(nodes), waiting = found.keys()
   while waiting.pop() is some(to) {
-    invariant every node in nodes { found.has(node) }
-    invariant every node in waiting { found.has(node) }
-    invariant every from: Node {
-      if found.has(from) { @leads_to_any(from, nodes) }
-    }
-
-    invariant every from: Node, done: Node {
-      if @sends(from, done) and found.has(done) and not waiting.has(done) { found.has(from) }
-    }
-
     senders = @senders(to).filter(from => not found.has(from))
-    prove every from: Node, end: Node {
-      if @sends(from, to) and @leads_to(to, end) { @leads_to(from, end) }
-    } by {
-      first_hop(self, from, end)
-    }
-
     found.extend(senders)
     waiting.append(senders)
   }
 
-  proof stays_inside(self, node => not found.has(node))
   found
 }
 
+// A region that has all who send straight to this node, or to a name that it stands for.
 fn Routes.senders(self, node: Node) -> List<Node> {
-  claim every from: Node { result.has(from) == @sends(from, node) }
+  match node {
+    :at(address) => {
+      lists = @table.all_with_key(it => it.target, address).keys()
+      catch_alls = @fallbacks.all_with_key(it => it.target, address).keys()
+      namesakes =
+        @alias_domains(address.domain).map(domain => Address { domain, local: address.local })
+      nodes_at(lists) + rests_of(catch_alls) + nodes_at(namesakes.filter(it => @is_missing(it)))
+    }
+    :rest(domain) => {
+      lists = @table.all_with_key(it => it.target_domain, domain).keys()
+      catch_alls = @fallbacks.all_with_key(it => it.target_domain, domain).keys()
+      (nodes_at(lists) + rests_of(catch_alls)).filter(from => @names_a_missing(from, domain))
+        + rests_of(@alias_domains(domain))
+    }
+  }
+}
 
-  :at(address) = node else return []
-  nodes_at(@table.all_with_key(it => it.target, address).keys())
+fn Routes.alias_domains(self, domain: DomainName) -> List<DomainName> {
+  claim every other: DomainName {
+    result.has(other) == (@fallbacks.row(other) == :domain(domain))
+  }
+
+  @fallbacks.all_with_key(it => it.alias_of, domain).keys()
+}
+
+// Whether one of the node's targets is a name that this domain lacks.
+fn Routes.names_a_missing(self, node: Node, domain: DomainName) -> Bool {
+  @targets(node).any(to => to is :at(target) and target.domain == domain and @is_missing(target))
 }
 
 // Mail from `start` gets into a circle.
@@ -59,7 +79,9 @@ data Visit { node: Node, is_entered: Bool }
 fn Routes.bottom_up(self, starts: [Node], region: Set<Node>) -> Set<Node> {
   var order = Set<Node>()
   for start in starts {
-    if region.has(start) and not @add_bottom_up(start, region, edit order) { fail Circle { start } }
+    if @is_inside(start, region) and not @add_bottom_up(start, region, edit order) {
+      fail Circle { start }
+    }
   }
 
   order
@@ -73,7 +95,7 @@ fn Routes.add_bottom_up(self, start: Node, region: Set<Node>, edit order: Set<No
     if order.has(visit.node) { continue }
     if not entered.add(visit.node) { return false }
 
-    below = @targets(visit.node).filter(to => region.has(to))
+    below = @targets(visit.node).filter(to => @is_inside(to, region))
     waiting.push(Visit { node: visit.node, is_entered: true })
     waiting.append(below.map(node => Visit { node, is_entered: false }))
   }

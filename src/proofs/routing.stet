@@ -1,10 +1,6 @@
 // Why the checks in routing.stet are enough.
 part of routing
 
-spec fn Routes.leads_to_any(self, from: Node, ends: [Node]) -> Bool {
-  any end in ends { @leads_to(from, end) }
-}
-
 spec fn Routes.is_above_any(self, from: Node, ends: [Node]) -> Bool {
   any end in ends { @is_above(from, end) }
 }
