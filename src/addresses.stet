@@ -14,24 +14,24 @@ import ./routing { Route, Routes }
 import ./state { database, Actor, State }
 
 // As many as the highest limit on recipients.
-type Targets = List<Address> where it.size <= 10_000, "must have at most 10,000 addresses"
+pub type Targets = List<Address> where it.size <= 10_000, "must have at most 10,000 addresses"
 
 // Only an address that exists can be emptied.
 type FirstTargets = List<Address> where 1 <= it.size <= 10_000, "must have 1 to 10,000 addresses"
 
 // Room for that many of the longest addresses.
-const long_lists = http.Options { max_body: 4 << 20 }
+pub const long_lists = http.Options { max_body: 4 << 20 }
 
 // The store gives any change a second. But a 422 names the route's own limit, so that has to match.
-const checked_changes = http.Options { cpu: 1s }
+pub const checked_changes = http.Options { cpu: 1s }
 
 pub fn add_routes(edit router: http.Router<Text>) {
   router.read("GET /domains/:domain/addresses", list)
   router.read("GET /domains/:domain/addresses/:name", show)
   router.read("GET /domains/:domain/addresses/:name/senders", list_senders)
-  router.write("POST /domains/:domain/mailboxes", add_mailbox)
   router.write("PUT /domains/:domain/mailboxes/:name/storage", set_storage)
   router.with(checked_changes, checked => {
+    checked.write("POST /domains/:domain/mailboxes", add_mailbox)
     checked.write("DELETE /domains/:domain/addresses/:name", remove)
     checked.write("DELETE /domains/:domain/mailboxes/:name/forwarding", stop_forwarding)
     checked.with(long_lists, group => {

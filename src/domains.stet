@@ -7,6 +7,7 @@ import ./access
 import ./allowance { Allowance, Budget, nothing_allowed }
 import ./names { DomainName, ResellerName }
 import ./paging { Listing, Paging, listing }
+import ./routing { Fallback }
 import ./state { database, Domain, State }
 import ./tokens
 
@@ -27,9 +28,10 @@ data DomainView is Json {
   allowance: Allowance,
   used: Allowance,
   suspended: Bool,
+  fallback: Fallback?,
 }
 
-fn view(name: DomainName, domain: Domain) -> DomainView {
+fn view(state: State, name: DomainName, domain: Domain) -> DomainView {
   Domain { reseller, budget, is_suspended, .. } = domain
   DomainView {
     name,
@@ -37,6 +39,7 @@ fn view(name: DomainName, domain: Domain) -> DomainView {
     allowance: budget.granted,
     used: budget.used,
     suspended: is_suspended,
+    fallback: state.routes.fallbacks.get(name),
   }
 }
 
@@ -56,13 +59,13 @@ fn list(
   database.read(request, state => {
     _ = access.reseller(state, access.reader(state, caller), reseller)
     rows = state.domains.all_with_key(it => it.reseller, reseller)
-    listing(rows.page(paging.cursor, paging.limit, (name, row) => some(view(name, row))))
+    listing(rows.page(paging.cursor, paging.limit, (name, row) => some(view(state, name, row))))
   })
 }
 
 fn show(caller: SignedIn<Text>, request: Request, domain: DomainName) -> DomainView {
   database.read(request, state => {
-    view(domain, access.domain(state, access.reader(state, caller), domain))
+    view(state, domain, access.domain(state, access.reader(state, caller), domain))
   })
 }
 
@@ -96,7 +99,7 @@ fn add(
     row = Domain { reseller, budget: Budget { granted: new.allowance } }
     state.domains.insert(new.name, row)
     tx.log_after_commit("{tx.user_id} added the domain {new.name}")
-    Created(view(new.name, row)).respond()
+    Created(view(state, new.name, row)).respond()
   })
 }
 
@@ -112,7 +115,7 @@ fn set_allowance(
     reshare(edit state, row.reseller, from: row.budget.granted, to: allowance)
     row.budget = row.budget.regranted(allowance)
     state.domains.put(domain, row)
-    http.json_of(200, view(domain, row))
+    http.json_of(200, view(state, domain, row))
   })
 }
 
@@ -126,7 +129,11 @@ fn remove(caller: SignedIn<Text>, request: Request, domain: DomainName) -> Respo
       fail error.conflict("Remove this domain's addresses first.", code: "not_empty")
     }
 
-    if row.budget.used != nothing_allowed { panic("only addresses use a domain's allowance") }
+    if row.has_fallback {
+      fail error.conflict("End this domain's fallback first.", code: "not_empty")
+    }
+
+    if row.budget.used != nothing_allowed { panic("nothing else uses a domain's allowance") }
 
     reshare(edit state, row.reseller, from: row.budget.granted, to: nothing_allowed)
     tokens.revoke_all(edit state, :domain(domain))

@@ -27,6 +27,7 @@ import server/http
 import server/saved_state
 import ./addresses
 import ./domains
+import ./fallbacks
 import ./limits
 import ./preview
 import ./refusals
@@ -39,6 +40,7 @@ fn add_routes(edit router: http.Router<Text>) {
   resellers.add_routes(edit router)
   domains.add_routes(edit router)
   addresses.add_routes(edit router)
+  fallbacks.add_routes(edit router)
   preview.add_routes(edit router)
   limits.add_routes(edit router)
   suspensions.add_routes(edit router)

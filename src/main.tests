@@ -46,8 +46,11 @@ fn set_up_customer(name: Str) -> Customer {
   _ = scenes.forward(admin, "{name}-box@{domain}", ["{name}@far.test"], keep_copy: true)
   _ = add_alias(admin, "{name}-list@{domain}", ["{name}-box@{domain}"])
   _ = scenes.set_targets(admin, "{name}-list@{domain}", ["{name}-box@{domain}", "{name}@far.test"])
+  _ = scenes.catch_all(admin, domain, ["{name}-box@{domain}"])
   _ = reseller.put("/domains/{domain}/allowance", allowance(500, 90))
   _ = reseller.post("/resellers/{name}/domains", scenes.account("{name}-spare.test", 1, 1))
+  _ = scenes.alias_domain(reseller, "{name}-spare.test", of: domain)
+  _ = scenes.end_fallback(reseller, "{name}-spare.test")
 
   issued = reseller.post("/domains/{domain}/tokens", "\{\"label\":\"{name}\"}")
   spare = as_user("{name}-spare").with_login(issued, token_at: "token")

@@ -6,6 +6,7 @@
 part walks, proofs/paths, proofs/routing
 
 import graph
+import json { Json }
 import server/store
 import ./counting
 import ./entries { Entry, EntryIndexes }
@@ -22,6 +23,7 @@ pub const to_nobody = Route { targets: [], keeps_copy: false }
 // Where a domain sends the names that it lacks: to the same name at another, or to a catch-all's
 // targets.
 pub type Fallback = domain(DomainName) | targets(List<Address>)
+pub Fallback is Json
 
 pub data RouteIndexes { target: store.Index<Address>, target_domain: store.Index<DomainName> }
 

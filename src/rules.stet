@@ -36,7 +36,7 @@ fn domain_totals_match(before: State, after: State) -> Bool {
       amount: _ => 1,
       totals: after.domains,
       totals_before: before.domains,
-      total: domain => domain.budget.used.addresses,
+      total: domain => domain.budget.used.addresses - if domain.has_fallback { 1 } else { 0 },
     )
 }
 
@@ -137,6 +137,10 @@ fn addresses_are_changed_by_managers(before: State, after: State, actor: Actor?)
       before.routes,
       address => is_manager(before, actor, address.domain),
     )
+    and after.routes.fallbacks.all_changes(
+      before.routes.fallbacks,
+      (name, _, _) => is_manager(before, actor, name),
+    )
 }
 
 fn is_manager(state: State, actor: Actor?, name: DomainName) -> Bool {
@@ -158,6 +162,9 @@ pub spec fn State.is_consistent(self) -> Bool {
     and (every name: DomainName {
       if @domains.row(name) is some(domain) { @resellers.row(domain.reseller) is not none }
     })
+    and (every name: DomainName {
+      fallback_suits(@domains.row(name), @routes.fallbacks.row(name) is not none)
+    })
     and (every id: Text {
       if @tokens.row(id) is some(token) { @has_account(token.account) }
     })
@@ -172,6 +179,10 @@ fn route_suits(entry: Entry?, route: Route?) -> Bool {
     (some(:mailbox(_)), none) | (none, none) => true
     (some(:alias), none) | (none, some(_)) => false
   }
+}
+
+fn fallback_suits(domain: Domain?, has_fallback: Bool) -> Bool {
+  (domain?.has_fallback else false) == has_fallback
 }
 
 fn State.has_account(self, account: Account) -> Bool {
@@ -189,6 +200,17 @@ fn routes_suit_addresses(before: State, after: State) -> Bool {
     and after.routes.all_changes(
       before.routes,
       address => route_suits(after.routes.addresses.get(address), after.routes.get(address)),
+    )
+}
+
+fn fallbacks_match_domains(before: State, after: State) -> Bool {
+  after.domains.all_changes(
+    before.domains,
+    (name, _, row) => fallback_suits(row, after.routes.fallbacks.has(name)),
+  )
+    and after.routes.fallbacks.all_changes(
+      before.routes.fallbacks,
+      (name, _, fallback) => fallback_suits(after.domains.get(name), fallback is not none),
     )
 }
 

@@ -89,6 +89,18 @@ pub fn remove(client: TestClient, address: Str) -> Reply {
   client.delete(path_of("addresses", address))
 }
 
+pub fn alias_domain(client: TestClient, domain: Str, of: Str) -> Reply {
+  client.put("/domains/{domain}/fallback", json.object().put("domain", of).finish())
+}
+
+pub fn catch_all(client: TestClient, domain: Str, targets: [Str]) -> Reply {
+  client.put("/domains/{domain}/fallback", json.object().put("targets", targets).finish())
+}
+
+pub fn end_fallback(client: TestClient, domain: Str) -> Reply {
+  client.delete("/domains/{domain}/fallback")
+}
+
 // The address's preview, to compare with `showing`.
 pub fn seen_by(client: TestClient, address: Str) -> Text {
   client.get("{path_of("addresses", address)}/preview").body

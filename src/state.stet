@@ -16,6 +16,7 @@ pub data Domain {
   budget: Budget,
   is_suspended: Bool = false,
   is_suspended_by_operator: Bool = false,
+  has_fallback: Bool = false,  // It's in `State.routes`, and takes one address of the budget.
 } where is_suspended or not is_suspended_by_operator
 
 pub data DomainIndexes { reseller: store.Index<ResellerName> }
@@ -110,7 +111,7 @@ pub State is saved_state.Stored {
     proved require kept_reseller_totals
 
     kept_domain_totals = tx.keeps_rule(
-      "a domain has used what its addresses take",
+      "a domain has used what its addresses and its fallback take",
       domain_totals_match(before, after) and addresses_keep_their_domain(before, after),
     )
     proved require kept_domain_totals
@@ -141,7 +142,7 @@ pub State is saved_state.Stored {
     )
 
     kept_own_addresses = tx.keeps_rule(
-      "only those who manage a domain change its addresses",
+      "only those who manage a domain change its addresses and its fallback",
       addresses_are_changed_by_managers(before, after, actor),
     )
     proved require kept_own_addresses
@@ -155,6 +156,9 @@ pub State is saved_state.Stored {
     routes_suit = routes_suit_addresses(before, after)
     tx.guard_rule("an alias has a route, and only an address that exists has one", routes_suit)
 
+    fallbacks_match = fallbacks_match_domains(before, after)
+    tx.guard_rule("a domain is charged for a fallback just when it has one", fallbacks_match)
+
     accounts_exist =
       saved_rows_have_accounts(before, after) and removed_accounts_leave_nothing(before, after)
     tx.guard_rule(
@@ -164,7 +168,9 @@ pub State is saved_state.Stored {
 
     if not tx.skips_proof {
       proved require if before.is_consistent() { after.is_consistent() }
-      proved require if before.is_consistent() { routes_suit and accounts_exist }
+      proved require if before.is_consistent() {
+        routes_suit and fallbacks_match and accounts_exist
+      }
 
       // These two have no guard, since `Routes.set` has already made the same checks.
       proved require if before.routes.has_no_circle() { after.routes.has_no_circle() }
@@ -185,4 +191,9 @@ pub proof fn new_state_is_safe() {
 pub proof fn any_address_can_be_emptied(state: State, address: Address, entry: Entry) {
   claim route_suits(entry, routing.to_nobody)
   claim state.routes.is_cut_back_by(address, entry, routing.to_nobody)
+}
+
+// Nor is anyone stuck with a fallback. `Routes.set_fallback` takes this for cutting back too.
+pub proof fn any_fallback_can_be_emptied(state: State, name: DomainName) {
+  claim state.routes.is_fallback_cut_back_by(name, :targets([]))
 }

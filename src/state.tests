@@ -186,6 +186,46 @@ test "those who manage an address may empty it" {
   expect who_may_change(before, state => send(edit state, [])) == ["operator", "north", "a.test"]
 }
 
+fn set_catch_all(edit state: State, name: Str, target: Str) {
+  state.routes.set_fallback(domain(name), :targets([address(target)]), _ => true)
+}
+
+fn charge_for_fallback(edit state: State, has_fallback: Bool, addresses: Amount) {
+  _ = state.domains.update(domain("a.test"), row => {
+    row.has_fallback = has_fallback
+    row.budget = Budget {
+      granted: row.budget.granted,
+      used: Allowance { storage_mb: 0, addresses },
+    }
+  })
+}
+
+test "only those who manage a domain change its fallback, which takes one address" {
+  managers: List<Text> = ["operator", "north", "a.test"]
+  for addresses in 0..=2 {
+    allowed = who_may(state => {
+      set_catch_all(edit state, "a.test", "x@far.test")
+      charge_for_fallback(edit state, true, addresses)
+    })
+
+    expect if addresses == 1 { allowed == managers } else { allowed.is_empty() }
+  }
+
+  expect who_may(state => set_catch_all(edit state, each("a.test", "c.test"), "x@far.test"))
+    .is_empty()
+  expect who_may(state => charge_for_fallback(edit state, true, 1)).is_empty()
+
+  var before = starting_state()
+  set_catch_all(edit before, "a.test", "x@far.test")
+  charge_for_fallback(edit before, true, 1)
+  expect who_may_change(before, state => set_catch_all(edit state, "a.test", "y@far.test"))
+    == managers
+  expect who_may_change(before, state => charge_for_fallback(edit state, false, 0)).is_empty()
+
+  before.tokens.remove("a.test")
+  expect who_may_change(before, state => remove_a_test(edit state)).is_empty()
+}
+
 fn add_empty_domain(edit state: State, reseller: ResellerName) {
   state.domains.put(domain("c.test"), Domain { reseller, budget: budget(0, 0) })
 }
