@@ -25,11 +25,20 @@ pub spec fn is_own(state: State, actor: Actor, address: Address) -> Bool {
   is_theirs(state, actor, address.domain) and state.routes.addresses.row(address) is not none
 }
 
-// An actor may see the addresses that exist in their domains, and the targets that those name.
+// An actor may see the addresses that exist in their domains, and the targets that those and their
+// catch-alls name.
 pub spec fn is_entitled(state: State, actor: Actor, address: Address) -> Bool {
-  is_own(state, actor, address) or any source: Address {
-    is_theirs(state, actor, source.domain) and state.routes.sends(:at(source), :at(address))
-  }
+  is_own(state, actor, address)
+    or (any source: Address {
+      is_theirs(state, actor, source.domain)
+        and state.routes.row(source) is some(route)
+        and route.targets.has(address)
+    })
+    or any name: DomainName {
+      is_theirs(state, actor, name)
+        and state.routes.fallbacks.row(name) is some(:targets(targets))
+        and targets.has(address)
+    }
 }
 
 // Whether the actor may see a domain's addresses, and change them.

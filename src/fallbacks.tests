@@ -2,7 +2,7 @@ import tasks
 import server/scenarios { Reply, TestClient, power_loss, start }
 import ./scenes {
   add_alias, add_mailbox, alias_domain, allowance, catch_all, end_fallback, holder_of, operator,
-  refusal, set_limit, with_server,
+  refusal, seen_by, set_limit, showing, with_server,
 }
 
 with scenarios
@@ -47,7 +47,13 @@ test "an alias domain is saved and shown, and takes one address" {
     expect refusal(north.delete("/domains/n.test")) == "409 not_empty"
     expect admin.get("/domains/n.test/addresses").int_at("items.size") == 0
 
+    expect seen_by(north, "info@n.test")
+      == showing(mailboxes: ["ann@a.test"], elsewhere: ["x@far.test"])
+    expect seen_by(north, "typo@n.test") == showing(undeliverable: ["typo@a.test"])
+    expect seen_by(admin, "info@n.test") == showing(elsewhere: ["info@a.test"])
+
     expect add_mailbox(admin, "ann@n.test").status() == 201
+    expect seen_by(north, "ann@n.test") == showing(mailboxes: ["ann@n.test"])
     expect refusal(add_mailbox(admin, "bo@n.test")) == "409 addresses_exceeded"
     expect catch_all(admin, "n.test", ["b@far.test", "a@far.test", "B@far.test"]).body
       == `{"targets":["b@far.test","a@far.test"]}`
@@ -57,6 +63,8 @@ test "an alias domain is saved and shown, and takes one address" {
       ended = admin.get("/domains/n.test")
       expect ended.int_at("used.addresses") == 1 and not ended.contains("fallback")
     }
+
+    expect admin.get("/domains/n.test/addresses/info/preview").status() == 404
   })
 }
 
@@ -67,6 +75,7 @@ test "a circle through fallbacks is refused, though no address is on it" {
     _ = catch_all(north, "a.test", ["ann@a.test"])
     _ = alias_domain(north, "n.test", of: "a.test")
     before = north.get("/domains/a.test").body
+    expect seen_by(north, "typo@n.test") == showing(mailboxes: ["ann@a.test"])
     expect north.get("/domains/n.test/addresses/typo").status() == 404
 
     expect named(scenes.remove(north, "ann@a.test")) == "409 circle"
@@ -116,6 +125,7 @@ test "a list at the limit can stop any change to the names it uses, but not empt
 
     expect add_mailbox(admin, "o@b.test").status() == 201
     expect catch_all(admin, "b.test", []).body == `{"targets":[]}`
+    expect seen_by(admin, "p@b.test") == showing(undeliverable: ["p@b.test"])
   })
 }
 
@@ -161,5 +171,37 @@ test "a fallback needs a manager who isn't suspended, and an address to spare" {
 
     allow_addresses("n.test", 0)
     expect refusal(alias_domain(north, "n.test", of: "a.test")) == "409 addresses_exceeded"
+  })
+}
+
+test "a fallback doesn't spell out the names on someone else's list" {
+  with_server(() => {
+    (north, south) = set_up()
+    _ = add_mailbox(north, "ann@a.test")
+    _ = add_alias(north, "mine@a.test", ["list@b.test"])
+    _ = add_alias(south, "list@b.test", ["secret@n.test", "ann@n.test"])
+
+    _ = alias_domain(north, "n.test", of: "a.test")
+    expect seen_by(north, "mine@a.test")
+      == showing(mailboxes: ["ann@a.test"], elsewhere: ["list@b.test"])
+    _ = alias_domain(north, "n.test", of: "far.test")
+    expect seen_by(north, "mine@a.test") == showing(elsewhere: ["list@b.test"])
+    _ = catch_all(north, "n.test", ["c@far.test"])
+    expect seen_by(north, "mine@a.test") == showing(elsewhere: ["list@b.test", "c@far.test"])
+    _ = catch_all(north, "n.test", [])
+    expect seen_by(north, "mine@a.test") == showing(elsewhere: ["list@b.test"])
+  })
+}
+
+test "an address that exists never uses the fallback, even if it's emptied or is named *" {
+  with_server(() => {
+    (north, _) = set_up()
+    _ = add_alias(north, "*@a.test", ["star@far.test"])
+    _ = catch_all(north, "a.test", ["rest@far.test"])
+    expect seen_by(north, "typo@a.test") == showing(elsewhere: ["rest@far.test"])
+    expect seen_by(north, "*@a.test") == showing(elsewhere: ["star@far.test"])
+
+    _ = scenes.set_targets(north, "*@a.test", [])
+    expect seen_by(north, "*@a.test") == showing(undeliverable: ["*@a.test"])
   })
 }

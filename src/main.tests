@@ -121,6 +121,24 @@ test "Bo's preview doesn't show who is on Ann's list, or how many" {
   })
 }
 
+test "Bo's fallback doesn't show which of its names are on Ann's list" {
+  fallback = each(`{"domain":"far.test"}`, `{"targets":["c@far.test"]}`, `{"targets":[]}`)
+  two_worlds.run(with_server, worlds => {
+    (ann, bo) = (new_customer("ann"), new_customer("bo"))
+    expect bo.put("/domains/bo.test/fallback", fallback).status() == 200
+    _ = add_alias(bo, "probe@bo.test", ["list@ann.test"])
+    _ = worlds.secretly_either(
+      owner: ann,
+      outsiders: [bo, anonymous()],
+      () => add_alias(ann, "list@ann.test", ["one@bo.test"]),
+      () => add_alias(ann, "list@ann.test", ["two@bo.test", "three@bo.test"]),
+    )
+
+    forward_to(bo, "list@ann.test")
+    worlds.also_get(["/domains/bo.test/addresses/probe/preview"])
+  })
+}
+
 test "Bo's preview doesn't show that Ann has emptied an address" {
   two_worlds.run(with_server, worlds => {
     (ann, bo) = (new_customer("ann"), new_customer("bo"))

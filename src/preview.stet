@@ -1,11 +1,12 @@
 // Shows where a message would end up, as far as the caller may know.
 import error
+import graph
 import json { Json }
 import server/http { Request, SignedIn }
 import server/verbs { Verbs }
 import ./access
 import ./names { Address, DomainName, LocalPart }
-import ./routing { addresses_among }
+import ./routing { Hops, Node, addresses_among }
 import ./state { database, Actor, State }
 
 pub fn add_routes(edit router: http.Router<Text>) {
@@ -15,7 +16,7 @@ pub fn add_routes(edit router: http.Router<Text>) {
 // There's no count of what's hidden, because that would show whether a guess at it was right.
 data Preview is Json {
   mailboxes: List<Address>,  // the caller's mailboxes that get the message
-  // the caller's emptied addresses, and their targets that don't exist
+  // the caller's emptied addresses, and their missing names that go nowhere
   undeliverable: List<Address>,
   elsewhere: List<Address>,  // targets at which the message leaves the caller's domains
 }
@@ -25,13 +26,72 @@ fn show(caller: SignedIn<Text>, request: Request, domain: DomainName, name: Loca
   database.read(request, state => preview(state, access.reader(state, caller), address))
 }
 
-// Whether the message passes through one of the actor's own addresses that has this target.
-spec fn is_own_target(state: State, actor: Actor, address: Address, target: Address) -> Bool {
-  any stop: Address {
-    state.routes.leads_to(:at(address), :at(stop))
-      and access.is_own(state, actor, stop)
-      and state.routes.sends(:at(stop), :at(target))
+// Whether this is an address of the actor's that exists, or the rest of one of their domains.
+spec fn is_own_node(state: State, actor: Actor, node: Node) -> Bool {
+  match node {
+    :at(address) => access.is_own(state, actor, address)
+    :rest(name) => access.is_theirs(state, actor, name)
   }
+}
+
+// Whether the message passes through one of the actor's own addresses or catch-alls that has this
+// target.
+spec fn is_own_target(state: State, actor: Actor, address: Address, target: Address) -> Bool {
+  any stop: Node {
+    state.routes.leads_to(:at(address), stop)
+      and is_own_node(state, actor, stop)
+      and state.routes.sends(stop, :at(target))
+  }
+}
+
+// Whether an alias domain of the actor's passes the one address on to the other.
+spec fn passes(state: State, actor: Actor, from: Address, to: Address) -> Bool {
+  access.is_theirs(state, actor, from.domain)
+    and state.routes.addresses.row(from) is none
+    and state.routes.fallbacks.row(from.domain) == :domain(to.domain)
+    and to.local == from.local
+}
+
+spec fn is_considered_in(
+  state: State,
+  actor: Actor,
+  address: Address,
+  name: Address,
+  hops: Hops,
+) -> Bool {
+  decreases hops.count
+
+  if hops.count <= 0 {
+    return name == address or is_own_target(state, actor, address, name)
+  }
+
+  any earlier: Address {
+    passes(state, actor, earlier, name)
+      and is_considered_in(state, actor, address, earlier, Hops { count: hops.count - 1 })
+  }
+}
+
+// Whether this is the address previewed or an own target, or is where the actor's alias domains
+// pass one of those, in any number of hops.
+spec fn is_considered(state: State, actor: Actor, address: Address, name: Address) -> Bool {
+  any hops: Hops { is_considered_in(state, actor, address, name, hops) }
+}
+
+// Whether this is missing from one of the actor's domains, which has no fallback or an emptied one.
+spec fn is_lost(state: State, actor: Actor, name: Address) -> Bool {
+  access.is_theirs(state, actor, name.domain)
+    and state.routes.addresses.row(name) is none
+    and state.routes.fallbacks.row(name.domain) is none | some(:targets([]))
+}
+
+// Whether the actor has an alias domain of this address's domain, and could have spelled its name.
+spec fn is_namesake(state: State, actor: Actor, address: Address, shown: Address) -> Bool {
+  (any own: DomainName {
+    access.is_theirs(state, actor, own) and state.routes.fallbacks.row(own) == :domain(shown.domain)
+  })
+    and any known: Address {
+      known.local == shown.local and (known == address or access.is_entitled(state, actor, known))
+    }
 }
 
 // Whether the message reaches this address of the actor's own, which has been emptied.
@@ -47,11 +107,15 @@ spec fn is_in_order(addresses: [Address]) -> Bool {
 
 // Follows the message through everyone's domains, since it may come back to the actor's.
 //
-// A target is only shown if one of the actor's own addresses names it, even if it's in the actor's
-// domain. Otherwise a reseller could add a popular provider's domain, and see all the addresses at
-// that provider that someone else's list sends to.
+// A target is only shown if one of the actor's own addresses or catch-alls names it, even if it's
+// in the actor's domain. Otherwise a reseller could add a popular provider's domain, and see all
+// the addresses at that provider that someone else's list sends to. An alias domain would spell
+// them out too, so it's only followed for the names that the actor already has.
 fn preview(state: State, actor: Actor, address: Address) -> Preview {
-  claim succeeds == access.is_own(state, actor, address)
+  claim succeeds
+    == (access.is_own(state, actor, address)
+      or (access.is_theirs(state, actor, address.domain)
+        and state.routes.fallbacks.row(address.domain) is not none))
 
   // Each list has just what it should, once each and in order.
   claim if succeeds {
@@ -63,12 +127,12 @@ fn preview(state: State, actor: Actor, address: Address) -> Preview {
 
   claim if succeeds {
     every target: Address {
-      is_listed =
-        is_own_target(state, actor, address, target) and not access.is_own(state, actor, target)
-      is_theirs = access.is_theirs(state, actor, target.domain)
+      is_listed = is_considered(state, actor, address, target)
       result.undeliverable.has(target)
-          == ((is_listed and is_theirs) or is_own_dead_end(state, actor, address, target))
-        and result.elsewhere.has(target) == (is_listed and not is_theirs)
+          == ((is_listed and is_lost(state, actor, target))
+            or is_own_dead_end(state, actor, address, target))
+        and result.elsewhere.has(target)
+          == (is_listed and not access.is_theirs(state, actor, target.domain))
     }
   }
 
@@ -81,7 +145,9 @@ fn preview(state: State, actor: Actor, address: Address) -> Preview {
   // Nothing is shown that the actor may not see, and no alias passes for a mailbox.
   claim if succeeds {
     every shown in result.mailboxes + result.undeliverable + result.elsewhere {
-      access.is_entitled(state, actor, shown)
+      shown == address
+        or access.is_entitled(state, actor, shown)
+        or is_namesake(state, actor, address, shown)
     }
   }
 
@@ -89,50 +155,63 @@ fn preview(state: State, actor: Actor, address: Address) -> Preview {
     every shown in result.mailboxes { state.routes.addresses.row(shown)?.kind is some(:mailbox(_)) }
   }
 
-  if not access.owns(state, actor, address) { fail error.not_found() }
-
-  var mailboxes = Set<Address>(), emptied = Set<Address>(), targets = Set<Address>()
-  stops = addresses_among(state.routes.downstream(:at(address)).into_list())
-  for done, stop in stops {
-    invariant every end: Address {
-      mailboxes.has(end)
-        == (stops[..done].has(end)
-          and state.routes.receives(:at(end))
-          and access.is_own(state, actor, end))
-    }
-
-    invariant every end: Address {
-      emptied.has(end)
-        == (stops[..done].has(end)
-          and state.routes.goes_nowhere(:at(end))
-          and access.is_own(state, actor, end))
-    }
-
-    invariant every target: Address {
-      targets.has(target) == any earlier in stops[..done] {
-        access.is_own(state, actor, earlier) and state.routes.sends(:at(earlier), :at(target))
-      }
-    }
-
-    if not access.owns(state, actor, stop) { continue }
-
-    if state.routes.is_recipient(:at(stop)) { mailboxes.add(stop) }
-    if state.routes.is_emptied(:at(stop)) { emptied.add(stop) }
-    targets.extend(addresses_among(state.routes.targets(:at(stop))))
+  _ = access.domain(state, actor, address.domain)
+  if not state.routes.addresses.has(address) and not state.routes.fallbacks.has(address.domain) {
+    fail error.not_found()
   }
 
-  prove every target: Address {
-    targets.has(target) == is_own_target(state, actor, address, target)
-  }
-
-  missing = targets.filter(
-    it => access.manages(state, actor, it.domain) and not state.routes.addresses.has(it)
-  )
+  own = state.routes.downstream(:at(address))
+    .into_list()
+    .filter(stop => owns_node(state, actor, stop))
+  mailboxes = addresses_among(own.filter(stop => state.routes.is_recipient(stop)))
+  emptied = addresses_among(own.filter(stop => state.routes.is_emptied(stop)))
+  considered = with_passed_on(state, actor, [copy address] + targets_of(state, own).into_list())
+  lost = considered.filter(it => loses(state, actor, it))
   Preview {
-    mailboxes: in_order(mailboxes),
-    undeliverable: in_order(missing.union(emptied)),
-    elsewhere: in_order(targets.filter(it => not access.manages(state, actor, it.domain))),
+    mailboxes: in_order(Set.of(mailboxes)),
+    undeliverable: in_order(lost.union(Set.of(emptied))),
+    elsewhere: in_order(considered.filter(it => not access.manages(state, actor, it.domain))),
   }
+}
+
+fn owns_node(state: State, actor: Actor, node: Node) -> Bool {
+  claim result == is_own_node(state, actor, node)
+
+  match node {
+    :at(address) => access.owns(state, actor, address)
+    :rest(name) => access.manages(state, actor, name)
+  }
+}
+
+fn targets_of(state: State, stops: [Node]) -> Set<Address> {
+  claim every target: Address {
+    result.has(target) == any stop in stops { state.routes.sends(stop, :at(target)) }
+  }
+
+  var targets = Set<Address>()
+  for stop in stops { targets.extend(addresses_among(state.routes.targets(stop))) }
+  targets
+}
+
+// These names, and all that the actor's alias domains pass them on to.
+fn with_passed_on(state: State, actor: Actor, names: [Address]) -> Set<Address> {
+  graph.reachable(names, name => passed_on(state, actor, name))
+}
+
+fn passed_on(state: State, actor: Actor, name: Address) -> List<Address> {
+  claim every to: Address { result.has(to) == passes(state, actor, name, to) }
+
+  domain = state.routes.aliased_domain(name.domain) else return []
+  if not access.manages(state, actor, name.domain) or state.routes.addresses.has(name) { return [] }
+  [Address { domain, local: name.local }]
+}
+
+fn loses(state: State, actor: Actor, name: Address) -> Bool {
+  claim result == is_lost(state, actor, name)
+
+  access.manages(state, actor, name.domain)
+    and not state.routes.addresses.has(name)
+    and (state.routes.fallbacks.read(name.domain, it => it is :targets([])) else true)
 }
 
 // The order that they were found in would show a hidden chain's shape.

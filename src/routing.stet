@@ -159,7 +159,7 @@ pub spec fn Routes.goes_nowhere(self, node: Node) -> Bool {
 }
 
 // Unlike an Int, this has no upper limit, so two paths can always be joined.
-spec data Hops { count: Int }
+pub spec data Hops { count: Int }
 
 spec fn Routes.leads_in(self, from: Node, to: Node, hops: Hops) -> Bool {
   decreases hops.count
@@ -298,6 +298,15 @@ pub fn Routes.is_missing(self, address: Address) -> Bool {
   claim result == @lacks(address)
 
   not @addresses.has(address) and not @table.has(address)
+}
+
+// The domain that this one is an alias domain of, if it's one.
+pub fn Routes.aliased_domain(self, domain: DomainName) -> DomainName? {
+  claim every other: DomainName {
+    (result == other) == (@fallbacks.row(domain) == :domain(other))
+  }
+
+  try @fallbacks.read(domain, it => if it is :domain(other) { some(other) } else { none })
 }
 
 fn Routes.way(self, node: Node) -> Way {
