@@ -171,7 +171,12 @@ fn show(
   })
 }
 
-data SenderView is Json { address: Address }
+type SenderView = address(Address) | fallback(DomainName)
+SenderView is Json
+
+// Once the addresses have all been listed, a cursor is this and the last fallback listed, if any.
+// The store's own cursors have no dot.
+const fallback_cursor = "fallback."
 
 fn list_senders(
   caller: SignedIn<Text>,
@@ -190,8 +195,21 @@ fn senders(state: State, actor: Actor, address: Address, paging: Paging) -> List
 
   _ = access.domain(state, actor, address.domain)
   access.permit_operator(actor)
-  page = state.routes.page_of_senders(address, paging.cursor, paging.limit)
-  Listing { items: page.items.map(from => SenderView { address: from }), next: page.next }
+  last_fallback = paging.cursor.strip_prefix(fallback_cursor)
+  var items = List<SenderView>()
+  if last_fallback is none {
+    page = state.routes.page_of_senders(address, paging.cursor, paging.limit)
+    items = page.items.map(from => SenderView.address(from))
+    if page.next is not none { return Listing { items, next: page.next } }
+  }
+
+  // One more than there's room for shows whether another page follows.
+  (after, room) = (DomainName.read(last_fallback else ""), paging.limit - items.size)
+  domains = state.routes.fallbacks_sending_to(address, after, room + 1)
+  shown = domains.first_items(room)
+  items.append(shown.map(domain => SenderView.fallback(domain)))
+  if domains.size <= room { return Listing { items, next: none } }
+  Listing { items, next: "{fallback_cursor}{shown.last()?.text() else ""}" }
 }
 
 fn remove(

@@ -205,3 +205,44 @@ test "an address that exists never uses the fallback, even if it's emptied or is
     expect seen_by(north, "*@a.test") == showing(undeliverable: ["*@a.test"])
   })
 }
+
+// All of an address's senders, read in pages of this size.
+fn all_senders(address: Str, limit: Int) -> List<Text> {
+  var found = List<Text>(), cursor = ""
+  loop {
+    page = scenes.senders(operator(), address, "?limit={limit}&cursor={cursor}")
+    count = page.int_at("items.size")
+    for i in 0..count { found.push(page.json_at("items.{i}")) }
+    if page.body.ends_with(`"next":null}`) {
+      expect 1 <= count <= limit
+      return found
+    }
+
+    expect count == limit
+    cursor = page.text_at("next")
+  }
+}
+
+test "the fallbacks that send to an address follow its other senders, in pages of any size" {
+  with_server(() => {
+    (north, south) = set_up()
+    _ = add_mailbox(north, "ann@a.test")
+    _ = add_alias(north, "info@a.test", ["ann@a.test"])
+    _ = alias_domain(north, "n.test", of: "a.test")
+    _ = catch_all(south, "b.test", ["ann@a.test"])
+    senders: List<Text> = [
+      `{"address":"info@a.test"}`,
+      `{"fallback":"b.test"}`,
+      `{"fallback":"n.test"}`,
+    ]
+    for limit in 1..=4 { expect all_senders("ann@a.test", limit) == senders }
+
+    _ = add_mailbox(north, "ann@n.test")
+    for limit in 1..=4 { expect all_senders("ann@a.test", limit) == senders[..2] }
+
+    // The two kinds of fallback share one order.
+    _ = alias_domain(south, "b.test", of: "a.test")
+    _ = catch_all(north, "n.test", ["ann@a.test"])
+    for limit in 1..=4 { expect all_senders("ann@a.test", limit) == senders }
+  })
+}

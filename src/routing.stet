@@ -399,6 +399,25 @@ pub fn Routes.page_of_senders(
   @table.all_with_key(it => it.target, address).page(cursor, limit, (from, _) => some(from))
 }
 
+// The first few domains, after the one given, whose fallbacks send straight to this address.
+pub fn Routes.fallbacks_sending_to(
+  self,
+  address: Address,
+  after: DomainName?,
+  count: Int,
+) -> List<DomainName> {
+  var found = List<DomainName>()
+  for row in @fallbacks.all_with_key(it => it.alias_of, address.domain).after(after) {
+    if found.size == count { break }
+    if @is_missing(Address { domain: row.key(), local: address.local }) { found.push(row.key()) }
+  }
+
+  found.append(@fallbacks.all_with_key(it => it.target, address).after(after).limit(count).keys())
+  found.sort()
+  found.truncate(count)
+  found
+}
+
 // ## Changing
 
 // Saves an address and its route. With none, either is taken away. That's checked too, if the
