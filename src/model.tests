@@ -23,23 +23,50 @@ fn Party.manages(self, account: Party?) -> Bool {
   account is some(it) and (it == self or @manages(it.above))
 }
 
-// These are in the order that the server sorts them in, which puts Bo between North's domains.
-table Spot | domain: Party? | text: Str {
-  ann1     | :ann           | "1@ann.test"
-  ann2     | :ann           | "2@ann.test"
-  ann3     | :ann           | "3@ann.test"
-  ann4     | :ann           | "4@ann.test"
-  bo1      | :bo            | "1@bo.test"
-  bo2      | :bo            | "2@bo.test"
-  bo3      | :bo            | "3@bo.test"
-  cy1      | :cy            | "1@cy.test"
-  cy2      | :cy            | "2@cy.test"
-  cy3      | :cy            | "3@cy.test"
-  far1     | none           | "1@far.test"
-  far2     | none           | "2@far.test"
+// These are in the order that the server sorts them in, which puts Bo between North's domains. No
+// action adds or names one that isn't drawn, so only a fallback can send mail there.
+table Spot | domain: Party? | text: Str    | is_drawn: Bool {
+  ann1     | :ann           | "1@ann.test" | true
+  ann2     | :ann           | "2@ann.test" | true
+  ann3     | :ann           | "3@ann.test" | true
+  ann4     | :ann           | "4@ann.test" | true
+  ann5     | :ann           | "5@ann.test" | false
+  bo1      | :bo            | "1@bo.test"  | true
+  bo2      | :bo            | "2@bo.test"  | true
+  bo3      | :bo            | "3@bo.test"  | true
+  bo4      | :bo            | "4@bo.test"  | false
+  bo5      | :bo            | "5@bo.test"  | false
+  cy1      | :cy            | "1@cy.test"  | true
+  cy2      | :cy            | "2@cy.test"  | true
+  cy3      | :cy            | "3@cy.test"  | true
+  cy4      | :cy            | "4@cy.test"  | false
+  cy5      | :cy            | "5@cy.test"  | false
+  far1     | none           | "1@far.test" | true
+  far2     | none           | "2@far.test" | true
+  far3     | none           | "3@far.test" | false
+  far4     | none           | "4@far.test" | false
+  far5     | none           | "5@far.test" | false
 }
 
-const hosted = Spot.all.filter(spot => spot.domain is not none)
+const drawn = Spot.all.filter(spot => spot.is_drawn)
+const hosted = drawn.filter(spot => spot.domain is not none)
+
+// None is the domain that isn't hosted here.
+fn name_of(domain: Party?) -> Text { "{domain?.name else "far"}.test" }
+
+fn Spot.namesake_at(self, domain: Party?) -> Spot {
+  Spot.all.first_where(it => it.domain == domain and it.text[0] == @text[0])
+    else panic("every domain has each name")
+}
+
+type Fallback = alias_of(Party?) | catch_all(List<Spot>)
+
+fn Fallback.json(self) -> Text {
+  match self {
+    :alias_of(domain) => json.object().put("domain", name_of(domain)).finish()
+    :catch_all(targets) => json.object().put("targets", texts(targets)).finish()
+  }
+}
 
 data Amounts { storage_mb: Int, addresses: Int }
 
@@ -50,6 +77,7 @@ type Action =
   | empty(Spot)
   | stop_forwarding(Spot)
   | remove(Spot)
+  | fall_back(Party, Fallback?)
   | grant(Party, Amounts)
   | suspend(Party, Bool)
   | limit(Int)
@@ -59,6 +87,7 @@ fn Action.lowest_allowed(self) -> Party? {
   match self {
     :mailbox(spot, _) | :send(spot, _, _) | :empty(spot) | :stop_forwarding(spot) | :remove(spot) =>
       spot.domain
+    :fall_back(domain, _) => domain
     :grant(account, _) | :suspend(account, _) => account.above
     :limit(_) => :olga
   }
@@ -69,6 +98,7 @@ data Model {
   mailboxes: Map<Spot, Int> = Map(),
   sends_to: Map<Spot, List<Spot>> = Map(),
   keeps_nothing: Set<Spot> = Set(),
+  fallbacks: Map<Party, Fallback> = Map(),
   suspensions: Set<(Party, Party)> = Set(),  // an account, and one who has suspended it
   limit: Int = 3,
 }
@@ -77,19 +107,39 @@ fn Model.exists(self, spot: Spot) -> Bool { @mailboxes.has(spot) or @sends_to.ha
 
 fn Model.is_emptied(self, spot: Spot) -> Bool { @sends_to.get(spot) is some([]) }
 
+// The fallback that routes this name, if one does.
+fn Model.fallback_for(self, spot: Spot) -> Fallback? {
+  if @exists(spot) { none } else { @fallbacks.get(try spot.domain) }
+}
+
+fn Model.next(self, spot: Spot) -> List<Spot> {
+  match @fallback_for(spot) {
+    none => @sends_to.get(spot) else []
+    some(:alias_of(domain)) => [spot.namesake_at(domain)]
+    some(:catch_all(targets)) => targets
+  }
+}
+
+fn Model.is_recipient(self, spot: Spot) -> Bool {
+  not @keeps_nothing.has(spot) and @fallback_for(spot) is none
+}
+
 fn Model.used(self, account: Party) -> Amounts {
   own = Spot.all.filter(spot => spot.domain == account and @exists(spot))
   shares = own.map(spot => Amounts { storage_mb: @mailboxes.get(spot) else 0, addresses: 1 })
     + domains.filter(domain => domain.above == account).map(domain => @granted[domain])
-  Amounts { storage_mb: shares.sum(it => it.storage_mb), addresses: shares.sum(it => it.addresses) }
+  Amounts {
+    storage_mb: shares.sum(it => it.storage_mb),
+    addresses: shares.sum(it => it.addresses) + if @fallbacks.has(account) { 1 } else { 0 },
+  }
 }
 
 // Where a message gets to in one or more hops.
 fn Model.beyond(self, spot: Spot) -> Set<Spot> {
-  var reached = Set.of(@sends_to.get(spot) else [])
+  var reached = Set.of(@next(spot))
   loop {
     known = reached.keys()
-    for from in known { reached.extend(@sends_to.get(from) else []) }
+    for from in known { reached.extend(@next(from)) }
     if reached.size == known.size { return reached }
   }
 }
@@ -137,25 +187,44 @@ fn Model.fault(self, caller: Party, action: Action) -> Refused? {
   }
 
   if Spot.all.any(spot => @beyond(spot).has(spot)) {
-    :send(spot, targets, _) = action else panic("only new targets can make a circle")
-    address = targets.first_where(target => @visited(target).has(spot))
+    address = match action {
+      :send(spot, targets, _) => targets.first_where(target => @visited(target).has(spot))
+      :fall_back(domain, some(:catch_all(targets))) => targets.first_where(target => {
+        @visited(target).any(stop => stop.domain == domain and not @exists(stop))
+      })
+      else => none
+    }
+
     return Refused { code: "circle", address }
   }
 
-  over = Spot.all.filter(spot => @visited(spot).count(end => not @keeps_nothing.has(end)) > @limit)
+  over = Spot.all.filter(spot => @visited(spot).count(end => @is_recipient(end)) > @limit)
   if over.is_empty() { return none }
 
-  own = over.filter(spot => caller.manages(spot.domain))
+  own = over.filter(spot => caller.manages(spot.domain) and @exists(spot))
   address = own.first_where(spot => not own.any(other => @beyond(spot).has(other)))
   Refused { code: "too_many_recipients", address }
 }
 
 fn Model.preview(self, caller: Party, spot: Spot) -> Text {
   own = @visited(spot).filter(stop => caller.manages(stop.domain))
-  named = Spot.all.filter(target => own.any(stop => (@sends_to.get(stop) else []).has(target)))
+  var considered = Set.of([spot])
+  for stop in own {
+    if @fallback_for(stop) is not some(:alias_of(_)) { considered.extend(@next(stop)) }
+  }
+
+  for _ in domains {
+    for name in considered.keys() {
+      if caller.manages(name.domain) and @fallback_for(name) is some(:alias_of(_)) {
+        considered.extend(@next(name))
+      }
+    }
+  }
+
+  named = Spot.all.filter(it => considered.has(it))
   undeliverable = Spot.all.filter(it => {
     if @exists(it) { return own.has(it) and @is_emptied(it) }
-    named.has(it) and caller.manages(it.domain)
+    named.has(it) and caller.manages(it.domain) and @next(it).is_empty()
   })
 
   json.object()
@@ -210,6 +279,14 @@ fn Model.act(edit self, caller: Party, client: TestClient, action: Action) -> Re
       _ = @mailboxes.swap_remove(spot)
       scenes.remove(client, spot.text)
     }
+    :fall_back(domain, none) => {
+      _ = @fallbacks.swap_remove(domain)
+      client.delete("{domain.path}/fallback")
+    }
+    :fall_back(domain, some(fallback)) => {
+      @fallbacks[domain] = fallback
+      client.put("{domain.path}/fallback", fallback.json())
+    }
     :grant(account, amounts) => {
       @granted[account] = amounts
       client.put("{account.path}/allowance", allowance(amounts.storage_mb, amounts.addresses))
@@ -234,13 +311,25 @@ fn pick<T: Copy + Owned>(edit rng: random.Rng, choices: [T]) -> T {
   choices[rng.below(choices.size)]
 }
 
-fn random_action(edit rng: random.Rng) -> Action {
+fn random_fallback(edit rng: random.Rng) -> Fallback? {
+  match rng.below(5) {
+    0 => none
+    1..=2 => :alias_of(pick(edit rng, drawn).domain)
+    else => {
+      var targets = List<Spot>()
+      for _ in 0..rng.below(4) { targets.push_unique(pick(edit rng, drawn)) }
+      :catch_all(targets)
+    }
+  }
+}
+
+fn random_action(edit rng: random.Rng, has_fallbacks: Bool) -> Action {
   (spot, number) = (pick(edit rng, hosted), 1 + rng.below(4))
-  match rng.below(31) {
+  match rng.below(if has_fallbacks { 42 } else { 31 }) {
     0..=3 => :mailbox(spot, number)
     4..=15 => {
       var targets = List<Spot>()
-      for _ in 0..=rng.below(3) { targets.push(pick(edit rng, Spot.all)) }
+      for _ in 0..=rng.below(3) { targets.push(pick(edit rng, drawn)) }
       :send(spot, targets, keep_copy: number > 2)
     }
     16 => :stop_forwarding(spot)
@@ -253,7 +342,9 @@ fn random_action(edit rng: random.Rng) -> Action {
     })
     23..=24 => :empty(spot)
     25..=29 => :suspend(pick(edit rng, resellers[..] + domains), number == 1)
-    else => :limit(number + 1)
+    30 => :limit(number + 1)
+    31..=33 => :remove(spot)
+    else => :fall_back(pick(edit rng, domains), random_fallback(edit rng))
   }
 }
 
@@ -276,7 +367,8 @@ fn expect_refusal(reply: Reply, refused: Refused) {
 fn expect_same_view(model: Model, caller: Party, client: TestClient) {
   for spot in hosted {
     shown = client.get("{scenes.path_of("addresses", spot.text)}/preview")
-    if model.exists(spot) and caller.manages(spot.domain) {
+    if (model.exists(spot) or model.fallback_for(spot) is not none)
+        and caller.manages(spot.domain) {
       expect shown.body == model.preview(caller, spot)
     } else {
       expect shown.status() == 404
@@ -289,6 +381,11 @@ fn expect_same_view(model: Model, caller: Party, client: TestClient) {
       expect shown.json_at("allowance") == allowance(granted.storage_mb, granted.addresses)
       expect shown.json_at("suspended") == "{model.is_suspended(account)}"
       expect shown.json_at("used") == allowance(used.storage_mb, used.addresses)
+      if model.fallbacks.get(account) is some(fallback) {
+        expect shown.json_at("fallback") == fallback.json()
+      } else {
+        expect not shown.contains("fallback")
+      }
     } else {
       expect shown.status() == 404
     }
@@ -303,7 +400,14 @@ fn expect_same_senders(model: Model, caller: Party, client: TestClient, spot: Sp
     expect scenes.refusal(shown) == "403 forbidden"
   } else {
     senders = Spot.all.filter(from => (model.sends_to.get(from) else []).has(spot))
+    fallbacks = domains.filter(domain => match model.fallbacks.get(domain) {
+      none => false
+      some(:alias_of(other)) => other == spot.domain and not model.exists(spot.namesake_at(domain))
+      some(:catch_all(targets)) => targets.has(spot)
+    })
+
     items = senders.map(from => json.object().put("address", from.text).finish())
+      + fallbacks.map(domain => json.object().put("fallback", name_of(domain)).finish())
     expect shown.json_at("items") == "[{items.join(",")}]"
   }
 }
@@ -326,20 +430,23 @@ fn add_accounts() -> Model {
 // Starting a server is the slow part, so this has a few long runs and not many short ones.
 test "the server agrees with the model" with scenarios {
   set_time_limit(5m)
-  seed = each(1, 2, 3)
+  seed = each(1..=5)
+  has_fallbacks = seed > 3
   with_server(() => {
     var model = add_accounts(), rng = random.new(seed), met = Set<(Text, Bool)>()
     clients =
       Party.all.map(it => if it is :olga { operator() } else { holder_of(it.path, it.name) })
-    for _ in 0..1_200 {
-      action = random_action(edit rng)
+    for _ in 0..if has_fallbacks { 2_000 } else { 1_200 } {
+      action = random_action(edit rng, has_fallbacks)
       caller = random_caller(edit rng, action)
       var proposed = copy model
       reply = proposed.act(caller, clients[Int(caller)], action) else continue
       bar = model.bar(caller, action)
 
       // Whatever aliases there are by now, nobody is stuck with sending their mail to someone.
-      if action is :empty(spot) and caller.manages(spot.domain) and bar is none {
+      is_emptying = action is :empty(_)
+        or (action is :fall_back(domain, some(:catch_all([]))) and model.fallbacks.has(domain))
+      if is_emptying and caller.manages(action.lowest_allowed()) and bar is none {
         expect reply.status() == 200
       }
 
@@ -358,10 +465,11 @@ test "the server agrees with the model" with scenarios {
 
       viewer = pick(edit rng, Party.all)
       expect_same_view(model, viewer, clients[Int(viewer)])
-      expect_same_senders(model, viewer, clients[Int(viewer)], pick(edit rng, Spot.all))
+      expect_same_senders(model, viewer, clients[Int(viewer)], pick(edit rng, drawn))
     }
 
-    // The run met every code, and too many recipients both with an address and without.
-    expect met.size == 9
+    // The run met every code, and too many recipients both with an address and without. Only
+    // fallbacks can make a circle that has none.
+    expect met.size == if has_fallbacks { 10 } else { 9 }
   })
 }
