@@ -29,7 +29,11 @@ fn Routes.upstream(self, nodes: [Node]) -> Set<Node> {
   // A proof can't use `graph.reachable` here, since it doesn't know that reading an index returns.
   var found = Set.of(nodes), waiting = found.keys()
   while waiting.pop() is some(to) {
-    senders = @senders(to).filter(from => not found.has(from))
+    // A list that only names addresses that exist has nothing to do with their domain's fallback.
+    senders = @senders(to).filter(from => {
+      not found.has(from) and if to is :rest(domain) { @sends_to_rest(from, domain) } else { true }
+    })
+
     found.extend(senders)
     waiting.append(senders)
   }
@@ -41,17 +45,18 @@ fn Routes.upstream(self, nodes: [Node]) -> Set<Node> {
 fn Routes.senders(self, node: Node) -> List<Node> {
   match node {
     :at(address) => {
-      lists = @table.all_with_key(it => it.target, address).keys()
+      lists = nodes_at(@table.all_with_key(it => it.target, address).keys())
+      if @fallbacks.size() == 0 { return lists }
+
       catch_alls = @fallbacks.all_with_key(it => it.target, address).keys()
       namesakes =
         @alias_domains(address.domain).map(domain => Address { domain, local: address.local })
-      nodes_at(lists) + rests_of(catch_alls) + nodes_at(namesakes.filter(it => @is_missing(it)))
+      lists + rests_of(catch_alls) + nodes_at(namesakes.filter(it => @is_missing(it)))
     }
     :rest(domain) => {
       lists = @table.all_with_key(it => it.target_domain, domain).keys()
       catch_alls = @fallbacks.all_with_key(it => it.target_domain, domain).keys()
-      (nodes_at(lists) + rests_of(catch_alls)).filter(from => @names_a_missing(from, domain))
-        + rests_of(@alias_domains(domain))
+      nodes_at(lists) + rests_of(catch_alls + @alias_domains(domain))
     }
   }
 }
@@ -64,9 +69,12 @@ fn Routes.alias_domains(self, domain: DomainName) -> List<DomainName> {
   @fallbacks.all_with_key(it => it.alias_of, domain).keys()
 }
 
-// Whether one of the node's targets is a name that this domain lacks.
-fn Routes.names_a_missing(self, node: Node, domain: DomainName) -> Bool {
-  @targets(node).any(to => to is :at(target) and target.domain == domain and @is_missing(target))
+// Whether the node sends to the rest of this domain, or to a name that it lacks.
+fn Routes.sends_to_rest(self, node: Node, domain: DomainName) -> Bool {
+  @targets(node).any(to => match to {
+    :at(target) => target.domain == domain and @is_missing(target)
+    :rest(other) => other == domain
+  })
 }
 
 // Mail from `start` gets into a circle.

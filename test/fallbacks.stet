@@ -8,7 +8,7 @@ import web
 
 const token: Literal = "an-operator-token-for-the-script"
 const most_targets = 10_000
-const alias_domain_count = 2_000
+const alias_domain_count = 10_000
 
 fn start() -> exec.Child {
   program = settings.program("PROGRAM") else panic("PROGRAM isn't set")
