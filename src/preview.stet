@@ -1,6 +1,7 @@
 // Shows where a message would end up, as far as the caller may know.
+part proofs/preview
+
 import error
-import graph
 import json { Json }
 import server/http { Request, SignedIn }
 import server/verbs { Verbs }
@@ -160,18 +161,39 @@ fn preview(state: State, actor: Actor, address: Address) -> Preview {
     fail error.not_found()
   }
 
-  own = state.routes.downstream(:at(address))
-    .into_list()
-    .filter(stop => owns_node(state, actor, stop))
-  mailboxes = addresses_among(own.filter(stop => state.routes.is_recipient(stop)))
-  emptied = addresses_among(own.filter(stop => state.routes.is_emptied(stop)))
-  considered = with_passed_on(state, actor, [copy address] + targets_of(state, own).into_list())
-  lost = considered.filter(it => loses(state, actor, it))
+  own = own_stops(state, actor, address)
+  considered = considered_names(state, actor, address, own)
+  proof considered_names_are_known(state, actor, address)
   Preview {
-    mailboxes: in_order(Set.of(mailboxes)),
-    undeliverable: in_order(lost.union(Set.of(emptied))),
+    mailboxes: in_order(
+      Set.of(addresses_among(own.filter(stop => state.routes.is_recipient(stop))))
+    ),
+    undeliverable: in_order(undeliverable(state, actor, own, considered)),
     elsewhere: in_order(considered.filter(it => not access.manages(state, actor, it.domain))),
   }
+}
+
+fn undeliverable(
+  state: State,
+  actor: Actor,
+  own: [Node],
+  considered: Set<Address>,
+) -> Set<Address> {
+  claim every name: Address {
+    result.has(name)
+      == ((considered.has(name) and is_lost(state, actor, name))
+        or (own.has(:at(name)) and state.routes.goes_nowhere(:at(name))))
+  }
+
+  emptied = addresses_among(own.filter(stop => state.routes.is_emptied(stop)))
+  considered.filter(it => loses(state, actor, it)).union(Set.of(emptied))
+}
+
+// The actor's own addresses and catch-alls that the message reaches.
+fn own_stops(state: State, actor: Actor, address: Address) -> List<Node> {
+  claim are_own_stops(state, actor, address, result)
+
+  state.routes.downstream(:at(address)).into_list().filter(stop => owns_node(state, actor, stop))
 }
 
 fn owns_node(state: State, actor: Actor, node: Node) -> Bool {
@@ -189,21 +211,67 @@ fn targets_of(state: State, stops: [Node]) -> Set<Address> {
   }
 
   var targets = Set<Address>()
-  for stop in stops { targets.extend(addresses_among(state.routes.targets(stop))) }
+  for done, stop in stops {
+    invariant every target: Address {
+      targets.has(target)
+        == any earlier in stops[..done] { state.routes.sends(earlier, :at(target)) }
+    }
+
+    targets.extend(addresses_among(state.routes.targets(stop)))
+  }
+
   targets
 }
 
-// These names, and all that the actor's alias domains pass them on to.
-fn with_passed_on(state: State, actor: Actor, names: [Address]) -> Set<Address> {
-  graph.reachable(names, name => passed_on(state, actor, name))
+// The address and the targets of these stops, and all that the actor's alias domains pass them on
+// to.
+fn considered_names(state: State, actor: Actor, address: Address, own: [Node]) -> Set<Address> {
+  proved require are_own_stops(state, actor, address, own)
+  claim every name: Address {
+    result.has(name) == is_considered(state, actor, address, name)
+  }
+
+  var found = targets_of(state, own)
+  found.add(address)
+  prove every name: Address {
+    found.has(name) == is_considered_in(state, actor, address, name, Hops { count: 0 })
+  }
+
+  var waiting = found.keys()
+  while waiting.pop() is some(name) {
+    invariant every each in waiting { found.has(each) }
+    invariant every each: Address {
+      if each == address or is_own_target(state, actor, address, each) { found.has(each) }
+    }
+
+    invariant every each: Address {
+      if found.has(each) { is_considered(state, actor, address, each) }
+    }
+
+    invariant every done: Address, to: Address {
+      if passes(state, actor, done, to) and found.has(done) and not waiting.has(done) {
+        found.has(to)
+      }
+    }
+
+    next = passed_on(state, actor, name) else continue
+    proof one_more_hop(state, actor, address, name, next)
+    if found.add(next) { waiting.push(next) }
+  }
+
+  proof holds_of_all_considered(state, actor, address, name => found.has(name))
+  found
 }
 
-fn passed_on(state: State, actor: Actor, name: Address) -> List<Address> {
-  claim every to: Address { result.has(to) == passes(state, actor, name, to) }
+fn passed_on(state: State, actor: Actor, name: Address) -> Address? {
+  claim every to: Address { (result == to) == passes(state, actor, name, to) }
 
-  domain = state.routes.aliased_domain(name.domain) else return []
-  if not access.manages(state, actor, name.domain) or state.routes.addresses.has(name) { return [] }
-  [Address { domain, local: name.local }]
+  domain = try state.routes.aliased_domain(name.domain)
+  if not access.manages(state, actor, name.domain) or state.routes.addresses.has(name) {
+    return none
+  }
+
+  Address { domain, local: name.local }
 }
 
 fn loses(state: State, actor: Actor, name: Address) -> Bool {

@@ -3,9 +3,8 @@
 //
 // Without a fallback, an address with no route is one recipient, whether it's a mailbox, is hosted
 // somewhere else or doesn't exist. So no check here can give away which of those it is.
-part walks, proofs/paths, proofs/routing
+part walks, proofs/paths, proofs/routing, proofs/walks
 
-import graph
 import json { Json }
 import server/store
 import ./counting
@@ -70,7 +69,12 @@ pub FallbackIndexes is store.Indexes<DomainName, Fallback> {
 
     match fallback {
       :domain(other) => @alias_of.add(other)
-      :targets(targets) => for target in targets {
+      :targets(targets) => for done, target in targets {
+        invariant every key: DomainName {
+          @target_domain.has(key)
+            == ((old @target_domain).has(key) or targets[..done].any(it => it.domain == key))
+        }
+
         @target.add(target)
         @target_domain.add(target.domain)
       }
@@ -223,6 +227,16 @@ pub spec fn Routes.is_cut_back_by(self, address: Address, entry: Entry?, route: 
 pub spec fn Routes.is_fallback_cut_back_by(self, domain: DomainName, fallback: Fallback?) -> Bool {
   fallback is some(:targets(targets)) and every target in targets {
     @fallbacks.row(domain) is some(:targets(known)) and known.has(target)
+  }
+}
+
+// A fallback never takes mail from an address that exists.
+pub proof fn fallbacks_leave_addresses_alone(routes: Routes, address: Address) {
+  require routes.addresses.row(address) is not none
+  claim routes.receives(:at(address)) == (routes.row(address)?.keeps_copy else true)
+  claim every to: Node {
+    routes.sends(:at(address), to)
+      == (routes.row(address) is some(route) and to is :at(target) and route.targets.has(target))
   }
 }
 
@@ -381,6 +395,11 @@ pub fn Routes.is_recipient(self, node: Node) -> Bool {
 pub fn Routes.is_emptied(self, node: Node) -> Bool {
   claim result == @goes_nowhere(node)
 
+  prove if @way_of(node) is :listed(route) and route.targets.size > 0 {
+    @sends(node, :at(route.targets[0]))
+  }
+
+  prove if @way_of(node) is :passed(next) { @sends(node, next) }
   @way(node) == :listed(to_nobody)
 }
 
@@ -464,14 +483,16 @@ pub fn Routes.set(
 
   changed = @with_address(address, entry, route)
   if @is_cutting_back(address, entry, route) {
-    proof cutting_back_is_safe(self, changed)
+    proof cutting_an_address_back(self, changed, address)
     self = changed
     return
   }
 
   node = Node.at(address)
-  proof only_upstream_matters(self, changed, node)
   affected = changed.upstream([copy node])
+  proof an_address_is_one_node(self, changed, address)
+  proof only_upstream_matters(self, changed, node, affected.keys())
+  proof targets_show_circles(self, changed, node, affected.keys())
   if changed.first_into_circle(changed.targets(node), affected) is some(back) {
     fail Refusal.circle(if route is not none and back is :at(target) { target } else { none })
   }
@@ -482,6 +503,11 @@ pub fn Routes.set(
 
 // Only a row that differs is written, since a route may be long.
 fn Routes.with_address(self, address: Address, entry: Entry?, route: Route?) -> Routes {
+  claim result.is_edit_of(self, address)
+  claim result.row(address) == route and result.table.differs_only_at(@table, address)
+  claim result.addresses.row(address) == entry
+    and result.addresses.differs_only_at(@addresses, address)
+
   var changed = copy self
   if @addresses.get(address) != entry {
     if entry is some(new) {
@@ -550,15 +576,26 @@ pub fn Routes.set_fallback(
   }
 
   if @is_cutting_fallback_back(domain, fallback) {
+    proof cutting_a_fallback_back(self, changed, domain)
     self = changed
     return
   }
 
   rest = Node.rest(domain)
   affected = changed.upstream([copy rest])
+  proof a_fallback_is_the_rest(self, changed, domain)
+  proof only_upstream_matters(self, changed, rest, affected.keys())
 
   // An alias domain sends each name its own way, so a circle may pass through any list above it.
   is_alias_domain = fallback is some(:domain(_))
+  proof {
+    if is_alias_domain {
+      circles_have_more_than_missing_names(changed)
+    } else {
+      targets_show_circles(self, changed, rest, affected.keys())
+    }
+  }
+
   starts = if is_alias_domain { affected.keys() } else { changed.targets(rest) }
   if changed.first_into_circle(starts, affected) is some(back) {
     fail Refusal.circle(if not is_alias_domain and back is :at(target) { target } else { none })
@@ -601,15 +638,14 @@ pub fn Routes.set_max_recipients(edit self, limit: RecipientLimit, may_name: fn(
 // Fails if any of these nodes is over the limit. There must be no circle.
 fn Routes.check_counts(self, nodes: [Node], may_name: fn(Address) -> Bool) {
   claim never fails :circle(_)
-  claim if succeeds {
-    every node in nodes { not @is_over(node) }
-  }
+  claim if succeeds and @is_only_over_at(nodes) { @is_within_limit() }
 
   claim if fails :too_many(some(named)) { @can_name(named, may_name) }
   claim if @has_no_circle() and @is_only_over_at(nodes) and fails refusal {
     @calls_for(refusal, may_name)
   }
 
+  proof missing_names_reach_no_more(self)
   over = counting.over_limit(self, nodes, @max_recipients)
   if not over.is_empty() {
     own = over.filter(

@@ -1,3 +1,4 @@
+import graph
 import random
 
 fn at(name: Str) -> Address {

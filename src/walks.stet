@@ -5,17 +5,35 @@ part of routing
 pub fn Routes.downstream(self, node: Node) -> Set<Node> {
   claim every to: Node { result.has(to) == @leads_to(node, to) }
 
-  reached = graph.reachable([copy node], from => @targets(from))
-  proof walk_is_exact(self, node, reached)
-  reached
+  // A proof can't use `graph.reachable` here, since it doesn't know that reading a table returns.
+  var found = Set.of([copy node]), waiting = found.keys()
+  proof first_hop(self, node, node)
+  while waiting.pop() is some(from) {
+    invariant found.has(node) and every each in waiting { found.has(each) }
+    invariant every to: Node {
+      if found.has(to) { @leads_to(node, to) }
+    }
+
+    invariant every done: Node, to: Node {
+      if @sends(done, to) and found.has(done) and not waiting.has(done) { found.has(to) }
+    }
+
+    targets = @targets(from).filter(to => not found.has(to))
+    prove every to: Node {
+      if @sends(from, to) { @leads_to(node, to) }
+    } by {
+      last_hop(self, node, from, to)
+    }
+
+    found.extend(targets)
+    waiting.append(targets)
+  }
+
+  proof stays_inside(self, stop => found.has(stop))
+  found
 }
 
 // There's no end to the names that a domain lacks, so in a region, its `rest` stands for them all.
-spec fn Routes.is_in(self, node: Node, region: [Node]) -> Bool {
-  region.has(node)
-    or (node is :at(address) and @lacks(address) and region.has(:rest(address.domain)))
-}
-
 fn Routes.is_inside(self, node: Node, region: Set<Node>) -> Bool {
   claim result == @is_in(node, region.keys())
 
@@ -26,14 +44,20 @@ fn Routes.is_inside(self, node: Node, region: Set<Node>) -> Bool {
 // A region that has these nodes, and all whose mail passes through one or ends at one. Once it has
 // the rest of a domain, it may have more than that.
 fn Routes.upstream(self, nodes: [Node]) -> Set<Node> {
-  // A proof can't use `graph.reachable` here, since it doesn't know that reading an index returns.
-  var found = Set.of(nodes), waiting = found.keys()
-  while waiting.pop() is some(to) {
-    // A list that only names addresses that exist has nothing to do with their domain's fallback.
-    senders = @senders(to).filter(from => {
-      not found.has(from) and if to is :rest(domain) { @sends_to_rest(from, domain) } else { true }
-    })
+  claim every node in nodes { result.has(node) }
+  claim @is_closed(result.keys())
 
+  var found = Set.of(nodes), waiting = found.keys()
+  while waiting.pop() is some(node) {
+    invariant every each in nodes { found.has(each) }
+    invariant every each in waiting { found.has(each) }
+    invariant every done: Node, from: Node, to: Node {
+      if found.has(done) and not waiting.has(done) and @stands_for(done, to) and @sends(from, to) {
+        @is_in(from, found.keys())
+      }
+    }
+
+    senders = @new_senders(node, found)
     found.extend(senders)
     waiting.append(senders)
   }
@@ -41,8 +65,34 @@ fn Routes.upstream(self, nodes: [Node]) -> Set<Node> {
   found
 }
 
-// A region that has all who send straight to this node, or to a name that it stands for.
+// What the region needs, to have all that sends straight to a name that this node stands for.
+fn Routes.new_senders(self, node: Node, region: Set<Node>) -> List<Node> {
+  proved require region.has(node)
+  claim every from: Node, to: Node {
+    if @stands_for(node, to) and @sends(from, to) {
+      @is_in(from, region.keys()) or @is_in(from, result)
+    }
+  }
+
+  senders = @senders(node).filter(from => not region.has(from))
+  :rest(domain) = node else return senders
+  proof senders_of_the_rest(self, domain)
+
+  // A list that only names addresses that exist has nothing to do with their domain's fallback.
+  senders.filter(from => @sends_to_rest(from, domain))
+}
+
+// Those that send straight to an address. For the rest of a domain, it's the domain's alias
+// domains, and the lists that name any address there.
 fn Routes.senders(self, node: Node) -> List<Node> {
+  claim every from: Node {
+    if node is :at(_) and @sends(from, node) { result.has(from) }
+  }
+
+  claim every from: Node {
+    if node is :rest(domain) and @names_domain(from, domain) { result.has(from) }
+  }
+
   match node {
     :at(address) => {
       lists = nodes_at(@table.all_with_key(it => it.target, address).keys())
@@ -71,6 +121,10 @@ fn Routes.alias_domains(self, domain: DomainName) -> List<DomainName> {
 
 // Whether the node sends to the rest of this domain, or to a name that it lacks.
 fn Routes.sends_to_rest(self, node: Node, domain: DomainName) -> Bool {
+  claim every to: Node {
+    if @stands_for(:rest(domain), to) and @sends(node, to) { result }
+  }
+
   @targets(node).any(to => match to {
     :at(target) => target.domain == domain and @is_missing(target)
     :rest(other) => other == domain
@@ -85,8 +139,24 @@ data Visit { node: Node, is_entered: Bool }
 
 // The part of the region that these lead to, with each node after its targets.
 fn Routes.bottom_up(self, starts: [Node], region: Set<Node>) -> Set<Node> {
+  claim if succeeds { @is_bottom_up(result.keys(), region.keys()) }
+  claim if succeeds {
+    every start in starts {
+      if @is_in(start, region.keys()) { result.has(start) }
+    }
+  }
+
+  claim if fails circle {
+    starts.has(circle.start) and @leads_into_circle(circle.start)
+  }
+
   var order = Set<Node>()
-  for start in starts {
+  for done, start in starts {
+    invariant @is_bottom_up(order.keys(), region.keys())
+    invariant every earlier in starts[..done] {
+      if @is_in(earlier, region.keys()) { order.has(earlier) }
+    }
+
     if @is_inside(start, region) and not @add_bottom_up(start, region, edit order) {
       fail Circle { start }
     }
@@ -97,15 +167,41 @@ fn Routes.bottom_up(self, starts: [Node], region: Set<Node>) -> Set<Node> {
 
 // Returns false if it meets a circle.
 fn Routes.add_bottom_up(self, start: Node, region: Set<Node>, edit order: Set<Node>) -> Bool {
+  proved require @is_bottom_up(order.keys(), region.keys())
+  claim @is_bottom_up(order.keys(), region.keys())
+  claim every node: Node {
+    if (old order).has(node) { order.has(node) }
+  }
+
+  claim if result { order.has(start) } else { @leads_into_circle(start) }
+
   var entered = Set<Node>(), waiting: List<Visit> = [Visit { node: start, is_entered: false }]
+  proof first_hop(self, start, start)
   while waiting.pop() is some(visit) {
+    invariant @is_bottom_up(order.keys(), region.keys())
+    invariant every node: Node {
+      if (old order).has(node) { order.has(node) }
+    }
+
+    invariant order.has(start) or (waiting.size > 0 and waiting[0].node == start)
+    invariant @is_a_descent(waiting, start)
+    invariant @awaits_targets(waiting, order.keys(), region.keys())
+    invariant every node: Node {
+      if entered.has(node) {
+        order.has(node) or waiting.has(Visit { node, is_entered: true })
+      }
+    }
+
     if visit.is_entered { order.add(visit.node) }
     if order.has(visit.node) { continue }
     if not entered.add(visit.node) { return false }
 
     below = @targets(visit.node).filter(to => @is_inside(to, region))
+    spec before = waiting
+    spec popped = visit
     waiting.push(Visit { node: visit.node, is_entered: true })
     waiting.append(below.map(node => Visit { node, is_entered: false }))
+    proof entering(self, start, before, popped, below, waiting, order.keys(), region.keys())
   }
 
   true
@@ -113,20 +209,53 @@ fn Routes.add_bottom_up(self, start: Node, region: Set<Node>, edit order: Set<No
 
 // The first of these whose mail gets into a circle in the region.
 fn Routes.first_into_circle(self, starts: [Node], region: Set<Node>) -> Node? {
-  _ = @bottom_up(starts, region) catch circle { return circle.start }
+  proved require @is_closed(region.keys())
+  claim if result is some(start) { starts.has(start) and @leads_into_circle(start) }
+  claim if result is none {
+    every start in starts {
+      if @is_in(start, region.keys()) { not @is_above(start, start) }
+    }
+  }
+
+  order = @bottom_up(starts, region) catch circle { return circle.start }
+  prove every at, node in order.keys() {
+    if @is_in(node, region.keys()) { not @is_above(node, node) }
+  } by {
+    order_has_no_circle(self, order.keys(), region.keys(), at)
+  }
+
   none
 }
 
 // Which of these nodes, and of those between them, are above any of them. There must be no circle.
 fn Routes.above_any(self, nodes: [Node]) -> Set<Node> {
-  region = @upstream(nodes.flat_map(node => @senders(node)))
-  order = @bottom_up(nodes, region) catch _ { panic("there's no circle") }
+  proved require every node in nodes { node is :at(_) }
+  claim every node in nodes { result.has(node) == @is_above_any(node, nodes) }
+
+  region = @upstream(@senders_of_any(nodes))
+  proof region_of_senders(self, region.keys(), nodes)
+  order = (@bottom_up(nodes, region) catch _ { panic("there's no circle") }).into_list()
   var ends = Set.of(nodes), above = Set<Node>()
-  for node in order {
+  for done, node in order {
+    invariant every from: Node {
+      above.has(from) == (order[..done].has(from) and @is_above_any(from, nodes))
+    }
+
+    proof above_by_targets(self, order, region.keys(), done, nodes)
     if @targets(node).any(to => ends.has(to) or above.has(to)) { above.add(node) }
   }
 
   above
+}
+
+fn Routes.senders_of_any(self, nodes: [Node]) -> List<Node> {
+  claim every to in nodes {
+    every from: Node {
+      if to is :at(_) and @sends(from, to) { result.has(from) }
+    }
+  }
+
+  nodes.flat_map(node => @senders(node))
 }
 
 // The first by name, of the addresses among these that lead to none of the others. Any other

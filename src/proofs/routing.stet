@@ -5,109 +5,276 @@ spec fn Routes.is_above_any(self, from: Node, ends: [Node]) -> Bool {
   any end in ends { @is_above(from, end) }
 }
 
+// Whether these routes and their limit are the same as before, except where this node stands.
 spec fn Routes.differs_only_at(self, before: Routes, node: Node) -> Bool {
-  @max_recipients == before.max_recipients
-    and every other: Node { other == node or @way_of(other) == before.way_of(other) }
+  @max_recipients == before.max_recipients and every other: Node {
+    @stands_for(node, other) or @way_of(other) == before.way_of(other)
+  }
 }
 
+// Missing names are left out, since one is only over the limit if something else is.
 spec fn Routes.is_only_over_at(self, nodes: [Node]) -> Bool {
   every node: Node {
-    if @is_over(node) { nodes.has(node) }
+    if @is_over(node) { nodes.has(node) or @is_missing_name(node) }
   }
 }
 
-proof fn walk_is_exact(routes: Routes, from: Node, found: Set<Node>) {
-  require found.has(from)
-  require every a: Node, b: Node {
-    if found.has(a) and routes.sends(a, b) { found.has(b) }
-  }
+// ## Changing one address or fallback
 
-  require every at, stop in found.keys() {
-    stop == from or any earlier in 0..at { routes.sends(found.keys()[earlier], stop) }
-  }
-
-  claim every to: Node { found.has(to) == routes.leads_to(from, to) }
-
-  stays_inside(routes, stop => found.has(stop))
-  first_found_are_reached(routes, from, found.keys(), found.size)
+proof fn an_address_is_one_node(before: Routes, after: Routes, address: Address) {
+  require after.is_edit_of(before, address)
+  claim after.differs_only_at(before, :at(address))
 }
 
-proof fn first_found_are_reached(routes: Routes, from: Node, found: [Node], count: Int) {
-  require 0 <= count <= found.size
-  require every at, stop in found {
-    stop == from or any earlier in 0..at { routes.sends(found[earlier], stop) }
-  }
+proof fn a_fallback_is_the_rest(before: Routes, after: Routes, domain: DomainName) {
+  require after.is_fallback_edit_of(before, domain)
+  claim after.differs_only_at(before, :rest(domain))
+}
 
-  claim every at in 0..count { routes.leads_to(from, found[at]) }
-  decreases count
-
-  if count > 0 {
-    first_found_are_reached(routes, from, found, count - 1)
-    prove every earlier in 0..count - 1 {
-      if routes.sends(found[earlier], found[count - 1]) { routes.leads_to(from, found[count - 1]) }
-    } by {
-      last_hop(routes, from, found[earlier], found[count - 1])
+// Only what leads to the change can be on a new circle, or reach more.
+proof fn only_upstream_matters(before: Routes, after: Routes, node: Node, region: [Node]) {
+  require after.differs_only_at(before, node), after.is_closed(region), region.has(node)
+  claim if before.is_within_limit() { after.is_only_over_at(region) }
+  claim if before.has_no_circle() {
+    every from: Node {
+      if after.is_above(from, from) { after.is_in(from, region) }
     }
   }
+
+  region_has_all_above(after, region)
+  prove every from: Node {
+    if not after.is_in(from, region) {
+      after.is_over(from) == before.is_over(from)
+        and after.is_above(from, from) == before.is_above(from, from)
+    }
+  } by {
+    same_below(after, before, from)
+  }
 }
 
-// ## Changing one route
+// Two nodes that lead to each other are both on a circle, if either is.
+proof fn same_circle(routes: Routes, one: Node, other: Node) {
+  require routes.is_above(one, one), routes.leads_to(one, other), routes.leads_to(other, one)
+  claim routes.is_above(other, other)
 
-// A path that's new goes through the changed node.
-proof fn path_is_old(before: Routes, after: Routes, node: Node, from: Node, to: Node) {
-  require after.differs_only_at(before, node)
-  claim if after.is_above(from, to) {
-    before.is_above(from, to) or (after.leads_to(from, node) and after.is_above(node, to))
+  first_hop(routes, one, other)
+  if one != other { stays_above(routes, other, one, other) }
+}
+
+// A circle whose nodes all send as they did was there before.
+proof fn circle_is_old(before: Routes, after: Routes, from: Node) {
+  require after.is_above(from, from)
+  require every stop: Node {
+    if after.leads_to(from, stop) and after.leads_to(stop, from) {
+      after.way_of(stop) == before.way_of(stop)
+    }
   }
 
+  claim before.is_above(from, from)
+
   first_hop(after, from, from)
+  first_hop(before, from, from)
   prove every a: Node, b: Node {
     if after.leads_to(from, a)
         and after.sends(a, b)
-        and (before.leads_to(from, a) or (after.leads_to(from, node) and after.leads_to(node, a))) {
+        and (before.leads_to(from, a) or not after.leads_to(a, from)) {
       after.leads_to(from, b)
-        and ((before.leads_to(from, b) and before.is_above(from, b))
-          or (after.leads_to(from, node) and after.leads_to(node, b) and after.is_above(node, b)))
+        and ((before.leads_to(from, b) and before.is_above(from, b)) or not after.leads_to(b, from))
     }
   } by {
     last_hop(after, from, a, b)
+    last_hop(before, from, a, b)
+    first_hop(after, a, from)
   }
 
   stays_inside(
     after,
     stop => after.leads_to(from, stop)
-      and (before.leads_to(from, stop)
-        or (after.leads_to(from, node) and after.leads_to(node, stop))),
+      and (before.leads_to(from, stop) or not after.leads_to(stop, from)),
   )
-  if after.is_above(from, to) { has_last_hop(after, from, to) }
+  has_last_hop(after, from, from)
 }
 
-// A new circle would go through the changed node, and only what leads there can reach more.
-proof fn only_upstream_matters(before: Routes, after: Routes, node: Node) {
-  require after.differs_only_at(before, node)
-  claim if before.has_no_circle() and not after.is_above(node, node) { after.has_no_circle() }
-  claim if before.is_within_limit() {
-    every from: Node {
-      if after.is_over(from) { after.leads_to(from, node) }
-    }
-  }
+// Unless the change makes an alias domain, a new circle goes through the changed node itself.
+proof fn circle_has_the_change(before: Routes, after: Routes, node: Node, from: Node) {
+  require after.differs_only_at(before, node), before.has_no_circle(), after.is_above(from, from)
+  require not (node is :rest(domain) and after.fallbacks.row(domain) is some(:domain(_)))
+  claim after.leads_to(from, node) and after.leads_to(node, from)
 
-  prove every from: Node {
-    if after.is_above(from, from) { before.is_above(from, from) or after.is_above(node, node) }
+  prove every stop: Node {
+    if after.stands_for(node, stop) and after.leads_to(from, stop) and after.leads_to(stop, from) {
+      after.leads_to(from, node) and after.leads_to(node, from)
+    }
   } by {
-    path_is_old(before, after, node, from, from)
+    first_hop(after, stop, from)
+    prove after.is_above(stop, from)
     prove every next: Node {
-      if after.leads_to(next, from) and after.leads_to(from, node) { after.leads_to(next, node) }
-    } by {
-      paths_join(after, next, from, node)
+      if stop != node and after.sends(stop, next) { next == node }
+    }
+
+    last_hop(after, from, stop, node)
+  }
+
+  if not (after.leads_to(from, node) and after.leads_to(node, from)) {
+    circle_is_old(before, after, from)
+  }
+}
+
+// So it's enough to look down from that node's targets.
+proof fn targets_show_circles(before: Routes, after: Routes, node: Node, region: [Node]) {
+  require after.differs_only_at(before, node), after.is_closed(region), region.has(node)
+  require not (node is :rest(domain) and after.fallbacks.row(domain) is some(:domain(_)))
+  claim if before.has_no_circle() {
+    every to: Node {
+      if after.sends(node, to) and after.leads_into_circle(to) { after.is_above(to, to) }
     }
   }
 
-  prove every from: Node {
-    if not after.leads_to(from, node) { after.is_over(from) == before.is_over(from) }
-  } by {
-    same_below(after, before, from)
+  claim if before.has_no_circle() and not after.has_no_circle() {
+    any to: Node {
+      after.sends(node, to) and after.is_in(to, region) and after.is_above(to, to)
+    }
   }
+
+  if before.has_no_circle() {
+    region_has_all_above(after, region)
+    prove every from: Node {
+      if after.is_above(from, from) { after.leads_to(from, node) and after.is_above(node, node) }
+    } by {
+      circle_has_the_change(before, after, node, from)
+      same_circle(after, from, node)
+    }
+
+    prove every to: Node {
+      if after.sends(node, to) and after.leads_to(to, node) { after.is_above(to, to) }
+    } by {
+      last_hop(after, to, node, to)
+    }
+
+    prove every to: Node, from: Node {
+      if after.leads_to(to, from) and after.leads_to(from, node) { after.leads_to(to, node) }
+    } by {
+      paths_join(after, to, from, node)
+    }
+  }
+}
+
+// ## Why the missing names needn't be tried one by one
+
+// A circle of nothing but missing names goes through alias domains, so their rests make one too.
+proof fn rest_has_the_circle(routes: Routes, address: Address) {
+  require routes.is_above(:at(address), :at(address))
+  require every node: Node {
+    if routes.is_above(node, node) { routes.is_missing_name(node) }
+  }
+
+  claim routes.is_above(:rest(address.domain), :rest(address.domain))
+
+  (from, rest) = (Node.at(address), Node.rest(address.domain))
+  first_hop(routes, from, from)
+  first_hop(routes, rest, rest)
+  prove every a: Node, b: Node {
+    if routes.leads_to(from, a)
+        and routes.sends(a, b)
+        and (routes.leads_to(rest, rest_of(a)) or not routes.leads_to(a, from)) {
+      routes.leads_to(from, b)
+        and ((routes.leads_to(rest, rest_of(b)) and routes.is_above(rest, rest_of(b)))
+          or not routes.leads_to(b, from))
+    }
+  } by {
+    last_hop(routes, from, a, b)
+    first_hop(routes, a, from)
+    if routes.leads_to(b, from) {
+      same_circle(routes, from, a)
+      same_circle(routes, from, b)
+      prove routes.sends(rest_of(a), rest_of(b))
+      last_hop(routes, rest, rest_of(a), rest_of(b))
+    }
+  }
+
+  stays_inside(
+    routes,
+    stop => routes.leads_to(from, stop)
+      and (routes.leads_to(rest, rest_of(stop)) or not routes.leads_to(stop, from)),
+  )
+  has_last_hop(routes, from, from)
+}
+
+spec fn rest_of(node: Node) -> Node {
+  if node is :at(address) { :rest(address.domain) } else { node }
+}
+
+proof fn circles_have_more_than_missing_names(routes: Routes) {
+  claim routes.has_no_circle() or any node: Node {
+    routes.is_above(node, node) and not routes.is_missing_name(node)
+  }
+
+  if every node: Node {
+    if routes.is_above(node, node) { routes.is_missing_name(node) }
+  } {
+    prove every address: Address {
+      if routes.is_above(:at(address), :at(address)) {
+        routes.is_above(:rest(address.domain), :rest(address.domain))
+      }
+    } by {
+      rest_has_the_circle(routes, address)
+    }
+  }
+}
+
+// A missing name reaches itself, nobody, or just what the one node that it's passed to does.
+proof fn missing_names_reach_no_more(routes: Routes) {
+  claim if routes.is_only_over_at([]) { routes.is_within_limit() }
+
+  if routes.is_only_over_at([]) {
+    prove every from: Node {
+      if routes.is_over(from) { not routes.receives(from) }
+    } by {
+      no_route_reaches_one(routes, from)
+    }
+
+    prove every from: Node, next: Node {
+      if routes.is_over(from) and routes.sends(from, next) { routes.is_over(next) }
+    } by {
+      prove routes.way_of(from) == :passed(next)
+      prove every to: Node {
+        if routes.delivers(from, to) { routes.delivers(next, to) }
+      } by {
+        first_hop(routes, from, to)
+      }
+    }
+
+    stays_inside(routes, node => routes.is_over(node))
+    prove every from: Node {
+      if routes.is_over(from) { routes.is_covered(from, Roll { nodes: [] }) }
+    }
+  }
+}
+
+// ## Cutting back
+
+proof fn cutting_an_address_back(before: Routes, after: Routes, address: Address) {
+  require after.is_edit_of(before, address)
+  require before.is_cut_back_by(address, after.addresses.row(address), after.row(address))
+  claim if before.has_no_circle() { after.has_no_circle() }
+  claim if before.is_within_limit() { after.is_within_limit() }
+
+  an_address_is_one_node(before, after, address)
+  cutting_back_is_safe(before, after)
+}
+
+proof fn cutting_a_fallback_back(before: Routes, after: Routes, domain: DomainName) {
+  require after.is_fallback_edit_of(before, domain)
+  require before.is_fallback_cut_back_by(domain, after.fallbacks.row(domain))
+  claim if before.has_no_circle() { after.has_no_circle() }
+  claim if before.is_within_limit() { after.is_within_limit() }
+
+  a_fallback_is_the_rest(before, after, domain)
+  prove if after.fallbacks.row(domain) is some(:targets(targets)) and targets.size > 0 {
+    before.fallbacks.row(domain) is some(:targets(known)) and known.has(targets[0])
+  }
+
+  cutting_back_is_safe(before, after)
 }
 
 // With no new hop and no new recipient, there's no new path, and nobody reaches more.
@@ -141,10 +308,15 @@ proof fn cutting_back_is_safe(before: Routes, after: Routes) {
 // ## Changing the limit
 
 proof fn no_route_reaches_one(routes: Routes, node: Node) {
-  require routes.way_of(node) is :kept
-  claim routes.reaches_at_most(node, 1)
+  claim if routes.way_of(node) is :kept { routes.reaches_at_most(node, 1) }
 
-  prove routes.is_covered(node, Roll { nodes: [node] })
+  prove every to: Node {
+    if routes.way_of(node) is :kept and routes.leads_to(node, to) { to == node }
+  } by {
+    first_hop(routes, node, to)
+  }
+
+  prove if routes.way_of(node) is :kept { routes.is_covered(node, Roll { nodes: [node] }) }
 }
 
 // The limit doesn't change where mail goes, and only a node with a route can be over it.

@@ -1,0 +1,200 @@
+// Why the walks in walks.stet miss nothing.
+part of routing
+
+// ## Regions
+
+spec fn Routes.is_missing_name(self, node: Node) -> Bool {
+  node is :at(address) and @lacks(address)
+}
+
+spec fn Routes.stands_for(self, node: Node, other: Node) -> Bool {
+  other == node or (other is :at(address) and @lacks(address) and node == :rest(address.domain))
+}
+
+spec fn Routes.is_in(self, node: Node, region: [Node]) -> Bool {
+  region.has(node)
+    or (node is :at(address) and @lacks(address) and region.has(:rest(address.domain)))
+}
+
+// Whether no mail gets into the region from outside it.
+spec fn Routes.is_closed(self, region: [Node]) -> Bool {
+  every from: Node, to: Node {
+    if @sends(from, to) and @is_in(to, region) { @is_in(from, region) }
+  }
+}
+
+proof fn region_has_all_above(routes: Routes, region: [Node]) {
+  require routes.is_closed(region)
+  claim every from: Node, to: Node {
+    if routes.leads_to(from, to) and routes.is_in(to, region) { routes.is_in(from, region) }
+  }
+
+  stays_inside(routes, node => not routes.is_in(node, region))
+}
+
+// Whether the node's own row, as an address or a fallback, names this domain or an address there.
+spec fn Routes.names_domain(self, node: Node, domain: DomainName) -> Bool {
+  match node {
+    :at(address) => @row(address) is some(route) and route.targets.any(it => it.domain == domain)
+    :rest(name) => match @fallbacks.row(name) {
+      none => false
+      some(:domain(other)) => other == domain
+      some(:targets(targets)) => targets.any(it => it.domain == domain)
+    }
+  }
+}
+
+// Mail only gets to the names that a domain lacks by a row that names the domain.
+proof fn senders_of_the_rest(routes: Routes, domain: DomainName) {
+  claim every from: Node, to: Node {
+    if routes.stands_for(:rest(domain), to) and routes.sends(from, to) {
+      routes.names_domain(from, domain)
+        or (from is :at(address)
+          and routes.lacks(address)
+          and (address.domain == domain
+            or (routes.names_domain(:rest(address.domain), domain)
+              and routes.sends(:rest(address.domain), :rest(domain)))))
+    }
+  }
+}
+
+// ## Walking down
+
+spec fn Routes.leads_into_circle(self, from: Node) -> Bool {
+  any node: Node { @leads_to(from, node) and @is_above(node, node) }
+}
+
+// Whether each of these comes after those of its targets that are in the region.
+spec fn Routes.is_bottom_up(self, order: [Node], region: [Node]) -> Bool {
+  every at, node in order {
+    every to: Node {
+      if @sends(node, to) and @is_in(to, region) {
+        any earlier in 0..at { order[earlier] == to }
+      }
+    }
+  }
+}
+
+// Whether the start leads to each of these, and each that's entered is above all that follow it.
+spec fn Routes.is_a_descent(self, waiting: [Visit], start: Node) -> Bool {
+  every later, visit in waiting {
+    @leads_to(start, visit.node) and every at in 0..later {
+      if waiting[at].is_entered { @is_above(waiting[at].node, visit.node) }
+    }
+  }
+}
+
+// Whether the targets of each that's entered are done, or will be before it is.
+spec fn Routes.awaits_targets(self, waiting: [Visit], done: [Node], region: [Node]) -> Bool {
+  every at, visit in waiting {
+    every to: Node {
+      if visit.is_entered and @sends(visit.node, to) and @is_in(to, region) {
+        done.has(to) or any later in at + 1..waiting.size { waiting[later].node == to }
+      }
+    }
+  }
+}
+
+proof fn entering(
+  routes: Routes,
+  start: Node,
+  before: [Visit],
+  visit: Visit,
+  below: [Node],
+  after: [Visit],
+  done: [Node],
+  region: [Node],
+) {
+  require routes.is_a_descent(before + [visit], start),
+    routes.awaits_targets(before + [visit], done, region)
+  require every to: Node {
+    below.has(to) == (routes.sends(visit.node, to) and routes.is_in(to, region))
+  }
+
+  require after
+    == before
+      + [Visit { node: visit.node, is_entered: true }]
+      + below.map(node => Visit { node, is_entered: false })
+  claim routes.is_a_descent(after, start) and routes.awaits_targets(after, done, region)
+
+  prove (before + [visit])[before.size] == visit
+  prove every at in 0..=before.size { after[at].node == (before + [visit])[at].node }
+  prove every at, node in below { after[before.size + 1 + at].node == node }
+
+  first_hop(routes, visit.node, visit.node)
+  prove every from: Node, to: Node {
+    if routes.leads_to(from, visit.node) and routes.sends(visit.node, to) {
+      routes.leads_to(from, to) and routes.is_above(from, to)
+    }
+  } by {
+    last_hop(routes, from, visit.node, to)
+  }
+
+  prove every from: Node {
+    if routes.is_above(from, visit.node) { routes.leads_to(from, visit.node) }
+  } by {
+    first_hop(routes, from, visit.node)
+  }
+}
+
+proof fn order_has_no_circle(routes: Routes, order: [Node], region: [Node], at: Int) {
+  require routes.is_closed(region), routes.is_bottom_up(order, region)
+  require order.all_distinct(node => node), 0 <= at < order.size, routes.is_in(order[at], region)
+  claim not routes.is_above(order[at], order[at])
+
+  region_has_all_above(routes, region)
+  prove every a: Node, b: Node {
+    if routes.sends(a, b) and routes.leads_to(b, order[at]) { routes.leads_to(a, order[at]) }
+  } by {
+    first_hop(routes, a, order[at])
+  }
+
+  first_hop(routes, order[at], order[at])
+  (earlier, last) = (order[..at], order[at])
+  stays_inside(routes, node => earlier.has(node) or not routes.leads_to(node, last))
+}
+
+// Whether all that's above any of these ends is in the region.
+spec fn Routes.has_all_above(self, region: [Node], ends: [Node]) -> Bool {
+  every from: Node {
+    if @is_above_any(from, ends) { @is_in(from, region) }
+  }
+}
+
+proof fn region_of_senders(routes: Routes, region: [Node], ends: [Node]) {
+  require routes.is_closed(region)
+  require every end in ends {
+    every from: Node {
+      if routes.sends(from, end) { region.has(from) }
+    }
+  }
+
+  claim routes.has_all_above(region, ends)
+
+  region_has_all_above(routes, region)
+  prove every from: Node, end: Node {
+    if ends.has(end) and routes.is_above(from, end) { routes.is_in(from, region) }
+  } by {
+    has_last_hop(routes, from, end)
+  }
+}
+
+proof fn above_by_targets(routes: Routes, order: [Node], region: [Node], at: Int, ends: [Node]) {
+  require routes.is_bottom_up(order, region),
+    routes.has_all_above(region, ends),
+    0 <= at < order.size
+  claim routes.is_above_any(order[at], ends) == any to: Node {
+    routes.sends(order[at], to)
+      and (ends.has(to) or (order[..at].has(to) and routes.is_above_any(to, ends)))
+  }
+
+  prove every to: Node, end: Node {
+    routes.leads_to(to, end) == (to == end or routes.is_above(to, end))
+  } by {
+    first_hop(routes, to, end)
+  }
+
+  prove every to: Node {
+    if routes.sends(order[at], to) and routes.is_above_any(to, ends) { order[..at].has(to) }
+  }
+}
