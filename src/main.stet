@@ -4,14 +4,17 @@
 // - More is handed out than was given. A Budget's type forbids it, and `State.rules` keeps each
 //   budget equal to the sum of its shares.
 // - A reseller adds domains or tokens that no allowance covers. `State.rules` limits both.
-// - Mail goes in a circle, or reaches too many. Only routing.stet can change a route, and it checks
-//   all that leads there, in the same change, with counting.stet.
+// - Mail to any name goes in a circle, or reaches too many. Only routing.stet can change an address,
+//   a route or a fallback, and it checks all that leads there, in the same change, with walks.stet
+//   and counting.stet.
+// - A fallback takes mail from an address that exists. `fallbacks_leave_addresses_alone` says not.
 // - Others' aliases stop someone from taking a target off a list. `Routes.set` claims that such a
 //   change succeeds, and doesn't look at them. `any_address_can_be_emptied` adds that even the last
-//   target can go.
+//   target can go. `Routes.set_fallback` and `any_fallback_can_be_emptied` say the same of a
+//   fallback.
 // - A caller is shown someone else's address. Only a preview, a refusal or a list of senders
-//   replies with what's found along a chain. `preview` and `addresses.reroute` claim just what the
-//   first two show, and `addresses.senders` that only an operator gets the last.
+//   replies with what's found along a chain. `preview` and each `reroute` claim just what the first
+//   two show, and `addresses.senders` that only an operator gets the last.
 // - Someone sees or changes what they don't manage. Handlers go through access.stet, and
 //   `State.rules` refuses such a change whichever route tries.
 // - A suspension is got around. `State.check_caller` refuses a suspended token's write, and
