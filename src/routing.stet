@@ -399,7 +399,6 @@ pub fn Routes.is_emptied(self, node: Node) -> Bool {
     @sends(node, :at(route.targets[0]))
   }
 
-  prove if @way_of(node) is :passed(next) { @sends(node, next) }
   @way(node) == :listed(to_nobody)
 }
 

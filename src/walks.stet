@@ -7,7 +7,6 @@ pub fn Routes.downstream(self, node: Node) -> Set<Node> {
 
   // A proof can't use `graph.reachable` here, since it doesn't know that reading a table returns.
   var found = Set.of([copy node]), waiting = found.keys()
-  proof first_hop(self, node, node)
   while waiting.pop() is some(from) {
     invariant found.has(node) and every each in waiting { found.has(each) }
     invariant every to: Node {
@@ -151,12 +150,7 @@ fn Routes.bottom_up(self, starts: [Node], region: Set<Node>) -> Set<Node> {
   }
 
   var order = Set<Node>()
-  for done, start in starts {
-    invariant @is_bottom_up(order.keys(), region.keys())
-    invariant every earlier in starts[..done] {
-      if @is_in(earlier, region.keys()) { order.has(earlier) }
-    }
-
+  for start in starts {
     if @is_inside(start, region) and not @add_bottom_up(start, region, edit order) {
       fail Circle { start }
     }

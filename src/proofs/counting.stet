@@ -112,8 +112,6 @@ proof fn bound_from_targets(routes: Routes, node: Node, targets: [Node], total: 
 
     prove every to: Node {
       if routes.delivers(node, to) { whole.nodes.has(to) }
-    } by {
-      routing.first_hop(routes, node, to)
     }
   }
 }

@@ -17,7 +17,6 @@ proof fn one_more_hop(state: State, actor: Actor, address: Address, name: Addres
       is_considered(state, actor, address, next)
     }
   } by {
-    prove is_considered_in(state, actor, address, name, Hops { count: max(hops.count, 0) })
     prove is_considered_in(state, actor, address, next, Hops { count: max(hops.count, 0) + 1 })
   }
 }
@@ -84,10 +83,6 @@ proof fn considered_names_are_known(state: State, actor: Actor, address: Address
         or access.is_entitled(state, actor, name)
         or is_namesake(state, actor, address, name)
     }
-  }
-
-  prove every name: Address {
-    if is_own_target(state, actor, address, name) { access.is_entitled(state, actor, name) }
   }
 
   holds_of_all_considered(state, actor, address, name => {

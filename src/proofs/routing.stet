@@ -57,7 +57,6 @@ proof fn same_circle(routes: Routes, one: Node, other: Node) {
   require routes.is_above(one, one), routes.leads_to(one, other), routes.leads_to(other, one)
   claim routes.is_above(other, other)
 
-  first_hop(routes, one, other)
   if one != other { stays_above(routes, other, one, other) }
 }
 
@@ -72,8 +71,6 @@ proof fn circle_is_old(before: Routes, after: Routes, from: Node) {
 
   claim before.is_above(from, from)
 
-  first_hop(after, from, from)
-  first_hop(before, from, from)
   prove every a: Node, b: Node {
     if after.leads_to(from, a)
         and after.sends(a, b)
@@ -82,7 +79,6 @@ proof fn circle_is_old(before: Routes, after: Routes, from: Node) {
         and ((before.leads_to(from, b) and before.is_above(from, b)) or not after.leads_to(b, from))
     }
   } by {
-    last_hop(after, from, a, b)
     last_hop(before, from, a, b)
     first_hop(after, a, from)
   }
@@ -106,12 +102,6 @@ proof fn circle_has_the_change(before: Routes, after: Routes, node: Node, from: 
       after.leads_to(from, node) and after.leads_to(node, from)
     }
   } by {
-    first_hop(after, stop, from)
-    prove after.is_above(stop, from)
-    prove every next: Node {
-      if stop != node and after.sends(stop, next) { next == node }
-    }
-
     last_hop(after, from, stop, node)
   }
 
@@ -147,8 +137,6 @@ proof fn targets_show_circles(before: Routes, after: Routes, node: Node, region:
 
     prove every to: Node {
       if after.sends(node, to) and after.leads_to(to, node) { after.is_above(to, to) }
-    } by {
-      last_hop(after, to, node, to)
     }
 
     prove every to: Node, from: Node {
@@ -186,9 +174,7 @@ proof fn rest_has_the_circle(routes: Routes, address: Address) {
     first_hop(routes, a, from)
     if routes.leads_to(b, from) {
       same_circle(routes, from, a)
-      same_circle(routes, from, b)
       prove routes.sends(rest_of(a), rest_of(b))
-      last_hop(routes, rest, rest_of(a), rest_of(b))
     }
   }
 
@@ -233,6 +219,7 @@ proof fn missing_names_reach_no_more(routes: Routes) {
       no_route_reaches_one(routes, from)
     }
 
+    // So mail from a name that's over would only ever go on to others that are, and reach nobody.
     prove every from: Node, next: Node {
       if routes.is_over(from) and routes.sends(from, next) { routes.is_over(next) }
     } by {
@@ -245,9 +232,6 @@ proof fn missing_names_reach_no_more(routes: Routes) {
     }
 
     stays_inside(routes, node => routes.is_over(node))
-    prove every from: Node {
-      if routes.is_over(from) { routes.is_covered(from, Roll { nodes: [] }) }
-    }
   }
 }
 
@@ -259,7 +243,6 @@ proof fn cutting_an_address_back(before: Routes, after: Routes, address: Address
   claim if before.has_no_circle() { after.has_no_circle() }
   claim if before.is_within_limit() { after.is_within_limit() }
 
-  an_address_is_one_node(before, after, address)
   cutting_back_is_safe(before, after)
 }
 
@@ -268,11 +251,6 @@ proof fn cutting_a_fallback_back(before: Routes, after: Routes, domain: DomainNa
   require before.is_fallback_cut_back_by(domain, after.fallbacks.row(domain))
   claim if before.has_no_circle() { after.has_no_circle() }
   claim if before.is_within_limit() { after.is_within_limit() }
-
-  a_fallback_is_the_rest(before, after, domain)
-  prove if after.fallbacks.row(domain) is some(:targets(targets)) and targets.size > 0 {
-    before.fallbacks.row(domain) is some(:targets(known)) and known.has(targets[0])
-  }
 
   cutting_back_is_safe(before, after)
 }
@@ -309,12 +287,6 @@ proof fn cutting_back_is_safe(before: Routes, after: Routes) {
 
 proof fn no_route_reaches_one(routes: Routes, node: Node) {
   claim if routes.way_of(node) is :kept { routes.reaches_at_most(node, 1) }
-
-  prove every to: Node {
-    if routes.way_of(node) is :kept and routes.leads_to(node, to) { to == node }
-  } by {
-    first_hop(routes, node, to)
-  }
 
   prove if routes.way_of(node) is :kept { routes.is_covered(node, Roll { nodes: [node] }) }
 }

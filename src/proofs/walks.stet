@@ -117,10 +117,6 @@ proof fn entering(
       + below.map(node => Visit { node, is_entered: false })
   claim routes.is_a_descent(after, start) and routes.awaits_targets(after, done, region)
 
-  prove (before + [visit])[before.size] == visit
-  prove every at in 0..=before.size { after[at].node == (before + [visit])[at].node }
-  prove every at, node in below { after[before.size + 1 + at].node == node }
-
   first_hop(routes, visit.node, visit.node)
   prove every from: Node, to: Node {
     if routes.leads_to(from, visit.node) and routes.sends(visit.node, to) {
@@ -128,12 +124,6 @@ proof fn entering(
     }
   } by {
     last_hop(routes, from, visit.node, to)
-  }
-
-  prove every from: Node {
-    if routes.is_above(from, visit.node) { routes.leads_to(from, visit.node) }
-  } by {
-    first_hop(routes, from, visit.node)
   }
 }
 
@@ -149,7 +139,6 @@ proof fn order_has_no_circle(routes: Routes, order: [Node], region: [Node], at: 
     first_hop(routes, a, order[at])
   }
 
-  first_hop(routes, order[at], order[at])
   (earlier, last) = (order[..at], order[at])
   stays_inside(routes, node => earlier.has(node) or not routes.leads_to(node, last))
 }
@@ -192,9 +181,5 @@ proof fn above_by_targets(routes: Routes, order: [Node], region: [Node], at: Int
     routes.leads_to(to, end) == (to == end or routes.is_above(to, end))
   } by {
     first_hop(routes, to, end)
-  }
-
-  prove every to: Node {
-    if routes.sends(order[at], to) and routes.is_above_any(to, ends) { order[..at].has(to) }
   }
 }
