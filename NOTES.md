@@ -70,7 +70,7 @@ None.
   about a million targets between them, or half as many if their names are long. Over a list of more
   than 100 recipients, a few thousand aliases can be enough, if each has two ways into the same
   thousands of addresses.
-- For a change to a fallback, or to an address that a catch-all leads to, the checks cover every list
-  that names a missing name in that domain, or in an alias domain of it.
+- For a change to a fallback, or to an address that a catch-all leads to, the checks cover every
+  list that names a missing name in that domain, or in an alias domain of it.
 - Lowering the limit checks every address and catch-all, and gets 20 seconds. Other writes wait for
   any check.
