@@ -2,7 +2,12 @@
 
 ## Open questions about the spec
 
-None.
+- **What should taking someone off my lists do, if ending a forwarding would break rule 3?** A
+  mailbox whose forwarding kept no copy becomes a recipient when that ends, and a list above it,
+  even someone else's, may be at the limit. The whole request then gets 409 `too_many_recipients`,
+  as ending that forwarding by itself would. The caller can empty the forwarding and try again
+  (rule 8). Emptying it for them would avoid the refusal, but the mailbox would get no mail, and the
+  reply couldn't say so.
 
 ## Rules that must always hold
 
@@ -27,6 +32,9 @@ None.
 9. Only an operator undoes an operator's suspension, and no token of a suspended reseller or its
    domains changes anything.
 10. A fallback never takes mail from an address that exists, even an emptied one.
+11. Once I've taken an address off my lists, no alias, forwarding rule or catch-all that I manage
+    names it, and each still has all of its other targets.
+12. That's done to all of those lists or to none, and the reply names exactly the ones that changed.
 
 ## Other rules
 
@@ -43,6 +51,10 @@ None.
   recipient. That's refused if an address further up is at the limit, and has other paths to all of
   the same recipients. An emptied address has no recipients, so for one of those it's enough that an
   address further up is at the limit. Ending a fallback does the same for each missing name.
+- Taking an address off my lists is cutting back, unless it ends a forwarding that kept no copy.
+  Then all that leads to those mailboxes is checked, as it would be once every list has changed.
+- When a reseller or an operator takes an address off, the lists in their suspended domains change
+  too.
 - A domain's first fallback may be an emptied catch-all. That takes an address like any other.
 - If a fallback is both over the allowance and refused by the checks, it gets `addresses_exceeded`.
 - A mailbox with no forwarding can be emptied too, and then gets no mail.
