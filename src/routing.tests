@@ -79,6 +79,29 @@ test "a ladder with 2^60 paths is checked at once" {
   expect routes.change(at("l60"), alias(["r0"])) fails :circle(_)
 }
 
+// ## Taking an address off lists
+
+fn Routes.take_off_all(edit self, name: Str) {
+  @take_off(at(name), @lists_naming(at(name)), _ => true)
+}
+
+test "a full list may lose the leaver as it gains the mailbox that forwarded to them" {
+  var routes = limited_to(1)
+  top = at(each("a", "z"))
+  routes.change(at("m"), alias(["leaver"]))
+  routes.change(top, alias(["m", "leaver"]))
+  routes.take_off_all("leaver")
+  expect routes.get(at("m")) is none and routes.get(top) == alias(["m"])
+}
+
+test "taking off is refused if the forwardings that end add too many recipients between them" {
+  var routes = limited_to(2)
+  for name in ["m", "n"] { routes.change(at(name), alias(["leaver"])) }
+  routes.change(at("top"), alias(["m", "n", "o"]))
+  expect routes.take_off_all("leaver") fails :too_many(over) and over == at("top")
+  expect routes.lists_naming(at("leaver")).addresses == [at("m"), at("n")]
+}
+
 // ## A slow model, written from the spec
 
 type Name = a | b | c | d | e | f
