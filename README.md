@@ -63,6 +63,7 @@ account, and those above it may too. Someone else's reseller or domain gets 404.
 | `GET`, `DELETE /domains/D/addresses/NAME` | administrator | |
 | `GET /domains/D/addresses/NAME/preview` | administrator | |
 | `GET /domains/D/addresses/NAME/senders` | operator | |
+| `DELETE /domains/D/addresses/NAME/memberships` | administrator | |
 | `POST /domains/D/mailboxes` | administrator | `name`, `storage_mb` |
 | `PUT /domains/D/mailboxes/NAME/storage` | administrator | `storage_mb` |
 | `PUT`, `DELETE /domains/D/mailboxes/NAME/forwarding` | administrator | `targets`, `keep_copy` |
@@ -99,6 +100,13 @@ account, and those above it may too. Someone else's reseller or domain gets 404.
   own targets. Each of those items is an `address`. After them, in order of name, comes a `fallback`
   for each domain whose catch-all names it, or that's an alias domain of D and lacks NAME. NAME
   needn't exist, but D must.
+- **To take an address off your lists,** delete its `memberships`. NAME@D goes from the targets of
+  every alias, forwarding rule and catch-all in the domains that you manage, and the other targets
+  keep their order. NAME needn't exist, but D must. The address itself stays, and so does the same
+  name at an alias domain. An alias or a catch-all with no targets left stays, emptied. A forwarding
+  rule with none left ends. If it kept no copy, that's checked as usual, and `too_many_recipients`
+  leaves every list as it was. Empty that forwarding and try again. The reply's `removed_from` has
+  each list that changed, in the form and order of senders, and isn't paged.
 - **A suspension** gives 403 `suspended` to every write by the account's tokens, and for a reseller,
   by its domains' tokens too. They still read, mail is routed as before, and each domain's own
   `suspended` stays as it was. Once an operator has suspended a domain, even one that was suspended

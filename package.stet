@@ -8,5 +8,5 @@ limits src/main.stet
   may edit ($DATA or data) including $MORE_DATA
   nobody may use saved_state.Tx.skip_proof
   // These are how an address gets into an error, so a new use needs a claim about what it shows.
-  only src/addresses, src/fallbacks, src/limits may use src/refusals.explain
+  only src/addresses, src/fallbacks, src/limits, src/memberships may use src/refusals.explain
   only src/refusals may use error.with_sentence

@@ -86,7 +86,7 @@ fn route_to(targets: Targets, keeps_copy: Bool) -> Route {
   Route { targets: Set.of(targets).keys(), keeps_copy }
 }
 
-// Every change to an address is saved here.
+// Every change to a single address is saved here.
 fn reroute(edit state: State, tx: Tx, address: Address, entry: Entry?, route: Route?) {
   // A refusal names only a target that the caller has just sent, or an address of their own.
   claim before refusals.explain(refusal) {
@@ -171,8 +171,8 @@ fn show(
   })
 }
 
-type SenderView = address(Address) | fallback(DomainName)
-SenderView is Json
+pub type SenderView = address(Address) | fallback(DomainName)
+pub SenderView is Json
 
 // Once the addresses have all been listed, a cursor is this and the last fallback listed, if any.
 // The store's own cursors have no dot.

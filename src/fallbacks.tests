@@ -1,36 +1,19 @@
 import tasks
 import server/scenarios { Reply, TestClient, power_loss, start }
 import ./scenes {
-  add_alias, add_mailbox, alias_domain, allowance, catch_all, end_fallback, holder_of, operator,
-  refusal, seen_by, set_limit, showing, with_server,
+  add_alias, add_mailbox, admin_of, alias_domain, allowance, catch_all, end_fallback, named,
+  north_and_south, operator, refusal, seen_by, set_limit, showing, with_server,
 }
 
 with scenarios
-
-// North has a.test and n.test, and South has b.test. Returns those two resellers.
-fn set_up() -> (TestClient, TestClient) {
-  for name in ["north", "south"] { _ = scenes.add_reseller(name, 1_000, 1_000) }
-  for (reseller, name) in [("north", "a.test"), ("north", "n.test"), ("south", "b.test")] {
-    expect scenes.add_domain(reseller, name, 100, 100).status() == 201
-  }
-
-  (holder_of("/resellers/north", "north"), holder_of("/resellers/south", "south"))
-}
-
-fn admin_of(domain: Str) -> TestClient { holder_of("/domains/{domain}", domain) }
 
 fn allow_addresses(domain: Str, count: Int) {
   expect operator().put("/domains/{domain}/allowance", allowance(100, count)).status() == 200
 }
 
-// A refusal with the address that it names, if any, as in "409 circle a@b.test".
-fn named(reply: Reply) -> Text {
-  if reply.body.has('@') { "{refusal(reply)} {reply.text_at("address")}" } else { refusal(reply) }
-}
-
 test "an alias domain is saved and shown, and takes one address" {
   with_server(() => {
-    (north, _) = set_up()
+    (north, _) = north_and_south()
     admin = admin_of("n.test")
     _ = add_mailbox(north, "ann@a.test")
     _ = add_alias(north, "info@a.test", ["ann@a.test", "x@far.test"])
@@ -70,7 +53,7 @@ test "an alias domain is saved and shown, and takes one address" {
 
 test "a circle through fallbacks is refused, though no address is on it" {
   with_server(() => {
-    (north, _) = set_up()
+    (north, _) = north_and_south()
     _ = add_mailbox(north, "ann@a.test")
     _ = catch_all(north, "a.test", ["ann@a.test"])
     _ = alias_domain(north, "n.test", of: "a.test")
@@ -91,7 +74,7 @@ test "a circle through fallbacks is refused, though no address is on it" {
 
 test "a fallback is either a domain or targets" {
   with_server(() => {
-    (north, _) = set_up()
+    (north, _) = north_and_south()
     for body in [
       `{}`,
       `{"domain":"n.test","targets":[]}`,
@@ -106,7 +89,7 @@ test "a fallback is either a domain or targets" {
 
 test "a list at the limit can stop any change to the names it uses, but not emptying" {
   with_server(() => {
-    (north, _) = set_up()
+    (north, _) = north_and_south()
     admin = admin_of("b.test")
     _ = set_limit(2)
     _ = catch_all(admin, "b.test", ["q@far.test"])
@@ -131,7 +114,7 @@ test "a list at the limit can stop any change to the names it uses, but not empt
 
 test "the limit covers a catch-all that nothing names" {
   with_server(() => {
-    _ = set_up()
+    _ = north_and_south()
     admin = admin_of("b.test")
     _ = set_limit(3)
     far = ["x@far.test", "y@far.test", "z@far.test", "w@far.test"]
@@ -147,7 +130,7 @@ test "the limit covers a catch-all that nothing names" {
 
 test "of two domains that would be aliases of each other at once, one is refused" {
   with_server(() => {
-    (north, south) = set_up()
+    (north, south) = north_and_south()
     replies = simulate(only: [], () => tasks.map_index(2, i => match i {
       0 => alias_domain(north, "a.test", of: "b.test")
       else => alias_domain(south, "b.test", of: "a.test")
@@ -160,7 +143,7 @@ test "of two domains that would be aliases of each other at once, one is refused
 
 test "a fallback needs a manager who isn't suspended, and an address to spare" {
   with_server(() => {
-    (north, south) = set_up()
+    (north, south) = north_and_south()
     admin = admin_of("n.test")
     expect alias_domain(south, "n.test", of: "b.test").status() == 404
     expect end_fallback(south, "n.test").status() == 404
@@ -176,7 +159,7 @@ test "a fallback needs a manager who isn't suspended, and an address to spare" {
 
 test "a fallback doesn't spell out the names on someone else's list" {
   with_server(() => {
-    (north, south) = set_up()
+    (north, south) = north_and_south()
     _ = add_mailbox(north, "ann@a.test")
     _ = add_alias(north, "mine@a.test", ["list@b.test"])
     _ = add_alias(south, "list@b.test", ["secret@n.test", "ann@n.test"])
@@ -195,7 +178,7 @@ test "a fallback doesn't spell out the names on someone else's list" {
 
 test "an address that exists never uses the fallback, even if it's emptied or is named *" {
   with_server(() => {
-    (north, _) = set_up()
+    (north, _) = north_and_south()
     _ = add_alias(north, "*@a.test", ["star@far.test"])
     _ = catch_all(north, "a.test", ["rest@far.test"])
     expect seen_by(north, "typo@a.test") == showing(elsewhere: ["rest@far.test"])
@@ -225,7 +208,7 @@ fn all_senders(address: Str, limit: Int) -> List<Text> {
 
 test "the fallbacks that send to an address follow its other senders, in pages of any size" {
   with_server(() => {
-    (north, south) = set_up()
+    (north, south) = north_and_south()
     _ = add_mailbox(north, "ann@a.test")
     _ = add_alias(north, "info@a.test", ["ann@a.test"])
     _ = alias_domain(north, "n.test", of: "a.test")

@@ -32,6 +32,7 @@ import ./addresses
 import ./domains
 import ./fallbacks
 import ./limits
+import ./memberships
 import ./preview
 import ./refusals
 import ./resellers
@@ -44,6 +45,7 @@ fn add_routes(edit router: http.Router<Text>) {
   domains.add_routes(edit router)
   addresses.add_routes(edit router)
   fallbacks.add_routes(edit router)
+  memberships.add_routes(edit router)
   preview.add_routes(edit router)
   limits.add_routes(edit router)
   suspensions.add_routes(edit router)

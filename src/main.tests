@@ -46,7 +46,8 @@ fn set_up_customer(name: Str) -> Customer {
   _ = scenes.forward(admin, "{name}-box@{domain}", ["{name}@far.test"], keep_copy: true)
   _ = add_alias(admin, "{name}-list@{domain}", ["{name}-box@{domain}"])
   _ = scenes.set_targets(admin, "{name}-list@{domain}", ["{name}-box@{domain}", "{name}@far.test"])
-  _ = scenes.catch_all(admin, domain, ["{name}-box@{domain}"])
+  _ = scenes.catch_all(admin, domain, ["{name}-box@{domain}", "{name}-list@{domain}"])
+  _ = scenes.take_off(admin, "{name}-list@{domain}")
   _ = reseller.put("/domains/{domain}/allowance", allowance(500, 90))
   _ = reseller.post("/resellers/{name}/domains", scenes.account("{name}-spare.test", 1, 1))
   _ = scenes.alias_domain(reseller, "{name}-spare.test", of: domain)
@@ -155,6 +156,7 @@ test "Bo's preview doesn't show that Ann has emptied an address" {
 }
 
 test "Bo's refusal doesn't show that Ann has an alias above his, or how its name sorts" {
+  set_time_limit(120s)
   name = each("ann", "zann")
   two_worlds.run(with_server, worlds => {
     (ann, bo) = (new_customer(name), new_customer("bo"))

@@ -43,6 +43,18 @@ pub fn new_customer(name: Str) -> TestClient {
   holder_of("/domains/{name}.test", name)
 }
 
+// North has a.test and n.test, and South has b.test. Returns those two resellers.
+pub fn north_and_south() -> (TestClient, TestClient) {
+  for name in ["north", "south"] { _ = add_reseller(name, 1_000, 1_000) }
+  for (reseller, name) in [("north", "a.test"), ("north", "n.test"), ("south", "b.test")] {
+    expect add_domain(reseller, name, 100, 100).status() == 201
+  }
+
+  (holder_of("/resellers/north", "north"), holder_of("/resellers/south", "south"))
+}
+
+pub fn admin_of(domain: Str) -> TestClient { holder_of("/domains/{domain}", domain) }
+
 fn split(address: Str) -> (Text, Text) {
   (local, domain) = address.cut('@')
   (local, domain else panic("a test's address has an @"))
@@ -89,6 +101,10 @@ pub fn remove(client: TestClient, address: Str) -> Reply {
   client.delete(path_of("addresses", address))
 }
 
+pub fn take_off(client: TestClient, address: Str) -> Reply {
+  client.delete("{path_of("addresses", address)}/memberships")
+}
+
 pub fn alias_domain(client: TestClient, domain: Str, of: Str) -> Reply {
   client.put("/domains/{domain}/fallback", json.object().put("domain", of).finish())
 }
@@ -128,3 +144,8 @@ pub fn set_limit(max_recipients: Int) -> Reply {
 
 // A refusal's status and code, as in "409 taken".
 pub fn refusal(reply: Reply) -> Text { "{reply.status()} {reply.text_at("error")}" }
+
+// A refusal with the address that it names, if any, as in "409 circle a@b.test".
+pub fn named(reply: Reply) -> Text {
+  if reply.body.has('@') { "{refusal(reply)} {reply.text_at("address")}" } else { refusal(reply) }
+}
