@@ -1,5 +1,6 @@
 import json
-import server/scenarios { power_loss, start }
+import tasks
+import server/scenarios { checkpoint, power_loss, start }
 import ./scenes {
   add_alias, add_mailbox, admin_of, catch_all, forward, named, north_and_south, operator, refusal,
   seen_by, showing, with_server,
@@ -151,5 +152,46 @@ test "no list changes if ending a forwarding would put another over the limit" {
     expect scenes.take_off(north, "ann@a.test").body
       == removed_from(["all@a.test"], fallbacks: ["n.test"])
     expect seen_by(north, "cy@a.test") == showing(undeliverable: ["cy@a.test"])
+  })
+}
+
+test "of a taking off and a new list that are over the limit together, one is refused" {
+  with_server(() => {
+    (north, south) = north_and_south()
+    _ = scenes.set_limit(1)
+    _ = add_mailbox(north, "cy@a.test")
+    _ = forward(north, "cy@a.test", ["ann@a.test"], keep_copy: false)
+    replies = simulate(only: [], () => tasks.map_index(2, i => match i {
+      0 => scenes.take_off(north, "ann@a.test")
+      else => add_alias(south, "pin@b.test", ["cy@a.test", "ann@a.test"])
+    }))
+
+    expect (replies[0].status(), replies[1].status()) is (200, 409) | (409, 201)
+  })
+}
+
+test "whatever fails, all of the lists change or none, and a retry gets the first reply" {
+  with_server(() => {
+    (north, _) = north_and_south()
+    for list in ["list@a.test", "list@n.test"] { _ = add_alias(north, list, ["ann@a.test"]) }
+    _ = catch_all(north, "n.test", ["ann@a.test"])
+    retrying = north.with_header("idempotency-key", "key")
+    reply = simulate(() => scenes.take_off(retrying, "ann@a.test"))
+    left = scenes.senders(operator(), "ann@a.test").int_at("items.size")
+    expect left == 0 or (left == 3 and reply.end is not :status(200))
+
+    expect scenes.take_off(retrying, "ann@a.test").body
+      == removed_from(["list@a.test", "list@n.test"], fallbacks: ["n.test"])
+  })
+}
+
+test "the log says who took which address off" {
+  with_server(() => {
+    _ = north_and_south()
+    since = checkpoint()
+    _ = scenes.take_off(operator(), "leaver@a.test")
+    expect since.log_lines().any(line => {
+      ["olga", "memberships", "leaver", "a.test"].all(word => line.contains(word))
+    })
   })
 }

@@ -1,6 +1,6 @@
 // Runs random changes by every kind of caller, on the server and on a slow model that's written
 // from the spec. It compares each answer, the address that a refusal names, what each account has
-// used, the previews and the senders.
+// used, the lists, the previews and the senders.
 import json
 import random
 import server/scenarios { Reply, TestClient, kill, start }
@@ -77,6 +77,7 @@ type Action =
   | empty(Spot)
   | stop_forwarding(Spot)
   | remove(Spot)
+  | take_off(Spot)
   | fall_back(Party, Fallback?)
   | grant(Party, Amounts)
   | suspend(Party, Bool)
@@ -87,6 +88,7 @@ fn Action.lowest_allowed(self) -> Party? {
   match self {
     :mailbox(spot, _) | :send(spot, _, _) | :empty(spot) | :stop_forwarding(spot) | :remove(spot) =>
       spot.domain
+    :take_off(spot) => spot.domain
     :fall_back(domain, _) => domain
     :grant(account, _) | :suspend(account, _) => account.above
     :limit(_) => :olga
@@ -241,6 +243,33 @@ fn Model.stop_sending(edit self, spot: Spot) {
   _ = @keeps_nothing.swap_remove(spot)
 }
 
+fn Model.take_off(edit self, caller: Party, leaver: Spot) {
+  for spot in Spot.all.filter(it => caller.manages(it.domain)) {
+    targets = @sends_to.get(spot) else continue
+    if not targets.has(leaver) { continue }
+    @sends_to[spot] = targets.filter(it => it != leaver)
+    if @mailboxes.has(spot) and @is_emptied(spot) { @stop_sending(spot) }
+  }
+
+  for domain in domains.filter(it => caller.manages(it)) {
+    some(:catch_all(targets)) = @fallbacks.get(domain) else continue
+    @fallbacks[domain] = :catch_all(targets.filter(it => it != leaver))
+  }
+}
+
+fn senders_json(addresses: [Spot], fallbacks: [Party]) -> Text {
+  items = addresses.map(from => json.object().put("address", from.text).finish())
+    + fallbacks.map(domain => json.object().put("fallback", name_of(domain)).finish())
+  "[{items.join(",")}]"
+}
+
+fn Model.lists_changed_since(self, before: Model) -> Text {
+  senders_json(
+    Spot.all.filter(spot => @sends_to.get(spot) != before.sends_to.get(spot)),
+    domains.filter(domain => @fallbacks.get(domain) != before.fallbacks.get(domain)),
+  )
+}
+
 // Takes the action in the model, whatever that breaks, and sends it to the server. Returns none if
 // no request suits.
 fn Model.act(edit self, caller: Party, client: TestClient, action: Action) -> Reply? {
@@ -278,6 +307,10 @@ fn Model.act(edit self, caller: Party, client: TestClient, action: Action) -> Re
       @stop_sending(spot)
       _ = @mailboxes.swap_remove(spot)
       scenes.remove(client, spot.text)
+    }
+    :take_off(spot) => {
+      @take_off(caller, spot)
+      scenes.take_off(client, spot.text)
     }
     :fall_back(domain, none) => {
       _ = @fallbacks.swap_remove(domain)
@@ -323,8 +356,9 @@ fn random_fallback(edit rng: random.Rng) -> Fallback? {
   }
 }
 
-fn random_action(edit rng: random.Rng, has_fallbacks: Bool) -> Action {
+fn random_action(edit rng: random.Rng, has_fallbacks: Bool, has_leavers: Bool) -> Action {
   (spot, number) = (pick(edit rng, hosted), 1 + rng.below(4))
+  if has_leavers and rng.below(16) == 0 { return :take_off(spot) }
   match rng.below(if has_fallbacks { 42 } else { 31 }) {
     0..=3 => :mailbox(spot, number)
     4..=15 => {
@@ -392,6 +426,24 @@ fn expect_same_view(model: Model, caller: Party, client: TestClient) {
   }
 }
 
+fn expect_same_lists(model: Model) {
+  for spot in hosted.filter(it => model.exists(it)) {
+    shown = operator().get(scenes.path_of("addresses", spot.text))
+    listed = model.sends_to.get(spot) else {
+      expect not shown.contains("forwarding")
+      continue
+    }
+
+    targets = json.encode(texts(Set.of(listed).keys()))
+    if model.mailboxes.has(spot) {
+      expect shown.json_at("forwarding.targets") == targets
+      expect shown.json_at("forwarding.keep_copy") == "{model.is_recipient(spot)}"
+    } else {
+      expect shown.json_at("targets") == targets
+    }
+  }
+}
+
 fn expect_same_senders(model: Model, caller: Party, client: TestClient, spot: Spot) {
   shown = scenes.senders(client, spot.text)
   if not caller.manages(spot.domain) {
@@ -406,9 +458,7 @@ fn expect_same_senders(model: Model, caller: Party, client: TestClient, spot: Sp
       some(:catch_all(targets)) => targets.has(spot)
     })
 
-    items = senders.map(from => json.object().put("address", from.text).finish())
-      + fallbacks.map(domain => json.object().put("fallback", name_of(domain)).finish())
-    expect shown.json_at("items") == "[{items.join(",")}]"
+    expect shown.json_at("items") == senders_json(senders, fallbacks)
   }
 }
 
@@ -430,14 +480,14 @@ fn add_accounts() -> Model {
 // Starting a server is the slow part, so this has a few long runs and not many short ones.
 test "the server agrees with the model" with scenarios {
   set_time_limit(5m)
-  seed = each(1..=5)
-  has_fallbacks = seed > 3
+  seed = each(1..=7)
+  (has_fallbacks, has_leavers) = (seed > 3, seed > 5)
   with_server(() => {
     var model = add_accounts(), rng = random.new(seed), met = Set<(Text, Bool)>()
     clients =
       Party.all.map(it => if it is :olga { operator() } else { holder_of(it.path, it.name) })
     for _ in 0..if has_fallbacks { 2_000 } else { 1_200 } {
-      action = random_action(edit rng, has_fallbacks)
+      action = random_action(edit rng, has_fallbacks, has_leavers)
       caller = random_caller(edit rng, action)
       var proposed = copy model
       reply = proposed.act(caller, clients[Int(caller)], action) else continue
@@ -455,6 +505,11 @@ test "the server agrees with the model" with scenarios {
         met.add((refused.code, refused.address is none))
       } else {
         expect 200 <= reply.status() <= 204
+        if action is :take_off(_) {
+          expect reply.json_at("removed_from") == proposed.lists_changed_since(model)
+          expect_same_lists(proposed)
+        }
+
         model = proposed
       }
 

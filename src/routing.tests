@@ -223,6 +223,19 @@ fn World.refusal(self, sent: [Address], may_name: fn(Address) -> Bool) -> Refusa
   :too_many(own.first_where(name => not own.any(other => @beyond(name).has(other))))
 }
 
+// Every address here is a mailbox.
+fn World.take_off(edit self, leaver: Address, is_own: fn(Address) -> Bool) {
+  for name in @existing.keys().filter(it => is_own(it) and @next(it).has(leaver)) {
+    (targets, keeps_copy) = (@next(name).filter(it => it != leaver), @is_recipient(name))
+    @existing[name] = if targets.is_empty() { none } else { Route { targets, keeps_copy } }
+  }
+
+  for domain in @fallbacks.keys().filter(it => is_own(Address { ..leaver, domain: it })) {
+    :targets(targets) = @fallbacks[domain] else continue
+    @fallbacks[domain] = :targets(targets.filter(it => it != leaver))
+  }
+}
+
 fn any_address(edit rng: random.Rng) -> Address {
   address(locals[rng.below(locals.size - 1)], domains[rng.below(domains.size)])
 }
@@ -238,7 +251,7 @@ fn change_both(
   var targets = List<Address>(), sent = List<Address>()
   for _ in 0..rng.below(4) { targets.push_unique(any_address(edit rng)) }
   name = any_address(edit rng)
-  (entry, kind) = (Entry { domain: name.domain, kind: :mailbox(0) }, rng.below(12))
+  (entry, kind) = (Entry { domain: name.domain, kind: :mailbox(0) }, rng.below(13))
   match kind {
     0..=3 => {
       route: Route? = if kind == 0 { none } else { Route { targets, keeps_copy: kind == 1 } }
@@ -264,6 +277,16 @@ fn change_both(
     10 => {
       _ = world.fallbacks.swap_remove(name.domain)
       routes.set_fallback(name.domain, none, may_name)
+    }
+    11 => {
+      world.take_off(name, may_name)
+      lists = routes.lists_naming(name)
+      own = Lists {
+        addresses: lists.addresses.filter(it => may_name(it)),
+        catch_alls: lists.catch_alls.filter(domain => may_name(Address { ..name, domain })),
+      }
+
+      routes.take_off(name, own, may_name)
     }
     else => {
       world.limit = 1 + rng.below(4)
