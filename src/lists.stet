@@ -12,6 +12,30 @@ pub fn Routes.lists_naming(self, target: Address) -> Lists {
   }
 }
 
+// The same, without a look at any domain but these.
+pub fn Routes.lists_in(self, domains: [DomainName], target: Address) -> Lists {
+  Lists {
+    addresses: domains.flat_map(domain => @addresses_naming(target, domain)),
+    catch_alls: domains.filter(domain => @catch_all_names(target, domain)),
+  }
+}
+
+fn Routes.addresses_naming(self, target: Address, domain: DomainName) -> List<Address> {
+  @table
+    .all_with_key(it => it.target, target)
+    .from(Address { domain, local: names.lowest_local })
+    .through(Address { domain, local: names.highest_local })
+    .keys()
+}
+
+fn Routes.catch_all_names(self, target: Address, domain: DomainName) -> Bool {
+  @fallbacks.read(domain, it => it is :targets(targets) and targets.has(target)) == true
+}
+
+pub fn Routes.count_lists_naming(self, target: Address) -> Int {
+  @table.count_by(it => it.target, target) + @fallbacks.count_by(it => it.target, target)
+}
+
 // Takes the leaver off all of these lists, or none. Only the end result is checked, since one list
 // may lose a recipient as it gains one through another.
 pub fn Routes.take_off(edit self, leaver: Address, lists: Lists, may_name: fn(Address) -> Bool) {

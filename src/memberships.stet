@@ -46,7 +46,15 @@ fn take_off(edit state: State, actor: Actor, leaver: Address) -> Removal {
   }
 }
 
+// Others may have more lists that name the target than one change has the time to pass over, and a
+// reseller may have more domains. So this goes through whichever are fewer.
 fn own_lists_naming(state: State, actor: Actor, target: Address) -> Lists {
+  if actor is :domain_admin(own) { return state.routes.lists_in([own], target) }
+  if actor is :reseller(own)
+      and state.domains.count_by(it => it.reseller, own) < state.routes.count_lists_naming(target) {
+    return state.routes.lists_in(state.domains.all_with_key(it => it.reseller, own).keys(), target)
+  }
+
   lists = state.routes.lists_naming(target)
   Lists {
     addresses: lists.addresses.filter(address => access.manages(state, actor, address.domain)),

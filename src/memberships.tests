@@ -99,6 +99,28 @@ test "each caller changes just the lists that they manage, though the address do
   })
 }
 
+test "the reply is in the order of senders, whether a reseller has more domains or more lists" {
+  with_server(() => {
+    (north, south) = north_and_south()
+    for i in 0..each(0, 20) { _ = scenes.add_domain("north", "spare{i}.test", 0, 0) }
+    for domain in ["a.test.x", "a.test-x"] { _ = scenes.add_domain("north", domain, 0, 10) }
+    _ = add_mailbox(north, "ann@n.test")
+    for domain in ["n.test", "a.test.x", "a.test", "a.test-x"] {
+      _ = catch_all(north, domain, ["ann@n.test"])
+      for name in ["~".repeat(64), "b.c", "b", "#"] {
+        _ = add_alias(north, "{name}@{domain}", ["ann@n.test"])
+      }
+    }
+
+    own = scenes.senders(operator(), "ann@n.test")
+    expect own.int_at("items.size") == 20
+
+    _ = scenes.add_domain("south", "a.test.y", 0, 10)
+    expect add_alias(south, "b@a.test.y", ["ann@n.test"]).status() == 201
+    expect scenes.take_off(north, "ann@n.test").json_at("removed_from") == own.json_at("items")
+  })
+}
+
 test "the same name at an alias domain is another target, and stays" {
   with_server(() => {
     (north, _) = north_and_south()

@@ -37,6 +37,10 @@ fn is_local_part(text: Str) -> Bool {
     and text.split('.').all(word => word != "" and word.bytes.all(byte => local_chars.has(byte)))
 }
 
+// Every other sorts between these two.
+pub const lowest_local = LocalPart("#")
+pub const highest_local = LocalPart("~".repeat(64))
+
 pub LocalPart is Shown, FromText {
   misfit = "must be the part of an email address before its @"
   fn text(self) -> Text { Text(self) }
