@@ -201,7 +201,7 @@ Only tested:
   another customer's. How long a reply takes isn't hidden.
 - Requests that arrive together, crashes and disk faults.
 - On the built program: a list of 10,000 targets, a chain of 20,000 aliases, that one tangle of
-  4,000 overlapping aliases doesn't stop a fair change at the usual limit, that two million targets
+  8,500 overlapping aliases doesn't stop a fair change at the usual limit, that two million targets
   above a list don't stop it from being cut back or emptied, that an operator can find and empty
   the 200 lists that hold them, and that a 422 saves nothing. Also a list of 10,000 missing names
   over a catch-all of 10,000 targets, 10,000 alias domains of one domain, and that two million

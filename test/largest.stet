@@ -9,7 +9,8 @@ import web
 const token: Literal = "an-operator-token-for-the-script"
 const most_targets = 10_000
 const chain_length = 20_000
-const tangle_width = 2_000
+const tangle_width = 8_000
+const tangle_top_count = 500
 const long_list_count = 200
 
 fn start() -> exec.Child {
@@ -84,7 +85,7 @@ fn add_mailbox(api: web.Client, name: Str) {
   expect_status(201, status_of(api, "POST", "/domains/a.test/mailboxes", body))
 }
 
-// Each of the aliases on top has over 2,000 paths to one mailbox, so each has to be counted
+// Each of the aliases on top has over 8,000 paths to one mailbox, so each has to be counted
 // exactly. Walking down from every one would take more time than a change is given.
 fn tangle_does_not_block_a_fair_change(api: web.Client) {
   add_mailbox(api, "ann")
@@ -93,7 +94,7 @@ fn tangle_does_not_block_a_fair_change(api: web.Client) {
   })
 
   expect_status(201, add_alias(api, "hub", List.filled_by(tangle_width, i => "low{i}@a.test")))
-  _ = tasks.map_index(tangle_width, max_tasks: 32, i => {
+  _ = tasks.map_index(tangle_top_count, max_tasks: 32, i => {
     lows = List.filled_by(101, k => "low{(i + k) % tangle_width}@a.test")
     expect_status(201, add_alias(api, "top{i}", lows + ["hub@a.test"]))
   })
@@ -182,7 +183,10 @@ fn long_lists_do_not_stop_cutting_back(api: web.Client) {
     expect_status(200, forward(api, name, ["{name}@far.test"], keep_copy: true))
   }
 
-  staying = mailboxes.map(name => "{name}@a.test")
+  add_mailbox(api, "deputy")
+  expect_status(200, forward(api, "deputy", ["removed@a.test"], keep_copy: true))
+
+  staying = mailboxes.map(name => "{name}@a.test") + ["deputy@a.test"]
   expect_status(201, add_alias(api, "team", staying + ["leaver@far.test"]))
   _ = tasks.map_index(long_list_count, max_tasks: 4, i => {
     own = List.filled_by(most_targets - 10, k => "{k}@far{i}.test")
@@ -218,6 +222,52 @@ fn administrator(api: web.Client, url: Url) -> web.Client {
   web.Client { site: web.site(url), auth: web.bearer_from_secret(secret, url) }
 }
 
+data Removal is Json { removed_from: List<Sender> }
+
+fn take_off(api: web.Client, name: Str) -> web.Response {
+  send(api, "DELETE", "/domains/a.test/addresses/{name}/memberships", "")
+}
+
+fn expect_taken_off(api: web.Client, name: Str, count: Int) {
+  response = take_off(api, name)
+  expect_status(200, response.status)
+  changed = json.decode<Removal>(response.body).removed_from.size
+  if changed != count { panic("{name} came off {changed} lists, and not {count}") }
+}
+
+fn leaver_comes_off_many_aliases(api: web.Client, admin: web.Client) {
+  _ = tasks.map_index(2_000, max_tasks: 32, i => {
+    expect_status(201, add_alias(admin, "club{i}", ["ann@a.test", "x@far.test"]))
+  })
+
+  expect_taken_off(admin, "ann", 2_000)
+  if not api.get_json<Senders>("/domains/a.test/addresses/ann/senders").items.is_empty() {
+    panic("a list still names one who was taken off")
+  }
+}
+
+// Counting the list once for each forwarding that ends would take 9 million steps.
+fn many_forwardings_end_under_one_list(admin: web.Client) {
+  names = List.filled_by(3_000, i => "desk{i}")
+  _ = tasks.map(names, max_tasks: 32, name => {
+    add_mailbox(admin, name)
+    expect_status(200, forward(admin, name, ["bo@a.test"]))
+  })
+
+  expect_status(201, add_alias(admin, "desks", names.map(name => "{name}@a.test")))
+  expect_taken_off(admin, "bo", names.size)
+}
+
+// The long lists are above both lists that name "removed". They name "team" themselves, and are too
+// long to change at once.
+fn long_lists_only_stop_taking_off_themselves(api: web.Client, admin: web.Client) {
+  expect_taken_off(admin, "removed", 2)
+  expect_taken_off(admin, "team", 0)
+  status = take_off(api, "team").status
+  if status is not 413 | 422 { panic("changing all of the long lists got {status}") }
+  if senders_of_team(api).size != long_list_count { panic("a refused change altered a list") }
+}
+
 // Removing "team" would have to count those lists, until they've been emptied.
 fn operator_clears_the_long_lists(api: web.Client, url: Url) {
   names = List.filled_by(long_list_count, i => "wide{i}")
@@ -235,7 +285,9 @@ fn main() {
   api = web.Client { site: web.site(url), auth: web.bearer_from_secret(token, url) }
   var server = start()
   set_up(api)
+  admin = administrator(api, url)
   crowd_gets_no_more_than_the_allowance(api)
+  leaver_comes_off_many_aliases(api, admin)
   tangle_does_not_block_a_fair_change(api)
   add_chain(api)
   add_aliases_over_gate(api)
@@ -262,7 +314,9 @@ fn main() {
   preview = api.get_json<Preview>("/domains/a.test/addresses/c1/preview")
   if preview.elsewhere.size != most_targets { panic("the chain or the list was lost") }
 
+  many_forwardings_end_under_one_list(admin)
   long_lists_do_not_stop_cutting_back(api)
+  long_lists_only_stop_taking_off_themselves(api, admin)
   operator_clears_the_long_lists(api, url)
   if exec.stop(server, :term, 10s) is not :exited(0) { panic("the server didn't stop cleanly") }
 }
