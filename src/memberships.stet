@@ -6,7 +6,7 @@ import ./access
 import ./addresses { SenderView, checked_changes }
 import ./names { Address, DomainName, LocalPart }
 import ./refusals
-import ./routing { Lists }
+import ./routing { Lists, Routes }
 import ./state { database, Actor, State }
 
 pub fn add_routes(edit router: http.Router<Text>) {
@@ -30,7 +30,81 @@ fn remove(
   })
 }
 
+// Whether these name the target, and the actor manages them. They have all such catch-alls, and for
+// an operator, all such addresses. For other actors, that's only tested.
+spec fn are_own_lists(lists: Lists, state: State, actor: Actor, target: Address) -> Bool {
+  (every address: Address {
+    if lists.addresses.has(address) {
+      access.is_theirs(state, actor, address.domain) and state.routes.route_has(address, target)
+    } else {
+      not (actor is :operator
+        and access.is_theirs(state, actor, address.domain)
+        and state.routes.route_has(address, target))
+    }
+  })
+    and every domain: DomainName {
+      lists.catch_alls.has(domain)
+        == (access.is_theirs(state, actor, domain) and state.routes.catch_all_has(domain, target))
+    }
+}
+
 fn take_off(edit state: State, actor: Actor, leaver: Address) -> Removal {
+  claim identical(state, State { ..old state, routes: state.routes })
+  claim if fails { identical(state, old state) }
+  claim if succeeds {
+    any lists: Lists {
+      are_own_lists(lists, old state, actor, leaver)
+        and state.routes.is_without((old state).routes, leaver, lists)
+    }
+  }
+
+  // The leaver is off each list in the reply, and no list loses or gains anyone else.
+  claim if succeeds {
+    every address: Address, target: Address {
+      state.routes.route_has(address, target)
+        == ((old state).routes.route_has(address, target)
+          and not (target == leaver and result.removed_from.has(:address(address))))
+    }
+  }
+
+  claim if succeeds {
+    every domain: DomainName, target: Address {
+      state.routes.catch_all_has(domain, target)
+        == ((old state).routes.catch_all_has(domain, target)
+          and not (target == leaver and result.removed_from.has(:fallback(domain))))
+    }
+  }
+
+  // The reply names exactly the lists that changed.
+  claim if succeeds {
+    every item: SenderView {
+      result.removed_from.has(item) == match item {
+        :address(address) => state.routes.row(address) != (old state).routes.row(address)
+        :fallback(domain) =>
+          state.routes.fallbacks.row(domain) != (old state).routes.fallbacks.row(domain)
+      }
+    }
+  }
+
+  // A refusal names only an address of the actor's own.
+  claim before refusals.explain(refusal) {
+    refusal is :too_many(named)
+      and if named is some(address) { access.is_own(old state, actor, address) }
+  }
+
+  // The change would have broken a rule, and the refusal names the address that it should.
+  claim before refusals.explain(refusal) {
+    if (old state).routes.has_no_circle() and (old state).routes.is_within_limit() {
+      any lists: Lists, changed: Routes {
+        are_own_lists(lists, old state, actor, leaver)
+          and changed.is_without((old state).routes, leaver, lists)
+          and refusals.is_right(refusal, changed, old state, actor)
+      }
+    }
+  }
+
+  claim if fails failure { refusals.explain returned failure }
+
   (before, lists) = (copy state, own_lists_naming(state, actor, leaver))
   state.routes.take_off(
     leaver,
@@ -46,18 +120,30 @@ fn take_off(edit state: State, actor: Actor, leaver: Address) -> Removal {
   }
 }
 
-// Others may have more lists that name the target than one change has the time to pass over, and a
-// reseller may have more domains. So this goes through whichever are fewer.
 fn own_lists_naming(state: State, actor: Actor, target: Address) -> Lists {
-  if actor is :domain_admin(own) { return state.routes.lists_in([own], target) }
-  if actor is :reseller(own)
-      and state.domains.count_by(it => it.reseller, own) < state.routes.count_lists_naming(target) {
-    return state.routes.lists_in(state.domains.all_with_key(it => it.reseller, own).keys(), target)
+  claim are_own_lists(result, state, actor, target)
+
+  lists = match domains_to_search(state, actor, target) {
+    some(domains) => state.routes.lists_in(domains, target)
+    none => state.routes.lists_naming(target)
   }
 
-  lists = state.routes.lists_naming(target)
   Lists {
     addresses: lists.addresses.filter(address => access.manages(state, actor, address.domain)),
     catch_alls: lists.catch_alls.filter(domain => access.manages(state, actor, domain)),
+  }
+}
+
+// The actor's domains, unless it's quicker to go through everyone's lists that name the target.
+// There may be too many of either for one change.
+fn domains_to_search(state: State, actor: Actor, target: Address) -> List<DomainName>? {
+  match actor {
+    :operator => none
+    :reseller(own) => {
+      domain_count = state.domains.count_by(it => it.reseller, own)
+      if domain_count >= state.routes.count_lists_naming(target) { return none }
+      state.domains.all_with_key(it => it.reseller, own).keys()
+    }
+    :domain_admin(own) => [own]
   }
 }

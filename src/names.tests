@@ -36,3 +36,12 @@ test "each part of an address has its usual limit" {
   expect Address.read("a@{longest_domain}a") is none
   expect Address.read("a@{label}a.test") is none
 }
+
+test "no name sorts below the lowest, or above the highest" {
+  for byte in 0..=255 {
+    for size in 0..=70 {
+      local = LocalPart.read("{Char(u8(byte))}".repeat(size)) else continue
+      expect lowest_local <= local <= highest_local
+    }
+  }
+}

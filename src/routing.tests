@@ -286,6 +286,8 @@ fn change_both(
         catch_alls: lists.catch_alls.filter(domain => may_name(Address { ..name, domain })),
       }
 
+      own_domains = domains.map(it => address("p", it)).filter(may_name).map(it => it.domain)
+      expect routes.lists_in(own_domains, name) == own
       routes.take_off(name, own, may_name)
     }
     else => {

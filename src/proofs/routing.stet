@@ -269,6 +269,19 @@ proof fn cutting_back_is_safe(before: Routes, after: Routes) {
   claim if before.has_no_circle() { after.has_no_circle() }
   claim if before.is_within_limit() { after.is_within_limit() }
 
+  fewer_hops_make_no_path(before, after)
+}
+
+proof fn fewer_hops_make_no_path(before: Routes, after: Routes) {
+  require every from: Node, to: Node {
+    if after.sends(from, to) { before.sends(from, to) }
+  }
+
+  claim if before.has_no_circle() { after.has_no_circle() }
+  claim every from: Node, to: Node {
+    if after.leads_to(from, to) { before.leads_to(from, to) }
+  }
+
   prove every from: Node, to: Node {
     if after.leads_to(from, to) { before.leads_to(from, to) }
   } by {
@@ -280,6 +293,44 @@ proof fn cutting_back_is_safe(before: Routes, after: Routes) {
     }
 
     stays_inside(after, stop => before.leads_to(from, stop))
+  }
+}
+
+// ## Taking an address off lists
+
+// Nor does it add a recipient, except for a mailbox whose forwarding has ended.
+proof fn taking_off_adds_no_hop(before: Routes, after: Routes, leaver: Address, lists: Lists) {
+  require after.is_without(before, leaver, lists)
+  claim every from: Node, to: Node {
+    if after.sends(from, to) { before.sends(from, to) }
+  }
+
+  claim every node: Node {
+    if after.receives(node) and not before.receives(node) {
+      node is :at(address)
+        and lists.addresses.has(address)
+        and after.row(address) is none
+        and before.only_forwards_to(address, leaver)
+    }
+  }
+}
+
+// With no new hop, only what leads to a new recipient can reach more.
+proof fn only_new_recipients_matter(before: Routes, after: Routes, region: [Node]) {
+  require after.max_recipients == before.max_recipients, after.is_closed(region)
+  require every from: Node, to: Node {
+    if after.leads_to(from, to) { before.leads_to(from, to) }
+  }
+
+  require every node: Node {
+    if after.receives(node) { before.receives(node) or region.has(node) }
+  }
+
+  claim if before.is_within_limit() { after.is_only_over_at(region) }
+
+  region_has_all_above(after, region)
+  prove every from: Node, to: Node {
+    if after.delivers(from, to) { before.delivers(from, to) or after.is_in(from, region) }
   }
 }
 
