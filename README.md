@@ -128,6 +128,10 @@ account, and those above it may too. Someone else's reseller or domain gets 404.
   fallback but cutting them back, by the limit on recipients or by what it costs to check. While you
   have a fallback, it can also block adding or removing an address. An operator settles that, and
   can find the alias by following an address's senders up the chain.
+- Taking an address off your lists gets 422 or 413 if they're too long for one change, which is
+  about half a million targets between them, or a fifth of that if their names are long, or some
+  60,000 short lists. Each can still be cut back by itself. If it ends a forwarding that kept no
+  copy, others' aliases can block it as above.
 - A server whose memory is full may refuse any write with 507, even cutting back, until an operator
   adds more. Targets take no allowance, so one customer can fill it: about 100 lists of 10,000
   filled 256 MB.
@@ -164,7 +168,7 @@ suspended.
 Proved, of the routing that the checks and previews follow: an address that exists gets its mail or
 passes it on by its own targets alone, whatever fallbacks there are.
 
-Proved, of the two functions through which the routes change addresses and fallbacks:
+Proved, of the two functions through which the routes change one address or one fallback:
 - They only say `circle` or `too_many_recipients` of a change that would really make a circle, or
   put some name over the limit. The routing table is also proved to refuse a new limit only if some
   name is over it. These take it that there's always some name that no domain has.
@@ -178,6 +182,18 @@ Proved, of the two functions through which the routes change addresses and fallb
 - The same address is named if hidden aliases are added above it, or are changed and stay above it.
   Nor does the choice depend on any alias that none of the caller's addresses leads to. Whether a
   change is refused at all does depend on hidden aliases (see Limits).
+
+Proved, of the function that takes an address off the caller's lists:
+- Each list that it finds loses that target and keeps the others in order, with its `keep_copy`. A
+  forwarding with none left ends. Only the caller's lists change, and nothing does if it's refused.
+- The reply names exactly the lists that changed. Their order is only tested.
+- It finds each of the caller's catch-alls that names the address, and for an operator, each alias
+  and forwarding too. That it finds all of those for a reseller or an administrator is only tested.
+- It's only refused if taking the address off some of the caller's lists would put a name over the
+  limit, and the error names no address but the caller's own.
+- Unless a forwarding that kept no copy ends, the routing table accepts the change, and doesn't look
+  at the aliases that lead to those lists. That finding the lists is quick, however many others
+  have, was only measured by hand.
 
 Proved, of the function that makes a preview:
 - It answers for the caller's own addresses, and any name in a domain of theirs that has a fallback,
@@ -195,8 +211,8 @@ Proved, of the function that lists an address's senders: it answers nobody but a
 
 Only tested:
 - That a valid request is accepted from end to end, and saves what was asked for. For addresses,
-  fallbacks, senders, allowances, suspensions and the limit, the server is compared with a slow
-  model, as every kind of caller.
+  fallbacks, taking off, senders, allowances, suspensions and the limit, the server is compared with
+  a slow model, as every kind of caller.
 - Signing in, who may read anything but a preview or senders, and that replies hold nothing else of
   another customer's. How long a reply takes isn't hidden.
 - Requests that arrive together, crashes and disk faults.
@@ -205,4 +221,6 @@ Only tested:
   above a list don't stop it from being cut back or emptied, that an operator can find and empty
   the 200 lists that hold them, and that a 422 saves nothing. Also a list of 10,000 missing names
   over a catch-all of 10,000 targets, 10,000 alias domains of one domain, and that two million
-  targets above a catch-all don't stop it from being emptied.
+  targets above a catch-all don't stop it from being emptied. Also taking an address off 2,000
+  aliases, off 3,000 forwardings under one list, and off lists that are under two million targets,
+  and that taking one off those 200 long lists is refused and changes none.

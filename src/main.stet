@@ -11,10 +11,12 @@
 // - Others' aliases stop someone from taking a target off a list. `Routes.set` claims that such a
 //   change succeeds, and doesn't look at them. `any_address_can_be_emptied` adds that even the last
 //   target can go. `Routes.set_fallback` and `any_fallback_can_be_emptied` say the same of a
-//   fallback.
+//   fallback, and `Routes.take_off` of many lists at once.
+// - Taking an address off my lists misses one, drops another target or misreports what changed.
+//   `memberships.take_off` claims the last two never happen, and model.tests looks for the first.
 // - A caller is shown someone else's address. Only a preview, a refusal or a list of senders
-//   replies with what's found along a chain. `preview` and each `reroute` claim just what the first
-//   two show, and `addresses.senders` that only an operator gets the last.
+//   replies with what's found along a chain. `preview`, `take_off` and each `reroute` claim just
+//   what the first two show, and `addresses.senders` that only an operator gets the last.
 // - Someone sees or changes what they don't manage. Handlers go through access.stet, and
 //   `State.rules` refuses such a change whichever route tries.
 // - A suspension is got around. `State.check_caller` refuses a suspended token's write, and
