@@ -135,10 +135,6 @@ proof fn targets_show_circles(before: Routes, after: Routes, node: Node, region:
       same_circle(after, from, node)
     }
 
-    prove every to: Node {
-      if after.sends(node, to) and after.leads_to(to, node) { after.is_above(to, to) }
-    }
-
     prove every to: Node, from: Node {
       if after.leads_to(to, from) and after.leads_to(from, node) { after.leads_to(to, node) }
     } by {
@@ -222,13 +218,6 @@ proof fn missing_names_reach_no_more(routes: Routes) {
     // So mail from a name that's over would only ever go on to others that are, and reach nobody.
     prove every from: Node, next: Node {
       if routes.is_over(from) and routes.sends(from, next) { routes.is_over(next) }
-    } by {
-      prove routes.way_of(from) == :passed(next)
-      prove every to: Node {
-        if routes.delivers(from, to) { routes.delivers(next, to) }
-      } by {
-        first_hop(routes, from, to)
-      }
     }
 
     stays_inside(routes, node => routes.is_over(node))
@@ -329,9 +318,6 @@ proof fn only_new_recipients_matter(before: Routes, after: Routes, region: [Node
   claim if before.is_within_limit() { after.is_only_over_at(region) }
 
   region_has_all_above(after, region)
-  prove every from: Node, to: Node {
-    if after.delivers(from, to) { before.delivers(from, to) or after.is_in(from, region) }
-  }
 }
 
 // ## Changing the limit
