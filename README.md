@@ -124,6 +124,8 @@ account, and those above it may too. Someone else's reseller or domain gets 404.
   changes, a caller can learn that an address they've guessed leads back to them, or shares a
   recipient with their own alias. Under a fallback, they can also learn that someone's list has a
   name that they've guessed. That's accepted, as the reply names nothing hidden.
+- A preview tests guesses too. It shows which of the caller's mailboxes someone else's list reaches,
+  even in a domain that they've added just to find out.
 - Another customer's alias or fallback can block any change to your address's targets or your
   fallback but cutting them back, by the limit on recipients or by what it costs to check. While you
   have a fallback, it can also block adding or removing an address. An operator settles that, and
@@ -141,9 +143,15 @@ account, and those above it may too. Someone else's reseller or domain gets 404.
 
 ## What's proved, and what's tested
 
-The proofs take the store's word that it saves what it's given, one change at a time. They all start
-from who the caller is, and finding that from a token is only tested. None says that a check ends in
-time, so a fair change can still get 422 or 413, or 507 if the server is full (see Limits).
+All of the proofs share these gaps:
+- They trust the store to save what it's given, one change at a time.
+- They start from who the caller is and what was asked for, and end before the reply is written.
+  Checking a token, reading a request and writing JSON are only tested.
+- They say nothing of time or memory. So any change, even one that's "accepted" below, can still get
+  422, 413 or 507 (see Limits).
+- They only know the routing that's stored here. An address that's hosted elsewhere counts as one
+  recipient, even if it's really a list, or forwards the mail back.
+- They say which addresses a reply names, and not what a caller can learn by guessing (see Limits).
 
 Proved, for every route that writes:
 - A reseller's or a domain's `used` moves by exactly what's handed out or taken back. That it stays
@@ -156,65 +164,60 @@ Proved, for every route that writes:
   allowance, suspension and tokens are only changed from above, and the limit only by an operator.
 - Once a domain is recorded as suspended by an operator, nobody else lifts that or removes the
   domain. That an operator's request makes that record is only tested.
-- Each alias has a list of targets, only an address that exists has one, and each address, domain
-  and token belongs to an account that exists. A domain is charged for a fallback just when it has
-  one, and no fallback outlasts its domain. That's true of a new server, and no change makes it
-  false. The rows that a change touches are also checked at run time, but older rows aren't checked
-  at startup.
+- Each alias has a list of targets, and only an address that exists has one. Each address, fallback,
+  domain and token belongs to an account that exists. A domain is charged for a fallback just when
+  it has one. These hold on a new server, and no change breaks them, but data that's already saved
+  isn't checked at startup.
 
 Checked on every change, but not proved: no token writes while its account or its reseller is
 suspended.
 
-Proved, of the routing that the checks and previews follow: an address that exists gets its mail or
-passes it on by its own targets alone, whatever fallbacks there are.
+Proved, of changing one address or one fallback:
+- It's only refused with `circle` or `too_many_recipients` if it would really make a circle, or put
+  some name over the limit. That may be a name that no domain has. Likewise, the checks only refuse
+  a new limit if some name is over it.
+- Cutting back is accepted, without a look at the aliases that lead there. That means dropping some
+  or all of an address's or a catch-all's targets, no longer keeping a copy, or replacing a fallback
+  with an emptied catch-all. This is proved of the checks on circles and recipients. That nothing
+  else refuses the request is only tested.
+- A `circle` error names one of the targets that were just sent, or no address if none were.
+- A `too_many_recipients` error names only an address of the caller's, which may be the one being
+  added. It names one whenever any of theirs would be over the limit, and NOTES.md says which.
+- Others' aliases don't change which address that is, if they lead to it, or if none of the caller's
+  addresses leads to them. They can still decide whether the change is refused (see Limits).
 
-Proved, of the two functions through which the routes change one address or one fallback:
-- They only say `circle` or `too_many_recipients` of a change that would really make a circle, or
-  put some name over the limit. The routing table is also proved to refuse a new limit only if some
-  name is over it. These take it that there's always some name that no domain has.
-- The routing table accepts any change that only drops targets or a kept copy, and doesn't look at
-  the aliases that lead there. Emptying an address is always such a change, and the rule about
-  lists of targets allows it. The same goes for dropping a catch-all's targets, and for replacing
-  any fallback with an emptied one. That the routes pass such a request on is only tested.
-- An error names only a target that the caller has just sent, or an address that exists in their
-  domains. A `circle` names one just when targets were sent. If any of the caller's addresses would
-  be over the limit, a refusal for that names one, as NOTES.md says.
-- The same address is named if hidden aliases are added above it, or are changed and stay above it.
-  Nor does the choice depend on any alias that none of the caller's addresses leads to. Whether a
-  change is refused at all does depend on hidden aliases (see Limits).
+Proved, of taking an address off the caller's lists:
+- For an operator, every list that names the address is found. For a reseller or an administrator,
+  that's proved of their catch-alls, and only tested of their aliases and forwarding rules.
+- Each list that's found loses that target, and keeps the others in order. A forwarding keeps its
+  `keep_copy`, or ends if it has no targets left.
+- Only the caller's lists change, and none does if the request is refused.
+- The reply names every list that changed, and no other. That it names each once, and in order, is
+  only tested.
+- The checks only refuse it if changing the lists that were found would put a name over the limit.
+  The error names no address but the caller's own.
+- Unless a forwarding that kept no copy ends, the checks accept it, without a look at the aliases
+  that lead to those lists. That others' lists don't slow the search was only measured by hand.
 
-Proved, of the function that takes an address off the caller's lists:
-- Each list that it finds loses that target and keeps the others in order, with its `keep_copy`. A
-  forwarding with none left ends. Only the caller's lists change, and nothing does if it's refused.
-- The reply names exactly the lists that changed. Their order is only tested.
-- It finds each of the caller's catch-alls that names the address, and for an operator, each alias
-  and forwarding too. That it finds all of those for a reseller or an administrator is only tested.
-- It's only refused if taking the address off some of the caller's lists would put a name over the
-  limit, and the error names no address but the caller's own.
-- Unless a forwarding that kept no copy ends, the routing table accepts the change, and doesn't look
-  at the aliases that lead to those lists. That finding the lists is quick, however many others
-  have, was only measured by hand.
-
-Proved, of the function that makes a preview:
-- It answers for the caller's own addresses, and any name in a domain of theirs that has a fallback,
-  and for no others.
+Proved, of a preview:
+- The caller gets one for each of their own addresses, and for any name in a domain of theirs that
+  has a fallback. They get none for anything else.
 - `mailboxes` is exactly the caller's mailboxes that would get the message. `undeliverable` and
   `elsewhere` are exactly as the API says above. Each list is sorted, and has no repeats.
-- Each address shown is the one previewed, is the caller's own, or is on one of their own lists. Or
-  else it has the name of one of those, at a domain of which the caller has an alias domain.
+- Each address shown is the one previewed, is the caller's own, or is on one of their own lists. If
+  the caller has an alias domain of E, it may also be one of those names at E.
 
-The proofs of errors and previews stop at the error and the lists. Writing the reply as JSON is only
-tested. And they say which addresses a reply names, not what a caller can learn by trying guesses
-(see Limits).
-
-Proved, of the function that lists an address's senders: it answers nobody but an operator.
+Also proved:
+- A fallback never takes mail from an address that exists.
+- Nobody but an operator gets the list of an address's senders.
 
 Only tested:
 - That a valid request is accepted from end to end, and saves what was asked for. For addresses,
   fallbacks, taking off, senders, allowances, suspensions and the limit, the server is compared with
   a slow model, as every kind of caller.
 - Signing in, who may read anything but a preview or senders, and that replies hold nothing else of
-  another customer's. How long a reply takes isn't hidden.
+  another customer's. That includes the error for too low a limit, which may name anyone's address,
+  and so must only go to an operator. How long a reply takes isn't hidden.
 - Requests that arrive together, crashes and disk faults.
 - On the built program: a list of 10,000 targets, a chain of 20,000 aliases, that one tangle of
   8,500 overlapping aliases doesn't stop a fair change at the usual limit, that two million targets
