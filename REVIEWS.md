@@ -74,3 +74,50 @@ README.md or NOTES.md names each of these, and each was seen. The worst are firs
 6. **Revoking a reseller's token leaves the domain tokens that it issued.** One of those still added
    a mailbox, so whoever stole the reseller's token keeps that access.
 7. **ann@ may forward to ann+tea@.** That's a circle if the mail servers treat the two as one.
+
+## 2027-01-07, of 2a4881a
+
+No new bug. The code hasn't changed since the review above, so its two bugs and seven gaps stand.
+That one looked mostly at routing, so this one looked at the rest.
+
+### What was tried
+
+All of it was on the built server, with four cores.
+
+- 60,000 random requests about resellers, domains, allowances, tokens and suspensions, against a
+  model written for this review. They came from every kind of caller, and from revoked tokens, with
+  restarts between them. Every status, conflict code and total agreed.
+- Racing changes to allowances, mailboxes and fallbacks, some cut off by a kill or SIGTERM. A body
+  that arrives after its token is revoked, or its domain is suspended or given to another reseller.
+  The limits on tokens, and a cursor from another customer's list.
+- Repeating the key of a write that changed nothing, once it would change something. 900,000 keys
+  from one customer on 256 MB: only that customer got 507.
+- Data saved by the builds of 8232a48, fc7b610 and c9af998, then opened, changed and taken back.
+- Disk writes that fail, and a data folder that's replaced while in use or reached through a link.
+  Each file removed or emptied, and a bit flipped in the journal. The server either had all that it
+  had acknowledged, or refused to start.
+- 400,000 domains whose postmasters all lead to one mailbox. Lowering the limit took 0.4 s, and
+  taking an address off beside 400,000 of another reseller's lists 0.15 s. Forwarding that mailbox
+  worked, but took up to 1.0 s, so NOTES.md's "about a million targets" is high for short lists.
+- 200 connections sending changes that each run out of time. Another customer's write, and an
+  operator's suspension, each got through in about a second. Also 64 large previews at once on
+  512 MB, the log of 20,000 writes, and the example in README.md.
+
+### More known gaps, for the owner to decide
+
+Each follows from README.md or NOTES.md, and each was seen. The worst are first.
+
+1. **One reseller can stop the operators from lowering the limit.** south has k0.test to k99.test.
+   Each is an alias domain of the next, and the last has a catch-all with one target. It adds 100
+   aliases, each with 2,000 different names at k0.test, and so one recipient. Lowering the limit to
+   80 then takes 20 seconds, and gets 422 `over_cpu`, which doesn't say whose lists are the cause.
+   With 20 such aliases on 512 MB, it gets 507.
+2. **A domain that a reseller wrongly added may not be removable until its victims change their
+   lists.** south adds mail.test with a catch-all, as in the first gap above. a.test then adds an
+   alias with 150 targets there, which counts as one recipient. An operator gets 409
+   `too_many_recipients` for ending the catch-all, and 409 `not_empty` for removing the domain.
+3. **The audit history can't tell a suspension from the lifting of one.** It has no values, so both
+   are logged as `PUT /domains/:domain/suspension`, with the caller and the domain.
+4. **An operator's suspension of a domain doesn't stop its reseller from changing it.** After an
+   operator suspended b.test, south added an alias there to an outside address. To stop that, the
+   operator has to suspend the reseller, and so all of its customers.
