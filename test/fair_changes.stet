@@ -1,0 +1,48 @@
+// Changes a mailbox that many lists and domains lead to, on the built server. Each change has to be
+// judged by the rules, and not run out of time.
+import ./built_server { Client, Reply, serve_north_and_south, times }
+
+fn forward_with_copy(admin: Client) -> Reply {
+  admin.forward("ann@a.test", ["y@far.test"], keep_copy: true)
+}
+
+// ## Many lists, and many alias domains
+
+fn add_lists_and_alias_domains(olga: Client, lists: Int, domains: Int, reseller: Str) {
+  olga.add_mailbox("bo@a.test")
+  olga.forward("ann@a.test", ["bo@a.test"], keep_copy: false).expect_status(200)
+  times(lists, i => olga.add_alias("l{i}@a.test", ["ann@a.test"]))
+  times(domains, i => olga.add_alias_domain(reseller, "d{i}.test", of: "a.test"))
+}
+
+fn alias_domains_stop_no_fair_change(lists: Int, domains: Int, reseller: Str) {
+  serve_north_and_south("fair-{lists}-{reseller}", olga => {
+    add_lists_and_alias_domains(olga, lists, domains, reseller)
+    admin = olga.holder_of("domains", "a.test")
+    admin.take_off("bo@a.test").expect_body(`{"removed_from":[{"address":"ann@a.test"}]}`)
+    forward_with_copy(admin).expect_status(200)
+    admin.forward("ann@a.test", ["l7@d7.test"], true).expect_conflict("circle", "l7@d7.test")
+    admin.stop_forwarding("ann@a.test").expect_status(204)
+    admin.remove("ann@a.test").expect_status(204)
+  })
+}
+
+fn a_list_behind_one_alias_domain_still_counts() {
+  serve_north_and_south("pinned", olga => {
+    olga.set_limit(2).expect_status(200)
+    add_lists_and_alias_domains(olga, 2_000, 400, "north")
+    olga.add_alias("pin@b.test", ["l7@d7.test", "z@far.test"])
+    admin = olga.holder_of("domains", "a.test")
+    forward_with_copy(admin).expect_conflict("too_many_recipients", none)
+    shown = admin.send("GET", "/domains/a.test/addresses/ann")
+    shown.expect_that(shown.body.contains(`{"targets":["bo@a.test"],"keep_copy":false}`))
+    admin.forward("ann@a.test", ["y@far.test"], keep_copy: false).expect_status(200)
+  })
+}
+
+fn main() {
+  alias_domains_stop_no_fair_change(2_000, 400, "north")
+  alias_domains_stop_no_fair_change(2_000, 400, "south")
+  alias_domains_stop_no_fair_change(20_000, 30, "north")
+  a_list_behind_one_alias_domain_still_counts()
+}
