@@ -40,9 +40,23 @@ fn a_list_behind_one_alias_domain_still_counts() {
   })
 }
 
+// A million names at an alias domain are too many to read, and none of them leads to ann.
+fn long_lists_at_an_alias_domain_stop_no_fair_change() {
+  serve_north_and_south("long-lists", olga => {
+    add_lists_and_alias_domains(olga, 2_000, 400, "north")
+    olga.set_limit(10_000).expect_status(200)
+    for list in 0..100 {
+      olga.add_alias("wide{list}@b.test", List.filled_by(10_000, i => "m{list}-{i}@d7.test"))
+    }
+
+    forward_with_copy(olga).expect_status(200)
+  })
+}
+
 fn main() {
   alias_domains_stop_no_fair_change(2_000, 400, "north")
   alias_domains_stop_no_fair_change(2_000, 400, "south")
   alias_domains_stop_no_fair_change(20_000, 30, "north")
   a_list_behind_one_alias_domain_still_counts()
+  long_lists_at_an_alias_domain_stop_no_fair_change()
 }
