@@ -3,7 +3,7 @@
 //
 // Without a fallback, an address with no route is one recipient, whether it's a mailbox, is hosted
 // somewhere else or doesn't exist. So no check here can give away which of those it is.
-part lists, walks, proofs/paths, proofs/routing, proofs/walks
+part lists, namesakes, walks, proofs/namesakes, proofs/paths, proofs/routing, proofs/walks
 
 import json { Json }
 import server/store

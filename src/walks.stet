@@ -40,23 +40,25 @@ fn Routes.is_inside(self, node: Node, region: Set<Node>) -> Bool {
     or (node is :at(address) and region.has(:rest(address.domain)) and @is_missing(address))
 }
 
-// A region that has these nodes, and all whose mail passes through one or ends at one. Once it has
-// the rest of a domain, it may have more than that.
+// A region that has these nodes, and all whose mail passes through one or ends at one, except for
+// missing names that no list leads to. Once it has the rest of a domain, it may have more than
+// that.
 fn Routes.upstream(self, nodes: [Node]) -> Set<Node> {
   claim every node in nodes { result.has(node) }
   claim @is_closed(result.keys())
 
-  var found = Set.of(nodes), waiting = found.keys()
+  var found = Set.of(nodes), waiting = found.keys(), survey = Survey {}
   while waiting.pop() is some(node) {
+    invariant survey.is_sound(self)
     invariant every each in nodes { found.has(each) }
     invariant every each in waiting { found.has(each) }
     invariant every done: Node, from: Node, to: Node {
       if found.has(done) and not waiting.has(done) and @stands_for(done, to) and @sends(from, to) {
-        @is_in(from, found.keys())
+        @is_in(from, found.keys()) or @is_unnamed(from)
       }
     }
 
-    senders = @new_senders(node, found)
+    senders = @new_senders(node, found, edit survey)
     found.extend(senders)
     waiting.append(senders)
   }
@@ -65,15 +67,16 @@ fn Routes.upstream(self, nodes: [Node]) -> Set<Node> {
 }
 
 // What the region needs, to have all that sends straight to a name that this node stands for.
-fn Routes.new_senders(self, node: Node, region: Set<Node>) -> List<Node> {
-  proved require region.has(node)
+fn Routes.new_senders(self, node: Node, region: Set<Node>, edit survey: Survey) -> List<Node> {
+  proved require region.has(node) and survey.is_sound(self)
+  claim survey.is_sound(self)
   claim every from: Node, to: Node {
     if @stands_for(node, to) and @sends(from, to) {
-      @is_in(from, region.keys()) or @is_in(from, result)
+      @is_in(from, region.keys()) or @is_in(from, result) or @is_unnamed(from)
     }
   }
 
-  senders = @senders(node).filter(from => not region.has(from))
+  senders = @senders_and_namesakes(node, edit survey).filter(from => not region.has(from))
   :rest(domain) = node else return senders
   proof senders_of_the_rest(self, domain)
 
@@ -81,11 +84,28 @@ fn Routes.new_senders(self, node: Node, region: Set<Node>) -> List<Node> {
   senders.filter(from => @sends_to_rest(from, domain))
 }
 
-// Those that send straight to an address. For the rest of a domain, it's the domain's alias
-// domains, and the lists that name any address there.
+fn Routes.senders_and_namesakes(self, node: Node, edit survey: Survey) -> List<Node> {
+  proved require survey.is_sound(self)
+  claim survey.is_sound(self)
+  claim every from: Node {
+    if node is :at(_) and @sends(from, node) { result.has(from) or @is_unnamed(from) }
+  }
+
+  claim every from: Node {
+    if node is :rest(domain) and @names_domain(from, domain) { result.has(from) }
+  }
+
+  senders = @senders(node)
+  :at(address) = node else return senders
+  if @fallbacks.size() == 0 { return senders }
+  senders + nodes_at(survey.namesakes_of(self, address))
+}
+
+// The lists that name an address. For the rest of a domain, it's the domain's alias domains, and
+// the lists that name any address there.
 fn Routes.senders(self, node: Node) -> List<Node> {
   claim every from: Node {
-    if node is :at(_) and @sends(from, node) { result.has(from) }
+    if node is :at(_) and @sends(from, node) { result.has(from) or @is_missing_name(from) }
   }
 
   claim every from: Node {
@@ -96,11 +116,7 @@ fn Routes.senders(self, node: Node) -> List<Node> {
     :at(address) => {
       lists = nodes_at(@table.all_with_key(it => it.target, address).keys())
       if @fallbacks.size() == 0 { return lists }
-
-      catch_alls = @fallbacks.all_with_key(it => it.target, address).keys()
-      namesakes =
-        @alias_domains(address.domain).map(domain => Address { domain, local: address.local })
-      lists + rests_of(catch_alls) + nodes_at(namesakes.filter(it => @is_missing(it)))
+      lists + rests_of(@fallbacks.all_with_key(it => it.target, address).keys())
     }
     :rest(domain) => {
       lists = @table.all_with_key(it => it.target_domain, domain).keys()
@@ -207,13 +223,13 @@ fn Routes.first_into_circle(self, starts: [Node], region: Set<Node>) -> Node? {
   claim if result is some(start) { starts.has(start) and @leads_into_circle(start) }
   claim if result is none {
     every start in starts {
-      if @is_in(start, region.keys()) { not @is_above(start, start) }
+      if @is_in(start, region.keys()) and not @is_unnamed(start) { not @is_above(start, start) }
     }
   }
 
   order = @bottom_up(starts, region) catch circle { return circle.start }
   prove every at, node in order.keys() {
-    if @is_in(node, region.keys()) { not @is_above(node, node) }
+    if @is_in(node, region.keys()) and not @is_unnamed(node) { not @is_above(node, node) }
   } by {
     order_has_no_circle(self, order.keys(), region.keys(), at)
   }
@@ -223,7 +239,7 @@ fn Routes.first_into_circle(self, starts: [Node], region: Set<Node>) -> Node? {
 
 // Which of these nodes, and of those between them, are above any of them. There must be no circle.
 fn Routes.above_any(self, nodes: [Node]) -> Set<Node> {
-  proved require every node in nodes { node is :at(_) }
+  proved require every node in nodes { node is :at(address) and not @lacks(address) }
   claim every node in nodes { result.has(node) == @is_above_any(node, nodes) }
 
   region = @upstream(@senders_of_any(nodes))
@@ -232,7 +248,11 @@ fn Routes.above_any(self, nodes: [Node]) -> Set<Node> {
   var ends = Set.of(nodes), above = Set<Node>()
   for done, node in order {
     invariant every from: Node {
-      above.has(from) == (order[..done].has(from) and @is_above_any(from, nodes))
+      if above.has(from) {
+        @is_above_any(from, nodes)
+      } else {
+        not (order[..done].has(from) and @is_above_any(from, nodes)) or @is_unnamed(from)
+      }
     }
 
     proof above_by_targets(self, order, region.keys(), done, nodes)
@@ -245,17 +265,29 @@ fn Routes.above_any(self, nodes: [Node]) -> Set<Node> {
 fn Routes.senders_of_any(self, nodes: [Node]) -> List<Node> {
   claim every to in nodes {
     every from: Node {
-      if to is :at(_) and @sends(from, to) { result.has(from) }
+      if to is :at(_) and @sends(from, to) { result.has(from) or @is_unnamed(from) }
     }
   }
 
-  nodes.flat_map(node => @senders(node))
+  var senders = List<Node>(), survey = Survey {}
+  for done, node in nodes {
+    invariant survey.is_sound(self)
+    invariant every to in nodes[..done] {
+      every from: Node {
+        if to is :at(_) and @sends(from, to) { senders.has(from) or @is_unnamed(from) }
+      }
+    }
+
+    senders.append(@senders_and_namesakes(node, edit survey))
+  }
+
+  senders
 }
 
 // The first by name, of the addresses among these that lead to none of the others. Any other
 // choice, such as the first to be found, would show something of the aliases above it.
 fn Routes.lowest(self, nodes: [Node]) -> Address? {
-  proved require every node in nodes { node is :at(_) }
+  proved require every node in nodes { node is :at(address) and not @lacks(address) }
   claim if @has_no_circle() and result is none { nodes.is_empty() }
   claim if result is some(chosen) {
     nodes.has(:at(chosen)) and not @is_above_any(:at(chosen), nodes) and every other: Address {

@@ -37,13 +37,13 @@ proof fn only_upstream_matters(before: Routes, after: Routes, node: Node, region
   claim if before.is_within_limit() { after.is_only_over_at(region) }
   claim if before.has_no_circle() {
     every from: Node {
-      if after.is_above(from, from) { after.is_in(from, region) }
+      if after.is_above(from, from) { after.is_in(from, region) or after.is_missing_name(from) }
     }
   }
 
   region_has_all_above(after, region)
   prove every from: Node {
-    if not after.is_in(from, region) {
+    if not after.is_in(from, region) and not after.is_missing_name(from) {
       after.is_over(from) == before.is_over(from)
         and after.is_above(from, from) == before.is_above(from, from)
     }
@@ -122,12 +122,17 @@ proof fn targets_show_circles(before: Routes, after: Routes, node: Node, region:
 
   claim if before.has_no_circle() and not after.has_no_circle() {
     any to: Node {
-      after.sends(node, to) and after.is_in(to, region) and after.is_above(to, to)
+      after.sends(node, to)
+        and after.is_in(to, region)
+        and not after.is_unnamed(to)
+        and after.is_above(to, to)
     }
   }
 
   if before.has_no_circle() {
     region_has_all_above(after, region)
+    circles_have_more_than_missing_names(after)
+    unnamed_above(after)
     prove every from: Node {
       if after.is_above(from, from) { after.leads_to(from, node) and after.is_above(node, node) }
     } by {

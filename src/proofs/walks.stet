@@ -7,6 +7,14 @@ spec fn Routes.is_missing_name(self, node: Node) -> Bool {
   node is :at(address) and @lacks(address)
 }
 
+// Whether this is a missing name that no list leads to. It can't be on a new circle, or make
+// anything reach more.
+spec fn Routes.is_unnamed(self, node: Node) -> Bool {
+  @is_missing_name(node) and every from: Node {
+    if @leads_to(from, node) { @is_missing_name(from) }
+  }
+}
+
 spec fn Routes.stands_for(self, node: Node, other: Node) -> Bool {
   other == node or (other is :at(address) and @lacks(address) and node == :rest(address.domain))
 }
@@ -16,20 +24,45 @@ spec fn Routes.is_in(self, node: Node, region: [Node]) -> Bool {
     or (node is :at(address) and @lacks(address) and region.has(:rest(address.domain)))
 }
 
-// Whether no mail gets into the region from outside it.
+// Whether no mail gets into the region from outside it, except from names that no list leads to.
 spec fn Routes.is_closed(self, region: [Node]) -> Bool {
   every from: Node, to: Node {
-    if @sends(from, to) and @is_in(to, region) { @is_in(from, region) }
+    if @sends(from, to) and @is_in(to, region) { @is_in(from, region) or @is_unnamed(from) }
+  }
+}
+
+// If a list leads to one node, it leads to all that are below that.
+proof fn unnamed_above(routes: Routes) {
+  claim every from: Node, to: Node {
+    if (routes.sends(from, to) or routes.leads_to(from, to)) and routes.is_unnamed(to) {
+      routes.is_unnamed(from)
+    }
+  }
+
+  prove every from: Node, to: Node {
+    if routes.sends(from, to) { routes.leads_to(from, to) }
+  } by {
+    first_hop(routes, from, from)
+    last_hop(routes, from, from, to)
+  }
+
+  prove every top: Node, from: Node, to: Node {
+    if routes.leads_to(top, from) and routes.leads_to(from, to) { routes.leads_to(top, to) }
+  } by {
+    paths_join(routes, top, from, to)
   }
 }
 
 proof fn region_has_all_above(routes: Routes, region: [Node]) {
   require routes.is_closed(region)
   claim every from: Node, to: Node {
-    if routes.leads_to(from, to) and routes.is_in(to, region) { routes.is_in(from, region) }
+    if routes.leads_to(from, to) and routes.is_in(to, region) {
+      routes.is_in(from, region) or routes.is_unnamed(from)
+    }
   }
 
-  stays_inside(routes, node => not routes.is_in(node, region))
+  unnamed_above(routes)
+  stays_inside(routes, node => not routes.is_in(node, region) and not routes.is_unnamed(node))
 }
 
 // Whether the node's own row, as an address or a fallback, names this domain or an address there.
@@ -130,8 +163,10 @@ proof fn entering(
 proof fn order_has_no_circle(routes: Routes, order: [Node], region: [Node], at: Int) {
   require routes.is_closed(region), routes.is_bottom_up(order, region)
   require order.all_distinct(node => node), 0 <= at < order.size, routes.is_in(order[at], region)
+  require not routes.is_unnamed(order[at])
   claim not routes.is_above(order[at], order[at])
 
+  unnamed_above(routes)
   region_has_all_above(routes, region)
   prove every a: Node, b: Node {
     if routes.sends(a, b) and routes.leads_to(b, order[at]) { routes.leads_to(a, order[at]) }
@@ -140,13 +175,16 @@ proof fn order_has_no_circle(routes: Routes, order: [Node], region: [Node], at: 
   }
 
   (earlier, last) = (order[..at], order[at])
-  stays_inside(routes, node => earlier.has(node) or not routes.leads_to(node, last))
+  stays_inside(
+    routes,
+    node => not routes.is_unnamed(node) and (earlier.has(node) or not routes.leads_to(node, last)),
+  )
 }
 
-// Whether all that's above any of these ends is in the region.
+// Whether all that's above any of these ends is in the region, if a list leads to it.
 spec fn Routes.has_all_above(self, region: [Node], ends: [Node]) -> Bool {
   every from: Node {
-    if @is_above_any(from, ends) { @is_in(from, region) }
+    if @is_above_any(from, ends) { @is_in(from, region) or @is_unnamed(from) }
   }
 }
 
@@ -154,15 +192,18 @@ proof fn region_of_senders(routes: Routes, region: [Node], ends: [Node]) {
   require routes.is_closed(region)
   require every end in ends {
     every from: Node {
-      if routes.sends(from, end) { region.has(from) }
+      if routes.sends(from, end) { region.has(from) or routes.is_unnamed(from) }
     }
   }
 
   claim routes.has_all_above(region, ends)
 
+  unnamed_above(routes)
   region_has_all_above(routes, region)
   prove every from: Node, end: Node {
-    if ends.has(end) and routes.is_above(from, end) { routes.is_in(from, region) }
+    if ends.has(end) and routes.is_above(from, end) {
+      routes.is_in(from, region) or routes.is_unnamed(from)
+    }
   } by {
     has_last_hop(routes, from, end)
   }
@@ -172,11 +213,21 @@ proof fn above_by_targets(routes: Routes, order: [Node], region: [Node], at: Int
   require routes.is_bottom_up(order, region),
     routes.has_all_above(region, ends),
     0 <= at < order.size
-  claim routes.is_above_any(order[at], ends) == any to: Node {
-    routes.sends(order[at], to)
-      and (ends.has(to) or (order[..at].has(to) and routes.is_above_any(to, ends)))
+  claim every to: Node {
+    if routes.sends(order[at], to) and (ends.has(to) or routes.is_above_any(to, ends)) {
+      routes.is_above_any(order[at], ends)
+    }
   }
 
+  claim if routes.is_above_any(order[at], ends) and not routes.is_unnamed(order[at]) {
+    any to: Node {
+      routes.sends(order[at], to)
+        and (ends.has(to)
+          or (order[..at].has(to) and routes.is_above_any(to, ends) and not routes.is_unnamed(to)))
+    }
+  }
+
+  unnamed_above(routes)
   prove every to: Node, end: Node {
     routes.leads_to(to, end) == (to == end or routes.is_above(to, end))
   } by {
