@@ -102,6 +102,10 @@ pub fn Client.add_alias_domain(self, reseller: Str, name: Str, of: Str) {
   @send("PUT", "/domains/{name}/fallback", body).expect_status(200)
 }
 
+pub fn Client.catch_all(self, domain: Str, targets: [Text]) -> Reply {
+  @send("PUT", "/domains/{domain}/fallback", json.object().put("targets", targets).finish())
+}
+
 fn split(address: Str) -> (Text, Text) {
   (local, domain) = address.cut('@')
   (local, domain else panic("a script's address has an @"))

@@ -1,6 +1,6 @@
 // Changes a mailbox that many lists and domains lead to, on the built server. Each change has to be
 // judged by the rules, and not run out of time.
-import ./built_server { Client, Reply, serve_north_and_south, times }
+import ./built_server { Client, Reply, serve, serve_north_and_south, times }
 
 fn forward_with_copy(admin: Client) -> Reply {
   admin.forward("ann@a.test", ["y@far.test"], keep_copy: true)
@@ -53,10 +53,53 @@ fn long_lists_at_an_alias_domain_stop_no_fair_change() {
   })
 }
 
+// ## Many catch-alls, and lists that only name addresses that exist there
+
+fn add_postmasters(olga: Client, domains: Int, lists: Int) {
+  olga.add_mailbox("ops@a.test")
+  times(domains, i => {
+    olga.add_domain("north", "c{i}.test")
+    olga.catch_all("c{i}.test", ["ann@a.test"]).expect_status(200)
+    olga.add_alias("postmaster@c{i}.test", ["ops@a.test"])
+  })
+
+  postmasters = List.filled_by(domains, i => "postmaster@c{i}.test")
+  olga.add_alias("all@a.test", postmasters)
+  for i in 1..lists { olga.add_alias("all{i}@a.test", postmasters) }
+}
+
+fn lists_of_postmasters_stop_no_fair_change(domains: Int, lists: Int) {
+  serve_north_and_south("postmasters-{domains}", olga => {
+    add_postmasters(olga, domains, lists)
+    admin = olga.holder_of("domains", "a.test")
+    forward_with_copy(admin).expect_status(200)
+    admin.forward("ann@a.test", ["nobody@c7.test"], true)
+      .expect_conflict("circle", "nobody@c7.test")
+  })
+}
+
+fn a_list_counts_while_one_postmaster_is_missing() {
+  serve_north_and_south("missing", olga => {
+    olga.set_limit(2).expect_status(200)
+    add_postmasters(olga, 6_000, 1)
+    olga.holder_of("resellers", "north").remove("postmaster@c7.test").expect_status(204)
+  })
+
+  serve("missing", olga => {
+    admin = olga.holder_of("domains", "a.test")
+    forward_with_copy(admin).expect_conflict("too_many_recipients", "all@a.test")
+    olga.holder_of("resellers", "north").add_alias("postmaster@c7.test", ["ops@a.test"])
+    forward_with_copy(admin).expect_status(200)
+  })
+}
+
 fn main() {
   alias_domains_stop_no_fair_change(2_000, 400, "north")
   alias_domains_stop_no_fair_change(2_000, 400, "south")
   alias_domains_stop_no_fair_change(20_000, 30, "north")
   a_list_behind_one_alias_domain_still_counts()
   long_lists_at_an_alias_domain_stop_no_fair_change()
+  lists_of_postmasters_stop_no_fair_change(6_000, 1)
+  lists_of_postmasters_stop_no_fair_change(1_000, 30)
+  a_list_counts_while_one_postmaster_is_missing()
 }
