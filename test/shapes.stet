@@ -72,6 +72,53 @@ fn lists_behind_alias_domains(layout: Layout, naming: Naming, seed: u64) {
   })
 }
 
+// ## Fallbacks that lead to ann, and lists of addresses that exist in their domains
+
+const fallback_count = 1_000
+const bystander_count = 60
+
+// The bystanders are aliases, forwarding rules and catch-alls. Some also name a domain that isn't
+// hosted here, and just one has a name that leads to ann.
+fn bystanders_over_fallbacks(layout: Layout, seed: u64) {
+  var rng = random.new(seed)
+  parents = List.filled_by(fallback_count, i => layout.parent(edit rng, i))
+  is_alias_domain = parents.map(parent => parent is not none and rng.below(3) == 0)
+  postmasters = List.filled_by(fallback_count, i => "postmaster@{domain(i)}")
+  back = "nobody@{domain(fallback_count - 1)}"
+
+  serve_north_and_south("bystanders-{layout}", olga => {
+    times(fallback_count, i => {
+      if is_alias_domain[i] {
+        olga.add_alias_domain("south", domain(i), of: domain(parents[i]))
+      } else {
+        olga.add_domain("south", domain(i))
+        olga.catch_all(domain(i), ["ann@{domain(parents[i])}"]).expect_status(200)
+      }
+
+      olga.add_alias(postmasters[i], ["ops@far.test"])
+    })
+
+    for i in 0..bystander_count {
+      var targets = copy postmasters
+      if i == 0 { targets.push(back) } else if rng.below(2) == 0 { targets.push("ops@far.test") }
+      match rng.below(3) {
+        0 => olga.add_alias("all{i}@b.test", targets)
+        1 => {
+          olga.add_mailbox("all{i}@b.test")
+          olga.forward("all{i}@b.test", targets, keep_copy: false).expect_status(200)
+        }
+        else => {
+          olga.add_domain("south", "all{i}.test")
+          olga.catch_all("all{i}.test", targets).expect_status(200)
+        }
+      }
+    }
+
+    expect_right_answers(olga, back)
+    olga.catch_all(domain(0), ["z@far.test"]).expect_status(200)
+  })
+}
+
 fn main() {
   var seed: u64 = 0
   for layout in Layout.all {
@@ -80,5 +127,8 @@ fn main() {
       Log.line("alias domains in a {layout}, named by {naming}")
       lists_behind_alias_domains(layout, naming, seed)
     }
+
+    Log.line("fallbacks in a {layout}, under bystanders")
+    bystanders_over_fallbacks(layout, seed)
   }
 }
