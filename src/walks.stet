@@ -47,9 +47,10 @@ fn Routes.upstream(self, nodes: [Node]) -> Set<Node> {
   claim every node in nodes { result.has(node) }
   claim @is_closed(result.keys())
 
-  var found = Set.of(nodes), waiting = found.keys(), survey = Survey {}
+  var found = Set.of(nodes), waiting = found.keys()
+  var survey = Survey {}, readings = Readings {}
   while waiting.pop() is some(node) {
-    invariant survey.is_sound(self)
+    invariant survey.is_sound(self) and readings.is_sound(self)
     invariant every each in nodes { found.has(each) }
     invariant every each in waiting { found.has(each) }
     invariant every done: Node, from: Node, to: Node {
@@ -58,7 +59,7 @@ fn Routes.upstream(self, nodes: [Node]) -> Set<Node> {
       }
     }
 
-    senders = @new_senders(node, found, edit survey)
+    senders = @new_senders(node, found, edit survey, edit readings)
     found.extend(senders)
     waiting.append(senders)
   }
@@ -67,9 +68,15 @@ fn Routes.upstream(self, nodes: [Node]) -> Set<Node> {
 }
 
 // What the region needs, to have all that sends straight to a name that this node stands for.
-fn Routes.new_senders(self, node: Node, region: Set<Node>, edit survey: Survey) -> List<Node> {
-  proved require region.has(node) and survey.is_sound(self)
-  claim survey.is_sound(self)
+fn Routes.new_senders(
+  self,
+  node: Node,
+  region: Set<Node>,
+  edit survey: Survey,
+  edit readings: Readings,
+) -> List<Node> {
+  proved require region.has(node) and survey.is_sound(self) and readings.is_sound(self)
+  claim survey.is_sound(self) and readings.is_sound(self)
   claim every from: Node, to: Node {
     if @stands_for(node, to) and @sends(from, to) {
       @is_in(from, region.keys()) or @is_in(from, result) or @is_unnamed(from)
@@ -81,7 +88,17 @@ fn Routes.new_senders(self, node: Node, region: Set<Node>, edit survey: Survey) 
   proof senders_of_the_rest(self, domain)
 
   // A list that only names addresses that exist has nothing to do with their domain's fallback.
-  senders.filter(from => @sends_to_rest(from, domain))
+  var needed = List<Node>()
+  for done, from in senders {
+    invariant readings.is_sound(self)
+    invariant every earlier in senders[..done] {
+      if @uses_rest(earlier, domain) { needed.has(earlier) }
+    }
+
+    if readings.sends_to_rest(self, from, domain) { needed.push(from) }
+  }
+
+  needed
 }
 
 fn Routes.senders_and_namesakes(self, node: Node, edit survey: Survey) -> List<Node> {
@@ -134,16 +151,42 @@ fn Routes.alias_domains(self, domain: DomainName) -> List<DomainName> {
   @fallbacks.all_with_key(it => it.alias_of, domain).keys()
 }
 
+// The lists that a walk has read. One may name thousands of domains, and mustn't be read for each.
+// So the first reading is for one domain, which is quicker, and the second is for them all.
+data Readings { first: Set<Node> = Set(), second: Map<Node, Set<DomainName>> = Map() }
+
 // Whether the node sends to the rest of this domain, or to a name that it lacks.
-fn Routes.sends_to_rest(self, node: Node, domain: DomainName) -> Bool {
-  claim every to: Node {
-    if @stands_for(:rest(domain), to) and @sends(node, to) { result }
+fn Readings.sends_to_rest(edit self, routes: Routes, node: Node, domain: DomainName) -> Bool {
+  proved require @is_sound(routes)
+  claim @is_sound(routes)
+  claim if routes.uses_rest(node, domain) { result }
+
+  if @second.get(node) is some(domains) { return domains.has(domain) }
+  if @first.add(node) {
+    return routes.targets(node).any(to => to.domain() == domain and routes.is_in_rest(to))
   }
 
-  @targets(node).any(to => match to {
-    :at(target) => target.domain == domain and @is_missing(target)
-    :rest(other) => other == domain
-  })
+  @second[node] = routes.rests_used_by(node)
+  @second[node].has(domain)
+}
+
+fn Routes.rests_used_by(self, node: Node) -> Set<DomainName> {
+  claim every domain: DomainName {
+    if @uses_rest(node, domain) { result.has(domain) }
+  }
+
+  Set.of(@targets(node).filter(to => @is_in_rest(to)).map(to => to.domain()))
+}
+
+fn Node.domain(self) -> DomainName {
+  match self {
+    :at(address) => address.domain
+    :rest(domain) => domain
+  }
+}
+
+fn Routes.is_in_rest(self, node: Node) -> Bool {
+  if node is :at(address) { @is_missing(address) } else { true }
 }
 
 // Mail from `start` gets into a circle.

@@ -77,6 +77,16 @@ spec fn Routes.names_domain(self, node: Node, domain: DomainName) -> Bool {
   }
 }
 
+spec fn Routes.uses_rest(self, node: Node, domain: DomainName) -> Bool {
+  any to: Node { @sends(node, to) and @stands_for(:rest(domain), to) }
+}
+
+spec fn Readings.is_sound(self, routes: Routes) -> Bool {
+  every node: Node, domain: DomainName {
+    if @second.get(node) is some(domains) and routes.uses_rest(node, domain) { domains.has(domain) }
+  }
+}
+
 // Mail only gets to the names that a domain lacks by a row that names the domain.
 proof fn senders_of_the_rest(routes: Routes, domain: DomainName) {
   claim every from: Node, to: Node {
