@@ -189,11 +189,11 @@ test "an address that exists never uses the fallback, even if it's emptied or is
   })
 }
 
-// All of an address's senders, read in pages of this size.
-fn all_senders(address: Str, limit: Int) -> List<Text> {
+// All of a list of senders, read in pages of this size.
+fn all_pages(limit: Int, get: fn(Str) -> Reply) -> List<Text> {
   var found = List<Text>(), cursor = ""
   loop {
-    page = scenes.senders(operator(), address, "?limit={limit}&cursor={cursor}")
+    page = get("?limit={limit}&cursor={cursor}")
     count = page.int_at("items.size")
     for i in 0..count { found.push(page.json_at("items.{i}")) }
     if page.body.ends_with(`"next":null}`) {
@@ -204,6 +204,10 @@ fn all_senders(address: Str, limit: Int) -> List<Text> {
     expect count == limit
     cursor = page.text_at("next")
   }
+}
+
+fn all_senders(address: Str, limit: Int) -> List<Text> {
+  all_pages(limit, query => scenes.senders(operator(), address, query))
 }
 
 test "the fallbacks that send to an address follow its other senders, in pages of any size" {
@@ -227,5 +231,64 @@ test "the fallbacks that send to an address follow its other senders, in pages o
     _ = alias_domain(south, "b.test", of: "a.test")
     _ = catch_all(north, "n.test", ["ann@a.test"])
     for limit in 1..=4 { expect all_senders("ann@a.test", limit) == senders }
+  })
+}
+
+fn expect_fallback_senders(domain: Str, senders: [Text]) {
+  for limit in 1..=senders.size + 1 {
+    expect all_pages(limit, query => scenes.fallback_senders(operator(), domain, query)) == senders
+  }
+}
+
+test "an operator finds who sends to the names that a domain lacks, and nobody else may look" {
+  with_server(() => {
+    (north, south) = north_and_south()
+    _ = add_mailbox(north, "ann@a.test")
+    _ = catch_all(north, "a.test", ["ann@a.test"])
+    _ = alias_domain(north, "n.test", of: "a.test")
+    _ = add_alias(south, "w@b.test", ["m1@a.test", "m2@a.test"])
+    _ = add_alias(south, "v@b.test", ["ann@a.test"])
+    _ = add_mailbox(south, "cy@b.test")
+    _ = scenes.forward(south, "cy@b.test", ["m3@a.test"], keep_copy: false)
+    _ = catch_all(south, "b.test", ["m4@a.test"])
+    senders: List<Text> = [
+      `{"address":"cy@b.test"}`,
+      `{"address":"w@b.test"}`,
+      `{"fallback":"b.test"}`,
+      `{"fallback":"n.test"}`,
+    ]
+    expect_fallback_senders("a.test", senders)
+
+    expect add_mailbox(north, "m3@a.test").status() == 201
+    expect_fallback_senders("a.test", senders[1..])
+    expect scenes.remove(north, "m3@a.test").status() == 204
+    expect_fallback_senders("a.test", senders)
+    expect end_fallback(north, "a.test").status() == 204
+    expect_fallback_senders("a.test", senders)
+
+    for manager in [north, admin_of("a.test")] {
+      expect refusal(scenes.fallback_senders(manager, "a.test")) == "403 forbidden"
+    }
+
+    expect refusal(scenes.fallback_senders(south, "a.test")) == "404 not_found"
+    expect refusal(scenes.fallback_senders(operator(), "far.test")) == "404 not_found"
+  })
+}
+
+test "a cursor that a list of senders didn't give gets its first page" {
+  with_server(() => {
+    (north, _) = north_and_south()
+    for name in ["v", "w"] {
+      _ = add_alias(north, "{name}@n.test", ["m@a.test", "m@b.test"])
+    }
+
+    first = scenes.fallback_senders(operator(), "a.test", "?limit=1").body
+    for cursor in [
+      "nonsense",
+      scenes.senders(operator(), "m@a.test", "?limit=1").text_at("next"),
+      scenes.fallback_senders(operator(), "b.test", "?limit=1").text_at("next"),
+    ] {
+      expect scenes.fallback_senders(operator(), "a.test", "?limit=1&cursor={cursor}").body == first
+    }
   })
 }

@@ -134,6 +134,10 @@ pub fn senders(client: TestClient, address: Str, query: Str = "") -> Reply {
   client.get("{path_of("addresses", address)}/senders{query}")
 }
 
+pub fn fallback_senders(client: TestClient, domain: Str, query: Str = "") -> Reply {
+  client.get("/domains/{domain}/fallback/senders{query}")
+}
+
 pub fn suspend(client: TestClient, path: Str, suspended: Bool = true) -> Reply {
   client.put("{path}/suspension", "\{\"suspended\":{suspended}}")
 }

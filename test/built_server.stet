@@ -123,6 +123,11 @@ pub fn Client.add_alias(self, address: Str, targets: [Text]) {
   @send("POST", "/domains/{domain}/aliases", body).expect_status(201)
 }
 
+pub fn Client.empty_alias(self, address: Str) {
+  (local, domain) = split(address)
+  @send("PUT", "/domains/{domain}/aliases/{local}/targets", `{"targets":[]}`).expect_status(200)
+}
+
 pub fn Client.forward(self, address: Str, targets: [Text], keep_copy: Bool) -> Reply {
   (local, domain) = split(address)
   body = json.object().put("targets", targets).put("keep_copy", keep_copy).finish()

@@ -1,5 +1,6 @@
 // Changes a mailbox that many lists and domains lead to, on the built server. Each change has to be
 // judged by the rules, and not run out of time.
+import json { Json }
 import ./built_server { Client, Reply, serve, serve_north_and_south, times }
 
 fn forward_with_copy(admin: Client) -> Reply {
@@ -93,6 +94,38 @@ fn a_list_counts_while_one_postmaster_is_missing() {
   })
 }
 
+// ## Long lists that do lead to the catch-all
+
+data Sender is Json { address: Text }
+data Senders is Json { items: List<Sender>, next: Text? }
+
+fn fallback_senders(olga: Client) -> List<Text> {
+  var found = List<Text>(), cursor = ""
+  loop {
+    reply = olga.send("GET", "/domains/a.test/fallback/senders?limit=30&cursor={cursor}")
+    reply.expect_status(200)
+    page = json.decode<Senders>(reply.body)
+    found.append(page.items.map(it => it.address))
+    cursor = page.next else return found
+  }
+}
+
+fn an_operator_clears_the_lists_behind_a_catch_all() {
+  serve_north_and_south("trail", olga => {
+    olga.catch_all("a.test", ["ann@a.test"]).expect_status(200)
+    lists = List.filled_by(100, list => "wide{list}@b.test")
+    for number, list in lists {
+      olga.add_alias(list, List.filled_by(10_000, i => "m{number}-{i}@a.test"))
+    }
+
+    found = fallback_senders(olga)
+    if found.sorted() != lists.sorted() { panic("each long list is a sender, once") }
+    for list in found { olga.empty_alias(list) }
+    if not fallback_senders(olga).is_empty() { panic("an emptied list is no sender") }
+    forward_with_copy(olga.holder_of("domains", "a.test")).expect_status(200)
+  })
+}
+
 fn main() {
   alias_domains_stop_no_fair_change(2_000, 400, "north")
   alias_domains_stop_no_fair_change(2_000, 400, "south")
@@ -102,4 +135,5 @@ fn main() {
   lists_of_postmasters_stop_no_fair_change(6_000, 1)
   lists_of_postmasters_stop_no_fair_change(1_000, 30)
   a_list_counts_while_one_postmaster_is_missing()
+  an_operator_clears_the_lists_behind_a_catch_all()
 }
