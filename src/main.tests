@@ -67,6 +67,7 @@ fn set_up_customer(name: Str) -> Customer {
       "/resellers/:reseller/suspension",
       "/resellers/:reseller/tokens/*",
       "/domains/:domain/addresses/:name/senders",
+      "/domains/:domain/fallback/senders",
       "PUT /limits",
     ],
     leavers: [(spare, revoke)],

@@ -1,7 +1,7 @@
 // Runs random changes by every kind of caller, on the server and on a slow model that's written
 // from the spec. It compares each answer, the address that a refusal names, what each account has
 // used, the lists, the previews and the senders.
-import json
+import json { Json }
 import random
 import server/scenarios { Reply, TestClient, kill, start }
 import ./scenes { allowance, holder_of, operator, with_server }
@@ -462,6 +462,68 @@ fn expect_same_senders(model: Model, caller: Party, client: TestClient, spot: Sp
   }
 }
 
+fn expect_same_fallback_senders(model: Model, caller: Party, client: TestClient, domain: Party?) {
+  shown = scenes.fallback_senders(client, name_of(domain))
+  if not caller.manages(domain) {
+    expect scenes.refusal(shown) == "404 not_found"
+  } else if caller is not :olga {
+    expect scenes.refusal(shown) == "403 forbidden"
+  } else {
+    lacked = Set.of(Spot.all.filter(spot => spot.domain == domain and not model.exists(spot)))
+    senders = Spot.all.filter(from => lacked.has_any(Set.of(model.sends_to.get(from) else [])))
+    fallbacks = domains.filter(from => match model.fallbacks.get(from) {
+      none => false
+      some(:alias_of(other)) => other == domain
+      some(:catch_all(targets)) => lacked.has_any(Set.of(targets))
+    })
+
+    expect shown.json_at("items") == senders_json(senders, fallbacks)
+  }
+}
+
+type Sender = address(Text) | fallback(Text)
+data Senders is Json { items: List<Sender> }
+
+// All that an operator comes to by following senders up from this address.
+fn trail_from(start: Spot) -> Set<Sender> {
+  var found = Set.of([Sender.address(start.text)]), waiting = found.keys()
+  while waiting.pop() is some(stop) {
+    reply = match stop {
+      :address(address) => scenes.senders(operator(), address)
+      :fallback(domain) => scenes.fallback_senders(operator(), domain)
+    }
+
+    expect reply.status() == 200
+    var senders = json.decode<Senders>(reply.body).items
+    for sender in copy senders {
+      // An alias domain passes on the same name.
+      if stop is :address(address) and sender is :fallback(domain) {
+        senders.push(:address("{address.cut('@').0}@{domain}"))
+      }
+    }
+
+    for sender in senders {
+      if found.add(copy sender) { waiting.push(sender) }
+    }
+  }
+
+  found
+}
+
+// Whatever stands in the way of a change to an address, an operator can find it.
+fn expect_whole_trail(model: Model, start: Spot) {
+  trail = trail_from(start)
+  for spot in hosted.filter(it => model.exists(it) and model.beyond(it).has(start)) {
+    expect trail.has(:address(spot.text))
+  }
+
+  for domain, fallback in model.fallbacks {
+    if fallback is :catch_all(targets) and targets.any(it => model.visited(it).has(start)) {
+      expect trail.has(:fallback(name_of(domain)))
+    }
+  }
+}
+
 fn add_accounts() -> Model {
   var model = Model {}
   _ = scenes.set_limit(model.limit)
@@ -486,7 +548,7 @@ test "the server agrees with the model" with scenarios {
     var model = add_accounts(), rng = random.new(seed), met = Set<(Text, Bool)>()
     clients =
       Party.all.map(it => if it is :olga { operator() } else { holder_of(it.path, it.name) })
-    for _ in 0..if has_fallbacks { 2_000 } else { 1_200 } {
+    for step in 0..if has_fallbacks { 2_000 } else { 1_200 } {
       action = random_action(edit rng, has_fallbacks, has_leavers)
       caller = random_caller(edit rng, action)
       var proposed = copy model
@@ -520,7 +582,10 @@ test "the server agrees with the model" with scenarios {
 
       viewer = pick(edit rng, Party.all)
       expect_same_view(model, viewer, clients[Int(viewer)])
-      expect_same_senders(model, viewer, clients[Int(viewer)], pick(edit rng, drawn))
+      spot = pick(edit rng, drawn)
+      expect_same_senders(model, viewer, clients[Int(viewer)], spot)
+      if step % 4 == 0 and spot.domain is not none { expect_whole_trail(model, spot) }
+      expect_same_fallback_senders(model, viewer, clients[Int(viewer)], spot.domain)
     }
 
     // The run met every code, and too many recipients both with an address and without. Only
