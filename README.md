@@ -59,6 +59,7 @@ account, and those above it may too. Someone else's reseller or domain gets 404.
 | `PUT /domains/D/suspension` | reseller | `suspended` |
 | `GET`, `POST /domains/D/tokens`, `DELETE …/tokens/ID` | reseller | `label` |
 | `PUT`, `DELETE /domains/D/fallback` | administrator | `domain` or `targets` |
+| `GET /domains/D/fallback/senders` | operator | |
 | `GET /domains/D/addresses` | administrator | |
 | `GET`, `DELETE /domains/D/addresses/NAME` | administrator | |
 | `GET /domains/D/addresses/NAME/preview` | administrator | |
@@ -100,6 +101,10 @@ account, and those above it may too. Someone else's reseller or domain gets 404.
   own targets. Each of those items is an `address`. After them, in order of name, comes a `fallback`
   for each domain whose catch-all names it, or that's an alias domain of D and lacks NAME. NAME
   needn't exist, but D must.
+- **A fallback's senders** have the same form and order. They're the aliases and mailboxes, in any
+  domain, whose own targets include a name that D lacks. After them comes a `fallback` for each
+  domain whose catch-all has such a name, or that's an alias domain of D. D must be hosted here, but
+  needn't have a fallback.
 - **To take an address off your lists,** delete its `memberships`. NAME@D goes from the targets of
   every alias, forwarding rule and catch-all in the domains that you manage, and the other targets
   keep their order. NAME needn't exist, but D must. The address itself stays, and so does the same
@@ -129,7 +134,8 @@ account, and those above it may too. Someone else's reseller or domain gets 404.
 - Another customer's alias or fallback can block any change to your address's targets or your
   fallback but cutting them back, by the limit on recipients or by what it costs to check. While you
   have a fallback, it can also block adding or removing an address. An operator settles that, and
-  can find the alias by following an address's senders up the chain.
+  can find the alias by following senders up the chain. From a `fallback`, go on to that
+  fallback's senders, or if it's an alias domain that sends to an address, to the same name there.
 - Taking an address off your lists gets 422 or 413 if they're too long for one change, which is
   about half a million targets between them, or a fifth of that if their names are long, or some
   60,000 short lists. Each can still be cut back by itself. If it ends a forwarding that kept no
@@ -209,7 +215,7 @@ Proved, of a preview:
 
 Also proved:
 - A fallback never takes mail from an address that exists.
-- Nobody but an operator gets the list of an address's senders.
+- Nobody but an operator gets the list of an address's senders, or of a fallback's.
 
 Only tested:
 - That a valid request is accepted from end to end, and saves what was asked for. For addresses,

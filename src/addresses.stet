@@ -10,7 +10,7 @@ import ./entries { Entry, Kind }
 import ./names { Address, DomainName, LocalPart }
 import ./paging { Listing, Paging, listing }
 import ./refusals
-import ./routing { Route, Routes }
+import ./routing { Node, Route, Routes }
 import ./state { database, Actor, State }
 
 // As many as the highest limit on recipients.
@@ -185,27 +185,28 @@ fn list_senders(
   name: LocalPart,
   paging: Paging,
 ) -> Listing<SenderView> {
-  address = Address { domain, local: name }
-  database.read(request, state => senders(state, access.reader(state, caller), address, paging))
+  node = Node.at(Address { domain, local: name })
+  database.read(request, state => senders(state, access.reader(state, caller), node, paging))
 }
 
-fn senders(state: State, actor: Actor, address: Address, paging: Paging) -> Listing<SenderView> {
+// The senders of an address, or of the names that a domain lacks.
+pub fn senders(state: State, actor: Actor, node: Node, paging: Paging) -> Listing<SenderView> {
   // These may be any customer's addresses.
   claim if succeeds { actor is :operator }
 
-  _ = access.domain(state, actor, address.domain)
+  _ = access.domain(state, actor, node.domain())
   access.permit_operator(actor)
   last_fallback = paging.cursor.strip_prefix(fallback_cursor)
   var items = List<SenderView>()
   if last_fallback is none {
-    page = state.routes.page_of_senders(address, paging.cursor, paging.limit)
+    page = state.routes.page_of_senders(node, paging.cursor, paging.limit)
     items = page.items.map(from => SenderView.address(from))
     if page.next is not none { return Listing { items, next: page.next } }
   }
 
   // One more than there's room for shows whether another page follows.
   (after, room) = (DomainName.read(last_fallback else ""), paging.limit - items.size)
-  domains = state.routes.fallbacks_sending_to(address, after, room + 1)
+  domains = state.routes.fallbacks_sending_to(node, after, room + 1)
   shown = domains.first_items(room)
   items.append(shown.map(domain => SenderView.fallback(domain)))
   if domains.size <= room { return Listing { items, next: none } }

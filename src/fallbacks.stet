@@ -1,20 +1,33 @@
-// The routes that set and end a domain's fallback, which routes every name that it doesn't have.
+// The routes for a domain's fallback, which routes every name that it doesn't have.
 import json { Json }
 import server/http { Request, Response, SignedIn }
 import server/saved_state { Tx }
 import server/verbs { Verbs }
 import ./access
-import ./addresses { Targets, checked_changes, long_lists }
+import ./addresses { SenderView, Targets, checked_changes, long_lists }
 import ./allowance { Allowance }
 import ./names { DomainName }
+import ./paging { Listing, Paging }
 import ./refusals
 import ./routing { Fallback, Routes }
 import ./state { database, State }
 
 pub fn add_routes(edit router: http.Router<Text>) {
+  router.read("GET /domains/:domain/fallback/senders", list_senders)
   router.with(checked_changes, checked => {
     checked.write("DELETE /domains/:domain/fallback", end)
     checked.with(long_lists, group => group.write("PUT /domains/:domain/fallback", set))
+  })
+}
+
+fn list_senders(
+  caller: SignedIn<Text>,
+  request: Request,
+  domain: DomainName,
+  paging: Paging,
+) -> Listing<SenderView> {
+  database.read(request, state => {
+    addresses.senders(state, access.reader(state, caller), :rest(domain), paging)
   })
 }
 

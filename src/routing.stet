@@ -103,6 +103,13 @@ pub fn Routes.new() -> Routes { Routes {} }
 // catch-all, every missing name goes by way of it, so the targets are only walked once.
 pub type Node = at(Address) | rest(DomainName)
 
+pub fn Node.domain(self) -> DomainName {
+  match self {
+    :at(address) => address.domain
+    :rest(domain) => domain
+  }
+}
+
 // What a node does with its mail. If that's `kept`, the node is one recipient.
 pub type Way = kept | listed(Route) | passed(Node)
 
@@ -407,30 +414,59 @@ pub inline fn Routes.all_changes(self, before: Routes, rule: fn(Address) -> Bool
   @table.all_changes(before.table, (address, _, _) => rule(address))
 }
 
-// Those that have this address among their own targets.
-pub fn Routes.page_of_senders(
-  self,
-  address: Address,
-  cursor: Str,
-  limit: Int,
-) -> store.Page<Address> {
-  @table.all_with_key(it => it.target, address).page(cursor, limit, (from, _) => some(from))
+// Those whose own targets have this address, or for the rest of a domain, a name that it lacks.
+pub fn Routes.page_of_senders(self, node: Node, cursor: Str, limit: Int) -> store.Page<Address> {
+  match node {
+    :at(address) =>
+      @table.all_with_key(it => it.target, address).page(cursor, limit, (from, _) => some(from))
+    :rest(domain) => {
+      rows = @table.all_with_key(it => it.target_domain, domain)
+      rows.page(cursor, limit, (from, route) => {
+        if @has_missing_name(route.targets, domain) { some(from) } else { none }
+      })
+    }
+  }
 }
 
-// The first few domains, after the one given, whose fallbacks send straight to this address.
+fn Routes.has_missing_name(self, targets: [Address], domain: DomainName) -> Bool {
+  targets.any(target => target.domain == domain and @is_missing(target))
+}
+
+// The first few domains, after the one given, whose fallbacks send straight to this address, or for
+// the rest of a domain, to a name that it lacks.
 pub fn Routes.fallbacks_sending_to(
   self,
-  address: Address,
+  node: Node,
   after: DomainName?,
   count: Int,
 ) -> List<DomainName> {
   var found = List<DomainName>()
-  for row in @fallbacks.all_with_key(it => it.alias_of, address.domain).after(after) {
-    if found.size == count { break }
-    if @is_missing(Address { domain: row.key(), local: address.local }) { found.push(row.key()) }
+  aliases = @fallbacks.all_with_key(it => it.alias_of, node.domain()).after(after)
+  match node {
+    :at(address) => {
+      for row in aliases {
+        if found.size == count { break }
+        if @is_missing(Address { domain: row.key(), local: address.local }) {
+          found.push(row.key())
+        }
+      }
+
+      found.append(
+        @fallbacks.all_with_key(it => it.target, address).after(after).limit(count).keys()
+      )
+    }
+    :rest(domain) => {
+      for row in @fallbacks.all_with_key(it => it.target_domain, domain).after(after) {
+        if found.size == count { break }
+        if row.read(it => it is :targets(targets) and @has_missing_name(targets, domain)) {
+          found.push(row.key())
+        }
+      }
+
+      found.append(aliases.limit(count).keys())
+    }
   }
 
-  found.append(@fallbacks.all_with_key(it => it.target, address).after(after).limit(count).keys())
   found.sort()
   found.truncate(count)
   found

@@ -178,13 +178,6 @@ fn Routes.rests_used_by(self, node: Node) -> Set<DomainName> {
   Set.of(@targets(node).filter(to => @is_in_rest(to)).map(to => to.domain()))
 }
 
-fn Node.domain(self) -> DomainName {
-  match self {
-    :at(address) => address.domain
-    :rest(domain) => domain
-  }
-}
-
 fn Routes.is_in_rest(self, node: Node) -> Bool {
   if node is :at(address) { @is_missing(address) } else { true }
 }
