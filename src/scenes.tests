@@ -142,6 +142,18 @@ pub fn suspend(client: TestClient, path: Str, suspended: Bool = true) -> Reply {
   client.put("{path}/suspension", "\{\"suspended\":{suspended}}")
 }
 
+pub fn about_suspensions(log_lines: [Text]) -> List<Text> {
+  log_lines.filter(line => line.contains("suspended") or line.contains("lifted"))
+}
+
+// Whether the log's line says that the caller suspended this account, or else lifted that.
+pub fn records(line: Str, caller: Str, account: Str, suspended: Bool) -> Bool {
+  line.contains(caller)
+    and line.contains(account)
+    and line.contains("suspended") == suspended
+    and line.contains("lifted") != suspended
+}
+
 pub fn set_limit(max_recipients: Int) -> Reply {
   operator().put("/limits", json.object().put("max_recipients", max_recipients).finish())
 }

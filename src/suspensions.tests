@@ -1,5 +1,5 @@
 import tasks
-import server/scenarios { power_loss, start }
+import server/scenarios { checkpoint, power_loss, start }
 import ./scenes {
   account, add_alias, add_mailbox, holder_of, new_customer, operator, refusal, suspend, with_server,
 }
@@ -99,5 +99,23 @@ test "a suspended domain's aliases still count in the checks" {
     _ = add_alias(bo, "b@bo.test", ["a@ann.test"])
     _ = suspend(operator(), "/domains/bo.test")
     expect refusal(add_alias(ann, "a@ann.test", ["b@bo.test"])) == "409 circle"
+  })
+}
+
+test "the log tells a suspension from the lifting of one, and has neither for a refusal" {
+  with_server(() => {
+    (north, _) = scenes.north_and_south()
+    since = checkpoint()
+    expect suspend(operator(), "/domains/a.test").status() == 200
+    expect suspend(north, "/domains/a.test", false).status() == 403
+    expect suspend(operator(), "/domains/a.test", false).status() == 200
+    expect suspend(operator(), "/resellers/south").status() == 200
+    expect suspend(operator(), "/resellers/south", false).status() == 200
+
+    lines = scenes.about_suspensions(since.log_lines())
+    expect lines.size == 4
+    for at, account in ["a.test", "a.test", "south", "south"] {
+      expect scenes.records(lines[at], "olga", account, suspended: at % 2 == 0)
+    }
   })
 }
