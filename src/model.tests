@@ -1,9 +1,9 @@
 // Runs random changes by every kind of caller, on the server and on a slow model that's written
 // from the spec. It compares each answer, the address that a refusal names, what each account has
-// used, the lists, the previews and the senders.
+// used, the lists, the previews, the senders and what the log says of suspensions.
 import json { Json }
 import random
-import server/scenarios { Reply, TestClient, kill, start }
+import server/scenarios { Reply, TestClient, checkpoint, kill, start }
 import ./scenes { allowance, holder_of, operator, with_server }
 
 // Who makes a request. The resellers and the domains are also the accounts that have allowances.
@@ -524,6 +524,26 @@ fn expect_whole_trail(model: Model, start: Spot) {
   }
 }
 
+// The log names an operator by name, and anyone else by their token's id.
+fn id_of(caller: Party) -> Text {
+  if caller is :olga {
+    "olga"
+  } else {
+    operator().get("{caller.path}/tokens").text_at("items.0.id")
+  }
+}
+
+// The log has each suspension that's made or lifted, and nothing else that reads like one.
+fn expect_right_log(log_lines: [Text], caller: Party, done: Action?) {
+  lines = scenes.about_suspensions(log_lines)
+  if done is some(:suspend(account, suspended)) {
+    name = if domains.has(account) { name_of(account) } else { account.name }
+    expect lines.size == 1 and scenes.records(lines[0], id_of(caller), name, suspended)
+  } else {
+    expect lines.is_empty()
+  }
+}
+
 fn add_accounts() -> Model {
   var model = Model {}
   _ = scenes.set_limit(model.limit)
@@ -552,6 +572,7 @@ test "the server agrees with the model" with scenarios {
       action = random_action(edit rng, has_fallbacks, has_leavers)
       caller = random_caller(edit rng, action)
       var proposed = copy model
+      since = checkpoint()
       reply = proposed.act(caller, clients[Int(caller)], action) else continue
       bar = model.bar(caller, action)
 
@@ -564,9 +585,11 @@ test "the server agrees with the model" with scenarios {
 
       if (bar else proposed.fault(caller, action)) is some(refused) {
         expect_refusal(reply, refused)
+        expect_right_log(since.log_lines(), caller, done: none)
         met.add((refused.code, refused.address is none))
       } else {
         expect 200 <= reply.status() <= 204
+        expect_right_log(since.log_lines(), caller, done: action)
         if action is :take_off(_) {
           expect reply.json_at("removed_from") == proposed.lists_changed_since(model)
           expect_same_lists(proposed)
