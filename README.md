@@ -20,6 +20,8 @@ NOTES.md has the finer rules.
 where to listen (127.0.0.1:8080), `HOSTS` lists the server's public names, and `DATA` is the folder
 for its data (data/). The log is the audit history: it has the caller, the route and the subject of
 each write, but not the values. It names an operator by name, and anyone else by their token's id.
+A suspension that's carried out also gets a line with the caller, the account and the word
+`suspended`, or `lifted` if it's the end of one. A line can be lost in a crash.
 
 From another shell that has the same `OPERATOR`:
 

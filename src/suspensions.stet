@@ -33,6 +33,12 @@ fn set(caller: SignedIn<Text>, request: Request, account: Account, new: Suspensi
     }
 
     if not was_found { panic("permit_overseeing has just found the account") }
+    if new.suspended {
+      tx.log_after_commit("{tx.user_id} suspended {account}")
+    } else {
+      tx.log_after_commit("{tx.user_id} lifted the suspension of {account}")
+    }
+
     tx.allow_when_full()
     http.json_of(200, new)
   })
