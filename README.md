@@ -139,8 +139,8 @@ account, and those above it may too. Someone else's reseller or domain gets 404.
   can find the alias by following senders up the chain. From a `fallback`, go on to that
   fallback's senders, or if it's an alias domain that sends to an address, to the same name there.
 - Taking an address off your lists gets 422 or 413 if they're too long for one change, which is
-  about half a million targets between them, or a fifth of that if their names are long, or some
-  60,000 short lists. Each can still be cut back by itself. If it ends a forwarding that kept no
+  about a million targets between them, or a fifth of that if their names are long, or some
+  100,000 short lists. Each can still be cut back by itself. If it ends a forwarding that kept no
   copy, others' aliases can block it as above.
 - A server whose memory is full may refuse any write with 507, even cutting back, until an operator
   adds more. Targets take no allowance, so one customer can fill it: about 100 lists of 10,000
@@ -226,6 +226,8 @@ Only tested:
 - Signing in, who may read anything but a preview or senders, and that replies hold nothing else of
   another customer's. That includes the error for too low a limit, which may name anyone's address,
   and so must only go to an operator. How long a reply takes isn't hidden.
+- That following senders comes to every list that leads to an address, and that the log has each
+  suspension and each lifting, and none that was refused. Both are checked in the model's runs.
 - Requests that arrive together, crashes and disk faults.
 - On the built program: a list of 10,000 targets, a chain of 20,000 aliases, that one tangle of
   8,500 overlapping aliases doesn't stop a fair change at the usual limit, that two million targets
@@ -235,3 +237,7 @@ Only tested:
   targets above a catch-all don't stop it from being emptied. Also taking an address off 2,000
   aliases, off 3,000 forwardings under one list, and off lists that are under two million targets,
   and that taking one off those 200 long lists is refused and changes none.
+- Also on the built program, that a change gets the rules' answer, and not 422, under thousands of
+  lists and hundreds of alias domains, or thousands of catch-alls and lists that span their domains.
+  Those are laid out as stars, trees and chains. Also that an operator can find and empty 100 lists
+  of 10,000 missing names behind a catch-all.

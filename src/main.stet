@@ -12,6 +12,10 @@
 //   change succeeds, and doesn't look at them. `any_address_can_be_emptied` adds that even the last
 //   target can go. `Routes.set_fallback` and `any_fallback_can_be_emptied` say the same of a
 //   fallback, and `Routes.take_off` of many lists at once.
+// - A fair change runs out of time because lists and domains multiply. namesakes.stet and
+//   `Readings` keep a walk up the routes in proportion to what's stored, and test/shapes.stet tries
+//   that.
+// - An operator can't find the list that's in the way. model.tests follows senders to every one.
 // - Taking an address off my lists misses one, drops another target or misreports what changed.
 //   `memberships.take_off` claims the last two never happen, and model.tests looks for the first.
 // - A caller is shown someone else's address. Only a preview, a refusal or a list of senders
@@ -22,6 +26,8 @@
 //   `State.rules` refuses such a change whichever route tries.
 // - A suspension is got around. `State.check_caller` refuses a suspended token's write, and
 //   `State.rules` refuses that too, and any change by which a reseller undoes an operator's.
+// - Nobody can tell who suspended an account, or lifted that. `suspensions.set` logs each, and
+//   model.tests reads the log after every step.
 // - A change is lost, or half made. Each request makes one `database.write`.
 // - The tables disagree, as when an alias has no route. `State.rules` refuses such a change.
 
