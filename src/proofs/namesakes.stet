@@ -75,30 +75,5 @@ proof fn survey_misses_no_name(survey: Survey, routes: Routes) {
     if survey.has_passed_over(routes, node) { routes.is_unnamed(node) }
   }
 
-  prove every from: Node, name: Address {
-    if routes.sends(from, :at(name)) and survey.has_passed_over(routes, :at(name)) {
-      survey.has_passed_over(routes, from)
-    }
-  } by {
-    prove if routes.sends(from, :at(name)) and not routes.is_missing_name(from) {
-      routes.names_domain(from, name.domain)
-    }
-
-    prove if routes.names_domain(from, name.domain) and survey.has_passed_over(routes, :at(name)) {
-      routes.is_surveyed_after(:rest(name.domain), from) and survey.found.has(from)
-    }
-
-    prove if from is :at(source)
-        and routes.passes_to(source, name)
-        and survey.has_passed_over(routes, :at(name)) {
-      routes.is_surveyed_after(:rest(name.domain), :rest(source.domain))
-        and survey.found.has(:rest(source.domain))
-    }
-
-    prove if routes.sends(from, :at(name)) and survey.has_passed_over(routes, :at(name)) {
-      routes.is_surveyed_after(from, :at(name))
-    }
-  }
-
   stays_inside(routes, node => not survey.has_passed_over(routes, node))
 }

@@ -43,7 +43,6 @@ proof fn unnamed_above(routes: Routes) {
     if routes.sends(from, to) { routes.leads_to(from, to) }
   } by {
     first_hop(routes, from, from)
-    last_hop(routes, from, from, to)
   }
 
   prove every top: Node, from: Node, to: Node {
