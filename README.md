@@ -74,14 +74,17 @@ account, and those above it may too. Someone else's reseller or domain gets 404.
 | `PUT /domains/D/aliases/NAME/targets` | administrator | `targets` |
 
 - **A list** takes `?limit=` and `?cursor=`, and returns its `items` and the `next` cursor.
-- **A new token** is shown once. A write that repeats an `idempotency-key` header within a day isn't
+- **Cutting back** is dropping some or all of an address's or a catch-all's targets, replacing a
+  fallback with an emptied catch-all, no longer keeping a copy, or ending a forwarding that keeps
+  one. Taking an address off your lists is too, unless it ends a forwarding that kept no copy.
+- **A new token** is shown once, and doesn't expire. A write that repeats an `idempotency-key` header within a day isn't
   done twice. It gets the first reply, or 409 `already_done` if that had a token or wasn't kept.
 - **Domains and tokens are limited.** Adding a domain that nothing else refuses gets 409
   `too_many_domains` if the reseller already has as many as its allowance has addresses. A domain
   with 20 tokens or more gets 409 `too_many_tokens` for another. Only adding is refused: what exists
   keeps working, and an allowance can be lowered to fewer addresses than there are domains.
 - **To empty an address,** send `"targets": []` for an alias that exists, or that and
-  `"keep_copy": false` as a mailbox's forwarding. No other alias can get that refused. The address
+  `"keep_copy": false` as any mailbox's forwarding. No other alias can get that refused. The address
   then delivers to nobody and counts as no recipient, but keeps its share of the allowance. Giving
   it targets, ending its forwarding and removing it are checked as usual. A new alias needs targets.
 - **A fallback** is `{"domain":"E"}`, which sends a missing NAME@D on to NAME@E, or
@@ -138,16 +141,45 @@ account, and those above it may too. Someone else's reseller or domain gets 404.
   have a fallback, it can also block adding or removing an address. An operator settles that, and
   can find the alias by following senders up the chain. From a `fallback`, go on to that
   fallback's senders, or if it's an alias domain that sends to an address, to the same name there.
-- Taking an address off your lists gets 422 or 413 if they're too long for one change, which is
-  about a million targets between them, or a fifth of that if their names are long, or some
-  100,000 short lists. Each can still be cut back by itself. If it ends a forwarding that kept no
-  copy, others' aliases can block it as above.
+- Taking an address off your lists can be blocked by others' aliases as above, if it ends a
+  forwarding that kept no copy.
 - A server whose memory is full may refuse any write with 507, even cutting back, until an operator
   adds more. Targets take no allowance, so one customer can fill it: about 100 lists of 10,000
   filled 256 MB.
 - No rate is limited. An operator suspends a reseller that holds others up.
 - Who owns a domain's name is checked outside this service.
 - `ann+tea@` and `ann@` are different addresses.
+- A list that names a leaver at an alias domain goes to the catch-all once they're removed, unless
+  that name is taken off too.
+- A wrongly added domain can always have its catch-all emptied. But removing the domain may have to
+  wait for others' lists, since its fallback has to end first, and that's checked.
+- A domain's token belongs to the domain, so it outlasts the reseller's token that issued it.
+- A reseller may still change a domain that an operator has suspended, so that they can repair it.
+
+### When a change gets 422
+
+A change whose checks take over a second gets 422, or 413 if they take over 256 MiB, and isn't
+saved. Other writes wait for any check. The sizes here were measured on four cores.
+
+- The checks cover all that leads to the address, and all that those lead to. In lists of 10,000,
+  that's too much at about a million targets between them, or half as many if their names are long.
+  Short lists cost more: about 400,000 aliases of one target are enough. A refusal for too many
+  recipients takes longer, and can become a 422 at half of that.
+- Over a list of more than 100 recipients, a few thousand aliases can be enough, if each has two
+  ways into the same thousands of addresses.
+- A name counts once more for each alias domain that passes it on. So 8,000 names at the top of a
+  chain of 100 alias domains are enough.
+- For a change to a fallback, or to an address that a catch-all leads to, the checks cover every
+  list that names a missing name in that domain, or in an alias domain of it. A list that only names
+  addresses that exist there is just read, and it takes about two million targets of those.
+- An alias domain that nothing names costs less than one alias. For those that are named, the checks
+  either try each address at each of them, or read the lists that name them. It takes both to be
+  costly: 2,000 aliases, with 200,000 other names spread over 400 alias domains, are enough.
+- Lowering the limit checks every address and catch-all, and gets 20 seconds. A long chain of alias
+  domains under long lists can get 422 for it, such as a chain of 100 under 200,000 names.
+- Taking an address off your lists is too much if they have about a million targets between them, or
+  a fifth of that if their names are long, or if there are some 100,000 short ones. Each can still
+  be cut back by itself.
 
 ## What's proved, and what's tested
 
