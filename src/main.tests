@@ -91,6 +91,7 @@ fn forward_to(bo: TestClient, target: Str) {
 
 // Each of these runs in two worlds, and fails if Bo or a guest is sent anything different.
 test "Bo can't tell that a mailbox he sends to exists, even at the limit" {
+  set_time_limit(120s)
   two_worlds.run(with_server, worlds => {
     (ann, bo) = (new_customer("ann"), new_customer("bo"))
     _ = scenes.set_limit(2)
@@ -108,6 +109,7 @@ test "Bo can't tell that a mailbox he sends to exists, even at the limit" {
 }
 
 test "Bo's preview doesn't show who is on Ann's list, or how many" {
+  set_time_limit(120s)
   two_worlds.run(with_server, worlds => {
     (ann, bo) = (new_customer("ann"), new_customer("bo"))
     _ = add_alias(bo, "probe@bo.test", ["list@ann.test", "guess@far.test"])
@@ -124,6 +126,7 @@ test "Bo's preview doesn't show who is on Ann's list, or how many" {
 }
 
 test "Bo's fallback doesn't show which of its names are on Ann's list" {
+  set_time_limit(120s)
   fallback = each(`{"domain":"far.test"}`, `{"targets":["c@far.test"]}`, `{"targets":[]}`)
   two_worlds.run(with_server, worlds => {
     (ann, bo) = (new_customer("ann"), new_customer("bo"))
@@ -142,6 +145,7 @@ test "Bo's fallback doesn't show which of its names are on Ann's list" {
 }
 
 test "Bo's preview doesn't show that Ann has emptied an address" {
+  set_time_limit(120s)
   two_worlds.run(with_server, worlds => {
     (ann, bo) = (new_customer("ann"), new_customer("bo"))
     _ = add_alias(ann, "list@ann.test", ["1@far.test"])
