@@ -1,5 +1,5 @@
 import tasks
-import server/scenarios { TestClient, power_loss, start }
+import server/scenarios { Reply, TestClient, power_loss, start }
 import ./scenes {
   add_domain, allowance, new_customer, operator, refusal, seen_by, showing, with_server,
 }
@@ -7,6 +7,10 @@ import ./scenes {
 with scenarios
 
 fn used_by(ann: TestClient) -> Text { ann.get("/domains/ann.test").json_at("used") }
+
+fn addresses_in(page: Reply) -> List<Text> {
+  List.filled_by(page.int_at("items.size"), i => page.text_at("items.{i}.address"))
+}
 
 test "mailboxes can take all of a domain's allowance, and no more" {
   with_server(() => {
@@ -51,6 +55,29 @@ test "a domain lists only its own addresses, each under one spelling" {
     expect ann.get("/domains/ann.test/addresses").json_at("items") == "[{shown}]"
     expect bo.get("/domains/ann.test/addresses/info").status() == 404
     expect scenes.add_mailbox(bo, "info@ann.test").status() == 404
+  })
+}
+
+test "a page has 50 addresses, unless it's asked for 1 to 200" {
+  with_server(() => {
+    (north, _) = scenes.north_and_south()
+    names = ["ann@a.test"] + List.filled_by(50, i => "m{i.zero_pad(2)}@a.test")
+    for name in names { expect scenes.add_mailbox(north, name).status() == 201 }
+
+    path = "/domains/a.test/addresses"
+    first = north.get(path)
+    expect addresses_in(first) == names[..50]
+    second = north.get("{path}?cursor={first.text_at("next")}")
+    expect addresses_in(second) == ["m49@a.test"] and second.json_at("next") == "null"
+
+    expect addresses_in(north.get("{path}?limit=200")) == names
+    for limit in [0, 201] {
+      expect refusal(north.get("{path}?limit={limit}")) == "400 bad_request"
+    }
+
+    for cursor in ["nonsense", "fallback."] {
+      expect north.get("{path}?cursor={cursor}").body == first.body
+    }
   })
 }
 

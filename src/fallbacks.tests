@@ -1,5 +1,5 @@
 import tasks
-import server/scenarios { Reply, TestClient, power_loss, start }
+import server/scenarios { power_loss, start }
 import ./scenes {
   add_alias, add_mailbox, admin_of, alias_domain, allowance, catch_all, end_fallback, named,
   north_and_south, operator, refusal, seen_by, set_limit, showing, with_server,
@@ -189,25 +189,21 @@ test "an address that exists never uses the fallback, even if it's emptied or is
   })
 }
 
-// All of a list of senders, read in pages of this size.
-fn all_pages(limit: Int, get: fn(Str) -> Reply) -> List<Text> {
-  var found = List<Text>(), cursor = ""
-  loop {
-    page = get("?limit={limit}&cursor={cursor}")
-    count = page.int_at("items.size")
-    for i in 0..count { found.push(page.json_at("items.{i}")) }
-    if page.body.ends_with(`"next":null}`) {
-      expect 1 <= count <= limit
-      return found
-    }
+test "an alias domain outlasts the domain that it names, whose names are then elsewhere" {
+  with_server(() => {
+    (north, _) = north_and_south()
+    _ = scenes.add_domain("north", "old.test", 1, 1)
+    _ = alias_domain(north, "n.test", of: "old.test")
+    expect seen_by(north, "x@n.test") == showing(undeliverable: ["x@old.test"])
 
-    expect count == limit
-    cursor = page.text_at("next")
-  }
+    expect north.delete("/domains/old.test").status() == 204
+    expect north.get("/domains/n.test").json_at("fallback") == `{"domain":"old.test"}`
+    expect seen_by(north, "x@n.test") == showing(elsewhere: ["x@old.test"])
+  })
 }
 
 fn all_senders(address: Str, limit: Int) -> List<Text> {
-  all_pages(limit, query => scenes.senders(operator(), address, query))
+  scenes.all_pages(limit, query => scenes.senders(operator(), address, query))
 }
 
 test "the fallbacks that send to an address follow its other senders, in pages of any size" {
@@ -236,7 +232,8 @@ test "the fallbacks that send to an address follow its other senders, in pages o
 
 fn expect_fallback_senders(domain: Str, senders: [Text]) {
   for limit in 1..=senders.size + 1 {
-    expect all_pages(limit, query => scenes.fallback_senders(operator(), domain, query)) == senders
+    expect scenes.all_pages(limit, query => scenes.fallback_senders(operator(), domain, query))
+      == senders
   }
 }
 
@@ -289,6 +286,23 @@ test "a cursor that a list of senders didn't give gets its first page" {
       scenes.fallback_senders(operator(), "b.test", "?limit=1").text_at("next"),
     ] {
       expect scenes.fallback_senders(operator(), "a.test", "?limit=1&cursor={cursor}").body == first
+    }
+  })
+}
+
+test "a cursor that begins with fallback. skips the addresses, whoever made it" {
+  with_server(() => {
+    (north, _) = north_and_south()
+    _ = add_mailbox(north, "ann@a.test")
+    _ = alias_domain(north, "n.test", of: "a.test")
+    _ = add_alias(north, "team@a.test", ["ann@a.test", "gone@a.test"])
+    for (cursor, page) in [
+      ("nonsense", `{"items":[{"address":"team@a.test"},{"fallback":"n.test"}],"next":null}`),
+      ("fallback.", `{"items":[{"fallback":"n.test"}],"next":null}`),
+      ("fallback.n.test", `{"items":[],"next":null}`),
+    ] {
+      expect scenes.senders(operator(), "ann@a.test", "?cursor={cursor}").body == page
+      expect scenes.fallback_senders(operator(), "a.test", "?cursor={cursor}").body == page
     }
   })
 }

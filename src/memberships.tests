@@ -135,6 +135,23 @@ test "the same name at an alias domain is another target, and stays" {
   })
 }
 
+test "a list that names a leaver at an alias domain goes to the catch-all, until that name is off" {
+  with_server(() => {
+    (north, _) = north_and_south()
+    for address in ["ann@a.test", "boss@a.test"] { _ = add_mailbox(north, address) }
+    _ = catch_all(north, "a.test", ["boss@a.test"])
+    _ = scenes.alias_domain(north, "n.test", of: "a.test")
+    _ = add_alias(north, "hr@a.test", ["ann@n.test"])
+
+    expect scenes.take_off(north, "ann@a.test").body == `{"removed_from":[]}`
+    expect scenes.remove(north, "ann@a.test").status() == 204
+    expect seen_by(north, "hr@a.test") == showing(mailboxes: ["boss@a.test"])
+
+    expect scenes.take_off(north, "ann@n.test").body == `{"removed_from":[{"address":"hr@a.test"}]}`
+    expect seen_by(north, "hr@a.test") == showing(undeliverable: ["hr@a.test"])
+  })
+}
+
 test "only those who manage the address's domain take it off, and not while they're suspended" {
   with_server(() => {
     (north, south) = north_and_south()

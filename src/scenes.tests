@@ -130,6 +130,23 @@ pub fn showing(mailboxes: [Str] = [], undeliverable: [Str] = [], elsewhere: [Str
     .finish()
 }
 
+// The JSON of each item of a list, read in pages of this size. `get` is given each page's query.
+pub fn all_pages(limit: Int, get: fn(Str) -> Reply) -> List<Text> {
+  var found = List<Text>(), cursor = ""
+  loop {
+    page = get("?limit={limit}&cursor={cursor}")
+    count = page.int_at("items.size")
+    for i in 0..count { found.push(page.json_at("items.{i}")) }
+    if page.body.ends_with(`"next":null}`) {
+      expect 1 <= count <= limit
+      return found
+    }
+
+    expect count == limit
+    cursor = page.text_at("next")
+  }
+}
+
 pub fn senders(client: TestClient, address: Str, query: Str = "") -> Reply {
   client.get("{path_of("addresses", address)}/senders{query}")
 }

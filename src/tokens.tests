@@ -1,5 +1,6 @@
+import json
 import tasks
-import server/scenarios { Reply, as_user, count_writes_containing }
+import server/scenarios { Reply, anonymous, as_user, count_writes_containing }
 import ./scenes {
   account, add_domain, add_reseller, allowance, holder_of, operator, refusal, with_server,
 }
@@ -11,6 +12,14 @@ fn add_accounts() {
     _ = add_reseller(name, 100, 10)
     for number in 1..=2 { _ = add_domain(name, "{name}{number}.test", 10, 1) }
   }
+}
+
+test "the health check needs no token, and /me says whose a token is" {
+  with_server(() => {
+    expect anonymous().get("/healthz").status() == 200
+    expect anonymous().get("/me").status() == 401
+    expect operator().get("/me").body == `{"role":"operator"}`
+  })
 }
 
 test "a reseller manages its own domains, and sees nobody else's" {
@@ -95,5 +104,48 @@ test "a domain has at most 20 tokens, even if they're asked for at once, but a r
     expect issue_at(path).status() == 201
 
     for _ in 0..21 { expect issue_at("/resellers/north").status() == 201 }
+  })
+}
+
+test "a reseller has at most 1,000 tokens, and a token that one issued outlasts it" {
+  set_time_limit(120s)
+  with_server(() => {
+    (north, _) = scenes.north_and_south()
+    first_id = operator().get("/resellers/north/tokens").text_at("items.0.id")
+    issued = north.post("/domains/a.test/tokens", `{"label":"ann"}`)
+    admin = as_user("ann").with_login(issued, token_at: "token")
+    for _ in 0..999 { expect issue_at("/resellers/north").status() == 201 }
+    expect refusal(issue_at("/resellers/north")) == "409 too_many_tokens"
+
+    listed = scenes.all_pages(200, query => operator().get("/resellers/north/tokens{query}"))
+    ids = listed.map(item => json.parse(item).at("id").text())
+    expect ids.size == 1_000 and Set.of(ids).size == 1_000
+
+    expect operator().delete("/resellers/north/tokens/{first_id}").status() == 204
+    expect north.get("/me").status() == 401
+    expect scenes.add_mailbox(admin, "bo@a.test").status() == 201
+    expect issue_at("/resellers/north").status() == 201
+  })
+}
+
+test "a repeated request for a token neither issues another nor shows the first" {
+  with_server(() => {
+    (north, _) = scenes.north_and_south()
+    retrying = north.with_header("idempotency-key", "key")
+    first = retrying.post("/domains/a.test/tokens", `{"label":"ann"}`)
+    second = retrying.post("/domains/a.test/tokens", `{"label":"ann"}`)
+    expect first.status() == 201 and refusal(second) == "409 already_done"
+    expect not second.contains(first.text_at("token")) and not second.body.contains(`"token"`)
+    expect north.get("/domains/a.test/tokens").int_at("items.size") == 1
+  })
+}
+
+test "a token's label has 1 to 200 letters" {
+  with_server(() => {
+    _ = scenes.north_and_south()
+    for (size, status) in [(200, 201), (201, 400), (0, 400)] {
+      body = json.object().put("label", "a".repeat(size)).finish()
+      expect operator().post("/domains/a.test/tokens", body).status() == status
+    }
   })
 }
