@@ -1,7 +1,6 @@
 // Changes a mailbox that many lists and domains lead to, on the built server. Each change has to be
 // judged by the rules, and not run out of time.
-import json { Json }
-import ./built_server { Client, Reply, serve, serve_north_and_south, times }
+import ./built_server { Client, Reply, Sender, serve, serve_north_and_south, times }
 
 fn forward_with_copy(admin: Client) -> Reply {
   admin.forward("ann@a.test", ["y@far.test"], keep_copy: true)
@@ -96,32 +95,21 @@ fn a_list_counts_while_one_postmaster_is_missing() {
 
 // ## Long lists that do lead to the catch-all
 
-data Sender is Json { address: Text }
-data Senders is Json { items: List<Sender>, next: Text? }
-
-fn fallback_senders(olga: Client) -> List<Text> {
-  var found = List<Text>(), cursor = ""
-  loop {
-    reply = olga.send("GET", "/domains/a.test/fallback/senders?limit=30&cursor={cursor}")
-    reply.expect_status(200)
-    page = json.decode<Senders>(reply.body)
-    found.append(page.items.map(it => it.address))
-    cursor = page.next else return found
-  }
-}
-
 fn an_operator_clears_the_lists_behind_a_catch_all() {
   serve_north_and_south("trail", olga => {
     olga.catch_all("a.test", ["ann@a.test"]).expect_status(200)
-    lists = List.filled_by(100, list => "wide{list}@b.test")
-    for number, list in lists {
-      olga.add_alias(list, List.filled_by(10_000, i => "m{number}-{i}@a.test"))
+    names = List.filled_by(100, list => "wide{list}")
+    for number, name in names {
+      olga.add_alias("{name}@b.test", List.filled_by(10_000, i => "m{number}-{i}@a.test"))
     }
 
-    found = fallback_senders(olga)
-    if found.sorted() != lists.sorted() { panic("each long list is a sender, once") }
-    for list in found { olga.empty_alias(list) }
-    if not fallback_senders(olga).is_empty() { panic("an emptied list is no sender") }
+    found = olga.fallback_senders("a.test", page_size: 30)
+    if found != names.sorted().map(name => Sender.address("{name}@b.test")) {
+      panic("each long list is a sender, once and in order")
+    }
+
+    for name in names { olga.set_targets("{name}@b.test", []).expect_status(200) }
+    if not olga.fallback_senders("a.test").is_empty() { panic("an emptied list is no sender") }
     forward_with_copy(olga.holder_of("domains", "a.test")).expect_status(200)
   })
 }

@@ -2,7 +2,7 @@
 // draws servers that store a few thousand each of lists, domains and targets, which multiply to
 // millions, and expects each kind of change to get the answer that the rules give.
 import random
-import ./built_server { Client, serve_north_and_south, times }
+import ./built_server { Client, far_addresses, serve_north_and_south, times }
 
 // How domains lead to a.test: each directly, by way of any earlier one, or by way of the last.
 type Layout = star | tree | chain
@@ -23,7 +23,7 @@ fn domain(number: Int?) -> Text {
 // At most one other recipient shares a list with ann, and `back` leads to her.
 fn expect_right_answers(olga: Client, back: Text) {
   admin = olga.holder_of("domains", "a.test")
-  far = List.filled_by(4, i => "{i}@far.test")
+  far = far_addresses(4)
   admin.forward("ann@a.test", far[..1], keep_copy: true).expect_status(200)
   olga.set_limit(3).expect_status(200)
   admin.forward("ann@a.test", [back], keep_copy: true).expect_conflict("circle", back)
