@@ -10,25 +10,16 @@ import ./entries { Entry, Kind }
 import ./names { Address, DomainName, LocalPart }
 import ./paging { Listing, Paging, listing }
 import ./refusals
-import ./routing { Node, Route, Routes }
-import ./state { database, Actor, State }
-
-// As many as the highest limit on recipients.
-pub type Targets = List<Address> where it.size <= 10_000, "must have at most 10,000 addresses"
+import ./requests { Targets, checked_changes, long_lists }
+import ./routing { Route, Routes }
+import ./state { database, State }
 
 // Only an address that exists can be emptied.
 type FirstTargets = List<Address> where 1 <= it.size <= 10_000, "must have 1 to 10,000 addresses"
 
-// Room for that many of the longest addresses.
-pub const long_lists = http.Options { max_body: 4 << 20 }
-
-// The store gives any change a second. But a 422 names the route's own limit, so that has to match.
-pub const checked_changes = http.Options { cpu: 1s }
-
 pub fn add_routes(edit router: http.Router<Text>) {
   router.read("GET /domains/:domain/addresses", list)
   router.read("GET /domains/:domain/addresses/:name", show)
-  router.read("GET /domains/:domain/addresses/:name/senders", list_senders)
   router.write("PUT /domains/:domain/mailboxes/:name/storage", set_storage)
   router.with(checked_changes, checked => {
     checked.write("POST /domains/:domain/mailboxes", add_mailbox)
@@ -169,48 +160,6 @@ fn show(
     address = Address { domain, local: name }
     view(state, address, error.found(state.routes.addresses.get(address)))
   })
-}
-
-pub type SenderView = address(Address) | fallback(DomainName)
-pub SenderView is Json
-
-// Once the addresses have all been listed, a cursor is this and the last fallback listed, if any.
-// The store's own cursors have no dot.
-const fallback_cursor = "fallback."
-
-fn list_senders(
-  caller: SignedIn<Text>,
-  request: Request,
-  domain: DomainName,
-  name: LocalPart,
-  paging: Paging,
-) -> Listing<SenderView> {
-  node = Node.at(Address { domain, local: name })
-  database.read(request, state => senders(state, access.reader(state, caller), node, paging))
-}
-
-// The senders of an address, or of the names that a domain lacks.
-pub fn senders(state: State, actor: Actor, node: Node, paging: Paging) -> Listing<SenderView> {
-  // These may be any customer's addresses.
-  claim if succeeds { actor is :operator }
-
-  _ = access.domain(state, actor, node.domain())
-  access.permit_operator(actor)
-  last_fallback = paging.cursor.strip_prefix(fallback_cursor)
-  var items = List<SenderView>()
-  if last_fallback is none {
-    page = state.routes.page_of_senders(node, paging.cursor, paging.limit)
-    items = page.items.map(from => SenderView.address(from))
-    if page.next is not none { return Listing { items, next: page.next } }
-  }
-
-  // One more than there's room for shows whether another page follows.
-  (after, room) = (DomainName.read(last_fallback else ""), paging.limit - items.size)
-  domains = state.routes.fallbacks_sending_to(node, after, room + 1)
-  shown = domains.first_items(room)
-  items.append(shown.map(domain => SenderView.fallback(domain)))
-  if domains.size <= room { return Listing { items, next: none } }
-  Listing { items, next: "{fallback_cursor}{shown.last()?.text() else ""}" }
 }
 
 fn remove(

@@ -238,49 +238,3 @@ test "a new alias needs targets, and so does a forwarding that keeps a copy" {
     expect scenes.forward(a, "ann@a.test", [], keep_copy: true).status() == 400
   })
 }
-
-// ## Finding who sends to an address
-
-const no_senders = `{"items":[],"next":null}`
-
-test "an operator finds the alias that's in the way, and nobody else may look" {
-  with_server(() => {
-    (a, b) = (new_customer("a"), new_customer("b"))
-    _ = scenes.add_mailbox(a, "ann@a.test")
-    _ = scenes.forward(a, "ann@a.test", ["ex@b.test"], keep_copy: false)
-    _ = scenes.add_alias(b, "pin@b.test", ["ann@a.test", "ex@b.test", "x@far.test"])
-    _ = scenes.forward(a, "ann@a.test", [], keep_copy: false)
-    for address in ["ann@a.test", "ex@b.test"] {
-      expect scenes.senders(operator(), address).body
-        == `{"items":[{"address":"pin@b.test"}],"next":null}`
-    }
-
-    expect scenes.senders(operator(), "x@far.test").status() == 404
-    for manager in [a, scenes.holder_of("/resellers/a", "north")] {
-      expect refusal(scenes.senders(manager, "ann@a.test")) == "403 forbidden"
-    }
-
-    for outsider in [b, scenes.holder_of("/resellers/b", "south")] {
-      expect refusal(scenes.senders(outsider, "ann@a.test")) == "404 not_found"
-    }
-
-    _ = scenes.set_targets(operator(), "pin@b.test", [])
-    expect scenes.senders(operator(), "ann@a.test").body == no_senders
-  })
-}
-
-test "senders are listed in pages, and are only those that name the address themselves" {
-  with_server(() => {
-    (a, b) = (new_customer("a"), new_customer("b"))
-    _ = scenes.add_mailbox(b, "m@b.test")
-    _ = scenes.forward(b, "m@b.test", ["team@a.test"], keep_copy: true)
-    _ = scenes.add_alias(b, "list@b.test", ["team@a.test", "Team@a.test"])
-    _ = scenes.add_alias(a, "own@a.test", ["team@a.test"])
-    _ = scenes.add_alias(a, "above@a.test", ["own@a.test"])
-
-    first = scenes.senders(operator(), "team@a.test", "?limit=2")
-    expect first.json_at("items") == `[{"address":"own@a.test"},{"address":"list@b.test"}]`
-    expect scenes.senders(operator(), "team@a.test", "?limit=2&cursor={first.text_at("next")}").body
-      == `{"items":[{"address":"m@b.test"}],"next":null}`
-  })
-}

@@ -4,30 +4,17 @@ import server/http { Request, Response, SignedIn }
 import server/saved_state { Tx }
 import server/verbs { Verbs }
 import ./access
-import ./addresses { SenderView, Targets, checked_changes, long_lists }
 import ./allowance { Allowance }
 import ./names { DomainName }
-import ./paging { Listing, Paging }
 import ./refusals
+import ./requests { Targets, checked_changes, long_lists }
 import ./routing { Fallback, Routes }
 import ./state { database, State }
 
 pub fn add_routes(edit router: http.Router<Text>) {
-  router.read("GET /domains/:domain/fallback/senders", list_senders)
   router.with(checked_changes, checked => {
     checked.write("DELETE /domains/:domain/fallback", end)
     checked.with(long_lists, group => group.write("PUT /domains/:domain/fallback", set))
-  })
-}
-
-fn list_senders(
-  caller: SignedIn<Text>,
-  request: Request,
-  domain: DomainName,
-  paging: Paging,
-) -> Listing<SenderView> {
-  database.read(request, state => {
-    addresses.senders(state, access.reader(state, caller), :rest(domain), paging)
   })
 }
 

@@ -20,7 +20,7 @@
 //   `memberships.take_off` claims the last two never happen, and model.tests looks for the first.
 // - A caller is shown someone else's address. Only a preview, a refusal or a list of senders
 //   replies with what's found along a chain. `preview`, `take_off` and each `reroute` claim just
-//   what the first two show, and `addresses.senders` that only an operator gets the last, for
+//   what the first two show, and `senders.list` that only an operator gets the last, for
 //   an address or a fallback.
 // - Someone sees or changes what they don't manage. Handlers go through access.stet, and
 //   `State.rules` refuses such a change whichever route tries.
@@ -45,6 +45,7 @@ import ./memberships
 import ./preview
 import ./refusals
 import ./resellers
+import ./senders
 import ./state { database }
 import ./suspensions
 import ./tokens
@@ -56,6 +57,7 @@ fn add_routes(edit router: http.Router<Text>) {
   fallbacks.add_routes(edit router)
   memberships.add_routes(edit router)
   preview.add_routes(edit router)
+  senders.add_routes(edit router)
   limits.add_routes(edit router)
   suspensions.add_routes(edit router)
   tokens.add_routes(edit router)

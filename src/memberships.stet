@@ -3,10 +3,11 @@ import json { Json }
 import server/http { Request, Response, SignedIn }
 import server/verbs { Verbs }
 import ./access
-import ./addresses { SenderView, checked_changes }
 import ./names { Address, DomainName, LocalPart }
 import ./refusals
+import ./requests { checked_changes }
 import ./routing { Lists, Routes }
+import ./senders { SenderView }
 import ./state { database, Actor, State }
 
 pub fn add_routes(edit router: http.Router<Text>) {

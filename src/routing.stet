@@ -84,7 +84,7 @@ pub FallbackIndexes is store.Indexes<DomainName, Fallback> {
 
 pub type Routes {
   pub readonly addresses: store.Table<Address, Entry, store.InMemory, EntryIndexes> = store.Table(),
-  table: store.Table<Address, Route, store.InMemory, RouteIndexes> = store.Table(),
+  pub readonly table: store.Table<Address, Route, store.InMemory, RouteIndexes> = store.Table(),
   pub readonly fallbacks: store.Table<DomainName, Fallback, store.InMemory, FallbackIndexes> =
     store.Table(),
   pub readonly max_recipients: RecipientLimit = 100,
@@ -321,6 +321,11 @@ pub fn Routes.is_missing(self, address: Address) -> Bool {
   not @addresses.has(address) and not @table.has(address)
 }
 
+// Whether any of these is a name that the domain lacks.
+pub fn Routes.has_missing_name(self, targets: [Address], domain: DomainName) -> Bool {
+  targets.any(target => target.domain == domain and @is_missing(target))
+}
+
 // The domain that this one is an alias domain of, if it's one.
 pub fn Routes.aliased_domain(self, domain: DomainName) -> DomainName? {
   claim every other: DomainName {
@@ -412,64 +417,6 @@ pub fn Routes.is_emptied(self, node: Node) -> Bool {
 // For a rule of the store: whether each address whose route has changed passes a test.
 pub inline fn Routes.all_changes(self, before: Routes, rule: fn(Address) -> Bool) -> Bool {
   @table.all_changes(before.table, (address, _, _) => rule(address))
-}
-
-// Those whose own targets have this address, or for the rest of a domain, a name that it lacks.
-pub fn Routes.page_of_senders(self, node: Node, cursor: Str, limit: Int) -> store.Page<Address> {
-  match node {
-    :at(address) =>
-      @table.all_with_key(it => it.target, address).page(cursor, limit, (from, _) => some(from))
-    :rest(domain) => {
-      rows = @table.all_with_key(it => it.target_domain, domain)
-      rows.page(cursor, limit, (from, route) => {
-        if @has_missing_name(route.targets, domain) { some(from) } else { none }
-      })
-    }
-  }
-}
-
-fn Routes.has_missing_name(self, targets: [Address], domain: DomainName) -> Bool {
-  targets.any(target => target.domain == domain and @is_missing(target))
-}
-
-// The first few domains, after the one given, whose fallbacks send straight to this address, or for
-// the rest of a domain, to a name that it lacks.
-pub fn Routes.fallbacks_sending_to(
-  self,
-  node: Node,
-  after: DomainName?,
-  count: Int,
-) -> List<DomainName> {
-  var found = List<DomainName>()
-  aliases = @fallbacks.all_with_key(it => it.alias_of, node.domain()).after(after)
-  match node {
-    :at(address) => {
-      for row in aliases {
-        if found.size == count { break }
-        if @is_missing(Address { domain: row.key(), local: address.local }) {
-          found.push(row.key())
-        }
-      }
-
-      found.append(
-        @fallbacks.all_with_key(it => it.target, address).after(after).limit(count).keys()
-      )
-    }
-    :rest(domain) => {
-      for row in @fallbacks.all_with_key(it => it.target_domain, domain).after(after) {
-        if found.size == count { break }
-        if row.read(it => it is :targets(targets) and @has_missing_name(targets, domain)) {
-          found.push(row.key())
-        }
-      }
-
-      found.append(aliases.limit(count).keys())
-    }
-  }
-
-  found.sort()
-  found.truncate(count)
-  found
 }
 
 // ## Changing
