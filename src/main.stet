@@ -4,8 +4,8 @@
 // - More is handed out than was given. A Budget's type forbids it, and `State.rules` keeps each
 //   budget equal to the sum of its shares.
 // - A reseller adds domains or tokens that no allowance covers. `State.rules` limits both.
-// - Mail to any name goes in a circle, or reaches too many. Only routing.stet can change an
-//   address, a route or a fallback, and it checks all that leads there, in the same change, with
+// - Mail to any name goes in a circle, or reaches too many. Only the module routing can change an
+//   address, a route or a fallback. It checks all that leads there, in the same change, with
 //   walks.stet and counting.stet.
 // - A fallback takes mail from an address that exists. `fallbacks_leave_addresses_alone` says not.
 // - Others' aliases stop someone from taking a target off a list. `Routes.set` claims that such a

@@ -1,4 +1,4 @@
-// Why the checks in routing.stet are enough.
+// Why the checks in changes.stet and lists.stet are enough.
 part of routing
 
 spec fn Routes.is_above_any(self, from: Node, ends: [Node]) -> Bool {
