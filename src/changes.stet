@@ -112,7 +112,7 @@ pub fn Routes.set_fallback(
     @fallbacks.row(domain) == fallback and @fallbacks.differs_only_at(old @fallbacks, domain)
   }
 
-  claim if fails :circle(named) { is_from(named, targets_of(fallback)) }
+  claim if fails :circle(named) { is_from(named, catch_all_targets(fallback)) }
   claim if fails :too_many(some(named)) { (old self).can_name(named, may_name) }
 
   // Only a change that would break a rule is refused, and the refusal is the right one.

@@ -46,7 +46,7 @@ fn reroute(edit state: State, tx: Tx, domain: DomainName, fallback: Fallback?) {
   // A refusal names only a target that the caller has just sent, or an address of their own.
   claim before refusals.explain(refusal) {
     match refusal {
-      :circle(named) => routing.is_from(named, routing.targets_of(fallback))
+      :circle(named) => routing.is_from(named, routing.catch_all_targets(fallback))
       :too_many(some(named)) => access.is_own(old state, access.writer(old state, tx), named)
       :too_many(none) => true
     }

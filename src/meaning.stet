@@ -192,6 +192,6 @@ pub spec fn is_from(named: Address?, given: List<Address>?) -> Bool {
   }
 }
 
-pub spec fn targets_of(fallback: Fallback?) -> List<Address>? {
+pub spec fn catch_all_targets(fallback: Fallback?) -> List<Address>? {
   if fallback is some(:targets(targets)) { targets } else { none }
 }

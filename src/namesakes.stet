@@ -76,8 +76,14 @@ fn Routes.to_survey(self, node: Node) -> List<Node> {
     if @is_surveyed_after(node, next) { result.has(next) }
   }
 
-  if node is :rest(domain) and @aliased_domain(domain) is not none { return @senders(node) }
+  if node is :rest(domain) and @is_alias_domain(domain) { return @senders(node) }
   @targets(node).filter(to => to is :at(name) and @passed_on(name) is not none)
+}
+
+fn Routes.is_alias_domain(self, domain: DomainName) -> Bool {
+  claim result == (@fallbacks.row(domain) is some(:domain(_)))
+
+  @fallbacks.read(domain, it => it is :domain(_)) == true
 }
 
 // How many rows or targets `to_survey` would look at.
@@ -110,12 +116,4 @@ fn Routes.count_rows_naming(self, domain: DomainName) -> Int {
   @table.count_by(it => it.target_domain, domain)
     + @fallbacks.count_by(it => it.target_domain, domain)
     + @fallbacks.count_by(it => it.alias_of, domain)
-}
-
-// Where an alias domain passes this name to, if it lacks it.
-fn Routes.passed_on(self, name: Address) -> Address? {
-  claim every next: Address { (result == next) == @passes_to(name, next) }
-
-  domain = try @aliased_domain(name.domain)
-  if @is_missing(name) { Address { domain, local: name.local } } else { none }
 }

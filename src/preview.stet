@@ -205,7 +205,7 @@ fn owns_node(state: State, actor: Actor, node: Node) -> Bool {
   }
 }
 
-fn targets_of(state: State, stops: [Node]) -> Set<Address> {
+fn targets_of_stops(state: State, stops: [Node]) -> Set<Address> {
   claim every target: Address {
     result.has(target) == any stop in stops { state.routes.sends(stop, :at(target)) }
   }
@@ -231,7 +231,7 @@ fn considered_names(state: State, actor: Actor, address: Address, own: [Node]) -
     result.has(name) == is_considered(state, actor, address, name)
   }
 
-  var found = targets_of(state, own)
+  var found = targets_of_stops(state, own)
   found.add(address)
   prove every name: Address {
     found.has(name) == is_considered_in(state, actor, address, name, Hops { count: 0 })
@@ -254,24 +254,14 @@ fn considered_names(state: State, actor: Actor, address: Address, own: [Node]) -
       }
     }
 
-    next = passed_on(state, actor, name) else continue
+    next = state.routes.passed_on(name) else continue
+    if not access.manages(state, actor, name.domain) { continue }
     proof one_more_hop(state, actor, address, name, next)
     if found.add(next) { waiting.push(next) }
   }
 
   proof holds_of_all_considered(state, actor, address, name => found.has(name))
   found
-}
-
-fn passed_on(state: State, actor: Actor, name: Address) -> Address? {
-  claim every to: Address { (result == to) == passes(state, actor, name, to) }
-
-  domain = try state.routes.aliased_domain(name.domain)
-  if not access.manages(state, actor, name.domain) or state.routes.addresses.has(name) {
-    return none
-  }
-
-  Address { domain, local: name.local }
 }
 
 fn loses(state: State, actor: Actor, name: Address) -> Bool {

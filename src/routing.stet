@@ -137,15 +137,6 @@ pub fn Routes.has_missing_name(self, targets: [Address], domain: DomainName) -> 
   targets.any(target => target.domain == domain and @is_missing(target))
 }
 
-// The domain that this one is an alias domain of, if it's one.
-pub fn Routes.aliased_domain(self, domain: DomainName) -> DomainName? {
-  claim every other: DomainName {
-    (result == other) == (@fallbacks.row(domain) == :domain(other))
-  }
-
-  try @fallbacks.read(domain, it => if it is :domain(other) { some(other) } else { none })
-}
-
 fn Routes.way(self, node: Node) -> Way {
   claim result == @way_of(node)
 
@@ -162,12 +153,27 @@ fn Routes.way(self, node: Node) -> Way {
   }
 }
 
+// What a fallback does with mail to this name, if its domain lacks it.
 fn way_if_missing(address: Address, fallback: Fallback) -> Way {
   match fallback {
     :domain(other) => :passed(:at(Address { domain: other, local: address.local }))
     :targets([]) => :listed(to_nobody)
     :targets(_) => :passed(:rest(address.domain))
   }
+}
+
+// Where an alias domain passes this name, unless an address there has it.
+pub fn Routes.passed_on(self, name: Address) -> Address? {
+  claim every next: Address {
+    (result == next)
+      == (@addresses.row(name) is none
+        and @fallbacks.row(name.domain) == :domain(next.domain)
+        and next.local == name.local)
+  }
+
+  way = try @fallbacks.read(name.domain, it => way_if_missing(name, it))
+  :passed(:at(next)) = take way else return none
+  if @addresses.has(name) { none } else { next }
 }
 
 pub fn Routes.targets(self, node: Node) -> List<Node> {

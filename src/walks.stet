@@ -155,31 +155,29 @@ fn Routes.alias_domains(self, domain: DomainName) -> List<DomainName> {
 // So the first reading is for one domain, which is quicker, and the second is for them all.
 data Readings { first: Set<Node> = Set(), second: Map<Node, Set<DomainName>> = Map() }
 
-// Whether the node sends to the rest of this domain, or to a name that it lacks.
+// Whether this node, which names the domain, sends to its rest or to a name that it lacks.
 fn Readings.sends_to_rest(edit self, routes: Routes, node: Node, domain: DomainName) -> Bool {
   proved require @is_sound(routes)
   claim @is_sound(routes)
   claim if routes.uses_rest(node, domain) { result }
 
   if @second.get(node) is some(domains) { return domains.has(domain) }
-  if @first.add(node) {
-    return routes.targets(node).any(to => to.domain() == domain and routes.is_in_rest(to))
-  }
 
-  @second[node] = routes.rests_used_by(node)
+  // Whatever names the domain and isn't a list is an alias domain of it.
+  :listed(route) = routes.way(node) else return true
+  if @first.add(node) { return routes.has_missing_name(route.targets, domain) }
+
+  @second[node] = routes.domains_lacking(route.targets)
   @second[node].has(domain)
 }
 
-fn Routes.rests_used_by(self, node: Node) -> Set<DomainName> {
+// Each domain that lacks one of these names.
+fn Routes.domains_lacking(self, targets: [Address]) -> Set<DomainName> {
   claim every domain: DomainName {
-    if @uses_rest(node, domain) { result.has(domain) }
+    if @has_missing_name(targets, domain) { result.has(domain) }
   }
 
-  Set.of(@targets(node).filter(to => @is_in_rest(to)).map(to => to.domain()))
-}
-
-fn Routes.is_in_rest(self, node: Node) -> Bool {
-  if node is :at(address) { @is_missing(address) } else { true }
+  Set.of(targets.filter(target => @is_missing(target)).map(target => target.domain))
 }
 
 // Mail from `start` gets into a circle.
