@@ -41,7 +41,10 @@ pub fn Routes.set(
 
   // Cutting a route back always works, and others' aliases can't make it run out of time.
   claim if (old self).is_cut_back_by(address, entry, route) {
-    succeeds and Routes.senders never called and counting.over_limit never called
+    succeeds
+      and Routes.just_above_address never called
+      and Routes.rows_naming never called
+      and counting.over_limit never called
   }
 
   changed = @with_address(address, entry, route)
@@ -126,7 +129,10 @@ pub fn Routes.set_fallback(
 
   // Cutting back always works, and others' routing can't make it run out of time.
   claim if (old self).is_fallback_cut_back_by(domain, fallback) {
-    succeeds and Routes.senders never called and counting.over_limit never called
+    succeeds
+      and Routes.just_above_address never called
+      and Routes.rows_naming never called
+      and counting.over_limit never called
   }
 
   if @fallbacks.get(domain) == fallback { return }

@@ -130,7 +130,10 @@ pub fn Routes.take_off(edit self, leaver: Address, lists: Lists, may_name: fn(Ad
 
   // Cutting back always works, and others' aliases can't make it run out of time.
   claim if every address in lists.addresses { not (old self).only_forwards_to(address, leaver) } {
-    succeeds and Routes.senders never called and counting.over_limit never called
+    succeeds
+      and Routes.just_above_address never called
+      and Routes.rows_naming never called
+      and counting.over_limit never called
   }
 
   changed = @without(leaver, lists)

@@ -13,8 +13,8 @@
 //   target can go. `Routes.set_fallback` and `any_fallback_can_be_emptied` say the same of a
 //   fallback, and `Routes.take_off` of many lists at once.
 // - A fair change runs out of time because lists and domains multiply. namesakes.stet and
-//   `Readings` keep a walk up the routes in proportion to what's stored, and test/shapes.stet tries
-//   that.
+//   rest_cache.stet keep a walk up the routes in proportion to what's stored, and test/shapes.stet
+//   tries that.
 // - An operator can't find the list that's in the way. model.tests follows senders to every one.
 // - Taking an address off my lists misses one, drops another target or misreports what changed.
 //   `memberships.take_off` claims the last two never happen, and model.tests looks for the first.

@@ -1,21 +1,21 @@
-// Finds the names at alias domains that pass mail to an address, for a walk up the routes.
+// Finds an address's namesakes, for a step up from it. upstream.stet explains the terms.
 //
-// An address has one such namesake at every alias domain, but only those that some list leads to
-// matter. Trying them all takes long if there are many addresses and many alias domains. Reading
-// the lists that name those domains takes long if the lists are. So this does both, and reads about
-// one target for each namesake that it tries, until there's no more to read.
+// An address may have a namesake at every alias domain, but the unnamed ones don't matter. Trying
+// them all takes long if there are many addresses and many alias domains. Reading the lists that
+// name those domains takes long if the lists are. So a survey does both, and reads about one target
+// for each namesake that it tries, until there's no more to read.
 part of routing
 
-data Survey {
-  aliases: Map<DomainName, List<DomainName>> = Map(),  // of each domain that it was asked about
-  found: Set<Node> = Set(),  // alias domains' rests, the lists that name those, and missing names
-  waiting: List<Node> = [],
-  namesakes: Map<Address, List<Address>> = Map(),  // those found, by where they pass mail to
-  credit: Int = 0,                                 // how many more targets or rows it may read
+data NamesakeSurvey {
+  alias_domains: Map<DomainName, List<DomainName>> = Map(),  // of each domain that was asked about
+  found: Set<Node> = Set(),  // alias domains' rests, the rows that name those, and namesakes
+  waiting: List<Node> = [],  // those found that haven't been read
+  namesakes: Map<Address, List<Address>> = Map(),  // those read, by where they pass mail to
+  credit: Int = 0,  // how many more targets or rows it may read
 }
 
-// The address's namesakes. It may leave out those that no list leads to.
-fn Survey.namesakes_of(edit self, routes: Routes, address: Address) -> List<Address> {
+// The address's namesakes. It may leave out those that are unnamed.
+fn NamesakeSurvey.namesakes_of(edit self, routes: Routes, address: Address) -> List<Address> {
   proved require @is_sound(routes)
   claim @is_sound(routes)
   claim every from: Address {
@@ -23,10 +23,10 @@ fn Survey.namesakes_of(edit self, routes: Routes, address: Address) -> List<Addr
   }
 
   proof unnamed_domains_have_unnamed_names(routes)
-  if not @aliases.has(address.domain) {
+  if not @alias_domains.has(address.domain) {
     named = routes.named_alias_domains(address.domain)
     @add(rests_of(named))
-    @aliases[address.domain] = named
+    @alias_domains[address.domain] = named
   }
 
   @advance(routes)
@@ -35,13 +35,13 @@ fn Survey.namesakes_of(edit self, routes: Routes, address: Address) -> List<Addr
     return @namesakes.get(address) else []
   }
 
-  names = @aliases[address.domain].map(domain => Address { domain, local: address.local })
+  names = @alias_domains[address.domain].map(domain => Address { domain, local: address.local })
   @credit += names.size
   names.filter(name => routes.is_missing(name))
 }
 
-fn Survey.add(edit self, nodes: [Node]) {
-  claim identical(self, Survey { ..old self, found: @found, waiting: @waiting })
+fn NamesakeSurvey.add(edit self, nodes: [Node]) {
+  claim identical(self, NamesakeSurvey { ..old self, found: @found, waiting: @waiting })
   claim every node: Node {
     @found.has(node) == ((old @found).has(node) or nodes.has(node))
       and @is_done_with(node) == (old self).is_done_with(node)
@@ -53,12 +53,12 @@ fn Survey.add(edit self, nodes: [Node]) {
 }
 
 // Goes on for as long as the credit lasts.
-fn Survey.advance(edit self, routes: Routes) {
+fn NamesakeSurvey.advance(edit self, routes: Routes) {
   proved require @is_sound(routes)
-  claim @is_sound(routes) and identical(@aliases, old @aliases)
+  claim @is_sound(routes) and identical(@alias_domains, old @alias_domains)
 
   while @waiting.pop() is some(node) {
-    invariant @is_sound(routes) and identical(@aliases, old @aliases)
+    invariant @is_sound(routes) and identical(@alias_domains, old @alias_domains)
 
     cost = routes.survey_cost(node)
     if cost > @credit { return @waiting.push(node) }
@@ -70,13 +70,14 @@ fn Survey.advance(edit self, routes: Routes) {
   }
 }
 
-// After an alias domain come its senders, and after anything else, the namesakes that it sends to.
+// After an alias domain come the rows that name it, and after anything else, the namesakes that it
+// sends to.
 fn Routes.to_survey(self, node: Node) -> List<Node> {
   claim every next: Node {
     if @is_surveyed_after(node, next) { result.has(next) }
   }
 
-  if node is :rest(domain) and @is_alias_domain(domain) { return @senders(node) }
+  if node is :rest(domain) and @is_alias_domain(domain) { return @rows_naming(domain) }
   @targets(node).filter(to => to is :at(name) and @passed_on(name) is not none)
 }
 
@@ -108,12 +109,4 @@ fn Routes.named_alias_domains(self, domain: DomainName) -> List<DomainName> {
   }
 
   @alias_domains(domain).filter(alias => @count_rows_naming(alias) > 0)
-}
-
-fn Routes.count_rows_naming(self, domain: DomainName) -> Int {
-  claim result > 0 or @is_unnamed_domain(domain)
-
-  @table.count_by(it => it.target_domain, domain)
-    + @fallbacks.count_by(it => it.target_domain, domain)
-    + @fallbacks.count_by(it => it.alias_of, domain)
 }

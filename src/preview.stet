@@ -86,7 +86,12 @@ spec fn is_lost(state: State, actor: Actor, name: Address) -> Bool {
 }
 
 // Whether the actor has an alias domain of this address's domain, and could have spelled its name.
-spec fn is_namesake(state: State, actor: Actor, address: Address, shown: Address) -> Bool {
+spec fn is_known_by_alias_domain(
+  state: State,
+  actor: Actor,
+  address: Address,
+  shown: Address,
+) -> Bool {
   (any own: DomainName {
     access.is_theirs(state, actor, own) and state.routes.fallbacks.row(own) == :domain(shown.domain)
   })
@@ -148,7 +153,7 @@ fn preview(state: State, actor: Actor, address: Address) -> Preview {
     every shown in result.mailboxes + result.undeliverable + result.elsewhere {
       shown == address
         or access.is_entitled(state, actor, shown)
-        or is_namesake(state, actor, address, shown)
+        or is_known_by_alias_domain(state, actor, address, shown)
     }
   }
 

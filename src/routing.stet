@@ -3,11 +3,13 @@
 // - meaning.stet, which says what the rules mean, for the claims
 // - changes.stet and lists.stet, the only code that changes the tables, which refuses a circle or
 //   too many recipients
-// - walks.stet and namesakes.stet, which follow the routes for those checks
+// - upstream.stet, which walks up the routes for those checks, with namesakes.stet and
+//   rest_cache.stet
+// - walks.stet, which walks down them
 //
 // Without a fallback, an address with no route is one recipient, whether it's a mailbox, is hosted
 // somewhere else or doesn't exist. So no check here can give away which of those it is.
-part changes, lists, meaning, namesakes, walks
+part changes, lists, meaning, namesakes, rest_cache, upstream, walks
 part proofs/namesakes, proofs/paths, proofs/routing, proofs/walks
 
 import json { Json }
@@ -104,8 +106,7 @@ pub Routes is store.Tables {
 pub fn Routes.new() -> Routes { Routes {} }
 
 // A place that mail passes through or ends at. Each address is one, whether or not it exists. A
-// domain's `rest` is a name that no domain has, so it follows the fallbacks alone. Under a
-// catch-all, every missing name goes by way of it, so the targets are only walked once.
+// domain's `rest` stands for the names that it lacks, as the top of upstream.stet explains.
 pub type Node = at(Address) | rest(DomainName)
 
 pub fn Node.domain(self) -> DomainName {

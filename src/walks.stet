@@ -1,4 +1,6 @@
-// Walks up and down the routes. None recurses, since a chain may be too long for that.
+// Walks down the routes: for a preview, to find a circle, and to choose the address that a refusal
+// names. The last two stay inside a region, which upstream.stet explains and finds. No walk
+// recurses, since a chain may be too long for that.
 part of routing
 
 // The node, and all that its mail passes through or ends at.
@@ -30,154 +32,6 @@ pub fn Routes.downstream(self, node: Node) -> Set<Node> {
 
   proof stays_inside(self, stop => found.has(stop))
   found
-}
-
-// There's no end to the names that a domain lacks, so in a region, its `rest` stands for them all.
-fn Routes.is_inside(self, node: Node, region: Set<Node>) -> Bool {
-  claim result == @is_in(node, region.keys())
-
-  region.has(node)
-    or (node is :at(address) and region.has(:rest(address.domain)) and @is_missing(address))
-}
-
-// A region that has these nodes, and all whose mail passes through one or ends at one, except for
-// missing names that no list leads to. Once it has the rest of a domain, it may have more than
-// that.
-fn Routes.upstream(self, nodes: [Node]) -> Set<Node> {
-  claim every node in nodes { result.has(node) }
-  claim @is_closed(result.keys())
-
-  var found = Set.of(nodes), waiting = found.keys()
-  var survey = Survey {}, readings = Readings {}
-  while waiting.pop() is some(node) {
-    invariant survey.is_sound(self) and readings.is_sound(self)
-    invariant every each in nodes { found.has(each) }
-    invariant every each in waiting { found.has(each) }
-    invariant every done: Node, from: Node, to: Node {
-      if found.has(done) and not waiting.has(done) and @stands_for(done, to) and @sends(from, to) {
-        @is_in(from, found.keys()) or @is_unnamed(from)
-      }
-    }
-
-    senders = @new_senders(node, found, edit survey, edit readings)
-    found.extend(senders)
-    waiting.append(senders)
-  }
-
-  found
-}
-
-// What the region needs, to have all that sends straight to a name that this node stands for.
-fn Routes.new_senders(
-  self,
-  node: Node,
-  region: Set<Node>,
-  edit survey: Survey,
-  edit readings: Readings,
-) -> List<Node> {
-  proved require region.has(node) and survey.is_sound(self) and readings.is_sound(self)
-  claim survey.is_sound(self) and readings.is_sound(self)
-  claim every from: Node, to: Node {
-    if @stands_for(node, to) and @sends(from, to) {
-      @is_in(from, region.keys()) or @is_in(from, result) or @is_unnamed(from)
-    }
-  }
-
-  senders = @senders_and_namesakes(node, edit survey).filter(from => not region.has(from))
-  :rest(domain) = node else return senders
-  proof senders_of_the_rest(self, domain)
-
-  // A list that only names addresses that exist has nothing to do with their domain's fallback.
-  var needed = List<Node>()
-  for done, from in senders {
-    invariant readings.is_sound(self)
-    invariant every earlier in senders[..done] {
-      if @uses_rest(earlier, domain) { needed.has(earlier) }
-    }
-
-    if readings.sends_to_rest(self, from, domain) { needed.push(from) }
-  }
-
-  needed
-}
-
-fn Routes.senders_and_namesakes(self, node: Node, edit survey: Survey) -> List<Node> {
-  proved require survey.is_sound(self)
-  claim survey.is_sound(self)
-  claim every from: Node {
-    if node is :at(_) and @sends(from, node) { result.has(from) or @is_unnamed(from) }
-  }
-
-  claim every from: Node {
-    if node is :rest(domain) and @names_domain(from, domain) { result.has(from) }
-  }
-
-  senders = @senders(node)
-  :at(address) = node else return senders
-  if @fallbacks.size() == 0 { return senders }
-  senders + nodes_at(survey.namesakes_of(self, address))
-}
-
-// The lists that name an address. For the rest of a domain, it's the domain's alias domains, and
-// the lists that name any address there.
-fn Routes.senders(self, node: Node) -> List<Node> {
-  claim every from: Node {
-    if node is :at(_) and @sends(from, node) { result.has(from) or @is_missing_name(from) }
-  }
-
-  claim every from: Node {
-    if node is :rest(domain) and @names_domain(from, domain) { result.has(from) }
-  }
-
-  match node {
-    :at(address) => {
-      lists = nodes_at(@table.all_with_key(it => it.target, address).keys())
-      if @fallbacks.size() == 0 { return lists }
-      lists + rests_of(@fallbacks.all_with_key(it => it.target, address).keys())
-    }
-    :rest(domain) => {
-      lists = @table.all_with_key(it => it.target_domain, domain).keys()
-      catch_alls = @fallbacks.all_with_key(it => it.target_domain, domain).keys()
-      nodes_at(lists) + rests_of(catch_alls + @alias_domains(domain))
-    }
-  }
-}
-
-fn Routes.alias_domains(self, domain: DomainName) -> List<DomainName> {
-  claim every other: DomainName {
-    result.has(other) == (@fallbacks.row(other) == :domain(domain))
-  }
-
-  @fallbacks.all_with_key(it => it.alias_of, domain).keys()
-}
-
-// The lists that a walk has read. One may name thousands of domains, and mustn't be read for each.
-// So the first reading is for one domain, which is quicker, and the second is for them all.
-data Readings { first: Set<Node> = Set(), second: Map<Node, Set<DomainName>> = Map() }
-
-// Whether this node, which names the domain, sends to its rest or to a name that it lacks.
-fn Readings.sends_to_rest(edit self, routes: Routes, node: Node, domain: DomainName) -> Bool {
-  proved require @is_sound(routes)
-  claim @is_sound(routes)
-  claim if routes.uses_rest(node, domain) { result }
-
-  if @second.get(node) is some(domains) { return domains.has(domain) }
-
-  // Whatever names the domain and isn't a list is an alias domain of it.
-  :listed(route) = routes.way(node) else return true
-  if @first.add(node) { return routes.has_missing_name(route.targets, domain) }
-
-  @second[node] = routes.domains_lacking(route.targets)
-  @second[node].has(domain)
-}
-
-// Each domain that lacks one of these names.
-fn Routes.domains_lacking(self, targets: [Address]) -> Set<DomainName> {
-  claim every domain: DomainName {
-    if @has_missing_name(targets, domain) { result.has(domain) }
-  }
-
-  Set.of(targets.filter(target => @is_missing(target)).map(target => target.domain))
 }
 
 // Mail from `start` gets into a circle.
@@ -276,8 +130,8 @@ fn Routes.above_any(self, nodes: [Node]) -> Set<Node> {
   proved require every node in nodes { node is :at(address) and not @lacks(address) }
   claim every node in nodes { result.has(node) == @is_above_any(node, nodes) }
 
-  region = @upstream(@senders_of_any(nodes))
-  proof region_of_senders(self, region.keys(), nodes)
+  region = @upstream(@just_above_addresses(nodes))
+  proof region_from_just_above(self, region.keys(), nodes)
   order = (@bottom_up(nodes, region) catch _ { panic("there's no circle") }).into_list()
   var ends = Set.of(nodes), above = Set<Node>()
   for done, node in order {
@@ -294,28 +148,6 @@ fn Routes.above_any(self, nodes: [Node]) -> Set<Node> {
   }
 
   above
-}
-
-fn Routes.senders_of_any(self, nodes: [Node]) -> List<Node> {
-  claim every to in nodes {
-    every from: Node {
-      if to is :at(_) and @sends(from, to) { result.has(from) or @is_unnamed(from) }
-    }
-  }
-
-  var senders = List<Node>(), survey = Survey {}
-  for done, node in nodes {
-    invariant survey.is_sound(self)
-    invariant every to in nodes[..done] {
-      every from: Node {
-        if to is :at(_) and @sends(from, to) { senders.has(from) or @is_unnamed(from) }
-      }
-    }
-
-    senders.append(@senders_and_namesakes(node, edit survey))
-  }
-
-  senders
 }
 
 // The first by name, of the addresses among these that lead to none of the others. Any other

@@ -1,4 +1,4 @@
-// Why a Survey only leaves out names that no list leads to.
+// Why a NamesakeSurvey only leaves out names that no list leads to.
 part of routing
 
 spec fn Routes.passes_to(self, from: Address, to: Address) -> Bool {
@@ -39,13 +39,14 @@ spec fn Routes.is_surveyed_after(self, node: Node, next: Node) -> Bool {
     and @fallbacks.row(name.domain) is some(:domain(_))
 }
 
-spec fn Survey.is_done_with(self, node: Node) -> Bool {
+spec fn NamesakeSurvey.is_done_with(self, node: Node) -> Bool {
   @found.has(node) and not @waiting.has(node)
 }
 
-spec fn Survey.is_sound(self, routes: Routes) -> Bool {
+spec fn NamesakeSurvey.is_sound(self, routes: Routes) -> Bool {
   (every alias: DomainName, domain: DomainName {
-    if @aliases.get(domain) is some(named) and routes.fallbacks.row(alias) == :domain(domain) {
+    if @alias_domains.get(domain) is some(named)
+        and routes.fallbacks.row(alias) == :domain(domain) {
       (named.has(alias) and @found.has(:rest(alias))) or routes.is_unnamed_domain(alias)
     }
   })
@@ -60,7 +61,7 @@ spec fn Survey.is_sound(self, routes: Routes) -> Bool {
 }
 
 // Whether this is a name that one of the survey's alias domains lacks, and that it hasn't found.
-spec fn Survey.has_passed_over(self, routes: Routes, node: Node) -> Bool {
+spec fn NamesakeSurvey.has_passed_over(self, routes: Routes, node: Node) -> Bool {
   node is :at(name)
     and routes.lacks(name)
     and routes.fallbacks.row(name.domain) is some(:domain(_))
@@ -69,7 +70,7 @@ spec fn Survey.has_passed_over(self, routes: Routes, node: Node) -> Bool {
 }
 
 // Whatever sends to a name that was passed over is another such name.
-proof fn survey_misses_no_name(survey: Survey, routes: Routes) {
+proof fn survey_misses_no_name(survey: NamesakeSurvey, routes: Routes) {
   require survey.is_sound(routes), survey.waiting.is_empty()
   claim every node: Node {
     if survey.has_passed_over(routes, node) { routes.is_unnamed(node) }

@@ -81,13 +81,13 @@ proof fn considered_names_are_known(state: State, actor: Actor, address: Address
     if is_considered(state, actor, address, name) {
       name == address
         or access.is_entitled(state, actor, name)
-        or is_namesake(state, actor, address, name)
+        or is_known_by_alias_domain(state, actor, address, name)
     }
   }
 
   holds_of_all_considered(state, actor, address, name => {
     name == address
       or access.is_entitled(state, actor, name)
-      or is_namesake(state, actor, address, name)
+      or is_known_by_alias_domain(state, actor, address, name)
   })
 }

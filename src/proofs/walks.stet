@@ -1,4 +1,4 @@
-// Why the walks in walks.stet miss nothing.
+// Why the walks in upstream.stet and walks.stet miss nothing. upstream.stet explains the terms.
 part of routing
 
 // ## Regions
@@ -7,8 +7,6 @@ spec fn Routes.is_missing_name(self, node: Node) -> Bool {
   node is :at(address) and @lacks(address)
 }
 
-// Whether this is a missing name that no list leads to. It can't be on a new circle, or make
-// anything reach more.
 spec fn Routes.is_unnamed(self, node: Node) -> Bool {
   @is_missing_name(node) and every from: Node {
     if @leads_to(from, node) { @is_missing_name(from) }
@@ -24,7 +22,7 @@ spec fn Routes.is_in(self, node: Node, region: [Node]) -> Bool {
     or (node is :at(address) and @lacks(address) and region.has(:rest(address.domain)))
 }
 
-// Whether no mail gets into the region from outside it, except from names that no list leads to.
+// Whether no mail gets into the region from outside it, except from unnamed names.
 spec fn Routes.is_closed(self, region: [Node]) -> Bool {
   every from: Node, to: Node {
     if @sends(from, to) and @is_in(to, region) { @is_in(from, region) or @is_unnamed(from) }
@@ -80,14 +78,16 @@ spec fn Routes.uses_rest(self, node: Node, domain: DomainName) -> Bool {
   any to: Node { @sends(node, to) and @stands_for(:rest(domain), to) }
 }
 
-spec fn Readings.is_sound(self, routes: Routes) -> Bool {
+spec fn RestCache.is_sound(self, routes: Routes) -> Bool {
   every node: Node, domain: DomainName {
-    if @second.get(node) is some(domains) and routes.uses_rest(node, domain) { domains.has(domain) }
+    if @lacking.get(node) is some(domains) and routes.uses_rest(node, domain) {
+      domains.has(domain)
+    }
   }
 }
 
 // Mail only gets to the names that a domain lacks by a row that names the domain.
-proof fn senders_of_the_rest(routes: Routes, domain: DomainName) {
+proof fn only_rows_lead_to_the_rest(routes: Routes, domain: DomainName) {
   claim every from: Node, to: Node {
     if routes.stands_for(:rest(domain), to) and routes.sends(from, to) {
       routes.names_domain(from, domain)
@@ -197,7 +197,7 @@ spec fn Routes.has_all_above(self, region: [Node], ends: [Node]) -> Bool {
   }
 }
 
-proof fn region_of_senders(routes: Routes, region: [Node], ends: [Node]) {
+proof fn region_from_just_above(routes: Routes, region: [Node], ends: [Node]) {
   require routes.is_closed(region)
   require every end in ends {
     every from: Node {
