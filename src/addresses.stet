@@ -111,13 +111,8 @@ fn reroute(edit state: State, tx: Tx, address: Address, entry: Entry?, route: Ro
 
   claim if fails failure { refusals.explain returned failure }
 
-  (before, actor) = (copy state, access.writer(state, tx))
-  state.routes.set(
-    address,
-    entry,
-    route,
-    may_name: it => access.manages(before, actor, it.domain),
-  ) catch refusal {
+  audience = refusals.Audience(state, access.writer(state, tx))
+  state.routes.set(address, entry, route, may_name: it => audience.may_see(it)) catch refusal {
     fail refusals.explain(refusal)
   }
 }

@@ -187,6 +187,8 @@ pub fn Routes.set_max_recipients(edit self, limit: RecipientLimit, may_name: fn(
   claim if (old self).is_within_limit() { @is_within_limit() }
   claim @max_recipients == if succeeds { limit } else { old @max_recipients }
   claim identical(self, Routes { ..old self, max_recipients: @max_recipients })
+  claim never fails :circle(_)
+  claim if fails :too_many(some(named)) { (old self).can_name(named, may_name) }
   claim if (old self).has_no_circle() and fails refusal {
     Routes { ..old self, max_recipients: limit }.calls_for(refusal, may_name)
   }

@@ -65,12 +65,8 @@ fn reroute(edit state: State, tx: Tx, domain: DomainName, fallback: Fallback?) {
 
   claim if fails failure { refusals.explain returned failure }
 
-  (before, actor) = (copy state, access.writer(state, tx))
-  state.routes.set_fallback(
-    domain,
-    fallback,
-    may_name: it => access.manages(before, actor, it.domain),
-  ) catch refusal {
+  audience = refusals.Audience(state, access.writer(state, tx))
+  state.routes.set_fallback(domain, fallback, may_name: it => audience.may_see(it)) catch refusal {
     fail refusals.explain(refusal)
   }
 }

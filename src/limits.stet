@@ -5,7 +5,7 @@ import server/verbs { Verbs }
 import ./access
 import ./refusals
 import ./routing { RecipientLimit }
-import ./state { database }
+import ./state { database, Actor, State }
 
 // Lowering the limit checks every route there is, which on a large server takes more than the
 // second that a change usually gets. Other writers wait meanwhile.
@@ -24,13 +24,23 @@ fn show(_: SignedIn<Text>, request: Request) -> Limits {
 
 fn set(caller: SignedIn<Text>, request: Request, new: Limits) -> Response {
   database.write(request, caller, (state, tx) => {
-    access.permit_operator(access.writer(state, tx))
-
-    // An operator may see every address.
-    state.routes.set_max_recipients(new.max_recipients, may_name: _ => true) catch refusal {
-      fail refusals.explain(refusal)
-    }
-
+    save(edit state, access.writer(state, tx), new.max_recipients)
     http.json_of(200, new)
   })
+}
+
+fn save(edit state: State, actor: Actor, limit: RecipientLimit) {
+  // A refusal may name any customer's address, so only an operator gets one. That address exists.
+  claim before refusals.explain(refusal) {
+    actor is :operator
+      and refusal is :too_many(named)
+      and if named is some(address) { (old state).routes.addresses.row(address) is not none }
+  }
+
+  claim if actor is :operator and fails failure { refusals.explain returned failure }
+
+  access.permit_operator(actor)
+  state.routes.set_max_recipients(limit, may_name: _ => true) catch refusal {
+    fail refusals.explain(refusal)
+  }
 }

@@ -19,9 +19,9 @@
 // - Taking an address off my lists misses one, drops another target or misreports what changed.
 //   `memberships.take_off` claims the last two never happen, and model.tests looks for the first.
 // - A caller is shown someone else's address. Only a preview, a refusal or a list of senders
-//   replies with what's found along a chain. `preview`, `take_off` and each `reroute` claim just
-//   what the first two show, and `senders.list` that only an operator gets the last, for
-//   an address or a fallback.
+//   replies with what's found along a chain. `preview`, `take_off`, `limits.save` and each
+//   `reroute` claim just what the first two show, and `senders.list` that only an operator gets the
+//   last, for an address or a fallback.
 // - Someone sees or changes what they don't manage. Handlers go through access.stet, and
 //   `State.rules` refuses such a change whichever route tries.
 // - A suspension is got around. `State.check_caller` refuses a suspended token's write, and

@@ -106,12 +106,9 @@ fn take_off(edit state: State, actor: Actor, leaver: Address) -> Removal {
 
   claim if fails failure { refusals.explain returned failure }
 
-  (before, lists) = (copy state, own_lists_naming(state, actor, leaver))
-  state.routes.take_off(
-    leaver,
-    lists,
-    may_name: it => access.manages(before, actor, it.domain),
-  ) catch refusal {
+  lists = own_lists_naming(state, actor, leaver)
+  audience = refusals.Audience(state, actor)
+  state.routes.take_off(leaver, lists, may_name: it => audience.may_see(it)) catch refusal {
     fail refusals.explain(refusal)
   }
 

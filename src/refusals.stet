@@ -8,6 +8,22 @@ import ./names { Address }
 import ./routing { Node, Refusal, Routes }
 import ./state { Actor, State }
 
+// Who is told of a refusal, which decides the addresses that it may name.
+pub type Audience { state: State, actor: Actor }
+
+// The checks ask `may_see` while they edit the state's routes, when nothing else may read that
+// state. So this keeps a copy from before the change. That's cheap, since a copy shares its tables'
+// rows, and it's right, since a change to the routes doesn't alter who manages a domain.
+pub fn Audience.new(state: State, actor: Actor) -> Audience {
+  Audience { state: copy state, actor }
+}
+
+pub fn Audience.may_see(self, address: Address) -> Bool {
+  claim result == access.is_theirs(@state, @actor, address.domain)
+
+  access.manages(@state, @actor, address.domain)
+}
+
 // Whether this is what to tell the actor of a change that would lead to these routes.
 pub spec fn is_right(refusal: Refusal, changed: Routes, state: State, actor: Actor) -> Bool {
   changed.calls_for(refusal, address => access.is_theirs(state, actor, address.domain))
