@@ -1,9 +1,11 @@
 import graph
 import random
 
-fn at(name: Str) -> Address {
-  Address.read("{name}@x.test") else panic("a test's name is valid")
+fn address(local: Str, domain: Str) -> Address {
+  Address.read("{local}@{domain}") else panic("a test's name is valid")
 }
+
+fn at(name: Str) -> Address { address(name, "x.test") }
 
 fn alias(names: [Str]) -> Route {
   Route { targets: names.map(name => at(name)), keeps_copy: false }
@@ -35,6 +37,26 @@ test "a circle names the first target that leads back, however many ways there a
   routes.change(at("near"), alias(["a"]))
   expect routes.change(at("a"), alias(["m", "far", "near"])) fails :circle(back)
     and back == at("far")
+}
+
+test "an alias domain is refused for a circle that changes its name on the way" {
+  var routes = Routes {}
+  routes.change(address("p", "b.test"), Route {
+    targets: [address("q", "a.test")],
+    keeps_copy: false,
+  })
+
+  routes.change(address("q", "b.test"), Route {
+    targets: [address("p", "a.test")],
+    keeps_copy: false,
+  })
+
+  (a, b) = (address("p", "a.test").domain, address("p", "b.test").domain)
+  expect routes.set_fallback(a, :domain(b), _ => true) fails :circle(none)
+
+  routes.change(address("p", "a.test"), none)
+  routes.set_fallback(a, :domain(b), _ => true)
+  expect routes.set(address("p", "a.test"), none, none, _ => true) fails :circle(none)
 }
 
 test "a recipient that two paths reach counts once" {
@@ -102,7 +124,10 @@ test "taking off is refused if the forwardings that end add too many recipients 
   expect routes.lists_naming(at("leaver")).addresses == [at("m"), at("n")]
 }
 
-// ## A slow model, written from the spec
+// ## A slow model of lists alone
+//
+// It has one domain with no fallback, and follows every path. Its steps are generated, so a failure
+// shrinks to a few. It says whether a change is refused, and for which rule.
 
 type Name = a | b | c | d | e | f
 type Names = List<Name> where it.size <= 3
@@ -110,10 +135,10 @@ type SmallLimit = Int where 1 <= it <= 4
 type Step = send(Name, Names, Bool) | clear(Name) | limit(SmallLimit)
 type Verdict = accepted | circle | too_many
 
-data Model { rules: Map<Name, (Names, Bool)> = Map(), limit: Int }
+data ListModel { rules: Map<Name, (Names, Bool)> = Map(), limit: Int }
 
 // Follows every path. Returns false if one is longer than there are names, so goes in a circle.
-fn Model.deliver(self, name: Name, hops: Int, edit inboxes: Set<Name>) -> Bool {
+fn ListModel.deliver(self, name: Name, hops: Int, edit inboxes: Set<Name>) -> Bool {
   if hops > Name.all.size { return false }
   (targets, keeps_copy) = @rules.get(name) else {
     inboxes.add(name)
@@ -128,7 +153,7 @@ fn Model.deliver(self, name: Name, hops: Int, edit inboxes: Set<Name>) -> Bool {
   true
 }
 
-fn Model.verdict(self) -> Verdict {
+fn ListModel.verdict(self) -> Verdict {
   var verdict = Verdict.accepted
   for name in Name.all {
     var inboxes = Set<Name>()
@@ -139,7 +164,7 @@ fn Model.verdict(self) -> Verdict {
   verdict
 }
 
-fn Model.after(take self, step: Step) -> Model {
+fn ListModel.after(take self, step: Step) -> ListModel {
   match step {
     :send(name, targets, keeps_copy) => @rules[name] = (targets, keeps_copy)
     :clear(name) => _ = @rules.swap_remove(name)
@@ -167,7 +192,7 @@ test "a change is refused exactly when the model finds fault" (
   limit: SmallLimit,
   steps: List<Step>,
 ) {
-  var routes = limited_to(limit), model = Model { limit }
+  var routes = limited_to(limit), model = ListModel { limit }
   for step in steps {
     proposed = model.after(step)
     expect take_step(edit routes, step) == proposed.verdict()
@@ -175,23 +200,22 @@ test "a change is refused exactly when the model finds fault" (
   }
 }
 
-// ## Fallbacks, against a slow model that follows each name by the ticket's words
+// ## A slow model of lists and fallbacks
+//
+// It has three domains, and follows each name by itself, with no notion of a domain's rest. It also
+// takes addresses off lists, and says which address a refusal names.
 
 // No step uses the last name, so it's one that nothing has or names.
 const domains: List<Text> = ["a.test", "b.test", "c.test"]
 const locals: List<Text> = ["p", "q", "r", "unused"]
 
-fn address(local: Str, domain: Str) -> Address {
-  Address.read("{local}@{domain}") else panic("a test's name is valid")
-}
-
-data World {
+data FallbackModel {
   existing: Map<Address, Route?> = Map(),
   fallbacks: Map<DomainName, Fallback> = Map(),
   limit: Int,
 }
 
-fn World.next(self, from: Address) -> List<Address> {
+fn FallbackModel.next(self, from: Address) -> List<Address> {
   if @existing.get(from) is some(route) { return route?.targets else [] }
   match @fallbacks.get(from.domain) else return [] {
     :domain(domain) => [Address { domain, local: from.local }]
@@ -199,16 +223,16 @@ fn World.next(self, from: Address) -> List<Address> {
   }
 }
 
-fn World.is_recipient(self, name: Address) -> Bool {
+fn FallbackModel.is_recipient(self, name: Address) -> Bool {
   route = @existing.get(name) else return not @fallbacks.has(name.domain)
   route?.keeps_copy else true
 }
 
-fn World.beyond(self, from: Address) -> Set<Address> {
+fn FallbackModel.beyond(self, from: Address) -> Set<Address> {
   graph.reachable(@next(from), name => @next(name))
 }
 
-fn World.refusal(self, sent: [Address], may_name: fn(Address) -> Bool) -> Refusal? {
+fn FallbackModel.refusal(self, sent: [Address], may_name: fn(Address) -> Bool) -> Refusal? {
   names = domains.flat_map(domain => locals.map(local => address(local, domain)))
   if names.any(name => @beyond(name).has(name)) {
     return :circle(sent.first_where(it => @beyond(it).any(below => @beyond(below).has(below))))
@@ -224,7 +248,7 @@ fn World.refusal(self, sent: [Address], may_name: fn(Address) -> Bool) -> Refusa
 }
 
 // Every address here is a mailbox.
-fn World.take_off(edit self, leaver: Address, is_own: fn(Address) -> Bool) {
+fn FallbackModel.take_off(edit self, leaver: Address, is_own: fn(Address) -> Bool) {
   for name in @existing.keys().filter(it => is_own(it) and @next(it).has(leaver)) {
     (targets, keeps_copy) = (@next(name).filter(it => it != leaver), @is_recipient(name))
     @existing[name] = if targets.is_empty() { none } else { Route { targets, keeps_copy } }
@@ -240,94 +264,89 @@ fn any_address(edit rng: random.Rng) -> Address {
   address(locals[rng.below(locals.size - 1)], domains[rng.below(domains.size)])
 }
 
-// Makes one change in both, whatever that breaks in the world. Returns the targets that it sends,
-// and the table's refusal.
-fn change_both(
-  edit rng: random.Rng,
-  edit world: World,
-  edit routes: Routes,
-  may_name: fn(Address) -> Bool,
-) -> (List<Address>, Refusal?) {
-  var targets = List<Address>(), sent = List<Address>()
+type Change =
+  | set_mailbox(Address, Route?)
+  | remove(Address)
+  | set_fallback(DomainName, Fallback?)
+  | take_off(Address)
+  | set_limit(SmallLimit)
+
+// The ranges only say how often each kind is drawn.
+fn any_change(edit rng: random.Rng) -> Change {
+  var targets = List<Address>()
   for _ in 0..rng.below(4) { targets.push_unique(any_address(edit rng)) }
   name = any_address(edit rng)
-  (entry, kind) = (Entry { domain: name.domain, kind: :mailbox(0) }, rng.below(13))
-  match kind {
-    0..=3 => {
-      route: Route? = if kind == 0 { none } else { Route { targets, keeps_copy: kind == 1 } }
-      sent = route?.targets else []
-      world.existing[name] = route
-      routes.set(name, entry, route, may_name)
-    }
-    4..=6 => {
-      _ = world.existing.swap_remove(name)
-      routes.set(name, none, none, may_name)
-    }
-    7..=9 => {
-      fallback = if kind == 7 {
-        Fallback.targets(targets)
-      } else {
-        :domain(any_address(edit rng).domain)
-      }
+  match rng.below(13) {
+    0 => :set_mailbox(name, none)
+    1 => :set_mailbox(name, Route { targets, keeps_copy: true })
+    2..=3 => :set_mailbox(name, Route { targets, keeps_copy: false })
+    4..=6 => :remove(name)
+    7 => :set_fallback(name.domain, Fallback.targets(targets))
+    8..=9 => :set_fallback(name.domain, Fallback.domain(any_address(edit rng).domain))
+    10 => :set_fallback(name.domain, none)
+    11 => :take_off(name)
+    else => :set_limit(1 + rng.below(4))
+  }
+}
 
-      if kind == 7 { sent = targets }
-      world.fallbacks[name.domain] = fallback
-      routes.set_fallback(name.domain, fallback, may_name)
-    }
-    10 => {
-      _ = world.fallbacks.swap_remove(name.domain)
-      routes.set_fallback(name.domain, none, may_name)
-    }
-    11 => {
-      world.take_off(name, may_name)
-      lists = routes.lists_naming(name)
-      own = Lists {
-        addresses: lists.addresses.filter(it => may_name(it)),
-        catch_alls: lists.catch_alls.filter(domain => may_name(Address { ..name, domain })),
-      }
+fn Change.targets_sent(self) -> List<Address> {
+  match self {
+    :set_mailbox(_, some(route)) => route.targets
+    :set_fallback(_, some(:targets(targets))) => targets
+    else => []
+  }
+}
 
-      own_domains = domains.map(it => address("p", it)).filter(may_name).map(it => it.domain)
-      expect routes.lists_in(own_domains, name) == own
-      routes.take_off(name, own, may_name)
-    }
-    else => {
-      world.limit = 1 + rng.below(4)
-      routes.set_max_recipients(world.limit, may_name)
-    }
-  } catch refusal {
-    return (sent, refusal)
+// Makes the change, whatever that breaks.
+fn FallbackModel.after(take self, change: Change, is_own: fn(Address) -> Bool) -> FallbackModel {
+  match change {
+    :set_mailbox(name, route) => @existing[name] = route
+    :remove(name) => _ = @existing.swap_remove(name)
+    :set_fallback(domain, some(fallback)) => @fallbacks[domain] = fallback
+    :set_fallback(domain, none) => _ = @fallbacks.swap_remove(domain)
+    :take_off(leaver) => @take_off(leaver, is_own)
+    :set_limit(limit) => @limit = limit
   }
 
-  (sent, none)
+  self
+}
+
+// Both ways of finding the caller's lists have to agree.
+fn own_lists_naming(routes: Routes, leaver: Address, is_own: fn(Address) -> Bool) -> Lists {
+  lists = routes.lists_naming(leaver)
+  own = Lists {
+    addresses: lists.addresses.filter(it => is_own(it)),
+    catch_alls: lists.catch_alls.filter(domain => is_own(Address { ..leaver, domain })),
+  }
+
+  own_domains = domains.map(it => address("p", it)).filter(is_own).map(it => it.domain)
+  expect routes.lists_in(own_domains, leaver) == own
+  own
+}
+
+fn try_change(edit routes: Routes, change: Change, is_own: fn(Address) -> Bool) -> Refusal? {
+  match change {
+    :set_mailbox(name, route) =>
+      routes.set(name, Entry { domain: name.domain, kind: :mailbox(0) }, route, is_own)
+    :remove(name) => routes.set(name, none, none, is_own)
+    :set_fallback(domain, fallback) => routes.set_fallback(domain, fallback, is_own)
+    :take_off(leaver) => routes.take_off(leaver, own_lists_naming(routes, leaver, is_own), is_own)
+    :set_limit(limit) => routes.set_max_recipients(limit, is_own)
+  } catch refusal {
+    return refusal
+  }
+
+  none
 }
 
 test "with fallbacks, each refusal is the one that the model gives" {
-  var rng = random.new(each(0..20)), routes = limited_to(3), world = World { limit: 3 }
+  var rng = random.new(each(0..20)), routes = limited_to(3), model = FallbackModel { limit: 3 }
   for _ in 0..1_000 {
-    var proposed = copy world
     hidden = any_address(edit rng).domain
-    (sent, refusal) = change_both(edit rng, edit proposed, edit routes, it => it.domain != hidden)
-    expect refusal == proposed.refusal(sent, it => it.domain != hidden)
-    if refusal is none { world = proposed }
+    change = any_change(edit rng)
+    proposed = model.after(change, it => it.domain != hidden)
+    refusal = try_change(edit routes, change, it => it.domain != hidden)
+    expect refusal == proposed.refusal(change.targets_sent(), it => it.domain != hidden)
+    if refusal is none { model = proposed }
   }
-}
-
-test "an alias domain is refused for a circle that changes its name on the way" {
-  var routes = Routes {}
-  routes.change(address("p", "b.test"), Route {
-    targets: [address("q", "a.test")],
-    keeps_copy: false,
-  })
-
-  routes.change(address("q", "b.test"), Route {
-    targets: [address("p", "a.test")],
-    keeps_copy: false,
-  })
-
-  (a, b) = (address("p", "a.test").domain, address("p", "b.test").domain)
-  expect routes.set_fallback(a, :domain(b), _ => true) fails :circle(none)
-
-  routes.change(address("p", "a.test"), none)
-  routes.set_fallback(a, :domain(b), _ => true)
-  expect routes.set(address("p", "a.test"), none, none, _ => true) fails :circle(none)
 }
