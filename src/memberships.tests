@@ -1,4 +1,3 @@
-import json
 import tasks
 import server/scenarios { checkpoint, power_loss, start }
 import ./scenes {
@@ -10,9 +9,7 @@ with scenarios
 
 // The reply's body, if these lists have changed.
 fn removed_from(addresses: [Str], fallbacks: [Str] = []) -> Text {
-  items = addresses.map(it => json.object().put("address", it).finish())
-    + fallbacks.map(it => json.object().put("fallback", it).finish())
-  "\{\"removed_from\":[{items.join(",")}]}"
+  "\{\"removed_from\":{scenes.senders_json(addresses, fallbacks)}}"
 }
 
 fn shown(address: Str) -> scenarios.Reply { operator().get(scenes.path_of("addresses", address)) }

@@ -54,7 +54,7 @@ const hosted = drawn.filter(spot => spot.domain is not none)
 // None is the domain that isn't hosted here.
 fn name_of(domain: Party?) -> Text { "{domain?.name else "far"}.test" }
 
-fn Spot.namesake_at(self, domain: Party?) -> Spot {
+fn Spot.same_name_at(self, domain: Party?) -> Spot {
   Spot.all.first_where(it => it.domain == domain and it.text[0] == @text[0])
     else panic("every domain has each name")
 }
@@ -117,7 +117,7 @@ fn Model.fallback_for(self, spot: Spot) -> Fallback? {
 fn Model.next(self, spot: Spot) -> List<Spot> {
   match @fallback_for(spot) {
     none => @sends_to.get(spot) else []
-    some(:alias_of(domain)) => [spot.namesake_at(domain)]
+    some(:alias_of(domain)) => [spot.same_name_at(domain)]
     some(:catch_all(targets)) => targets
   }
 }
@@ -257,17 +257,42 @@ fn Model.take_off(edit self, caller: Party, leaver: Spot) {
   }
 }
 
-fn senders_json(addresses: [Spot], fallbacks: [Party]) -> Text {
-  items = addresses.map(from => json.object().put("address", from.text).finish())
-    + fallbacks.map(domain => json.object().put("fallback", name_of(domain)).finish())
-  "[{items.join(",")}]"
+// Addresses and fallbacks, as a list of senders has them, or the reply to taking off.
+data Lists { addresses: List<Spot>, fallbacks: List<Party> }
+
+fn Lists.json(self) -> Text {
+  names = @fallbacks.map(domain => name_of(domain))
+  scenes.senders_json(texts(@addresses), names.map(name => name[..]))
 }
 
-fn Model.lists_changed_since(self, before: Model) -> Text {
-  senders_json(
-    Spot.all.filter(spot => @sends_to.get(spot) != before.sends_to.get(spot)),
-    domains.filter(domain => @fallbacks.get(domain) != before.fallbacks.get(domain)),
-  )
+fn Model.lists_changed_since(self, before: Model) -> Lists {
+  Lists {
+    addresses: Spot.all.filter(spot => @sends_to.get(spot) != before.sends_to.get(spot)),
+    fallbacks: domains.filter(domain => @fallbacks.get(domain) != before.fallbacks.get(domain)),
+  }
+}
+
+fn Model.senders(self, spot: Spot) -> Lists {
+  Lists {
+    addresses: Spot.all.filter(from => (@sends_to.get(from) else []).has(spot)),
+    fallbacks: domains.filter(domain => match @fallbacks.get(domain) {
+      none => false
+      some(:alias_of(other)) => other == spot.domain and not @exists(spot.same_name_at(domain))
+      some(:catch_all(targets)) => targets.has(spot)
+    }),
+  }
+}
+
+fn Model.fallback_senders(self, domain: Party?) -> Lists {
+  lacked = Set.of(Spot.all.filter(spot => spot.domain == domain and not @exists(spot)))
+  Lists {
+    addresses: Spot.all.filter(from => lacked.has_any(Set.of(@sends_to.get(from) else []))),
+    fallbacks: domains.filter(from => match @fallbacks.get(from) {
+      none => false
+      some(:alias_of(other)) => other == domain
+      some(:catch_all(targets)) => lacked.has_any(Set.of(targets))
+    }),
+  }
 }
 
 // Takes the action in the model, whatever that breaks, and sends it to the server. Returns none if
@@ -356,10 +381,30 @@ fn random_fallback(edit rng: random.Rng) -> Fallback? {
   }
 }
 
-fn random_action(edit rng: random.Rng, has_fallbacks: Bool, has_leavers: Bool) -> Action {
+// Which actions a run draws, and for how many steps. A server with no fallback takes a shorter way
+// through its checks, so some runs have none. Taking off thins out the lists, so most runs leave it
+// out, and keep their lists nearer to the limit.
+table Mix       | has_fallbacks: Bool | has_leavers: Bool | steps: Int {
+  lists_only    | false               | false             | 1_200
+  no_taking_off | true                | false             | 2_000
+  everything    | true                | true              | 2_000
+}
+
+// Each has a mix, and a seed of its own.
+const runs: List<(Mix, u64)> = [
+  (:lists_only, 1),
+  (:lists_only, 2),
+  (:lists_only, 3),
+  (:no_taking_off, 4),
+  (:no_taking_off, 5),
+  (:everything, 6),
+  (:everything, 7),
+]
+
+fn random_action(edit rng: random.Rng, mix: Mix) -> Action {
   (spot, number) = (pick(edit rng, hosted), 1 + rng.below(4))
-  if has_leavers and rng.below(16) == 0 { return :take_off(spot) }
-  match rng.below(if has_fallbacks { 42 } else { 31 }) {
+  if mix.has_leavers and rng.below(16) == 0 { return :take_off(spot) }
+  match rng.below(if mix.has_fallbacks { 42 } else { 31 }) {
     0..=3 => :mailbox(spot, number)
     4..=15 => {
       var targets = List<Spot>()
@@ -377,6 +422,7 @@ fn random_action(edit rng: random.Rng, has_fallbacks: Bool, has_leavers: Bool) -
     23..=24 => :empty(spot)
     25..=29 => :suspend(pick(edit rng, resellers[..] + domains), number == 1)
     30 => :limit(number + 1)
+    // The rest are only drawn with fallbacks, which need missing names to route.
     31..=33 => :remove(spot)
     else => :fall_back(pick(edit rng, domains), random_fallback(edit rng))
   }
@@ -444,40 +490,19 @@ fn expect_same_lists(model: Model) {
   }
 }
 
+// Compares the senders of this address, and those of its domain's fallback.
 fn expect_same_senders(model: Model, caller: Party, client: TestClient, spot: Spot) {
-  shown = scenes.senders(client, spot.text)
-  if not caller.manages(spot.domain) {
-    expect scenes.refusal(shown) == "404 not_found"
-  } else if caller is not :olga {
-    expect scenes.refusal(shown) == "403 forbidden"
-  } else {
-    senders = Spot.all.filter(from => (model.sends_to.get(from) else []).has(spot))
-    fallbacks = domains.filter(domain => match model.fallbacks.get(domain) {
-      none => false
-      some(:alias_of(other)) => other == spot.domain and not model.exists(spot.namesake_at(domain))
-      some(:catch_all(targets)) => targets.has(spot)
-    })
-
-    expect shown.json_at("items") == senders_json(senders, fallbacks)
-  }
-}
-
-fn expect_same_fallback_senders(model: Model, caller: Party, client: TestClient, domain: Party?) {
-  shown = scenes.fallback_senders(client, name_of(domain))
-  if not caller.manages(domain) {
-    expect scenes.refusal(shown) == "404 not_found"
-  } else if caller is not :olga {
-    expect scenes.refusal(shown) == "403 forbidden"
-  } else {
-    lacked = Set.of(Spot.all.filter(spot => spot.domain == domain and not model.exists(spot)))
-    senders = Spot.all.filter(from => lacked.has_any(Set.of(model.sends_to.get(from) else [])))
-    fallbacks = domains.filter(from => match model.fallbacks.get(from) {
-      none => false
-      some(:alias_of(other)) => other == domain
-      some(:catch_all(targets)) => lacked.has_any(Set.of(targets))
-    })
-
-    expect shown.json_at("items") == senders_json(senders, fallbacks)
+  for (shown, senders) in [
+    (scenes.senders(client, spot.text), model.senders(spot)),
+    (scenes.fallback_senders(client, name_of(spot.domain)), model.fallback_senders(spot.domain)),
+  ] {
+    if not caller.manages(spot.domain) {
+      expect scenes.refusal(shown) == "404 not_found"
+    } else if caller is not :olga {
+      expect scenes.refusal(shown) == "403 forbidden"
+    } else {
+      expect shown.json_at("items") == senders.json()
+    }
   }
 }
 
@@ -562,14 +587,13 @@ fn add_accounts() -> Model {
 // Starting a server is the slow part, so this has a few long runs and not many short ones.
 test "the server agrees with the model" with scenarios {
   set_time_limit(5m)
-  seed = each(1..=7)
-  (has_fallbacks, has_leavers) = (seed > 3, seed > 5)
+  (mix, seed) = each(runs)
   with_server(() => {
     var model = add_accounts(), rng = random.new(seed), met = Set<(Text, Bool)>()
     clients =
       Party.all.map(it => if it is :olga { operator() } else { holder_of(it.path, it.name) })
-    for step in 0..if has_fallbacks { 2_000 } else { 1_200 } {
-      action = random_action(edit rng, has_fallbacks, has_leavers)
+    for step in 0..mix.steps {
+      action = random_action(edit rng, mix)
       caller = random_caller(edit rng, action)
       var proposed = copy model
       since = checkpoint()
@@ -591,7 +615,7 @@ test "the server agrees with the model" with scenarios {
         expect 200 <= reply.status() <= 204
         expect_right_log(since.log_lines(), caller, done: action)
         if action is :take_off(_) {
-          expect reply.json_at("removed_from") == proposed.lists_changed_since(model)
+          expect reply.json_at("removed_from") == proposed.lists_changed_since(model).json()
           expect_same_lists(proposed)
         }
 
@@ -608,11 +632,10 @@ test "the server agrees with the model" with scenarios {
       spot = pick(edit rng, drawn)
       expect_same_senders(model, viewer, clients[Int(viewer)], spot)
       if step % 4 == 0 and spot.domain is not none { expect_whole_trail(model, spot) }
-      expect_same_fallback_senders(model, viewer, clients[Int(viewer)], spot.domain)
     }
 
     // The run met every code, and too many recipients both with an address and without. Only
     // fallbacks can make a circle that has none.
-    expect met.size == if has_fallbacks { 10 } else { 9 }
+    expect met.size == if mix.has_fallbacks { 10 } else { 9 }
   })
 }

@@ -147,6 +147,13 @@ pub fn all_pages(limit: Int, get: fn(Str) -> Reply) -> List<Text> {
   }
 }
 
+// The items of a list of senders, or of the lists that an address was taken off.
+pub fn senders_json(addresses: [Str], fallbacks: [Str]) -> Text {
+  items = addresses.map(it => json.object().put("address", it).finish())
+    + fallbacks.map(it => json.object().put("fallback", it).finish())
+  "[{items.join(",")}]"
+}
+
 pub fn senders(client: TestClient, address: Str, query: Str = "") -> Reply {
   client.get("{path_of("addresses", address)}/senders{query}")
 }
