@@ -1,5 +1,5 @@
 // What a change costs has to grow with what's stored, and not with one count times another. So this
-// draws servers that store a few thousand each of lists, domains and targets, which multiply to
+// draws servers that store a thousand or so each of lists, domains and targets, which multiply to
 // millions, and expects each kind of change to get the answer that the rules give.
 import random
 import ./built_server { Client, far_addresses, serve_north_and_south, times }
@@ -37,8 +37,10 @@ fn expect_right_answers(olga: Client, back: Text) {
 
 // ## Lists over ann, and alias domains of a.test
 
-const list_count = 2_500
-const alias_domain_count = 500
+// Their product is far more than a change has time for. A fair change costs about as much as the
+// lists do, and on a slow machine's development build, twice as many would come near the limit.
+const list_count = 1_250
+const alias_domain_count = 1_000
 
 // Who names the alias domains: nobody, a list that doesn't lead to ann, one list of all her lists,
 // or each of her lists.
