@@ -62,8 +62,8 @@ There are none.
 
 - An allowance can't go below what has been handed out of it, nor the recipient limit below what
   some address or catch-all reaches.
-- Any fallback takes an address, even a domain's first that's an emptied catch-all. If it's both
-  over the allowance and refused by the checks, it gets `addresses_exceeded`.
+- A domain's first fallback may be an emptied catch-all, which takes an address like any other. If a
+  fallback is both over the allowance and refused by the checks, it gets `addresses_exceeded`.
 - Only an empty domain or reseller can be removed, and its tokens go with it.
 
 ### Suspensions
