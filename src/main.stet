@@ -6,7 +6,7 @@
 // - A reseller adds domains or tokens that no allowance covers. `State.rules` limits both.
 // - Mail to any name goes in a circle, or reaches too many. Only the module routing can change an
 //   address, a route or a fallback. It checks all that leads there, in the same change, with
-//   walks.stet and counting.stet.
+//   upstream.stet, walks.stet and counting.stet.
 // - A fallback takes mail from an address that exists. `fallbacks_leave_addresses_alone` says not.
 // - Others' aliases stop someone from taking a target off a list. `Routes.set` claims that such a
 //   change succeeds, and doesn't look at them. `any_address_can_be_emptied` adds that even the last

@@ -1,4 +1,4 @@
-// Why a NamesakeSurvey only leaves out names that no list leads to.
+// Why a NamesakeSurvey only leaves out unnamed names.
 part of routing
 
 spec fn Routes.passes_to(self, from: Address, to: Address) -> Bool {
